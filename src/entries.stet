@@ -1,0 +1,57 @@
+// What the journal records.
+import json { Json }
+import time { Date }
+import zone { LocalTime }
+import ./schedule { Grams, Plan }
+import ./stamp { Stamp }
+
+pub data Entry { event: Event, at: Stamp }
+pub Entry is Json { is_saved = true }
+
+pub type Event =
+  | scheduled(Schedule)  // A leader began to use a different schedule.
+  | started(Feeding)     // This is on the disk before the dispenser starts.
+  | running(Dispenser)
+  | ended(Ending)  // Nothing of the dispenser is running any more.
+  | dropped(Dropped)
+  | missed(Missed)
+
+pub Event is Json { tag = :member("type") }
+
+pub data Schedule { plans: List<Plan> }
+
+// A meal is named by its tank and its time in the schedule. `day` is the day whose ration it counts
+// against, which is a later one for a meal that's served after midnight.
+pub data Feeding { tank: Text, meal: LocalTime, grams: Grams, day: Date }
+
+// The process that was started for a feeding. `started` is an uptime.
+pub data Dispenser { pid: Int, started: time.Milliseconds }
+
+pub data Ending { tank: Text, meal: LocalTime, outcome: Outcome }
+pub type Outcome = given | leader_lost | not_started | overran | exited(Int) | killed(Int)
+
+// Every outcome counts as given. This says why one is flagged, if it is.
+pub fn Outcome.doubt(self) -> Text? {
+  claim (result is none) == (self is :given)
+
+  match self {
+    :given => none
+    :leader_lost => "the leader was lost during the feeding"
+    :not_started => "the dispenser couldn't be started"
+    :overran => "the dispenser ran past its time limit, and was stopped"
+    :exited(code) => "the dispenser exited with code {code}"
+    :killed(signal) => "the dispenser was killed by signal {signal}"
+  }
+}
+
+pub data Dropped { tank: Text, meal: LocalTime, reason: DropReason }
+
+pub table DropReason | message: Str {
+  gap                | "serving it would break the minimum gap"
+  ration             | "serving it would break the daily ration"
+  not_scheduled      | "its time had passed when it was added to the schedule"
+}
+
+// Meals that were still unserved when the tank's next one fell due. One entry covers an outage of
+// any length.
+pub data Missed { tank: Text, first: LocalTime, last: LocalTime, count: Int }

@@ -1,0 +1,15 @@
+// Values for the other tests. Their day is 2027-03-01, and the machine booted as it began.
+import time
+import zone { LocalTime }
+import ./stamp { Stamp }
+
+pub fn meal(clock: Str, days_later: Int = 0) -> LocalTime {
+  date = time.Date.of(2027, 3, 1)?.plus_days(days_later) else panic("bad date")
+  LocalTime { date, time: time.TimeOfDay.parse(clock) else panic("bad time") }
+}
+
+pub fn at(clock: Str, days_later: Int = 0) -> Stamp {
+  local = meal(clock, days_later)
+  wall = local.date.at(local.time)
+  Stamp { wall, boot: "first", uptime: wall - meal("00:00").date.start_of_day() }
+}

@@ -1,0 +1,100 @@
+// What the journal's entries add up to. Only `apply` changes a Ledger, so a leader, a standby and
+// the status view that have read the same entries believe the same things.
+import time { Date }
+import zone { LocalTime }
+import ./entries { Dispenser, DropReason, Entry, Feeding, Outcome }
+import ./schedule { Plan }
+import ./stamp { Stamp }
+
+pub type Fate = feeding | ended(Outcome) | dropped(DropReason)
+
+// A feeding that has started and hasn't ended.
+pub data OpenFeeding { feeding: Feeding, at: Stamp, dispenser: Dispenser? = none }
+
+type History {
+  // Old meals and days are kept too, since the clock may be set back to any of them.
+  fates: Map<LocalTime, Fate> = Map(),
+  grams_by_day: Map<Date, Int> = Map(),
+  last_fed: Stamp? = none,
+  last_meal: LocalTime? = none,
+}
+
+pub type Ledger {
+  pub readonly plans: List<Plan> = [],
+  pub readonly open: OpenFeeding? = none,
+  tanks: Map<Text, History> = Map(),
+}
+
+pub fn Ledger.new() -> Ledger { Ledger {} }
+
+pub fn Ledger.fate(self, tank: Str, meal: LocalTime) -> Fate? {
+  copy (try @tanks.get(tank)).fates.get(meal)
+}
+
+// A settled meal is never served, whatever its fate was.
+pub fn Ledger.is_settled(self, tank: Str, meal: LocalTime) -> Bool {
+  @tanks.get(tank) is some(history) and history.fates.has(meal)
+}
+
+pub fn Ledger.grams_on(self, tank: Str, day: Date) -> Int {
+  history = @tanks.get(tank) else return 0
+  history.grams_by_day.get(day) else 0
+}
+
+// The latest time at which feed may have entered the tank.
+pub fn Ledger.last_fed(self, tank: Str) -> Stamp? { copy (try @tanks.get(tank)).last_fed }
+
+// The meal that the tank's latest entry was about.
+pub fn Ledger.last_meal(self, tank: Str) -> LocalTime? { (try @tanks.get(tank)).last_meal }
+
+pub fn Ledger.apply(edit self, entry: Entry) {
+  // A meal is settled as soon as its feeding may have begun, and stays so for good.
+  claim if entry.event is :started(feeding) { @is_settled(feeding.tank, feeding.meal) }
+  claim every tank: Text, meal: LocalTime {
+    if (old self).is_settled(tank, meal) { @is_settled(tank, meal) }
+  }
+
+  // Its grams count from then on too, however it ends.
+  claim every tank: Text, day: Date {
+    @grams_on(tank, day)
+      == (old self).grams_on(tank, day) + match entry.event {
+        :started(feeding) if feeding.tank == tank and feeding.day == day => feeding.grams
+        else => 0
+      }
+  }
+
+  claim every tank: Text {
+    @last_fed(tank) == match entry.event {
+      :started(feeding) if feeding.tank == tank => some(entry.at)
+      :ended(ending) if ending.tank == tank => some(entry.at)
+      else => (old self).last_fed(tank)
+    }
+  }
+
+  match entry.event {
+    :scheduled(schedule) => @plans = schedule.plans
+    :started(feeding) => {
+      edit history = @tanks.get_or_insert(feeding.tank, History {})
+      history.settle(feeding.meal, :feeding)
+      history.grams_by_day.get_or_insert(feeding.day, 0) += feeding.grams
+      history.last_fed = entry.at
+      @open = OpenFeeding { feeding, at: entry.at }
+    }
+    :running(dispenser) => if edit @open is some(open) { open.dispenser = dispenser }
+    :ended(ending) => {
+      edit history = @tanks.get_or_insert(ending.tank, History {})
+      history.settle(ending.meal, :ended(ending.outcome))
+      history.last_fed = entry.at
+      @open = none
+    }
+    :dropped(dropped) => {
+      @tanks.get_or_insert(dropped.tank, History {}).settle(dropped.meal, :dropped(dropped.reason))
+    }
+    :missed(missed) => @tanks.get_or_insert(missed.tank, History {}).last_meal = missed.last
+  }
+}
+
+fn History.settle(edit self, meal: LocalTime, fate: Fate) {
+  @fates[meal] = fate
+  @last_meal = meal
+}

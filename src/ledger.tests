@@ -1,0 +1,32 @@
+import ./entries { Dropped, Ending }
+import ./examples { at, meal }
+
+fn during_breakfast() -> Ledger {
+  var ledger = Ledger.new()
+  feeding = Feeding { tank: "a", meal: meal("08:00"), grams: 100, day: meal("08:00").date }
+  ledger.apply(Entry { event: :started(feeding), at: at("08:00") })
+  ledger
+}
+
+test "a feeding counts from its first entry, and only for its tank and day" {
+  ledger = during_breakfast()
+  expect ledger.open?.feeding.tank == "a" and ledger.fate("a", meal("08:00")) == :feeding
+  expect ledger.grams_on("a", meal("08:00").date) == 100
+  expect ledger.grams_on("a", meal("08:00", 1).date) == 0
+  expect not ledger.is_settled("b", meal("08:00")) and not ledger.is_settled("a", meal("08:00", 1))
+}
+
+test "a feeding counts as given however it ends, and the gap runs from its end" (outcome: Outcome) {
+  var ledger = during_breakfast()
+  ending = Ending { tank: "a", meal: meal("08:00"), outcome }
+  ledger.apply(Entry { event: :ended(ending), at: at("08:02") })
+  expect ledger.open is none and ledger.last_fed("a") == at("08:02")
+  expect ledger.is_settled("a", meal("08:00")) and ledger.grams_on("a", meal("08:00").date) == 100
+}
+
+test "a dropped meal is settled, and isn't a feeding" {
+  var ledger = Ledger.new()
+  dropped = Dropped { tank: "a", meal: meal("08:00"), reason: :gap }
+  ledger.apply(Entry { event: :dropped(dropped), at: at("11:00") })
+  expect ledger.is_settled("a", meal("08:00")) and ledger.last_fed("a") is none
+}

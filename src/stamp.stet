@@ -1,0 +1,27 @@
+// A time by both of the machine's clocks. Meals go by the wall clock, but someone can set that one,
+// so gaps are measured by the time since boot wherever that's possible.
+import io
+import json { Json }
+import time
+import unix
+
+pub data Stamp is Json { wall: Moment, boot: Text, uptime: time.Milliseconds }
+
+pub fn read_boot_id() -> Text { io.read_text("/proc/sys/kernel/random/boot_id").trim() }
+
+pub fn now(boot: Str) -> Stamp {
+  // Both are in whole milliseconds, so a stamp reads back from the journal unchanged.
+  uptime = Duration.from_ms(Process.read_clock(:since_boot) / 1_000_000)
+  Stamp { wall: Clock.now().round_down(1ms), boot, uptime }
+}
+
+pub fn Stamp.since(self, earlier: Stamp) -> Duration {
+  // Setting the clock can't shorten or lengthen a gap, unless the machine restarted during it.
+  claim if @boot == earlier.boot { result == @uptime - earlier.uptime }
+  claim if @boot != earlier.boot { result == max(@wall - earlier.wall, @uptime) }
+
+  if @boot == earlier.boot { return @uptime - earlier.uptime }
+
+  // Whatever the wall clock says, an earlier boot ended before this one began.
+  max(@wall - earlier.wall, @uptime)
+}
