@@ -1,0 +1,111 @@
+// Decides which meals are served, and which are dropped.
+import zone { LocalTime, Zone }
+import ./calendar { Meal }
+import ./entries { DropReason, Dropped, Event, Feeding, Missed }
+import ./ledger { Ledger }
+import ./schedule { Plan }
+import ./stamp { Stamp }
+
+// What the technician relies on for every feeding. It's worded apart from the rules below.
+pub spec fn is_safe(feeding: Feeding, ledger: Ledger, now: Stamp) -> Bool {
+  ledger.open is none
+    and not ledger.is_settled(feeding.tank, feeding.meal)
+    and any plan in ledger.plans { keeps_to(plan, feeding, ledger, now) }
+}
+
+pub spec fn keeps_to(plan: Plan, feeding: Feeding, ledger: Ledger, now: Stamp) -> Bool {
+  plan.tank == feeding.tank
+    and ledger.grams_on(feeding.tank, feeding.day) + feeding.grams <= plan.ration
+    and if ledger.last_fed(feeding.tank) is some(fed) { now.since(fed) >= plan.gap }
+}
+
+// What's known about a meal that's due and unserved.
+data Situation {
+  gap: Duration,
+  gap_left: Duration,    // until the gap after the last feeding is over, which is 0s if it is
+  until_next: Duration,  // until the tank's next meal is due
+  grams: Int,
+  spare_grams: Int,  // today's ration, less what was given and what's still scheduled today
+}
+
+type Verdict = serve | wait | drop(DropReason)
+
+// The same rule covers a meal that's on time and one that's late. A late meal never takes the place
+// of a later one, either in time or in the ration.
+fn verdict(meal: Situation) -> Verdict {
+  spec fits_ration = meal.grams <= meal.spare_grams
+  spec fits_gaps = meal.gap_left + meal.gap <= meal.until_next
+  claim (result is :serve) == (fits_ration and fits_gaps and meal.gap_left <= 0s)
+  claim (result is :drop(_)) == not (fits_ration and fits_gaps)
+
+  if meal.gap_left + meal.gap > meal.until_next { return :drop(:gap) }
+  if meal.grams > meal.spare_grams { return :drop(:ration) }
+  if meal.gap_left > 0s { :wait } else { :serve }
+}
+
+// Returns the next thing for the leader to record, or none if there's nothing to do now.
+pub fn next_event(ledger: Ledger, zone: Zone, now: Stamp) -> Event? {
+  claim if result is some(:started(feeding)) { is_safe(feeding, ledger, now) }
+
+  if ledger.open is not none { return none }
+
+  // One tank is fed at a time, so the meal that's nearest to being dropped goes first.
+  local = zone.to_local(now.wall)
+  var chosen: Event? = none, least_slack = forever
+  for plan in ledger.plans {
+    invariant if chosen is some(:started(feeding)) { is_safe(feeding, ledger, now) }
+
+    meal = calendar.latest_meal(plan, local)
+    if ledger.is_settled(plan.tank, meal.due) { continue }
+    if missed_before(meal.due, plan, ledger) is some(missed) { return :missed(missed) }
+
+    situation = situation_of(meal, plan, ledger, zone, now, local)
+    slack = situation.until_next - situation.gap
+    match verdict(situation) {
+      :drop(reason) => return :dropped(Dropped { tank: plan.tank, meal: meal.due, reason })
+      :wait => {}
+      :serve => if slack < least_slack {
+        feeding = Feeding { tank: plan.tank, meal: meal.due, grams: meal.grams, day: local.date }
+        (chosen, least_slack) = (:started(feeding), slack)
+      }
+    }
+  }
+
+  chosen
+}
+
+fn situation_of(
+  meal: Meal,
+  plan: Plan,
+  ledger: Ledger,
+  zone: Zone,
+  now: Stamp,
+  local: LocalTime,
+) -> Situation {
+  since_fed = ledger.last_fed(plan.tank).map(fed => now.since(fed)) else forever
+  committed = ledger.grams_on(plan.tank, local.date) + calendar.grams_later_today(plan, local)
+  Situation {
+    gap: plan.gap,
+    gap_left: if since_fed < plan.gap { plan.gap - since_fed } else { 0s },
+    until_next: calendar.moment_of(calendar.next_meal(plan, local).due, zone) - now.wall,
+    grams: meal.grams,
+    spare_grams: plan.ration - committed,
+  }
+}
+
+// The meals since the tank's last entry that `current` has overtaken. Serving one now would leave
+// no gap before `current`.
+fn missed_before(current: LocalTime, plan: Plan, ledger: Ledger) -> Missed? {
+  var missed: Missed? = none
+  var due = calendar.next_meal(plan, try ledger.last_meal(plan.tank)).due
+  while calendar.is_before(due, current) {
+    if not ledger.is_settled(plan.tank, due) {
+      (first, count) = (missed?.first else due, missed?.count else 0)
+      missed = Missed { tank: plan.tank, first, last: due, count: count + 1 }
+    }
+
+    due = calendar.next_meal(plan, due).due
+  }
+
+  missed
+}

@@ -1,0 +1,130 @@
+import time
+import ./entries { Ending, Entry, Schedule }
+import ./examples { at, meal }
+import ./schedule
+
+const three_meals = "a gap=2h ration=300 08:00=100 12:00=100 18:00=100"
+
+// A leader whose feedings take no time.
+type Farm { ledger: Ledger = Ledger.new(), zone: Zone = Zone.new_utc(), given: List<Entry> = [] }
+
+fn Farm.new(text: Str) -> Farm {
+  var farm = Farm {}
+  farm.ledger.apply(Entry {
+    event: :scheduled(Schedule { plans: schedule.parse(text) }),
+    at: at("00:00"),
+  })
+
+  farm
+}
+
+// Does all that there is to do at this time, and says what that was.
+fn Farm.run(edit self, now: Stamp) -> Text {
+  var done = List<Text>()
+  while next_event(@ledger, @zone, now) is some(event) {
+    @ledger.apply(Entry { event, at: now })
+    match event {
+      :started(feeding) => {
+        @given.push(Entry { event, at: now })
+        ending = Ending { tank: feeding.tank, meal: feeding.meal, outcome: :given }
+        @ledger.apply(Entry { event: :ended(ending), at: now })
+        done.push("fed {feeding.tank} {feeding.meal.time.hour}")
+      }
+      :dropped(dropped) => done.push("dropped {dropped.meal.time.hour} for {dropped.reason}")
+      :missed(missed) => done.push("missed {missed.count}")
+      else => panic("unexpected event")
+    }
+  }
+
+  done.join(", ")
+}
+
+test "each meal is served at its time, once" {
+  var farm = Farm(three_meals)
+  expect farm.run(at("08:00")) == "fed a 8"
+  expect farm.run(at("11:59")) == ""
+  expect farm.run(at("12:00")) == "fed a 12"
+}
+
+test "a late meal is served until one gap before the next" {
+  expect Farm(three_meals).run_once(at("10:00")) == "fed a 8"
+  expect Farm(three_meals).run_once(at("10:00:01")) == "dropped 8 for gap"
+}
+
+fn Farm.run_once(take self, now: Stamp) -> Text { @run(now) }
+
+test "a meal after midnight needs room in the new day's ration, beside that day's meals" {
+  expect Farm(three_meals).run_once(at("01:00", 1)) == "dropped 18 for ration"
+
+  var generous = Farm(three_meals.replace("300", "400"))
+  expect generous.run(at("01:00", 1)) == "fed a 18"
+  expect generous.ledger.grams_on("a", meal("01:00", 1).date) == 100
+}
+
+test "a long outage is one entry, and only the latest meal is served" {
+  var farm = Farm(three_meals)
+  expect farm.run(at("08:00")) == "fed a 8"
+  expect farm.run(at("12:30", 10)) == "missed 30, fed a 12"
+}
+
+test "a clock that's set forward doesn't shorten the gap" {
+  var farm = Farm(three_meals)
+  expect farm.run(at("08:00")) == "fed a 8"
+  expect farm.run(Stamp { ..at("08:01"), wall: at("12:00").wall }) == ""
+  expect farm.run(Stamp { ..at("10:00"), wall: at("13:59").wall }) == "fed a 12"
+}
+
+test "a clock that's set back repeats no meal" {
+  var farm = Farm(three_meals)
+  expect farm.run(at("08:00")) == "fed a 8" and farm.run(at("12:00")) == "fed a 12"
+  expect farm.run(Stamp { ..at("15:00"), wall: at("08:00").wall }) == ""
+  expect farm.run(Stamp { ..at("19:00"), wall: at("12:00").wall }) == ""
+}
+
+test "feeding goes on after a clock that was years ahead is corrected" {
+  var farm = Farm(three_meals)
+  expect farm.run(Stamp { ..at("08:00"), wall: at("08:00", 4000).wall }) == "fed a 8"
+  expect farm.run(Stamp { ..at("12:00"), boot: "second", uptime: 3h }) == "fed a 12"
+}
+
+test "the tank with the least time to spare goes first" {
+  farm = Farm("{three_meals}\nb gap=50m ration=9 08:00=1 09:00=1")
+  expect farm.run_once(at("08:00")) == "fed b 8, fed a 8"
+}
+
+test "a meal in the hour that the clocks skip or repeat is served once" {
+  var farm = Farm("a gap=10m ration=9 02:30=1")
+  farm.zone = zone.parse_posix("CET-1CEST,M3.5.0,M10.5.0/3") else panic("bad zone")
+  day = each(27, 244)
+  for step in 0..48 { _ = farm.run(after(at("00:00", day), 5m * step)) }
+  expect farm.given.count(entry => entry.event is :started(f) and f.meal == meal("02:30", day)) == 1
+}
+
+fn after(start: Stamp, passed: Duration) -> Stamp {
+  Stamp { ..start, wall: start.wall + passed, uptime: start.uptime + passed }
+}
+
+type Step = wait_minutes(u8) | outage_hours(u8) | set_clock_hours(i8)
+
+test "whatever the outages and the clock do, the tank isn't overfed" (steps: List<Step>) {
+  var farm = Farm(three_meals.replace("300", "400")), now = at("00:00")
+  for step in steps {
+    match step {
+      :wait_minutes(minutes) => now = after(now, 1m * minutes)
+      :outage_hours(hours) => now = after(now, 1h * hours)
+      :set_clock_hours(hours) => now.wall += 1h * hours
+    }
+
+    _ = farm.run(now)
+  }
+
+  meals = farm.given.filter_map(entry => if entry.event is :started(f) { f.meal } else { none })
+  expect Set.of(meals).size == meals.size
+  for index, entry in farm.given {
+    if index > 0 {
+      expect entry.at.uptime - farm.given[index - 1].at.uptime >= 2h
+    }
+
+    expect farm.given.count(other => time.date(other.at.wall) == time.date(entry.at.wall)) <= 4
+  }
+}
