@@ -1,0 +1,142 @@
+// The journal is a text file with a line for each entry: a checksum, a space and some JSON. Each
+// line is flushed before the next is written, so a crash can only tear the last one.
+import crc
+import io
+import json
+import ./entries { Entry }
+import ./ledger { Ledger }
+import ./rules
+
+pub type Fault = damaged(line_number: Int) | lost_entries
+
+pub Fault is Shown {
+  fn text(self) -> LogLine {
+    match self {
+      :damaged(line_number) => "line {line_number} of the journal is damaged"
+      :lost_entries => "the journal has lost entries that it had before"
+    }
+  }
+}
+
+pub type Journal {
+  pub readonly ledger: Ledger = Ledger.new(),
+  path: Path,
+  end: Size = 0,             // where the last whole entry ends
+  last_line: List<u8> = [],  // that entry, to tell whether it's still there
+  count: Int = 0,
+  highest_count: Int = 0,
+}
+
+const chunk_bytes = 1 << 20
+const lock_wait = 5s
+const entry_start = `{"event":`
+
+pub fn Journal.new(folder: Path) -> Journal { Journal { path: "{folder}/journal" } }
+
+// Reads the entries that have been added since the last call. A torn last line is left alone, since
+// the leader may still be writing it.
+pub fn Journal.follow(edit self) {
+  file = io.open(@path) catch io.Error { reason: :missing, .. } {
+    @forget()
+    return @check_nothing_lost()
+  }
+
+  @read_on(file)
+}
+
+// A new leader calls this first. It reads to the end and cuts off a torn last line, and returns
+// whether there was one. Nothing was done on the strength of that line, as its flush never ended.
+pub fn Journal.recover(edit self) -> Bool {
+  var log = io.open_appender(@path, wait: lock_wait)
+  @read_on(log.file)
+  is_torn = log.size > @end
+  log.cut_to(@end)
+  log.sync()
+  is_torn
+}
+
+// The entry is on the disk when this returns.
+pub fn Journal.record(edit self, entry: Entry) {
+  proved require if entry.event is :started(feeding) { rules.is_safe(feeding, @ledger, entry.at) }
+  claim if succeeds { io.Appender.sync returned _ }
+  claim before io.Appender.sync(_) { io.Appender.add returned _ }
+
+  // The entry was decided from this ledger, so it only belongs after the entries that made it.
+  var log = io.open_appender(@path, wait: lock_wait)
+  if log.size != @end or not @has_last_line(log.file) { fail log.file.error(:changed) }
+
+  line = encode(entry)
+  log.add(line)
+  log.sync()
+  @accept(entry, line)
+}
+
+fn Journal.read_on(edit self, file: io.File) {
+  // The leader removes an entry whose flush failed, and a follower may have read it by then.
+  if not @has_last_line(file) { @forget() }
+
+  size = file.size()
+  var unread = List<u8>()
+  while @end + unread.size < size {
+    at = @end + unread.size
+    unread.append(file.read_exact(at, min(size - at, chunk_bytes)) else break)
+    var used = 0
+    while unread[used..].find('\n') is some(length) {
+      line = unread[used..=used + length]
+      entry = decode(line) else {
+        if @end + line.size < size { fail Fault.damaged(@count + 1) }
+        break
+      }
+
+      @accept(entry, line)
+      used += line.size
+    }
+
+    unread.remove_range(0, used)
+  }
+
+  if has_two_entries(unread) { fail Fault.damaged(@count + 1) }
+  @check_nothing_lost()
+}
+
+// Damage to a newline joins two lines, which mustn't pass for one torn line.
+fn has_two_entries(tail: [u8]) -> Bool {
+  (_, rest) = tail.cut_bytes(entry_start)
+  rest?.contains(entry_start) else false
+}
+
+fn Journal.has_last_line(self, file: io.File) -> Bool {
+  file.read_exact(@end - @last_line.size, @last_line.size) == @last_line
+}
+
+fn Journal.accept(edit self, entry: Entry, line: [u8]) {
+  @ledger.apply(entry)
+  @end += line.size
+  @last_line = copy line
+  @count += 1
+  @highest_count = max(@highest_count, @count)
+}
+
+fn Journal.forget(edit self) {
+  self = Journal { path: @path, highest_count: @highest_count }
+}
+
+// A failed flush takes back one entry. If more are gone, someone has emptied the journal or
+// restored an old copy, and it no longer says who has been fed.
+fn Journal.check_nothing_lost(self) {
+  if @count < @highest_count - 1 { fail Fault.lost_entries }
+}
+
+fn encode(entry: Entry) -> List<u8> {
+  body = json.encode(entry)
+  concat([checksum(body), " ", body, "\n"])
+}
+
+fn decode(line: [u8]) -> Entry? {
+  (sum, rest) = (try line.strip_suffix("\n")).cut(' ')
+  body = try rest
+  if sum != checksum(body).bytes { return none }
+  json.try_decode<Entry>(try body.utf8())
+}
+
+fn checksum(body: [u8]) -> Text { crc.crc32(0, body).hex(8) }

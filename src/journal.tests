@@ -1,0 +1,90 @@
+import system { FakeDisk }
+import ./entries { Dropped }
+import ./examples { at, meal }
+
+with Fs, Disk, FileInfo, FileControl = FakeDisk.new()
+
+fn entry_for(tank: Str) -> Entry {
+  Entry { event: :dropped(Dropped { tank, meal: meal("08:00"), reason: :gap }), at: at("11:00") }
+}
+
+fn leader_with(tanks: [Str]) -> Journal {
+  io.make_folders("farm")
+  var leader = Journal("farm")
+  _ = leader.recover()
+  for tank in tanks { leader.record(entry_for(tank)) }
+  leader
+}
+
+fn Journal.tanks(self) -> Text {
+  ["a", "b", "c"].filter(tank => @ledger.is_settled(tank, meal("08:00"))).join("")
+}
+
+test "an entry reads back, from one line" (entry: Entry) {
+  line = encode(entry)
+  expect decode(line) == entry and line.find('\n') == line.size - 1
+}
+
+test "a standby follows what the leader records" {
+  var standby = Journal("farm")
+  standby.follow()
+  var leader = leader_with(["a"])
+  standby.follow()
+  expect standby.tanks() == "a"
+  leader.record(entry_for("b"))
+  standby.follow()
+  expect standby.tanks() == "ab"
+}
+
+test "a last line that's torn at any byte, or has a hole, is cut off by the next leader" {
+  _ = leader_with(["a"])
+  var line = encode(entry_for("b"))
+  position = each(1..line.size)
+  if each(true, false) { line.truncate(position) } else { line[position] = 0 }
+  Fs.files["farm/journal"] += line
+
+  var standby = Journal("farm")
+  standby.follow()
+  expect standby.recover()
+  standby.record(entry_for("c"))
+  expect standby.tanks() == "ac"
+  expect Fs.files["farm/journal"] == encode(entry_for("a")) + encode(entry_for("c"))
+}
+
+test "damage before the last line is reported, and nothing is cut" {
+  _ = leader_with(["a", "b", "c"])
+  size = encode(entry_for("a")).size
+  position = size + each(0..size)
+  Fs.files["farm/journal"][position] ^= 1
+  var next = Journal("farm")
+  expect next.recover() fails Fault.damaged(2)
+  expect Fs.files["farm/journal"].size == 3 * size
+}
+
+test "a standby forgets an entry that the leader took back" {
+  _ = leader_with(["a", "b"])
+  var standby = Journal("farm")
+  standby.follow()
+  Fs.files["farm/journal"] = encode(entry_for("a")) + encode(entry_for("c"))
+  standby.follow()
+  expect standby.tanks() == "ac"
+}
+
+test "a journal that's emptied or removed isn't used" {
+  var leader = leader_with(["a", "b"])
+  if each(true, false) { io.remove("farm/journal") } else { io.save("farm/journal", "") }
+  expect leader.follow() fails Fault.lost_entries
+  expect leader.recover() fails Fault.lost_entries
+}
+
+test "a writer that's behind the journal can't add to it" {
+  var stale = leader_with(["a"])
+  _ = leader_with(["b"])
+  expect stale.record(entry_for("c")) fails io.Error { reason: :changed, .. }
+}
+
+test "what was recorded outlasts a power cut" {
+  _ = leader_with(["a", "b"])
+  Disk.restart(each(0..10))
+  expect leader_with([]).tanks() == "ab"
+}
