@@ -13,3 +13,15 @@ pub fn at(clock: Str, days_later: Int = 0) -> Stamp {
   wall = local.date.at(local.time)
   Stamp { wall, boot: "first", uptime: wall - meal("00:00").date.start_of_day() }
 }
+
+// What /proc/PID/stat has for a process that started at that uptime.
+pub fn stat_line(
+  pid: Int,
+  session: Int,
+  started: Duration,
+  state: Str = "S",
+  threads: Int = 1,
+) -> Text {
+  "{pid} (feed) {state} 1 {session} {session} 0 -1 4194304 63 0 1 0 0 0 0 0 20 0 {threads} 0 "
+    + "{started / 10ms} 2605056 327\n"
+}

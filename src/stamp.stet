@@ -9,10 +9,13 @@ pub data Stamp is Json { wall: Moment, boot: Text, uptime: time.Milliseconds }
 
 pub fn read_boot_id() -> Text { io.read_text("/proc/sys/kernel/random/boot_id").trim() }
 
+// The time since boot, which is the same in every process.
+pub fn uptime() -> Duration {
+  Duration.from_ms(Process.read_clock(:since_boot) / 1_000_000)
+}
+
 pub fn now(boot: Str) -> Stamp {
-  // Both are in whole milliseconds, so a stamp reads back from the journal unchanged.
-  uptime = Duration.from_ms(Process.read_clock(:since_boot) / 1_000_000)
-  Stamp { wall: Clock.now().round_down(1ms), boot, uptime }
+  Stamp { wall: Clock.now().round_down(1ms), boot, uptime: uptime() }
 }
 
 pub fn Stamp.since(self, earlier: Stamp) -> Duration {

@@ -1,0 +1,151 @@
+// Starts the dispensing command, and watches it or one that an earlier leader left running.
+//
+// A dispenser outlives its leader on purpose, since SIGKILL could leave a motor turning. It doesn't
+// inherit the lock, so it can't keep that from the next leader. A dispenser is every process that
+// has the farm's mark in its environment, or is in the session that the journal names.
+import exec
+import file_details
+import io
+import unix
+import ./entries { Dispenser, Feeding, Outcome }
+import ./ledger { OpenFeeding }
+import ./proc { Running }
+import ./stamp
+
+// From SIGTERM to SIGKILL, and from then until it counts as unkillable.
+const grace = 3s
+
+// A process's environment reads as empty during an exec, so one empty look isn't enough.
+const quiet_time = 50ms
+
+// A leader that died before it recorded a pid may have left a child that hasn't reached its exec.
+const long_quiet_time = 1s
+
+// A session's number can be reused once it's empty, though not this soon after it was given out.
+const session_trust_time = 1m
+
+const mark_name = "FEEDER_FARM"
+
+// This is the same for both controllers, however each spells the folder's path.
+pub fn mark_of(folder: Path) -> Text {
+  details = file_details.metadata(folder, true) else fail io.error(folder, :missing)
+  "{details.device}:{details.inode}"
+}
+
+pub type Progress = running | unkillable | gone
+
+pub type Watch {
+  mark: Text,
+  time_limit: Duration,
+  quiet_needed: Duration = quiet_time,
+  child: exec.Child? = none,
+  pub readonly recorded: Dispenser? = none,
+  pub readonly found: List<Running> = [],
+  // These are uptimes.
+  began: Duration? = none,
+  terminated_at: Duration? = none,
+  quiet_since: Duration? = none,
+}
+
+// Returns none if the command couldn't be started.
+pub fn start(
+  program: Setting,
+  feeding: Feeding,
+  folder: Path,
+  mark: Str,
+  time_limit: Duration,
+) -> Watch? {
+  options = exec.Start {
+    // The leader's terminal or pipe may close before the dispenser is done.
+    output: :file("{folder}/dispenser.log", :append),
+    error: :same_as_output,
+    group: :new_session,
+    env: [exec.Variable { name: mark_name, value: mark }],
+  }
+
+  command = exec.any_program(program, [feeding.tank, "{feeding.grams}"])
+  :started(child) = exec.start_detached(command, options) else return none
+  recorded = Dispenser { pid: Exec.pid(child), started: stamp.uptime() }
+  Watch { mark, time_limit, child: child.into_owner(), recorded, began: recorded.started }
+}
+
+// Watches for whatever an earlier leader left. `open` is the journal's unfinished feeding, if that
+// began since the machine booted.
+pub fn adopt(open: OpenFeeding?, mark: Str, time_limit: Duration) -> Watch {
+  recorded = open?.dispenser
+  quiet_needed = if open is not none and recorded is none { long_quiet_time } else { quiet_time }
+  Watch { mark, time_limit, quiet_needed, recorded, began: recorded?.started }
+}
+
+// Call this often until it returns :gone. It stops a dispenser that has run past its time limit.
+pub fn Watch.check(edit self) -> Progress {
+  now = stamp.uptime()
+  if not @is_overdue(now) and @found.first() is some(first) and first.is_alive() { return :running }
+
+  @scan()
+  if @found.is_empty() and not (@child is some(child) and not Exec.has_ended(child)) {
+    since = @quiet_since else now
+    @quiet_since = since
+    return if now - since >= @quiet_needed { :gone } else { :running }
+  }
+
+  @quiet_since = none
+  if not @is_overdue(now) { return :running }
+
+  terminated_at = @terminated_at else {
+    @terminated_at = now
+    @signal_all(:term)
+    return :running
+  }
+
+  if now - terminated_at >= grace { @signal_all(:kill) }
+  if now - terminated_at >= grace * 2 { :unkillable } else { :running }
+}
+
+// How the feeding went, once `check` has returned :gone.
+pub fn Watch.outcome(self) -> Outcome {
+  if @terminated_at is not none { return :overran }
+  child = @child else return :leader_lost
+  match exec.wait_for_end(child) {
+    :exited(0) => :given
+    :exited(code) => :exited(code)
+    :killed(signal) => :killed(signal)
+    :gone | :timed_out => panic("the child has ended, and nothing else waits for it")
+  }
+}
+
+fn Watch.is_overdue(self, now: Duration) -> Bool {
+  @began is some(began) and now - began >= @time_limit
+}
+
+fn Watch.scan(edit self) {
+  processes = proc.all()
+  session = @recorded_session(processes)
+  own_pid = Process.pid()
+  @found = processes.filter(process => {
+    process.pid != own_pid
+      and (process.session == session or process.has_variable("{mark_name}={@mark}"))
+  })
+
+  if @began is none { @began = @found.map(process => process.started()).min() }
+}
+
+// The recorded pid is also the number of the dispenser's session, which is how to find a process
+// that has cleared its environment or hides it. Returns none if the number may be a stranger's now.
+fn Watch.recorded_session(self, processes: [Running]) -> Int? {
+  recorded = try @recorded
+  is_ours = @found.any(process => process.session == recorded.pid) or processes.any(process => {
+    process.session == recorded.pid and process.started() <= recorded.started + session_trust_time
+  })
+
+  if is_ours { recorded.pid } else { none }
+}
+
+fn Watch.signal_all(self, kind: unix.SignalKind) {
+  // Our own child can be signaled even where /proc hides it.
+  if @child is some(child) and not @found.any(process => process.pid == Exec.pid(child)) {
+    _ = Exec.signal(child, kind, false)
+  }
+
+  for process in @found { process.signal(kind) }
+}

@@ -1,0 +1,81 @@
+// These tests fill a fake /proc by hand.
+import exec { FakeChildren, FakeExec, FakeStreams, Script, Scripts }
+import system { Disks, FakeDisk }
+import tasks
+import unix { Children, FakeProcess }
+import ./examples { at, meal, stat_line }
+
+with Fs, Disk, Disks, FileInfo, FileControl = FakeDisk.new(),
+  Exec, Scripts = FakeExec.new(),
+  Net = FakeStreams.new(),
+  Children = FakeChildren.new(),
+  Process, ProcessControl = FakeProcess.new()
+
+fn breakfast() -> Feeding {
+  Feeding { tank: "a", meal: meal("08:00"), grams: 100, day: meal("08:00").date }
+}
+
+fn add_process(pid: Int, session: Int, environment: Str) {
+  io.make_folders("/proc/{pid}")
+  io.save("/proc/{pid}/stat", stat_line(pid, session, stamp.uptime()))
+  io.save("/proc/{pid}/environ", environment.replace(" ", "\0"))
+  Process.live_pids.push(pid)
+}
+
+fn recorded_as(pid: Int) -> OpenFeeding {
+  dispenser = Dispenser { pid, started: stamp.uptime() }
+  OpenFeeding { feeding: breakfast(), at: at("08:00"), dispenser }
+}
+
+fn Watch.check_after(edit self, time: Duration) -> Progress {
+  _ = tasks.sleep(time)
+  @check()
+}
+
+fn signals_sent() -> Text {
+  Process.sent_signals.map(sent => "{sent.what} {sent.pid}").join(", ")
+}
+
+test "a dispenser is found by its mark or its session, and is left to finish" {
+  add_process(70, 70, "")
+  add_process(71, 71, "HOME=/ FEEDER_FARM=1:2")
+  add_process(72, 72, "FEEDER_FARM=1:23")
+  var watch = adopt(recorded_as(70), "1:2", 1m)
+  expect watch.check() == :running and watch.found.map(process => process.pid) == [70, 71]
+
+  for pid in [70, 71] { io.remove_tree("/proc/{pid}") }
+  expect watch.check_after(1s) == :running and watch.check_after(1s) == :gone
+  expect watch.outcome() == :leader_lost and signals_sent() == ""
+}
+
+test "a stranger that has reused the pid is left alone" {
+  open = recorded_as(70)
+  _ = tasks.sleep(1h)
+  add_process(70, 70, "")
+  var watch = adopt(open, "1:2", 1m)
+  expect watch.check() == :running and watch.check_after(1s) == :gone and signals_sent() == ""
+}
+
+test "past its time limit a dispenser is asked to stop, then killed, then reported" {
+  add_process(70, 70, "FEEDER_FARM=1:2")
+  _ = tasks.sleep(50s)
+  var watch = adopt(none, "1:2", 1m)
+  expect watch.check() == :running and signals_sent() == ""
+  expect watch.check_after(10s) == :running and signals_sent() == "term 70"
+  expect watch.check_after(3s) == :running and signals_sent() == "term 70, kill 70"
+  expect watch.check_after(3s) == :unkillable
+}
+
+test "a child's outcome is how it ended" {
+  for folder in ["/proc", "farm"] { io.make_folders(system.any_path(folder)) }
+  (script, expected) = each(
+    (Script {}, Outcome.given),
+    (Script { code: 3 }, Outcome.exited(3)),
+    (Script { steps: [:sleep(1h)], ignores_signals: true }, Outcome.overran),
+  )
+
+  Exec.register("dispense", script)
+  var watch = start("dispense", breakfast(), "farm", "1:2", 1m) else panic("it didn't start")
+  while watch.check_after(1s) is not :gone {}
+  expect watch.outcome() == expected and Exec.calls == [["dispense", "a", "100"]]
+}
