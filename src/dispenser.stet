@@ -6,6 +6,7 @@
 import exec
 import file_details
 import io
+import system
 import unix
 import ./entries { Dispenser, Feeding, Outcome }
 import ./ledger { OpenFeeding }
@@ -45,6 +46,16 @@ pub type Watch {
   began: Duration? = none,
   terminated_at: Duration? = none,
   quiet_since: Duration? = none,
+}
+
+pub data CannotRun { reason: system.FsError }
+
+pub CannotRun is Shown {
+  fn text(self) -> LogLine { "the dispensing command can't be run: {@reason}" }
+}
+
+pub fn check_exists(program: Setting) {
+  exec.check_exists(exec.any_program(program)) catch reason { fail CannotRun { reason } }
 }
 
 // Returns none if the command couldn't be started.

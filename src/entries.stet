@@ -55,3 +55,28 @@ pub table DropReason | message: Str {
 // Meals that were still unserved when the tank's next one fell due. One entry covers an outage of
 // any length.
 pub data Missed { tank: Text, first: LocalTime, last: LocalTime, count: Int }
+
+// A meal as the log and the status view name it.
+pub fn meal_name(tank: Str, meal: LocalTime) -> Text {
+  "{tank} {meal.date} {"{meal.time}".trim_suffix(":00")}"
+}
+
+pub fn Event.description(self) -> Text {
+  match self {
+    :scheduled(schedule) =>
+      "using a new schedule of {schedule.plans.size.with_noun("tank", "tanks")}"
+    :started(feeding) => "{meal_name(feeding.tank, feeding.meal)}: feeding {feeding.grams} g"
+    :running(dispenser) => "the dispenser is pid {dispenser.pid}"
+    :ended(ending) => "{meal_name(ending.tank, ending.meal)}: {ending.outcome.description()}"
+    :dropped(dropped) =>
+      "{meal_name(dropped.tank, dropped.meal)}: dropped, as {dropped.reason.message}"
+    :missed(missed) => {
+      "{meal_name(missed.tank, missed.first)}: dropped {missed.count.with_noun("meal", "meals")} "
+        + "from this one on, as a later meal is now due"
+    }
+  }
+}
+
+pub fn Outcome.description(self) -> Text {
+  if @doubt() is some(doubt) { "FLAGGED and counted as given, as {doubt}" } else { "given" }
+}

@@ -1,7 +1,7 @@
 // Decides which meals are served, and which are dropped.
 import zone { LocalTime, Zone }
 import ./calendar { Meal }
-import ./entries { DropReason, Dropped, Event, Feeding, Missed }
+import ./entries { DropReason, Dropped, Event, Feeding, Missed, Schedule }
 import ./ledger { Ledger }
 import ./schedule { Plan }
 import ./stamp { Stamp }
@@ -46,6 +46,7 @@ fn verdict(meal: Situation) -> Verdict {
 // Returns the next thing for the leader to record, or none if there's nothing to do now.
 pub fn next_event(ledger: Ledger, zone: Zone, now: Stamp) -> Event? {
   claim if result is some(:started(feeding)) { is_safe(feeding, ledger, now) }
+  claim if result is some(:started(feeding)) { feeding.day == zone.to_local(now.wall).date }
 
   if ledger.open is not none { return none }
 
@@ -53,7 +54,9 @@ pub fn next_event(ledger: Ledger, zone: Zone, now: Stamp) -> Event? {
   local = zone.to_local(now.wall)
   var chosen: Event? = none, least_slack = forever
   for plan in ledger.plans {
-    invariant if chosen is some(:started(feeding)) { is_safe(feeding, ledger, now) }
+    invariant if chosen is some(:started(feeding)) {
+      is_safe(feeding, ledger, now) and feeding.day == local.date
+    }
 
     meal = calendar.latest_meal(plan, local)
     if ledger.is_settled(plan.tank, meal.due) { continue }
@@ -108,4 +111,25 @@ fn missed_before(current: LocalTime, plan: Plan, ledger: Ledger) -> Missed? {
   }
 
   missed
+}
+
+// What a leader records if its schedule isn't the journal's. A meal whose time has already passed
+// isn't owed unless the old schedule owed it too, since the tank may have been fed some other way.
+pub fn adoption(plans: [Plan], ledger: Ledger, local: LocalTime) -> List<Event> {
+  claim every event in result { event is not :started(_) }
+
+  var events = List<Event>()
+  if plans == ledger.plans { return events }
+
+  old_meals = Map.of(ledger.plans, plan => (plan.tank, calendar.latest_meal(plan, local).due))
+  for plan in plans {
+    meal = calendar.latest_meal(plan, local).due
+    if old_meals.get(plan.tank) != meal and not ledger.is_settled(plan.tank, meal) {
+      events.push(:dropped(Dropped { tank: plan.tank, meal, reason: :not_scheduled }))
+    }
+  }
+
+  // This comes last, so that a crash can't leave the new schedule without those entries.
+  events.push(:scheduled(Schedule { plans: copy plans }))
+  events
 }

@@ -128,3 +128,18 @@ test "whatever the outages and the clock do, the tank isn't overfed" (steps: Lis
     expect farm.given.count(other => time.date(other.at.wall) == time.date(entry.at.wall)) <= 4
   }
 }
+
+test "a new schedule owes a meal that has passed only if the old one did" {
+  var farm = Farm("{three_meals}\nb gap=1h ration=9 08:00=1")
+  changed = schedule.parse("""
+    a gap=1h ration=300 08:00=50 12:00=100
+    b gap=1h ration=9 08:15=1
+    c gap=1h ration=9 08:00=1
+    """)
+  for event in adoption(changed, farm.ledger, meal("08:30")) {
+    farm.ledger.apply(Entry { event, at: at("08:30") })
+  }
+
+  expect farm.run(at("08:30")) == "fed a 8"
+  expect adoption(changed, farm.ledger, meal("08:30")).is_empty()
+}

@@ -29,7 +29,7 @@ pub table Problem | message: LogLine {
 pub data Invalid { line_number: Int, problem: Problem }
 
 pub Invalid is Shown {
-  fn text(self) -> LogLine { "line {@line_number}: {@problem.message}" }
+  fn text(self) -> LogLine { "line {@line_number} of the schedule: {@problem.message}" }
 }
 
 pub fn parse(text: Str) -> List<Plan> {

@@ -1,0 +1,137 @@
+// One controller. It stands by until it gets the lock, and then leads.
+import cli
+import io
+import system
+import tasks
+import zone { Zone }
+import ./dispenser { Watch }
+import ./entries { Ending, Entry, Event, Feeding }
+import ./journal { Journal }
+import ./rules
+import ./schedule { Plan }
+import ./stamp
+
+pub data Options {
+  folder: Path,
+  plans: List<Plan>,
+  zone: Zone,
+  dispense: cli.Setting,
+  time_limit: Duration,
+}
+
+// How often a standby tries the lock, and a leader looks at its dispenser.
+const quick_poll = 50ms
+
+// How often an idle leader looks for a meal that's due.
+const idle_poll = 250ms
+
+type Controller { options: Options, boot: Text, mark: Text, journal: Journal }
+
+pub fn run(options: Options) {
+  io.make_folders(options.folder)
+  var controller = Controller {
+    options,
+    boot: stamp.read_boot_id(),
+    mark: dispenser.mark_of(options.folder),
+    journal: Journal(options.folder),
+  }
+
+  lock = controller.stand_by()
+  controller.lead(lock)
+}
+
+fn Controller.stand_by(edit self) -> io.Lock {
+  Log.line("standing by")
+  loop {
+    @journal.follow()
+    if @try_lock() is some(lock) { return lock }
+    @pause(quick_poll)
+  }
+}
+
+// The lock is on the folder itself, so there's no lock file that someone could delete to get two
+// leaders. The system releases it however the leader dies.
+fn Controller.try_lock(self) -> io.Lock? {
+  io.lock("{@options.folder}/", 0s) catch io.Error { reason: :busy, .. } { none }
+}
+
+fn Controller.lead(edit self, lock: io.Lock) {
+  Log.line("leading")
+  @take_over()
+  loop {
+    now = stamp.now(@boot)
+    match rules.next_event(@journal.ledger, @options.zone, now) {
+      some(:started(feeding)) => @feed(feeding, now, lock)
+      some(event) => @record(Entry { event, at: now })
+      none => @pause(idle_poll)
+    }
+  }
+}
+
+fn Controller.take_over(edit self) {
+  // A leftover dispenser is dealt with first, so that it's stopped even if the journal is unusable.
+  // `recover` reports such a journal below.
+  @journal.follow() catch _ {}
+  open = if @journal.ledger.open?.at.boot == @boot { copy @journal.ledger.open } else { none }
+  var leftover = dispenser.adopt(open, @mark, @options.time_limit)
+  if leftover.check() is :running and leftover.found.first() is some(process) {
+    Log.line("an earlier leader's dispenser is still running, as pid {process.pid}")
+  }
+
+  @see_out(edit leftover)
+  if @journal.recover() {
+    Log.line("removed a half-written entry from the end of the journal")
+  }
+
+  if @journal.ledger.open is some(unfinished) {
+    @record_ending(unfinished.feeding, leftover.outcome())
+  }
+
+  now = stamp.now(@boot)
+  for event in rules.adoption(@options.plans, @journal.ledger, @options.zone.to_local(now.wall)) {
+    @record(Entry { event, at: now })
+  }
+}
+
+fn Controller.feed(edit self, feeding: Feeding, now: stamp.Stamp, _lock: io.Lock) {
+  proved require rules.is_safe(feeding, @journal.ledger, now)
+
+  // A command that's missing mustn't use up the meal.
+  program = @options.dispense.setting()
+  dispenser.check_exists(program)
+
+  @record(Entry { event: :started(feeding), at: now })
+  var watch = dispenser.start(program, feeding, @options.folder, @mark, @options.time_limit)
+    else return @record_ending(feeding, :not_started)
+
+  if watch.recorded is some(process) {
+    // The dispenser has to be watched to its end even if this can't be recorded.
+    @record(Entry { event: :running(process), at: stamp.now(@boot) }) catch e {
+      Log.line("couldn't record the dispenser's pid: {e}")
+    }
+  }
+
+  @see_out(edit watch)
+  @record_ending(feeding, watch.outcome())
+}
+
+// Waits until nothing of the dispenser is running.
+fn Controller.see_out(edit self, edit watch: Watch) {
+  while watch.check() is not :gone { @pause(quick_poll) }
+}
+
+fn Controller.record_ending(edit self, feeding: Feeding, outcome: entries.Outcome) {
+  ending = Ending { tank: feeding.tank, meal: feeding.meal, outcome }
+  @record(Entry { event: :ended(ending), at: stamp.now(@boot) })
+}
+
+fn Controller.record(edit self, entry: Entry) {
+  proved require if entry.event is :started(feeding) {
+    rules.is_safe(feeding, @journal.ledger, entry.at)
+  }
+
+  @journal.record(entry)
+  Log.line("{system.unquoted_line(entry.event.description())}")
+}
+
+fn Controller.pause(edit self, time: Duration) { _ = tasks.sleep(time) }

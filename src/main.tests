@@ -1,0 +1,103 @@
+// These tests run the real main on a simulated machine, whose clock starts just after 09:00. Its
+// /proc has no processes, so leftover dispensers are tested elsewhere.
+import exec { Script }
+import server/scenarios {
+  HostProcess, becomes_true, power_loss, read_file, run_command, start_command, wait, write_file,
+}
+
+with scenarios
+
+const two_tanks = """
+  a gap=5s ration=200 09:00:05=100 09:00:30=100
+  b gap=5s ration=50 09:00:05=50
+  """
+
+const run_line = "run --folder farm --schedule tanks --dispense dispense --time-limit 5s"
+
+fn with_farm(scene: fn()) {
+  files: [(Str, [u8])] = [("tanks", two_tanks), ("/proc/sys/kernel/random/boot_id", "first\n")]
+  scenarios.run(main, autostart: false, files: files, () => {
+    Exec.register("dispense", Script { steps: [:sleep(2s)] })
+    scene()
+  })
+}
+
+fn start_controller() -> HostProcess {
+  process = start_command(run_line)
+  wait(500ms)
+  process
+}
+
+fn dispensed() -> Text {
+  Exec.calls.filter(call => call[0] == "dispense").map(call => call[1..].join(" ")).join(", ")
+}
+
+fn has_said(process: HostProcess, words: Str) -> Bool { process.stderr().contains(words) }
+
+test "of two controllers that start together, one gives every meal" {
+  with_farm(() => {
+    both = [start_command(run_line), start_command(run_line)]
+    wait(40s)
+    expect dispensed() == "a 100, b 50, a 100"
+    expect both.count(process => has_said(process, "leading")) == 1
+  })
+}
+
+test "the standby takes over at once, and flags the feeding that was under way" {
+  with_farm(() => {
+    (leader, standby) = (start_controller(), start_controller())
+    expect becomes_true(10s, () => dispensed() == "a 100")
+    leader.signal(:kill)
+    wait(100ms)
+    expect has_said(standby, "leading")
+    wait(35s)
+    expect dispensed() == "a 100, b 50, a 100"
+    expect has_said(standby, "a 2027-03-01 09:00:05: FLAGGED and counted as given")
+  })
+}
+
+test "after an outage, one missed meal is served late and one is dropped" {
+  with_farm(() => {
+    start_controller().signal(:kill)
+    wait(26s)
+    next = start_controller()
+    wait(10s)
+    expect dispensed() == "b 50, a 100"
+    expect has_said(
+      next,
+      "a 2027-03-01 09:00:05: dropped, as serving it would break the minimum gap",
+    )
+  })
+}
+
+test "a power cut at any time repeats no meal" {
+  with_farm(() => {
+    _ = start_controller()
+    wait(4s + 250ms * each(0..22))
+    power_loss()
+    _ = start_controller()
+    wait(10s)
+    expect dispensed() == "a 100, b 50"
+  })
+}
+
+test "a dispenser that fails or sticks is flagged, and isn't tried again" {
+  with_farm(() => {
+    Exec.register("dispense", Script { steps: [:sleep(1h)], ignores_signals: true }, ["a"])
+    Exec.register("dispense", Script { code: 3 }, ["b"])
+    leader = start_controller()
+    wait(20s)
+    expect dispensed() == "a 100, b 50"
+    expect has_said(leader, "ran past its time limit") and has_said(leader, "exited with code 3")
+  })
+}
+
+test "a mistake in the schedule stops a controller from starting" {
+  with_farm(() => {
+    write_file("tanks", "a gap=1h ration=5 08:00=6")
+    result = run_command(run_line)
+    expect result.exit_code == 2
+    expect result.stderr
+      == "feeder: line 1 of the schedule: the meals add up to more than the ration\n"
+  })
+}
