@@ -1,8 +1,8 @@
 // One controller. It stands by until it gets the lock, and then leads.
 import cli
 import io
+import sockets
 import system
-import tasks
 import zone { Zone }
 import ./dispenser { Watch }
 import ./entries { Ending, Entry, Event, Feeding }
@@ -25,27 +25,57 @@ const quick_poll = 50ms
 // How often an idle leader looks for a meal that's due.
 const idle_poll = 250ms
 
-type Controller { options: Options, boot: Text, mark: Text, journal: Journal }
+// How long a leader that has handed over leaves the lock for a standby to take.
+const handover_time = 2s
 
-pub fn run(options: Options) {
-  io.make_folders(options.folder)
-  var controller = Controller {
-    options,
-    boot: stamp.read_boot_id(),
-    mark: dispenser.mark_of(options.folder),
-    journal: Journal(options.folder),
-  }
+type Request = hand_over | stop
 
-  lock = controller.stand_by()
-  controller.lead(lock)
+type Controller {
+  options: Options,
+  boot: Text,
+  mark: Text,
+  journal: Journal,
+  signals: read sockets.SignalQueue,
+  request: Request? = none,
 }
 
-fn Controller.stand_by(edit self) -> io.Lock {
+// Runs until SIGTERM, SIGINT or SIGHUP. SIGUSR1 asks a leader to hand over.
+pub fn run(options: Options) {
+  io.make_folders(options.folder)
+  sockets.receive_signals([:usr1, :term, :int, :hup], signals => {
+    var controller = Controller {
+      options,
+      boot: stamp.read_boot_id(),
+      mark: dispenser.mark_of(options.folder),
+      journal: Journal(options.folder),
+      signals,
+    }
+
+    var hold_back = 0s
+    loop {
+      controller.lead(controller.stand_by(hold_back) else break)
+      hold_back = handover_time
+    }
+  })
+
+  Log.line("stopped")
+}
+
+// Follows the journal until it gets the lock, which it doesn't try for at first if it's to hold
+// back. Returns none if it's asked to stop.
+fn Controller.stand_by(edit self, hold_back: Duration) -> io.Lock? {
+  if @request is :stop { return none }
   Log.line("standing by")
+  began = Clock.monotonic()
   loop {
     @journal.follow()
-    if @try_lock() is some(lock) { return lock }
-    @pause(quick_poll)
+    lock = if Clock.monotonic() - began >= hold_back { @try_lock() } else { none }
+
+    // A handover that was sent to both controllers is only for the one that was leading then.
+    @pause(if lock is none { quick_poll } else { 0s })
+    if @request is :stop { return none }
+    @request = none
+    if lock is not none { return lock }
   }
 }
 
@@ -55,10 +85,11 @@ fn Controller.try_lock(self) -> io.Lock? {
   io.lock("{@options.folder}/", 0s) catch io.Error { reason: :busy, .. } { none }
 }
 
+// Feeds the tanks until there's a request. The caller then drops the lock.
 fn Controller.lead(edit self, lock: io.Lock) {
   Log.line("leading")
   @take_over()
-  loop {
+  while @request is none {
     now = stamp.now(@boot)
     match rules.next_event(@journal.ledger, @options.zone, now) {
       some(:started(feeding)) => @feed(feeding, now, lock)
@@ -78,7 +109,7 @@ fn Controller.take_over(edit self) {
     Log.line("an earlier leader's dispenser is still running, as pid {process.pid}")
   }
 
-  @see_out(edit leftover)
+  if not @see_out(edit leftover) { return }
   if @journal.recover() {
     Log.line("removed a half-written entry from the end of the journal")
   }
@@ -111,13 +142,22 @@ fn Controller.feed(edit self, feeding: Feeding, now: stamp.Stamp, _lock: io.Lock
     }
   }
 
-  @see_out(edit watch)
-  @record_ending(feeding, watch.outcome())
+  if @see_out(edit watch) { @record_ending(feeding, watch.outcome()) }
 }
 
-// Waits until nothing of the dispenser is running.
-fn Controller.see_out(edit self, edit watch: Watch) {
-  while watch.check() is not :gone { @pause(quick_poll) }
+// Waits until nothing of the dispenser is running. Returns false if it gave that up for a request,
+// and left the feeding for the next leader to end.
+fn Controller.see_out(edit self, edit watch: Watch) -> Bool {
+  loop {
+    match watch.check() {
+      :gone => return true
+      // Only this process can learn how its own child ends, so that's worth waiting for.
+      :running => if @request is not none and not watch.is_own_child() { return false }
+      :unkillable => if @request is not none { return false }
+    }
+
+    @pause(quick_poll)
+  }
 }
 
 fn Controller.record_ending(edit self, feeding: Feeding, outcome: entries.Outcome) {
@@ -134,4 +174,14 @@ fn Controller.record(edit self, entry: Entry) {
   Log.line("{system.unquoted_line(entry.event.description())}")
 }
 
-fn Controller.pause(edit self, time: Duration) { _ = tasks.sleep(time) }
+// Every wait goes through here, so that signals are noticed.
+fn Controller.pause(edit self, time: Duration) {
+  var wait = time
+  while @signals.next(wait) is some(signal) {
+    if @request is not :stop {
+      @request = if signal is :usr1 { :hand_over } else { :stop }
+    }
+
+    wait = 0s
+  }
+}

@@ -125,6 +125,8 @@ pub fn Watch.outcome(self) -> Outcome {
   }
 }
 
+pub fn Watch.is_own_child(self) -> Bool { @child is not none }
+
 fn Watch.is_overdue(self, now: Duration) -> Bool {
   @began is some(began) and now - began >= @time_limit
 }

@@ -92,6 +92,41 @@ test "a dispenser that fails or sticks is flagged, and isn't tried again" {
   })
 }
 
+test "a handover waits for the feeding to end, even if both controllers get the signal" {
+  with_farm(() => {
+    (first, second) = (start_controller(), start_controller())
+    expect becomes_true(10s, () => dispensed() == "a 100")
+    first.signal(:usr1)
+    if each(true, false) { second.signal(:usr1) }
+    wait(6s)
+    expect has_said(first, "09:00:05: given\n") and not has_said(first, "b 2027-03-01")
+    expect has_said(second, "b 2027-03-01 09:00:05: given") and not has_said(second, "FLAGGED")
+
+    // The old leader is now the standby.
+    second.signal(:kill)
+    wait(30s)
+    expect has_said(first, "a 2027-03-01 09:00:30: given") and dispensed() == "a 100, b 50, a 100"
+  })
+}
+
+test "a leader with nobody to hand over to leads again" {
+  with_farm(() => {
+    start_controller().signal(:usr1)
+    wait(10s)
+    expect dispensed() == "a 100, b 50"
+  })
+}
+
+test "SIGTERM stops a standby at once, and a leader after its feeding" {
+  with_farm(() => {
+    (leader, standby) = (start_controller(), start_controller())
+    expect becomes_true(10s, () => dispensed() == "a 100")
+    for process in [leader, standby] { process.signal(:term) }
+    expect standby.wait_for_exit(100ms) == 0 and leader.wait_for_exit(3s) == 0
+    expect has_said(leader, "09:00:05: given") and dispensed() == "a 100"
+  })
+}
+
 test "a mistake in the schedule stops a controller from starting" {
   with_farm(() => {
     write_file("tanks", "a gap=1h ration=5 08:00=6")
