@@ -3,10 +3,13 @@ import cli
 import io
 import sockets
 import system
+import unix
 import zone { Zone }
+import ./alarm { Alarm }
 import ./dispenser { Watch }
 import ./entries { Ending, Entry, Event, Feeding }
 import ./journal { Journal }
+import ./presence { Silence }
 import ./rules
 import ./schedule { Plan }
 import ./stamp
@@ -17,6 +20,8 @@ pub data Options {
   zone: Zone,
   dispense: cli.Setting,
   time_limit: Duration,
+  alarm: cli.Setting,
+  freeze_after: Duration,
 }
 
 // How often a standby tries the lock, and a leader looks at its dispenser.
@@ -35,6 +40,7 @@ type Controller {
   boot: Text,
   mark: Text,
   journal: Journal,
+  alarm: Alarm,
   signals: read sockets.SignalQueue,
   request: Request? = none,
 }
@@ -48,6 +54,7 @@ pub fn run(options: Options) {
       boot: stamp.read_boot_id(),
       mark: dispenser.mark_of(options.folder),
       journal: Journal(options.folder),
+      alarm: Alarm(options.alarm),
       signals,
     }
 
@@ -67,9 +74,12 @@ fn Controller.stand_by(edit self, hold_back: Duration) -> io.Lock? {
   if @request is :stop { return none }
   Log.line("standing by")
   began = Clock.monotonic()
+  var silence = Silence(began)
   loop {
     @journal.follow()
-    lock = if Clock.monotonic() - began >= hold_back { @try_lock() } else { none }
+    is_trying = Clock.monotonic() - began >= hold_back
+    lock = if is_trying { @try_lock() } else { none }
+    if is_trying and lock is none { @listen_to_leader(edit silence) }
 
     // A handover that was sent to both controllers is only for the one that was leading then.
     @pause(if lock is none { quick_poll } else { 0s })
@@ -85,11 +95,28 @@ fn Controller.try_lock(self) -> io.Lock? {
   io.lock("{@options.folder}/", 0s) catch io.Error { reason: :busy, .. } { none }
 }
 
+// A frozen leader keeps the lock, since it may wake in the middle of a feeding.
+fn Controller.listen_to_leader(edit self, edit silence: Silence) {
+  silence.observe(presence.last_beat(@options.folder), Clock.monotonic())
+  if silence.length < @options.freeze_after { return @alarm.clear(:frozen) }
+
+  // The alarm command may kill this process, so it's only named if it's surely the leader.
+  var pid: Int? = none
+  if silence.beat is some(leader) and leader.pid != Process.pid() and leader.is_alive(@boot) {
+    pid = leader.pid
+  }
+
+  @alarm.sound(:frozen, "the leader has been silent for {silence.length.seconds()}s", pid)
+}
+
 // Feeds the tanks until there's a request. The caller then drops the lock.
 fn Controller.lead(edit self, lock: io.Lock) {
+  @alarm.clear(:frozen)
+  @beat()
   Log.line("leading")
   @take_over()
   while @request is none {
+    @beat()
     now = stamp.now(@boot)
     match rules.next_event(@journal.ledger, @options.zone, now) {
       some(:started(feeding)) => @feed(feeding, now, lock)
@@ -149,11 +176,16 @@ fn Controller.feed(edit self, feeding: Feeding, now: stamp.Stamp, _lock: io.Lock
 // and left the feeding for the next leader to end.
 fn Controller.see_out(edit self, edit watch: Watch) -> Bool {
   loop {
+    @beat()
     match watch.check() {
       :gone => return true
       // Only this process can learn how its own child ends, so that's worth waiting for.
       :running => if @request is not none and not watch.is_own_child() { return false }
-      :unkillable => if @request is not none { return false }
+      :unkillable => {
+        message = "a dispenser can't be killed, and no tank is fed until it's gone"
+        @alarm.sound(:stuck, message, watch.found.first()?.pid)
+        if @request is not none { return false }
+      }
     }
 
     @pause(quick_poll)
@@ -170,12 +202,20 @@ fn Controller.record(edit self, entry: Entry) {
     rules.is_safe(feeding, @journal.ledger, entry.at)
   }
 
+  @beat()
   @journal.record(entry)
   Log.line("{system.unquoted_line(entry.event.description())}")
 }
 
+// The leader beats from the task that does its work, so the beat stops whatever holds that up.
+fn Controller.beat(self) {
+  // If this keeps failing, the standby sounds the alarm. That's no reason to stop feeding.
+  presence.beat(@options.folder, presence.own(@boot, @options.freeze_after)) catch _ {}
+}
+
 // Every wait goes through here, so that signals are noticed.
 fn Controller.pause(edit self, time: Duration) {
+  @alarm.reap()
   var wait = time
   while @signals.next(wait) is some(signal) {
     if @request is not :stop {

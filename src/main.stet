@@ -2,6 +2,7 @@ import cli
 import io
 import system
 import zone
+import ./alarm
 import ./controller
 import ./dispenser
 import ./schedule
@@ -11,13 +12,18 @@ type Feeder =
   | run(Run)  // run a controller, which leads if no other does
 
 data Run {
-  folder: cli.File,            // where both controllers keep the journal
-  schedule: cli.File,          // the tanks and their meals
-  dispense: cli.Setting,       // feeds one meal, given the tank and the grams
-  time_limit: TimeLimit = 2m,  // how long a dispenser may run
+  folder: cli.File,                // where both controllers keep the journal
+  schedule: cli.File,              // the tanks and their meals
+  dispense: cli.Setting,           // feeds one meal, given the tank and the grams
+  alarm: cli.Setting,              // calls for help, given a reason, a message and perhaps a pid
+  time_limit: TimeLimit = 2m,      // how long a dispenser may run
+  freeze_after: FreezeTime = 10s,  // how long the leader may be silent
 }
 
 type TimeLimit = Duration where it > 0s
+
+// A healthy leader beats four times a second.
+type FreezeTime = Duration where it >= 1s
 
 Feeder is cli.Cli
 
@@ -25,18 +31,23 @@ Run is cli.Cli {
   folder as "--folder FOLDER"
   schedule as "--schedule FILE"
   dispense as "--dispense PROGRAM"
+  alarm as "--alarm PROGRAM"
   time_limit as "--time-limit DURATION"
+  freeze_after as "--freeze-after DURATION"
 }
 
 fn run_controller(run: Run) {
   plans = schedule.parse(io.read_text(run.schedule.path()))
   dispenser.check_exists(run.dispense.setting())
+  alarm.check_exists(run.alarm.setting())
   controller.run(controller.Options {
     folder: run.folder.path(),
     plans,
     zone: zone.local(system.time_zone()),
     dispense: run.dispense,
     time_limit: run.time_limit,
+    alarm: run.alarm,
+    freeze_after: run.freeze_after,
   })
 }
 

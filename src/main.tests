@@ -2,7 +2,8 @@
 // /proc has no processes, so leftover dispensers are tested elsewhere.
 import exec { Script }
 import server/scenarios {
-  HostProcess, becomes_true, power_loss, read_file, run_command, start_command, wait, write_file,
+  HostProcess, becomes_true, main_host, power_loss, read_file, run_command, start_command, wait,
+  write_file,
 }
 
 with scenarios
@@ -12,12 +13,14 @@ const two_tanks = """
   b gap=5s ration=50 09:00:05=50
   """
 
-const run_line = "run --folder farm --schedule tanks --dispense dispense --time-limit 5s"
+const run_line =
+  "run --folder farm --schedule tanks --dispense dispense --alarm alarm --time-limit 5s"
 
 fn with_farm(scene: fn()) {
   files: [(Str, [u8])] = [("tanks", two_tanks), ("/proc/sys/kernel/random/boot_id", "first\n")]
   scenarios.run(main, autostart: false, files: files, () => {
     Exec.register("dispense", Script { steps: [:sleep(2s)] })
+    Exec.register("alarm", Script {})
     scene()
   })
 }
@@ -32,6 +35,10 @@ fn dispensed() -> Text {
   Exec.calls.filter(call => call[0] == "dispense").map(call => call[1..].join(" ")).join(", ")
 }
 
+fn alarms() -> Text {
+  Exec.calls.filter(call => call[0] == "alarm").map(call => call[1]).join(", ")
+}
+
 fn has_said(process: HostProcess, words: Str) -> Bool { process.stderr().contains(words) }
 
 test "of two controllers that start together, one gives every meal" {
@@ -39,6 +46,7 @@ test "of two controllers that start together, one gives every meal" {
     both = [start_command(run_line), start_command(run_line)]
     wait(40s)
     expect dispensed() == "a 100, b 50, a 100"
+    expect alarms() == ""
     expect both.count(process => has_said(process, "leading")) == 1
   })
 }
@@ -124,6 +132,47 @@ test "SIGTERM stops a standby at once, and a leader after its feeding" {
     for process in [leader, standby] { process.signal(:term) }
     expect standby.wait_for_exit(100ms) == 0 and leader.wait_for_exit(3s) == 0
     expect has_said(leader, "09:00:05: given") and dispensed() == "a 100"
+  })
+}
+
+test "a standby sounds the alarm once for each freeze, and doesn't feed" {
+  with_farm(() => {
+    (leader, _) = (start_controller(), start_controller())
+    leader.signal(:stop)
+    wait(9s)
+    expect alarms() == ""
+    wait(6s)
+    expect alarms() == "frozen" and dispensed() == ""
+
+    leader.signal(:cont)
+    wait(6s)
+    expect dispensed() == "a 100, b 50"
+    leader.signal(:stop)
+    wait(11s)
+    expect alarms() == "frozen, frozen"
+  })
+}
+
+test "an alarm that fails is tried again, and one that hangs delays no takeover" {
+  with_farm(() => {
+    Exec.register("alarm", Script { steps: [:sleep(24h)] })
+    Exec.register_once("alarm", Script { code: 1 })
+    (leader, standby) = (start_controller(), start_controller())
+    leader.signal(:stop)
+    wait(45s)
+    expect alarms() == "frozen, frozen"
+    leader.signal(:kill)
+    wait(100ms)
+    expect has_said(standby, "leading")
+  })
+}
+
+test "a pause of the whole machine isn't a frozen leader" {
+  with_farm(() => {
+    _ = (start_controller(), start_controller())
+    main_host().pause(20s)
+    wait(25s)
+    expect alarms() == ""
   })
 }
 

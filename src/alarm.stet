@@ -1,0 +1,65 @@
+// Runs the technician's alarm command. Nothing waits for it, so one that hangs delays no takeover.
+import cli
+import exec
+import system
+
+// The case's name is the command's first argument.
+pub type Reason = frozen | stuck | trouble
+
+// While its cause lasts, an alarm is repeated. That's sooner if the command failed.
+const repeat_after = 10m
+const retry_after = 30s
+
+type Ringing { reason: Reason, child: exec.ChildId }
+
+pub type Alarm {
+  program: cli.Setting,
+  quiet_until: Map<Reason, MonotonicTime> = Map(),
+  ringing: List<Ringing> = [],
+}
+
+pub fn Alarm.new(program: cli.Setting) -> Alarm { Alarm { program } }
+
+pub data CannotRun { reason: system.FsError }
+
+pub CannotRun is Shown {
+  fn text(self) -> LogLine { "the alarm command can't be run: {@reason}" }
+}
+
+pub fn check_exists(program: Setting) {
+  exec.check_exists(exec.any_program(program)) catch reason { fail CannotRun { reason } }
+}
+
+// Call this for as long as the cause lasts.
+pub fn Alarm.sound(edit self, reason: Reason, message: Str, pid: Int? = none) {
+  now = Clock.monotonic()
+  if @quiet_until.get(reason) is some(until) and now < until { return }
+  @quiet_until[reason] = now + repeat_after
+
+  var arguments: List<Text> = [reason.name, message]
+  if pid is some(number) { arguments.push("{number}") }
+  options = exec.Start { output: :inherit, error: :inherit, group: :new_session }
+  started = exec.start_detached(exec.any_program(@program.setting(), arguments), options)
+
+  Log.line("ALARM: {system.unquoted_line(message)}")
+  match started {
+    :started(child) => @ringing.push(Ringing { reason, child })
+    :not_runnable | :failed(_) => @note_failure(reason)
+  }
+}
+
+// The cause has passed, so if it comes back, that's a new alarm.
+pub fn Alarm.clear(edit self, reason: Reason) { _ = @quiet_until.swap_remove(reason) }
+
+// Collects the commands that have exited.
+pub fn Alarm.reap(edit self) {
+  while @ringing.find_where(ringing => Exec.has_ended(ringing.child)) is some(index) {
+    ended = @ringing.remove(index)
+    if exec.wait_for_end(ended.child) is not :exited(0) { @note_failure(ended.reason) }
+  }
+}
+
+fn Alarm.note_failure(edit self, reason: Reason) {
+  Log.line("the alarm command failed")
+  if @quiet_until.has(reason) { @quiet_until[reason] = Clock.monotonic() + retry_after }
+}
