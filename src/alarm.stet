@@ -26,8 +26,8 @@ pub CannotRun is Shown {
   fn text(self) -> LogLine { "the alarm command can't be run: {@reason}" }
 }
 
-pub fn check_exists(program: Setting) {
-  exec.check_exists(exec.any_program(program)) catch reason { fail CannotRun { reason } }
+pub fn check_exists(program: cli.Setting) {
+  exec.check_exists(exec.any_program(program.setting())) catch reason { fail CannotRun { reason } }
 }
 
 // Call this for as long as the cause lasts.

@@ -33,6 +33,9 @@ const idle_poll = 250ms
 // How long a leader that has handed over leaves the lock for a standby to take.
 const handover_time = 2s
 
+// The same, for a leader that has given up because something failed.
+const retry_time = 5s
+
 type Request = hand_over | stop
 
 type Controller {
@@ -58,25 +61,40 @@ pub fn run(options: Options) {
       signals,
     }
 
-    var hold_back = 0s
-    loop {
-      controller.lead(controller.stand_by(hold_back) else break)
-      hold_back = handover_time
-    }
+    controller.take_turns()
   })
 
   Log.line("stopped")
 }
 
+// A controller that can't do its work calls for help and keeps trying, so that feeding goes on as
+// soon as the cause is gone. Meanwhile the other controller may do better.
+fn Controller.take_turns(edit self) {
+  var hold_back = 0s
+  while @request is not :stop {
+    {
+      @lead(@stand_by(hold_back) else return)
+      hold_back = handover_time
+    } catch e {
+      @report_trouble("{e}")
+      Log.line("trying again in {retry_time}: {e}")
+      hold_back = retry_time
+    }
+  }
+}
+
+fn Controller.report_trouble(edit self, cause: Str) {
+  @alarm.sound(:trouble, "controller {Process.pid()} can't feed: {cause}")
+}
+
 // Follows the journal until it gets the lock, which it doesn't try for at first if it's to hold
 // back. Returns none if it's asked to stop.
 fn Controller.stand_by(edit self, hold_back: Duration) -> io.Lock? {
-  if @request is :stop { return none }
   Log.line("standing by")
   began = Clock.monotonic()
   var silence = Silence(began)
   loop {
-    @journal.follow()
+    @journal.follow() catch e { @report_trouble("{e}") }
     is_trying = Clock.monotonic() - began >= hold_back
     lock = if is_trying { @try_lock() } else { none }
     if is_trying and lock is none { @listen_to_leader(edit silence) }

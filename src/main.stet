@@ -39,7 +39,7 @@ Run is cli.Cli {
 fn run_controller(run: Run) {
   plans = schedule.parse(io.read_text(run.schedule.path()))
   dispenser.check_exists(run.dispense.setting())
-  alarm.check_exists(run.alarm.setting())
+  alarm.check_exists(run.alarm)
   controller.run(controller.Options {
     folder: run.folder.path(),
     plans,

@@ -2,8 +2,8 @@
 // /proc has no processes, so leftover dispensers are tested elsewhere.
 import exec { Script }
 import server/scenarios {
-  HostProcess, becomes_true, main_host, power_loss, read_file, run_command, start_command, wait,
-  write_file,
+  HostProcess, becomes_true, main_host, power_loss, read_file, run_command, set_disk_fault,
+  start_command, wait, write_file,
 }
 
 with scenarios
@@ -173,6 +173,67 @@ test "a pause of the whole machine isn't a frozen leader" {
     main_host().pause(20s)
     wait(25s)
     expect alarms() == ""
+  })
+}
+
+test "nothing is dispensed while the disk fails, and the meals are served late when it recovers" {
+  with_farm(() => {
+    _ = start_controller()
+    set_disk_fault(each(:full, :error))
+    wait(10s)
+    expect dispensed() == "" and alarms() == "trouble"
+    set_disk_fault(:ok)
+    wait(12s)
+    expect dispensed() == "a 100, b 50"
+  })
+}
+
+test "a damaged journal stops the feeding until its bad line is removed" {
+  with_farm(() => {
+    start_controller().signal(:kill)
+    journal = read_file("farm/journal") else panic("no journal")
+    write_file("farm/journal", "rubbish\n{journal}")
+    next = start_controller()
+    wait(10s)
+    expect dispensed() == "" and alarms() == "trouble"
+    expect has_said(next, "line 1 of the journal is damaged")
+    write_file("farm/journal", journal)
+    wait(12s)
+    expect dispensed() == "a 100, b 50"
+  })
+}
+
+test "a dispensing command that goes missing uses up no meal" {
+  with_farm(() => {
+    _ = start_controller()
+    Exec.only_scripts = true
+    Exec.scripts.retain(script => script.program != "dispense")
+    wait(10s)
+    expect dispensed() == "" and alarms() == "trouble"
+    Exec.register("dispense", Script {})
+    wait(10s)
+    expect dispensed() == "a 100, b 50"
+  })
+}
+
+test "whatever fails, no meal is given twice, and none is lost without a flag" {
+  with_farm(() => {
+    write_file("tanks", "a gap=0s ration=900 09:00:02=100")
+    Exec.register("dispense", Script { steps: [:sleep(100ms)] })
+    _ = start_controller()
+    simulate(() => {
+      _ = start_controller()
+      wait(1.5s)
+    })
+
+    main_host().kill()
+    _ = start_controller()
+    wait(2s)
+
+    journal = read_file("farm/journal") else panic("no journal")
+    expect dispensed() is "" | "a 100"
+    expect journal.count(`"type":"started"`) == 1 and journal.count(`"type":"ended"`) == 1
+    if dispensed() == "" { expect not journal.contains(`"given"`) }
   })
 }
 
