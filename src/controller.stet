@@ -169,8 +169,17 @@ fn Controller.take_over(edit self) {
   }
 }
 
+// Taking the Lock keeps a standby's code from calling this.
 fn Controller.feed(edit self, feeding: Feeding, now: stamp.Stamp, _lock: io.Lock) {
   proved require rules.is_safe(feeding, @journal.ledger, now)
+
+  // The dispenser starts at most once, and only after its entry is on the disk.
+  claim dispenser.start.calls.size <= 1
+  claim before dispenser.start(_, dispensed, _, _, _) {
+    dispensed == feeding
+      and last Journal.record(_, entry) returned _
+      and entry.event == :started(feeding)
+  }
 
   // A command that's missing mustn't use up the meal.
   program = @options.dispense.setting()

@@ -58,8 +58,14 @@ pub fn Journal.recover(edit self) -> Bool {
 // The entry is on the disk when this returns.
 pub fn Journal.record(edit self, entry: Entry) {
   proved require if entry.event is :started(feeding) { rules.is_safe(feeding, @ledger, entry.at) }
+  claim if succeeds and entry.event is :started(feeding) {
+    @ledger.is_settled(feeding.tank, feeding.meal)
+  }
+
   claim if succeeds { io.Appender.sync returned _ }
-  claim before io.Appender.sync(_) { io.Appender.add returned _ }
+  claim before io.Appender.sync(_) {
+    last io.Appender.add(_, added) returned _ and added == encode(entry)
+  }
 
   // The entry was decided from this ledger, so it only belongs after the entries that made it.
   var log = io.open_appender(@path, wait: lock_wait)

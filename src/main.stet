@@ -7,6 +7,9 @@ import ./controller
 import ./dispenser
 import ./schedule
 
+// Every feeding goes through the one function whose claims cover it.
+claim never uses dispenser.start except [controller.Controller.feed]
+
 // Feeds a fish farm's tanks from two controllers, a leader and a standby.
 type Feeder =
   | run(Run)  // run a controller, which leads if no other does
