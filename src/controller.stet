@@ -90,6 +90,10 @@ fn Controller.report_trouble(edit self, cause: Str) {
 // Follows the journal until it gets the lock, which it doesn't try for at first if it's to hold
 // back. Returns none if it's asked to stop.
 fn Controller.stand_by(edit self, hold_back: Duration) -> io.Lock? {
+  presence.join_standbys(@options.folder, presence.own(@boot, @options.freeze_after)) catch e {
+    Log.line("the status view won't show this standby: {e}")
+  }
+
   Log.line("standing by")
   began = Clock.monotonic()
   var silence = Silence(began)
@@ -131,6 +135,10 @@ fn Controller.listen_to_leader(edit self, edit silence: Silence) {
 fn Controller.lead(edit self, lock: io.Lock) {
   @alarm.clear(:frozen)
   @beat()
+  presence.leave_standbys(@options.folder, @boot) catch e {
+    Log.line("the status view will show this leader as a standby: {e}")
+  }
+
   Log.line("leading")
   @take_over()
   while @request is none {

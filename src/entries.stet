@@ -58,8 +58,10 @@ pub data Missed { tank: Text, first: LocalTime, last: LocalTime, count: Int }
 
 // A meal as the log and the status view name it.
 pub fn meal_name(tank: Str, meal: LocalTime) -> Text {
-  "{tank} {meal.date} {"{meal.time}".trim_suffix(":00")}"
+  "{tank} {meal.date} {clock_text(meal.time)}"
 }
+
+pub fn clock_text(clock: time.TimeOfDay) -> Text { "{clock}".trim_suffix(":00") }
 
 pub fn Event.description(self) -> Text {
   match self {

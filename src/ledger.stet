@@ -47,6 +47,22 @@ pub fn Ledger.last_fed(self, tank: Str) -> Stamp? { copy (try @tanks.get(tank)).
 // The meal that the tank's latest entry was about.
 pub fn Ledger.last_meal(self, tank: Str) -> LocalTime? { (try @tanks.get(tank)).last_meal }
 
+// A feeding that was counted as given, but may not have been given in full.
+pub data Flag { name: Text, doubt: Text }
+
+pub fn Ledger.flags(self) -> List<Flag> {
+  var flags = List<Flag>()
+  for tank, history in @tanks {
+    for meal, fate in history.fates {
+      if fate is :ended(outcome) and outcome.doubt() is some(doubt) {
+        flags.push(Flag { name: entries.meal_name(tank, meal), doubt })
+      }
+    }
+  }
+
+  flags
+}
+
 pub fn Ledger.apply(edit self, entry: Entry) {
   // A meal is settled as soon as its feeding may have begun, and stays so for good.
   claim if entry.event is :started(feeding) { @is_settled(feeding.tank, feeding.meal) }

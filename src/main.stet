@@ -6,13 +6,15 @@ import ./alarm
 import ./controller
 import ./dispenser
 import ./schedule
+import ./status
 
 // Every feeding goes through the one function whose claims cover it.
 claim never uses dispenser.start except [controller.Controller.feed]
 
 // Feeds a fish farm's tanks from two controllers, a leader and a standby.
 type Feeder =
-  | run(Run)  // run a controller, which leads if no other does
+  | run(Run)      // run a controller, which leads if no other does
+  | status(Farm)  // show the controllers, today's meals and the flagged feedings
 
 data Run {
   folder: cli.File,                // where both controllers keep the journal
@@ -23,12 +25,17 @@ data Run {
   freeze_after: FreezeTime = 10s,  // how long the leader may be silent
 }
 
+data Farm {
+  folder: cli.File,  // the controllers' folder
+}
+
 type TimeLimit = Duration where it > 0s
 
 // A healthy leader beats four times a second.
 type FreezeTime = Duration where it >= 1s
 
 Feeder is cli.Cli
+Farm is cli.Cli { folder as "--folder FOLDER" }
 
 Run is cli.Cli {
   folder as "--folder FOLDER"
@@ -39,7 +46,7 @@ Run is cli.Cli {
   freeze_after as "--freeze-after DURATION"
 }
 
-fn run_controller(run: Run) {
+fn run_controller(run: Run) -> u8 {
   plans = schedule.parse(io.read_text(run.schedule.path()))
   dispenser.check_exists(run.dispense.setting())
   alarm.check_exists(run.alarm)
@@ -52,13 +59,24 @@ fn run_controller(run: Run) {
     alarm: run.alarm,
     freeze_after: run.freeze_after,
   })
+
+  0
+}
+
+fn show_status(folder: Path) -> u8 {
+  farm = status.read(folder)
+  io.write_stdout(farm.text(zone.local(system.time_zone())))
+  if farm.needs_attention() { 1 } else { 0 }
 }
 
 fn main() -> u8 {
   command = cli.read<Feeder>("feeder") catch e { return cli.report(e) }
-  match command {
-    :run(run) => run_controller(run) catch e { return io.report(2, "feeder: {e}") }
+  {
+    match command {
+      :run(run) => run_controller(run)
+      :status(farm) => show_status(farm.folder.path())
+    }
+  } catch e {
+    io.report(2, "feeder: {e}")
   }
-
-  0
 }

@@ -237,6 +237,13 @@ test "whatever fails, no meal is given twice, and none is lost without a flag" {
   })
 }
 
+test "the status of a folder that has no journal is an error" {
+  with_farm(() => {
+    result = run_command("status --folder typo")
+    expect result.exit_code == 2 and result.stderr.contains("no such file")
+  })
+}
+
 test "a mistake in the schedule stops a controller from starting" {
   with_farm(() => {
     write_file("tanks", "a gap=1h ration=5 08:00=6")

@@ -1,4 +1,5 @@
-// The leader's heartbeat. It only informs others, and the lock alone decides who leads.
+// The leader's heartbeat and the list of standbys. They only inform others, and the lock alone
+// decides who leads.
 import io
 import json { Json }
 import time
@@ -31,6 +32,33 @@ pub fn beat(folder: Path, leader: Presence) {
 }
 
 pub fn last_beat(folder: Path) -> Presence? { read_presence("{folder}/heartbeat") }
+
+pub fn join_standbys(folder: Path, standby: Presence) {
+  io.make_folders("{folder}/standbys", durable: false)
+  io.save("{folder}/standbys/{standby.pid}", json.encode(standby), durable: false)
+}
+
+// A new leader removes itself from the list, along with any standbys that have died.
+pub fn leave_standbys(folder: Path, boot: Str) {
+  for pid in listed_standbys(folder) {
+    if pid == Process.pid() or not is_standing_by(folder, pid, boot) {
+      io.remove("{folder}/standbys/{pid}", durable: false)
+    }
+  }
+}
+
+pub fn standbys(folder: Path, boot: Str) -> List<Int> {
+  listed_standbys(folder).filter(pid => is_standing_by(folder, pid, boot))
+}
+
+fn listed_standbys(folder: Path) -> List<Int> {
+  names = io.list_names("{folder}/standbys") catch io.Error { reason: :missing, .. } { return [] }
+  names.filter_map(name => name.to_int())
+}
+
+fn is_standing_by(folder: Path, pid: Int, boot: Str) -> Bool {
+  read_presence("{folder}/standbys/{pid}") is some(standby) and standby.is_alive(boot)
+}
 
 // A power cut may leave anything in such a file, but then its writer is gone too.
 fn read_presence(path: Path) -> Presence? {

@@ -1,0 +1,91 @@
+// The technician's view of the farm. It takes no lock, so it can't hold a controller up.
+import io
+import unicode
+import zone { LocalTime, Zone }
+import ./calendar
+import ./entries
+import ./journal { Journal }
+import ./ledger { Ledger }
+import ./presence { Presence }
+import ./schedule { Plan }
+import ./stamp { Stamp }
+
+pub data Status { now: Stamp, leader: Presence?, standbys: List<Int>, ledger: Ledger }
+
+pub fn read(folder: Path) -> Status {
+  // A mistyped folder mustn't look like a farm with nothing to report.
+  if not io.exists("{folder}/journal") { fail io.error("{folder}/journal", :missing) }
+  var journal = Journal(folder)
+  journal.follow()
+
+  boot = stamp.read_boot_id()
+  standbys = presence.standbys(folder, boot)
+  var leader = presence.last_beat(folder)
+  if leader is some(last) and (standbys.has(last.pid) or not last.is_alive(boot)) { leader = none }
+  Status { now: stamp.now(boot), leader, standbys, ledger: journal.ledger }
+}
+
+pub fn Status.needs_attention(self) -> Bool {
+  @leader is none or @is_frozen() or @standbys.is_empty() or not @ledger.flags().is_empty()
+}
+
+pub fn Status.text(self, local_zone: Zone) -> Text {
+  standbys = @standbys.map(pid => "pid {pid}").join(", ")
+  var text = "Leader:  {@leader_text()}\n"
+  text.add("Standby: {if standbys == "" { "NONE" } else { standbys }}\n")
+  if @ledger.open is some(open) {
+    name = entries.meal_name(open.feeding.tank, open.feeding.meal)
+    text.add("Feeding: {name}, begun {@now.since(open.at).seconds()}s ago\n")
+  }
+
+  var rows: List<List<Text>> = [["Tank", "Today", "Last fed", "Today's meals"]]
+  for plan in @ledger.plans { rows.push(@tank_row(plan, local_zone)) }
+  text.add("\n{unicode.format_table(rows, [])}")
+
+  flags = @ledger.flags()
+  if not flags.is_empty() {
+    text.add("\nCheck these feedings, which were counted as given:\n")
+  }
+
+  for flag in flags { text.add("  {flag.name}: {flag.doubt}\n") }
+  text
+}
+
+fn Status.is_frozen(self) -> Bool {
+  @leader is some(leader) and @now.uptime - leader.uptime >= leader.freeze_after
+}
+
+fn Status.leader_text(self) -> Text {
+  leader = @leader else return "NONE"
+  if not @is_frozen() { return "pid {leader.pid}" }
+  "pid {leader.pid}, FROZEN for {(@now.uptime - leader.uptime).seconds()}s"
+}
+
+fn Status.tank_row(self, plan: Plan, local_zone: Zone) -> List<Text> {
+  local = local_zone.to_local(@now.wall)
+  current = calendar.latest_meal(plan, local).due
+  meals = plan.meals.map(daily => {
+    state = @meal_state(plan.tank, LocalTime { date: local.date, time: daily.time }, current)
+    "{entries.clock_text(daily.time)} {state}"
+  })
+
+  [
+    plan.tank,
+    "{@ledger.grams_on(plan.tank, local.date)} of {plan.ration} g",
+    @ledger.last_fed(plan.tank).map(fed => local_zone.format("%Y-%m-%d %H:%M", fed.wall))
+      else "never",
+    meals.join(", "),
+  ]
+}
+
+fn Status.meal_state(self, tank: Str, meal: LocalTime, current: LocalTime) -> Text {
+  match @ledger.fate(tank, meal) {
+    some(:feeding) => "under way"
+    some(:ended(:given)) => "given"
+    some(:ended(_)) => "in doubt"
+    some(:dropped(:not_scheduled)) => "not owed"
+    some(:dropped(reason)) => "dropped ({reason.name})"
+    none if meal == current => "due"
+    none => if calendar.is_before(meal, current) { "not served" } else { "to come" }
+  }
+}

@@ -1,0 +1,55 @@
+import ./entries { Dropped, Ending, Entry, Event, Feeding, Outcome, Schedule }
+import ./examples { at, meal }
+import ./schedule
+
+fn Status.add(edit self, event: Event, clock: Str) { @ledger.apply(Entry { event, at: at(clock) }) }
+
+fn Status.feed(edit self, tank: Str, clock: Str, outcome: Outcome?) {
+  @add(:started(Feeding { tank, meal: meal(clock), grams: 10, day: meal(clock).date }), clock)
+  if outcome is some(known) {
+    @add(:ended(Ending { tank, meal: meal(clock), outcome: known }), clock)
+  }
+}
+
+fn healthy_at_noon() -> Status {
+  now = at("12:00:05")
+  leader = Presence { pid: 7, boot: now.boot, uptime: now.uptime, freeze_after: 10s }
+  var status = Status { now, leader, standbys: [8], ledger: Ledger.new() }
+  plans = schedule.parse("""
+    fry gap=1h ration=40 06:00=10 08:00=10 12:00=10 18:00=10
+    smolt gap=1h ration=90 06:00=10 08:00=10 12:00=10
+    """)
+  status.add(:scheduled(Schedule { plans }), "00:00")
+  status
+}
+
+test "the view shows each of today's meals, and the flags" {
+  var status = healthy_at_noon()
+  status.feed("fry", "06:00", :given)
+  status.feed("fry", "08:00", :leader_lost)
+  status.add(:dropped(Dropped { tank: "smolt", meal: meal("08:00"), reason: :gap }), "11:30")
+  status.feed("fry", "12:00", none)
+  expect status.needs_attention()
+  expect status.text(Zone.new_utc()) == """
+    Leader:  pid 7
+    Standby: pid 8
+    Feeding: fry 2027-03-01 12:00, begun 5s ago
+
+    Tank   Today       Last fed          Today's meals
+    fry    30 of 40 g  2027-03-01 12:00  06:00 given, 08:00 in doubt, 12:00 under way, 18:00 to come
+    smolt  0 of 90 g   never             06:00 not served, 08:00 dropped (gap), 12:00 due
+
+    Check these feedings, which were counted as given:
+      fry 2027-03-01 08:00: the leader was lost during the feeding
+
+    """
+}
+
+test "a missing controller or a frozen leader needs attention" {
+  expect not healthy_at_noon().needs_attention()
+  expect Status { ..healthy_at_noon(), leader: none }.needs_attention()
+  expect Status { ..healthy_at_noon(), standbys: [] }.needs_attention()
+
+  frozen = Status { ..healthy_at_noon(), now: at("12:00:17") }
+  expect frozen.needs_attention() and frozen.leader_text() == "pid 7, FROZEN for 12s"
+}
