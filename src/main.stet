@@ -15,6 +15,7 @@ claim never uses dispenser.start except [controller.Controller.feed]
 type Feeder =
   | run(Run)      // run a controller, which leads if no other does
   | status(Farm)  // show the controllers, today's meals and the flagged feedings
+  | ack(Farm)     // take the flagged feedings off the status view, once you've checked them
 
 data Run {
   folder: cli.File,                // where both controllers keep the journal
@@ -69,12 +70,18 @@ fn show_status(folder: Path) -> u8 {
   if farm.needs_attention() { 1 } else { 0 }
 }
 
+fn acknowledge(folder: Path) -> u8 {
+  for flag in status.acknowledge(folder) { Console.print("acknowledged {flag.name}: {flag.doubt}") }
+  0
+}
+
 fn main() -> u8 {
   command = cli.read<Feeder>("feeder") catch e { return cli.report(e) }
   {
     match command {
       :run(run) => run_controller(run)
       :status(farm) => show_status(farm.folder.path())
+      :ack(farm) => acknowledge(farm.folder.path())
     }
   } catch e {
     io.report(2, "feeder: {e}")

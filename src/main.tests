@@ -237,6 +237,22 @@ test "whatever fails, no meal is given twice, and none is lost without a flag" {
   })
 }
 
+test "acknowledging clears the flags so far, and not later ones" {
+  with_farm(() => {
+    Exec.register("dispense", Script { code: 3 }, ["a"])
+    _ = start_controller()
+    wait(10s)
+    flag = "a 2027-03-01 09:00:05: the dispenser exited with code 3\n"
+    expect run_command("status --folder farm").stdout.ends_with(flag)
+    expect run_command("ack --folder farm").stdout == "acknowledged {flag}"
+    expect run_command("ack --folder farm").stdout == ""
+
+    wait(25s)
+    view = run_command("status --folder farm").stdout
+    expect view.ends_with("counted as given:\n  {flag.replace(":05", ":30")}")
+  })
+}
+
 test "the status of a folder that has no journal is an error" {
   with_farm(() => {
     result = run_command("status --folder typo")

@@ -5,12 +5,18 @@ import zone { LocalTime, Zone }
 import ./calendar
 import ./entries
 import ./journal { Journal }
-import ./ledger { Ledger }
+import ./ledger { Flag, Ledger }
 import ./presence { Presence }
 import ./schedule { Plan }
 import ./stamp { Stamp }
 
-pub data Status { now: Stamp, leader: Presence?, standbys: List<Int>, ledger: Ledger }
+pub data Status {
+  now: Stamp,
+  leader: Presence?,
+  standbys: List<Int>,
+  ledger: Ledger,
+  acknowledged: Set<Text> = Set(),
+}
 
 pub fn read(folder: Path) -> Status {
   // A mistyped folder mustn't look like a farm with nothing to report.
@@ -22,11 +28,26 @@ pub fn read(folder: Path) -> Status {
   standbys = presence.standbys(folder, boot)
   var leader = presence.last_beat(folder)
   if leader is some(last) and (standbys.has(last.pid) or not last.is_alive(boot)) { leader = none }
-  Status { now: stamp.now(boot), leader, standbys, ledger: journal.ledger }
+
+  names = io.read_text("{folder}/acknowledged") catch io.Error { reason: :missing, .. } { "" }
+  acknowledged = Set.of(names.lines().map(name => copy name))
+  Status { now: stamp.now(boot), leader, standbys, ledger: journal.ledger, acknowledged }
+}
+
+// Takes the current flags off the view, and returns them. They're listed in a file of their own,
+// since only a leader writes the journal.
+pub fn acknowledge(folder: Path) -> List<Flag> {
+  flags = read(folder).flags()
+  io.append_lines("{folder}/acknowledged", flags.map(flag => "{flag.name}\n").join(""))
+  flags
+}
+
+fn Status.flags(self) -> List<Flag> {
+  @ledger.flags().filter(flag => not @acknowledged.has(flag.name))
 }
 
 pub fn Status.needs_attention(self) -> Bool {
-  @leader is none or @is_frozen() or @standbys.is_empty() or not @ledger.flags().is_empty()
+  @leader is none or @is_frozen() or @standbys.is_empty() or not @flags().is_empty()
 }
 
 pub fn Status.text(self, local_zone: Zone) -> Text {
@@ -42,7 +63,7 @@ pub fn Status.text(self, local_zone: Zone) -> Text {
   for plan in @ledger.plans { rows.push(@tank_row(plan, local_zone)) }
   text.add("\n{unicode.format_table(rows, [])}")
 
-  flags = @ledger.flags()
+  flags = @flags()
   if not flags.is_empty() {
     text.add("\nCheck these feedings, which were counted as given:\n")
   }
