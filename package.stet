@@ -4,5 +4,5 @@ stet 55 sha384:26ddffcae810c9e652173bd82c143449b901fbec22662ef3d37be99e9c436ea6b
 limits src/main.stet
   may read $--schedule, /proc, /etc/localtime, /usr/share/zoneinfo
   may edit $--folder
-  may run $--dispense *, $--alarm *
+  may run $--dispense *, $--alarm *, /proc/self/exe run *
   only src/alarm, src/dispenser may use exec.any_program

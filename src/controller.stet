@@ -22,7 +22,11 @@ pub data Options {
   time_limit: Duration,
   alarm: cli.Setting,
   freeze_after: Duration,
+  freeze_at: DrillPoint?,
 }
+
+// Where the drill can have a leader freeze itself.
+pub type DrillPoint = before_start | after_start | after_spawn | dispensing | before_end | after_end
 
 // How often a standby tries the lock, and a leader looks at its dispenser.
 const quick_poll = 50ms
@@ -193,10 +197,13 @@ fn Controller.feed(edit self, feeding: Feeding, now: stamp.Stamp, _lock: io.Lock
   program = @options.dispense.setting()
   dispenser.check_exists(program)
 
+  @reach(:before_start)
   @record(Entry { event: :started(feeding), at: now })
+  @reach(:after_start)
   var watch = dispenser.start(program, feeding, @options.folder, @mark, @options.time_limit)
     else return @record_ending(feeding, :not_started)
 
+  @reach(:after_spawn)
   if watch.recorded is some(process) {
     // The dispenser has to be watched to its end even if this can't be recorded.
     @record(Entry { event: :running(process), at: stamp.now(@boot) }) catch e {
@@ -204,6 +211,7 @@ fn Controller.feed(edit self, feeding: Feeding, now: stamp.Stamp, _lock: io.Lock
     }
   }
 
+  @reach(:dispensing)
   if @see_out(edit watch) { @record_ending(feeding, watch.outcome()) }
 }
 
@@ -229,7 +237,9 @@ fn Controller.see_out(edit self, edit watch: Watch) -> Bool {
 
 fn Controller.record_ending(edit self, feeding: Feeding, outcome: entries.Outcome) {
   ending = Ending { tank: feeding.tank, meal: feeding.meal, outcome }
+  @reach(:before_end)
   @record(Entry { event: :ended(ending), at: stamp.now(@boot) })
+  @reach(:after_end)
 }
 
 fn Controller.record(edit self, entry: Entry) {
@@ -246,6 +256,10 @@ fn Controller.record(edit self, entry: Entry) {
 fn Controller.beat(self) {
   // If this keeps failing, the standby sounds the alarm. That's no reason to stop feeding.
   presence.beat(@options.folder, presence.own(@boot, @options.freeze_after)) catch _ {}
+}
+
+fn Controller.reach(self, point: DrillPoint) {
+  if @options.freeze_at == point { _ = ProcessControl.signal(Process.pid(), :stop) }
 }
 
 // Every wait goes through here, so that signals are noticed.

@@ -5,6 +5,7 @@ import zone
 import ./alarm
 import ./controller
 import ./dispenser
+import ./drill
 import ./schedule
 import ./status
 
@@ -16,18 +17,24 @@ type Feeder =
   | run(Run)      // run a controller, which leads if no other does
   | status(Farm)  // show the controllers, today's meals and the flagged feedings
   | ack(Farm)     // take the flagged feedings off the status view, once you've checked them
+  | drill(Drill)  // kill leaders at awkward moments, on a pretend farm
 
 data Run {
-  folder: cli.File,                // where both controllers keep the journal
-  schedule: cli.File,              // the tanks and their meals
-  dispense: cli.Setting,           // feeds one meal, given the tank and the grams
-  alarm: cli.Setting,              // calls for help, given a reason, a message and perhaps a pid
-  time_limit: TimeLimit = 2m,      // how long a dispenser may run
-  freeze_after: FreezeTime = 10s,  // how long the leader may be silent
+  folder: cli.File,                   // where both controllers keep the journal
+  schedule: cli.File,                 // the tanks and their meals
+  dispense: cli.Setting,              // feeds one meal, given the tank and the grams
+  alarm: cli.Setting,                 // calls for help, given a reason, a message and perhaps a pid
+  time_limit: TimeLimit = 2m,         // how long a dispenser may run
+  freeze_after: FreezeTime = 10s,     // how long the leader may be silent
+  freeze_at: controller.DrillPoint?,  // only for the drill: freeze at this point in a feeding
 }
 
 data Farm {
   folder: cli.File,  // the controllers' folder
+}
+
+data Drill {
+  folder: cli.File,  // a new folder, for the drill's journals and logs
 }
 
 type TimeLimit = Duration where it > 0s
@@ -36,6 +43,7 @@ type TimeLimit = Duration where it > 0s
 type FreezeTime = Duration where it >= 1s
 
 Feeder is cli.Cli
+Drill is cli.Cli { folder as "--folder FOLDER" }
 Farm is cli.Cli { folder as "--folder FOLDER" }
 
 Run is cli.Cli {
@@ -45,6 +53,7 @@ Run is cli.Cli {
   alarm as "--alarm PROGRAM"
   time_limit as "--time-limit DURATION"
   freeze_after as "--freeze-after DURATION"
+  freeze_at as "--freeze-at POINT"
 }
 
 fn run_controller(run: Run) -> u8 {
@@ -59,6 +68,7 @@ fn run_controller(run: Run) -> u8 {
     time_limit: run.time_limit,
     alarm: run.alarm,
     freeze_after: run.freeze_after,
+    freeze_at: run.freeze_at,
   })
 
   0
@@ -82,6 +92,7 @@ fn main() -> u8 {
       :run(run) => run_controller(run)
       :status(farm) => show_status(farm.folder.path())
       :ack(farm) => acknowledge(farm.folder.path())
+      :drill(options) => if drill.run(options.folder.path()) { 0 } else { 1 }
     }
   } catch e {
     io.report(2, "feeder: {e}")
