@@ -29,7 +29,9 @@ pub fn run(folder: Path) -> Bool {
     report(round.name, () => play(round, "{folder}/{round.name}"))
   })
 
-  results.all(has_passed => has_passed)
+  twice = report("and_then_its_successor", () => kill_twice("{folder}/twice"))
+  at_random = report("again_and_again_at_random", () => kill_at_random("{folder}/at_random"))
+  results.all(has_passed => has_passed) and twice and at_random
 }
 
 fn report<E: Shown>(name: Str, play_round: fn() fails E) -> Bool {
@@ -68,6 +70,45 @@ fn play(round: Round, folder: Path) {
     flagged.size == Int(round.is_flagged) and flagged.all(tank => tank == first_tank),
     "the flagged tanks were {flagged}",
   )
+}
+
+// The second leader dies during its takeover, so the third finds the first one's dispenser.
+fn kill_twice(folder: Path) {
+  farm = Rig(folder, 2, :hidden)
+  first = farm.start_controller(:dispensing)
+  wait_for_freeze(first)
+  kill(first)
+
+  second = farm.start_controller()
+  wait_until("the takeover", () => farm.status().leader?.pid == Exec.pid(second))
+  third = farm.start_controller()
+  kill(second)
+  _ = tasks.sleep(1.5s)
+  farm.release_dispenser()
+
+  flagged = farm.audit()
+  kill(third)
+  check(flagged == [first_tank], "the flagged tanks were {flagged}")
+}
+
+// Until every tank has been fed, one controller or the other is killed and replaced, or is asked to
+// hand over.
+fn kill_at_random(folder: Path) {
+  farm = Rig(folder, 40, :quick)
+  var controllers: List<exec.Child> = [farm.start_controller(), farm.start_controller()]
+  deadline = Clock.monotonic() + 20s
+  while Clock.monotonic() < deadline and farm.times_dispenser_said("began tank-39") == 0 {
+    _ = tasks.sleep(1ms * Random.below(300))
+    chosen = Random.below(2)
+    if Random.below(5) == 0 and farm.status().leader?.pid == Exec.pid(controllers[chosen]) {
+      _ = Exec.signal(controllers[chosen], :usr1, false)
+    } else {
+      kill(controllers[chosen])
+      controllers[chosen] = farm.start_controller()
+    }
+  }
+
+  _ = farm.audit()
 }
 
 fn wait_for_freeze(leader: exec.Child) {
