@@ -200,8 +200,10 @@ fn Controller.feed(edit self, feeding: Feeding, now: stamp.Stamp, _lock: io.Lock
   @reach(:before_start)
   @record(Entry { event: :started(feeding), at: now })
   @reach(:after_start)
-  var watch = dispenser.start(program, feeding, @options.folder, @mark, @options.time_limit)
-    else return @record_ending(feeding, :not_started)
+  var watch = dispenser.start(program, feeding, @options.folder, @mark, @options.time_limit) else {
+    @record_ending(feeding, :not_started)
+    fail dispenser.NotStarted {}
+  }
 
   @reach(:after_spawn)
   if watch.recorded is some(process) {

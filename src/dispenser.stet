@@ -54,6 +54,12 @@ pub CannotRun is Shown {
   fn text(self) -> LogLine { "the dispensing command can't be run: {@reason}" }
 }
 
+pub data NotStarted {}
+
+pub NotStarted is Shown {
+  fn text(self) -> LogLine { "the dispensing command is there, but didn't start" }
+}
+
 pub fn check_exists(program: Setting) {
   exec.check_exists(exec.any_program(program)) catch reason { fail CannotRun { reason } }
 }

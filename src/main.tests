@@ -216,6 +216,16 @@ test "a dispensing command that goes missing uses up no meal" {
   })
 }
 
+test "a dispenser that won't start is flagged, and sounds the alarm" {
+  with_farm(() => {
+    leader = start_controller()
+    Exec.spawn.answer_next(:failed(:other))
+    wait(15s)
+    expect has_said(leader, "FLAGGED and counted as given, as the dispenser couldn't be started")
+    expect alarms() == "trouble" and dispensed() == "b 50"
+  })
+}
+
 test "whatever fails, no meal is given twice, and none is lost without a flag" {
   with_farm(() => {
     write_file("tanks", "a gap=0s ration=900 09:00:02=100")
