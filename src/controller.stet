@@ -9,7 +9,7 @@ import ./alarm { Alarm }
 import ./dispenser { Watch }
 import ./entries { Ending, Entry, Event, Feeding }
 import ./journal { Journal }
-import ./presence { Silence }
+import ./presence { Presence, Silence }
 import ./rules
 import ./schedule { Plan }
 import ./stamp
@@ -45,6 +45,7 @@ type Request = hand_over | stop
 type Controller {
   options: Options,
   boot: Text,
+  presence: Presence,
   mark: Text,
   journal: Journal,
   alarm: Alarm,
@@ -55,10 +56,12 @@ type Controller {
 // Runs until SIGTERM, SIGINT or SIGHUP. SIGUSR1 asks a leader to hand over.
 pub fn run(options: Options) {
   io.make_folders(options.folder)
+  boot = stamp.read_boot_id()
   sockets.receive_signals([:usr1, :term, :int, :hup], signals => {
     var controller = Controller {
       options,
-      boot: stamp.read_boot_id(),
+      boot,
+      presence: presence.own(boot, options.freeze_after, options.plans),
       mark: dispenser.mark_of(options.folder),
       journal: Journal(options.folder),
       alarm: Alarm(options.alarm),
@@ -94,7 +97,7 @@ fn Controller.report_trouble(edit self, cause: Str) {
 // Follows the journal until it gets the lock, which it doesn't try for at first if it's to hold
 // back. Returns none if it's asked to stop.
 fn Controller.stand_by(edit self, hold_back: Duration) -> io.Lock? {
-  presence.join_standbys(@options.folder, presence.own(@boot, @options.freeze_after)) catch e {
+  presence.join_standbys(@options.folder, @presence.renewed()) catch e {
     Log.line("the status view won't show this standby: {e}")
   }
 
@@ -200,6 +203,12 @@ fn Controller.feed(edit self, feeding: Feeding, now: stamp.Stamp, _lock: io.Lock
   @reach(:before_start)
   @record(Entry { event: :started(feeding), at: now })
   @reach(:after_start)
+
+  // A flush can hang for hours, and the meal was only checked against one day's ration.
+  if @options.zone.to_local(Clock.now()).date != feeding.day {
+    return @record_ending(feeding, :held_up)
+  }
+
   var watch = dispenser.start(program, feeding, @options.folder, @mark, @options.time_limit) else {
     @record_ending(feeding, :not_started)
     fail dispenser.NotStarted {}
@@ -257,7 +266,7 @@ fn Controller.record(edit self, entry: Entry) {
 // The leader beats from the task that does its work, so the beat stops whatever holds that up.
 fn Controller.beat(self) {
   // If this keeps failing, the standby sounds the alarm. That's no reason to stop feeding.
-  presence.beat(@options.folder, presence.own(@boot, @options.freeze_after)) catch _ {}
+  presence.beat(@options.folder, @presence.renewed()) catch _ {}
 }
 
 fn Controller.reach(self, point: DrillPoint) {

@@ -28,7 +28,7 @@ pub data Feeding { tank: Text, meal: LocalTime, grams: Grams, day: Date }
 pub data Dispenser { pid: Int, started: time.Milliseconds }
 
 pub data Ending { tank: Text, meal: LocalTime, outcome: Outcome }
-pub type Outcome = given | leader_lost | not_started | overran | exited(Int) | killed(Int)
+pub type Outcome = given | leader_lost | held_up | not_started | overran | exited(Int) | killed(Int)
 
 // Every outcome counts as given. This says why one is flagged, if it is.
 pub fn Outcome.doubt(self) -> Text? {
@@ -37,6 +37,7 @@ pub fn Outcome.doubt(self) -> Text? {
   match self {
     :given => none
     :leader_lost => "the leader was lost during the feeding"
+    :held_up => "the leader was held up past midnight, and didn't dispense"
     :not_started => "the dispenser couldn't be started"
     :overran => "the dispenser ran past its time limit, and was stopped"
     :exited(code) => "the dispenser exited with code {code}"

@@ -2,8 +2,8 @@
 // /proc has no processes, so leftover dispensers are tested elsewhere.
 import exec { Script }
 import server/scenarios {
-  HostProcess, becomes_true, main_host, power_loss, read_file, run_command, set_disk_fault,
-  start_command, wait, write_file,
+  HostProcess, becomes_true, main_host, move_clock, power_loss, read_file, run_command,
+  set_disk_fault, start_command, wait, write_file,
 }
 
 with scenarios
@@ -223,6 +223,18 @@ test "a dispenser that won't start is flagged, and sounds the alarm" {
     wait(15s)
     expect has_said(leader, "FLAGGED and counted as given, as the dispenser couldn't be started")
     expect alarms() == "trouble" and dispensed() == "b 50"
+  })
+}
+
+test "a meal isn't dispensed if the flush of its entry lasts until the next day" {
+  with_farm(() => {
+    leader = start_controller()
+    set_disk_fault(:slow(3s))
+    wait(6s)
+    move_clock(20h)
+    set_disk_fault(:ok)
+    wait(10s)
+    expect has_said(leader, "held up past midnight") and not dispensed().contains("a 100")
   })
 }
 

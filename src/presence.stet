@@ -1,10 +1,12 @@
 // The leader's heartbeat and the list of standbys. They only inform others, and the lock alone
 // decides who leads.
+import crc
 import io
 import json { Json }
 import time
 import unix
 import ./proc
+import ./schedule { Plan }
 import ./stamp
 
 // A controller was running at this uptime. A leader that's silent for `freeze_after` is frozen.
@@ -13,11 +15,15 @@ pub data Presence is Json {
   boot: Text,
   uptime: time.Milliseconds,
   freeze_after: time.Milliseconds,
+  schedule: u32,  // a checksum, to show whether two controllers have the same one
 }
 
-pub fn own(boot: Str, freeze_after: Duration) -> Presence {
-  Presence { pid: Process.pid(), boot, uptime: stamp.uptime(), freeze_after }
+pub fn own(boot: Str, freeze_after: Duration, plans: List<Plan>) -> Presence {
+  schedule = crc.crc32(0, json.encode(plans))
+  Presence { pid: Process.pid(), boot, uptime: stamp.uptime(), freeze_after, schedule }
 }
+
+pub fn Presence.renewed(self) -> Presence { Presence { ..self, uptime: stamp.uptime() } }
 
 // A process that has reused the pid started after the controller was last seen.
 pub fn Presence.is_alive(self, boot: Str) -> Bool {
@@ -41,14 +47,14 @@ pub fn join_standbys(folder: Path, standby: Presence) {
 // A new leader removes itself from the list, along with any standbys that have died.
 pub fn leave_standbys(folder: Path, boot: Str) {
   for pid in listed_standbys(folder) {
-    if pid == Process.pid() or not is_standing_by(folder, pid, boot) {
+    if pid == Process.pid() or live_standby(folder, pid, boot) is none {
       io.remove("{folder}/standbys/{pid}", durable: false)
     }
   }
 }
 
-pub fn standbys(folder: Path, boot: Str) -> List<Int> {
-  listed_standbys(folder).filter(pid => is_standing_by(folder, pid, boot))
+pub fn standbys(folder: Path, boot: Str) -> List<Presence> {
+  listed_standbys(folder).filter_map(pid => live_standby(folder, pid, boot))
 }
 
 fn listed_standbys(folder: Path) -> List<Int> {
@@ -56,8 +62,9 @@ fn listed_standbys(folder: Path) -> List<Int> {
   names.filter_map(name => name.to_int())
 }
 
-fn is_standing_by(folder: Path, pid: Int, boot: Str) -> Bool {
-  read_presence("{folder}/standbys/{pid}") is some(standby) and standby.is_alive(boot)
+fn live_standby(folder: Path, pid: Int, boot: Str) -> Presence? {
+  standby = try read_presence("{folder}/standbys/{pid}")
+  if standby.is_alive(boot) { standby } else { none }
 }
 
 // A power cut may leave anything in such a file, but then its writer is gone too.

@@ -13,7 +13,7 @@ import ./stamp { Stamp }
 pub data Status {
   now: Stamp,
   leader: Presence?,
-  standbys: List<Int>,
+  standbys: List<Presence>,
   ledger: Ledger,
   acknowledged: Set<Text> = Set(),
 }
@@ -27,7 +27,10 @@ pub fn read(folder: Path) -> Status {
   boot = stamp.read_boot_id()
   standbys = presence.standbys(folder, boot)
   var leader = presence.last_beat(folder)
-  if leader is some(last) and (standbys.has(last.pid) or not last.is_alive(boot)) { leader = none }
+  if leader is some(last)
+      and (standbys.any(standby => standby.pid == last.pid) or not last.is_alive(boot)) {
+    leader = none
+  }
 
   names = io.read_text("{folder}/acknowledged") catch io.Error { reason: :missing, .. } { "" }
   acknowledged = Set.of(names.lines().map(name => copy name))
@@ -47,11 +50,19 @@ fn Status.flags(self) -> List<Flag> {
 }
 
 pub fn Status.needs_attention(self) -> Bool {
-  @leader is none or @is_frozen() or @standbys.is_empty() or not @flags().is_empty()
+  @leader is none
+    or @is_frozen()
+    or @standbys.is_empty()
+    or @standbys.any(standby => @disagrees(standby))
+    or not @flags().is_empty()
 }
 
 pub fn Status.text(self, local_zone: Zone) -> Text {
-  standbys = @standbys.map(pid => "pid {pid}").join(", ")
+  standbys = @standbys
+    .map(standby => {
+      "pid {standby.pid}{if @disagrees(standby) { " (with a DIFFERENT schedule)" } else { "" }}"
+    })
+    .join(", ")
   var text = "Leader:  {@leader_text()}\n"
   text.add("Standby: {if standbys == "" { "NONE" } else { standbys }}\n")
   if @ledger.open is some(open) {
@@ -70,6 +81,11 @@ pub fn Status.text(self, local_zone: Zone) -> Text {
 
   for flag in flags { text.add("  {flag.name}: {flag.doubt}\n") }
   text
+}
+
+// A takeover by this standby would change the schedule.
+fn Status.disagrees(self, standby: Presence) -> Bool {
+  @leader is some(leader) and leader.schedule != standby.schedule
 }
 
 fn Status.is_frozen(self) -> Bool {

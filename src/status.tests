@@ -13,8 +13,14 @@ fn Status.feed(edit self, tank: Str, clock: Str, outcome: Outcome?) {
 
 fn healthy_at_noon() -> Status {
   now = at("12:00:05")
-  leader = Presence { pid: 7, boot: now.boot, uptime: now.uptime, freeze_after: 10s }
-  var status = Status { now, leader, standbys: [8], ledger: Ledger.new() }
+  leader = Presence { pid: 7, boot: now.boot, uptime: now.uptime, freeze_after: 10s, schedule: 1 }
+  var status = Status {
+    now,
+    leader,
+    standbys: [Presence { ..leader, pid: 8 }],
+    ledger: Ledger.new(),
+  }
+
   plans = schedule.parse("""
     fry gap=1h ration=40 06:00=10 08:00=10 12:00=10 18:00=10
     smolt gap=1h ration=90 06:00=10 08:00=10 12:00=10
@@ -52,4 +58,11 @@ test "a missing controller or a frozen leader needs attention" {
 
   frozen = Status { ..healthy_at_noon(), now: at("12:00:17") }
   expect frozen.needs_attention() and frozen.leader_text() == "pid 7, FROZEN for 12s"
+}
+
+test "a standby with another schedule needs attention" {
+  var status = healthy_at_noon()
+  status.standbys[0].schedule = 2
+  expect status.needs_attention()
+  expect status.text(Zone.new_utc()).contains("Standby: pid 8 (with a DIFFERENT schedule)\n")
 }

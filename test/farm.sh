@@ -51,6 +51,13 @@ test $code = 1
 kill -KILL $second
 wait_for shows "Leader:  pid $first$"
 shows "Standby: NONE"
+
+echo "parr gap=1h ration=5 08:00=5" >> tanks
+start farm; second=$!
+wait_for shows "Standby: pid $second (with a DIFFERENT schedule)"
+kill -TERM $second
+wait $second
+
 kill -TERM $first
 wait $first
 shows "Leader:  NONE"
