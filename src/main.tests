@@ -266,6 +266,7 @@ test "acknowledging clears the flags so far, and not later ones" {
     wait(10s)
     flag = "a 2027-03-01 09:00:05: the dispenser exited with code 3\n"
     expect run_command("status --folder farm").stdout.ends_with(flag)
+    write_file("farm/acknowledged", [0xff, 0])  // A power cut may leave anything at its end.
     expect run_command("ack --folder farm").stdout == "acknowledged {flag}"
     expect run_command("ack --folder farm").stdout == ""
 

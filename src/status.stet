@@ -32,8 +32,8 @@ pub fn read(folder: Path) -> Status {
     leader = none
   }
 
-  names = io.read_text("{folder}/acknowledged") catch io.Error { reason: :missing, .. } { "" }
-  acknowledged = Set.of(names.lines().map(name => copy name))
+  names = io.read("{folder}/acknowledged") catch io.Error { reason: :missing, .. } { [] }
+  acknowledged = Set.of(names.utf8_lossy().lines().map(name => copy name))
   Status { now: stamp.now(boot), leader, standbys, ledger: journal.ledger, acknowledged }
 }
 
