@@ -1,5 +1,15 @@
 # Notes
 
+## Open questions about the spec
+- **May two tanks be fed at once?** We assumed not, since they may share machinery. So a dispenser
+  that survives SIGKILL stops all feeding, with an alarm, though it never keeps the lock.
+- **Should a standby kill a frozen leader?** The spec only asks for the alarm, so it doesn't, nor does
+  it stop that leader's dispenser. The alarm command is given the pid, and may.
+- **Is the daily ration for a calendar day, or any 24 hours?** We took the local calendar day on which
+  a feeding starts.
+- **May a late meal delay the next one?** We assumed not, so it's dropped once the next is less than a
+  gap away. A tank therefore makes up only its latest missed meal.
+
 ## Rules that must always hold
 1. No tank gets a meal twice. A feeding that may have happened counts as given, and is flagged.
 2. No tank is fed sooner than its minimum gap, or more than its daily ration.
@@ -8,3 +18,27 @@
 5. When the leader dies, the standby takes over, even if the last journal entry is half written or a
    dispenser is stuck.
 6. When the leader freezes, the standby runs the alarm command.
+
+## Other rules
+- A schedule is read at startup. To change it, restart the standby, hand over, and restart the other.
+  The leader's is the one in force, and `status` shows a standby that has another.
+- A meal whose time had passed when it was first scheduled isn't owed.
+- Grams are whole numbers. A time may have seconds. A tank's name has ASCII letters, digits, `-`, `_`
+  and `.`, and begins with a letter or a digit.
+- When several meals are due, the one that's nearest to being dropped goes first.
+- A meal in an hour that the clocks skip is due at the jump. One in a repeated hour is served once.
+- For a feeding whose leader was lost, the gap runs from when the next leader saw that it was over.
+- A half-written `started` entry isn't a feeding, since the dispenser only starts after the flush.
+- A dispenser that fails, overruns or won't start is flagged and counted as given. So is a meal whose
+  leader was held up past midnight before it could dispense. A missing command uses up no meal.
+- A dispenser is every process that has the farm's `FEEDER_FARM` variable, or is in the session that
+  the journal names. One that drops the variable is overlooked if it also leaves the session, or if
+  its leader died before recording the pid.
+- The lock is an flock on the folder. Both controllers have to run as the same user, and see the same
+  /proc.
+- A standby ignores SIGUSR1. A leader that hands over becomes a standby, and leads again if nobody
+  has taken the lock in 2 seconds. SIGINT and SIGHUP act as SIGTERM does.
+- A leader that's in trouble gives up the lock, and tries again in 5 seconds.
+- If the journal is emptied or loses entries under a running controller, that one won't feed until
+  it's restarted or the entries are back.
+- An alarm is repeated every 10 minutes while its cause lasts, or after 30 seconds if it failed.

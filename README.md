@@ -1,2 +1,78 @@
 # Twin Fish Feeders
-Two copies of this controller feed a fish farm's tanks. One leads, and the other takes over when it dies.
+Two copies of this controller feed a fish farm's tanks from one Linux computer. One holds a lock and
+leads. The other follows its journal, and takes over when it dies, without repeating a meal.
+
+## Running it
+`stet release -o out/feeder` builds it. A schedule has a line for each tank, with its minimum gap,
+its daily ration in grams, and its meals in local time. The meals have to fit the ration, and be
+further apart than the gap.
+
+    cat > tanks <<'END'
+    # tank  gap     ration      meals
+    fry-1   gap=2h  ration=300  08:00=100 12:00=100 17:30=80
+    smolt   gap=5h  ration=900  07:00=450 19:00=450
+    END
+
+Start it twice in the same way, with your own programs in place of `echo`:
+
+    out/feeder run --folder farm --schedule tanks --dispense echo --alarm echo &
+    out/feeder run --folder farm --schedule tanks --dispense echo --alarm echo &
+
+| To | Run |
+|-|-|
+| See the controllers, today's meals and the flagged feedings | `out/feeder status --folder farm` |
+| Clear the flags, once you've checked those tanks | `out/feeder ack --folder farm` |
+| Hand over, after any feeding that's under way | `kill -USR1 PID`, with the leader's pid from `status` |
+| Stop a controller, after any feeding that's under way | `kill PID` |
+| Kill leaders at 13 awkward moments, on a pretend farm in a new folder | `out/feeder drill --folder drill-1` |
+
+`status` exits with 1 if anything needs your attention, and `drill` does if a round fails. An error
+is 2. The drill takes about 20 seconds, and needs `sh` and `flock`.
+
+**The dispenser** is run as `PROGRAM TANK GRAMS`, for one tank at a time, and exits with 0 once the
+meal is given. Its output goes to farm/dispenser.log. If it, or anything that it started, is still
+running after `--time-limit` (2m), that gets SIGTERM, and SIGKILL 3 seconds later. Have it stop the
+motor on SIGTERM. It outlives a dead leader, and the next one waits for it under the same limit.
+
+**The alarm** is run as `PROGRAM REASON MESSAGE [PID]`.
+
+| Reason | What's wrong | PID |
+|-|-|-|
+| `frozen` | The leader has been silent for `--freeze-after` (10s). Kill it, and the standby takes over | The leader's, if it's known |
+| `stuck` | A dispenser can't be killed, and no tank is fed until it's gone | The dispenser's |
+| `trouble` | A controller can't use the journal or run the dispenser. It keeps trying | |
+
+## Which meals are served
+A meal is served as soon after its time as all of these hold, and is dropped once they can't:
+- The minimum gap has passed since the tank's last feeding ended.
+- There's at least that gap before its next meal.
+- Today's ration has room for this meal and for the rest of today's.
+
+A feeding that may have happened is counted as given and flagged, and is never tried again.
+
+## The journal
+farm/journal has a line for each entry: a CRC-32 and some JSON. A feeding has three, each flushed to
+the disk: `started` before the dispenser runs, `running` with its pid, and `ended`. A new leader cuts
+off a half-written last line, and flags a feeding that has no `ended`.
+
+If any other line is damaged, the alarm names it and nothing is fed. Check the tank that it was
+about and delete that line, and feeding goes on. Never restore an older journal, which wouldn't know
+the latest meals. The journal isn't trimmed. A year of 50 tanks with 12 meals a day is 120 MB, which
+a controller reads in under a second and keeps in 40 MB.
+
+## What's proved
+- A dispenser is only started once its feeding's entry has been written and flushed, and at most once
+  for that entry.
+- That entry is only written if, by the entries that the controller has read, the tank hasn't had
+  that meal, no other feeding is unfinished, the minimum gap has passed, and the day's ration has
+  room for it.
+- A feeding counts toward those rules from its first entry, and no later entry undoes that.
+- Setting the clock doesn't shorten a gap, unless the machine restarted during it.
+- Given the time and the ration that are left, a due meal is dropped exactly when it can't meet the
+  three conditions above. Working out those amounts for its later meals is only tested.
+
+## What's only tested
+Reading the schedule and the journal back, the calendar, that due meals do get served, the
+dispenser's arguments, the lock, takeovers, finding dispensers in /proc, signals, alarms and the
+status view. src/main.tests runs both controllers on a simulated machine, with kills, power cuts and
+a failing disk. The scripts in test/ run the drill and real processes.
