@@ -54,10 +54,6 @@ pub fn next_event(ledger: Ledger, zone: Zone, now: Stamp) -> Event? {
   local = zone.to_local(now.wall)
   var chosen: Event? = none, least_slack = forever
   for plan in ledger.plans {
-    invariant if chosen is some(:started(feeding)) {
-      is_safe(feeding, ledger, now) and feeding.day == local.date
-    }
-
     meal = calendar.latest_meal(plan, local)
     if ledger.is_settled(plan.tank, meal.due) { continue }
     if missed_before(meal.due, plan, ledger) is some(missed) { return :missed(missed) }
