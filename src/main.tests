@@ -1,10 +1,11 @@
 // These tests run the real main on a simulated machine, whose clock starts just after 09:00. Its
-// /proc has no processes, so leftover dispensers are tested elsewhere.
+// /proc only has the processes that a test writes there.
 import exec { Script }
 import server/scenarios {
   HostProcess, becomes_true, main_host, move_clock, power_loss, read_file, run_command,
   set_disk_fault, start_command, wait, write_file,
 }
+import ./examples { stat_line }
 
 with scenarios
 
@@ -238,7 +239,25 @@ test "a meal isn't dispensed if the flush of its entry lasts until the next day"
   })
 }
 
+test "a dispenser that can't be killed stops the feeding, but doesn't keep the lock" {
+  with_farm(() => {
+    (leader, standby) = (start_controller(), start_controller())
+    expect becomes_true(10s, () => dispensed() == "a 100")
+    mark = copy Exec.start_settings.flat_map(start => copy start.env)[0].value
+    write_file("/proc/70/stat", stat_line(70, 70, 0s, state: "D"))
+    write_file("/proc/70/environ", "FEEDER_FARM={mark}")
+    leader.signal(:kill)
+    wait(15s)
+    expect has_said(standby, "leading") and alarms() == "stuck" and dispensed() == "a 100"
+
+    write_file("/proc/70/stat", stat_line(70, 70, 0s, state: "Z"))
+    wait(1s)
+    expect dispensed() == "a 100, b 50"
+  })
+}
+
 test "whatever fails, no meal is given twice, and none is lost without a flag" {
+  set_time_limit(120s)
   with_farm(() => {
     write_file("tanks", "a gap=0s ration=900 09:00:02=100")
     Exec.register("dispense", Script { steps: [:sleep(100ms)] })
