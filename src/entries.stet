@@ -57,6 +57,15 @@ pub table DropReason | message: Str {
 // any length.
 pub data Missed { tank: Text, first: LocalTime, last: LocalTime, count: Int }
 
+// Whether this is the second or the third of that feeding's entries.
+pub fn Event.continues(self, feeding: Feeding) -> Bool {
+  match self {
+    :running(_) => true
+    :ended(ending) => ending.tank == feeding.tank and ending.meal == feeding.meal
+    :scheduled(_) | :started(_) | :dropped(_) | :missed(_) => false
+  }
+}
+
 // A meal as the log and the status view name it.
 pub fn meal_name(tank: Str, meal: LocalTime) -> Text {
   "{tank} {meal.date} {clock_text(meal.time)}"

@@ -2,11 +2,24 @@
 // the status view that have read the same entries believe the same things.
 import time { Date }
 import zone { LocalTime }
-import ./entries { Dispenser, DropReason, Entry, Feeding, Outcome }
+import ./entries { Dispenser, DropReason, Entry, Event, Feeding, Outcome }
 import ./schedule { Plan }
 import ./stamp { Stamp }
 
-pub type Fate = feeding | ended(Outcome) | dropped(DropReason)
+pub type Fate =
+  | feeding
+  | ended(Outcome)
+  | ending_lost  // The line that said how it ended was damaged, and has been deleted.
+  | dropped(DropReason)
+
+// Says why a meal is flagged, if it is.
+fn Fate.doubt(self) -> Text? {
+  match self {
+    :ended(outcome) => outcome.doubt()
+    :ending_lost => "the journal has lost how it ended"
+    :feeding | :dropped(_) => none
+  }
+}
 
 // A feeding that has started and hasn't ended.
 pub data OpenFeeding { feeding: Feeding, at: Stamp, dispenser: Dispenser? = none }
@@ -54,7 +67,7 @@ pub fn Ledger.flags(self) -> List<Flag> {
   var flags = List<Flag>()
   for tank, history in @tanks {
     for meal, fate in history.fates {
-      if fate is :ended(outcome) and outcome.doubt() is some(doubt) {
+      if fate.doubt() is some(doubt) {
         flags.push(Flag { name: entries.meal_name(tank, meal), doubt })
       }
     }
@@ -83,8 +96,16 @@ pub fn Ledger.apply(edit self, entry: Entry) {
     @last_fed(tank) == match entry.event {
       :started(feeding) if feeding.tank == tank => some(entry.at)
       :ended(ending) if ending.tank == tank => some(entry.at)
-      else => (old self).last_fed(tank)
+      else => if (old self).cut_short_by(entry.event)?.tank == tank {
+        some(entry.at)
+      } else {
+        (old self).last_fed(tank)
+      }
     }
+  }
+
+  if @cut_short_by(entry.event) is some(feeding) {
+    @end(feeding.tank, feeding.meal, :ending_lost, entry.at)
   }
 
   match entry.event {
@@ -97,17 +118,26 @@ pub fn Ledger.apply(edit self, entry: Entry) {
       @open = OpenFeeding { feeding, at: entry.at }
     }
     :running(dispenser) => if edit @open is some(open) { open.dispenser = dispenser }
-    :ended(ending) => {
-      edit history = @tanks.get_or_insert(ending.tank, History {})
-      history.settle(ending.meal, :ended(ending.outcome))
-      history.last_fed = entry.at
-      @open = none
-    }
+    :ended(ending) => @end(ending.tank, ending.meal, :ended(ending.outcome), entry.at)
     :dropped(dropped) => {
       @tanks.get_or_insert(dropped.tank, History {}).settle(dropped.meal, :dropped(dropped.reason))
     }
     :missed(missed) => @tanks.get_or_insert(missed.tank, History {}).last_meal = missed.last
   }
+}
+
+// A leader records nothing else during a feeding. So an entry about something else shows that the
+// open feeding is over, and that its `ended` line has been deleted.
+fn Ledger.cut_short_by(self, event: Event) -> Feeding? {
+  feeding = (try @open).feeding
+  if event.continues(feeding) { none } else { feeding }
+}
+
+fn Ledger.end(edit self, tank: Str, meal: LocalTime, fate: Fate, at: Stamp) {
+  edit history = @tanks.get_or_insert(tank, History {})
+  history.settle(meal, fate)
+  history.last_fed = at
+  @open = none
 }
 
 fn History.settle(edit self, meal: LocalTime, fate: Fate) {

@@ -1,4 +1,4 @@
-import ./entries { Dropped, Ending }
+import ./entries { Dropped, Ending, Schedule }
 import ./examples { at, meal }
 
 fn during_breakfast() -> Ledger {
@@ -29,4 +29,19 @@ test "a dropped meal is settled, and isn't a feeding" {
   dropped = Dropped { tank: "a", meal: meal("08:00"), reason: :gap }
   ledger.apply(Entry { event: :dropped(dropped), at: at("11:00") })
   expect ledger.is_settled("a", meal("08:00")) and ledger.last_fed("a") is none
+}
+
+test "a feeding with no ending is flagged once the journal goes on to something else" {
+  var ledger = during_breakfast()
+  other = Feeding { tank: "b", meal: meal("08:00"), grams: 1, day: meal("08:00").date }
+  event = each(
+    Event.started(other),
+    Event.ended(Ending { tank: "b", meal: meal("08:00"), outcome: :given }),
+    Event.dropped(Dropped { tank: "b", meal: meal("08:00"), reason: :gap }),
+    Event.scheduled(Schedule { plans: [] }),
+  )
+
+  ledger.apply(Entry { event, at: at("08:05") })
+  expect ledger.flags().map(flag => copy flag.name) == ["a 2027-03-01 08:00"]
+  expect ledger.open?.feeding.tank != "a" and ledger.last_fed("a") == at("08:05")
 }

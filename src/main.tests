@@ -204,6 +204,34 @@ test "a damaged journal stops the feeding until its bad line is removed" {
   })
 }
 
+// Spoils the journal's first line that has these words, so that a new controller asks for help, and
+// then deletes that line as README.md advises.
+fn damage_and_delete(words: Str) {
+  journal = read_file("farm/journal") else panic("no journal")
+  line = journal.lines().first_where(text => text.contains(words)) else panic("no such line")
+  write_file("farm/journal", journal.replace(line, line.replace("event", "evenu")))
+  expect has_said(start_controller(), "of the journal is damaged")
+  write_file("farm/journal", journal.replace("{line}\n", ""))
+}
+
+fn status_view() -> Text { run_command("status --folder farm").stdout }
+
+test "a feeding whose ending is deleted from the journal is flagged" {
+  with_farm(() => {
+    Exec.register("dispense", Script { code: 3 }, ["a"])
+    leader = start_controller()
+    wait(10s)
+    leader.signal(:kill)
+    damage_and_delete(`"type":"ended","tank":"a"`)
+    wait(7s)
+    expect status_view().contains("09:00:05 in doubt, 09:00:30 to come")
+    expect status_view().ends_with("a 2027-03-01 09:00:05: the journal has lost how it ended\n")
+
+    wait(20s)
+    expect dispensed() == "a 100, b 50, a 100"
+  })
+}
+
 test "a dispensing command that goes missing uses up no meal" {
   with_farm(() => {
     _ = start_controller()

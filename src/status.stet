@@ -119,7 +119,7 @@ fn Status.meal_state(self, tank: Str, meal: LocalTime, current: LocalTime) -> Te
   match @ledger.fate(tank, meal) {
     some(:feeding) => "under way"
     some(:ended(:given)) => "given"
-    some(:ended(_)) => "in doubt"
+    some(:ended(_) | :ending_lost) => "in doubt"
     some(:dropped(:not_scheduled)) => "not owed"
     some(:dropped(reason)) => "dropped ({reason.name})"
     none if meal == current => "due"
