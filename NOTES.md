@@ -41,5 +41,6 @@
 - A leader that's in trouble gives up the lock, and tries again in 5 seconds.
 - If the journal is emptied or loses entries under a running controller, that one won't feed until
   it's restarted or the entries are back.
-- A feeding whose `ended` line was deleted is flagged, and its gap runs from the journal's next entry.
+- A feeding counts so long as any of its lines is left in the journal. If its `ended` line was
+  deleted, it's flagged, and its gap runs from the journal's next entry.
 - An alarm is repeated every 10 minutes while its cause lasts, or after 30 seconds if it failed.

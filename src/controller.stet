@@ -7,7 +7,7 @@ import unix
 import zone { Zone }
 import ./alarm { Alarm }
 import ./dispenser { Watch }
-import ./entries { Ending, Entry, Event, Feeding }
+import ./entries { Entry, Event, Feeding }
 import ./journal { Journal }
 import ./presence { Presence, Silence }
 import ./rules
@@ -247,9 +247,8 @@ fn Controller.see_out(edit self, edit watch: Watch) -> Bool {
 }
 
 fn Controller.record_ending(edit self, feeding: Feeding, outcome: entries.Outcome) {
-  ending = Ending { tank: feeding.tank, meal: feeding.meal, outcome }
   @reach(:before_end)
-  @record(Entry { event: :ended(ending), at: stamp.now(@boot) })
+  @record(Entry { event: feeding.ending(outcome), at: stamp.now(@boot) })
   @reach(:after_end)
 }
 

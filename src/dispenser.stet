@@ -82,7 +82,7 @@ pub fn start(
 
   command = exec.any_program(program, [feeding.tank, "{feeding.grams}"])
   :started(child) = exec.start_detached(command, options) else return none
-  recorded = Dispenser { pid: Exec.pid(child), started: stamp.uptime() }
+  recorded = Dispenser { pid: Exec.pid(child), started: stamp.uptime(), feeding }
   Watch { mark, time_limit, child: child.into_owner(), recorded, began: recorded.started }
 }
 

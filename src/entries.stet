@@ -25,9 +25,22 @@ pub data Schedule { plans: List<Plan> }
 pub data Feeding { tank: Text, meal: LocalTime, grams: Grams, day: Date }
 
 // The process that was started for a feeding. `started` is an uptime.
-pub data Dispenser { pid: Int, started: time.Milliseconds }
+pub data Dispenser { pid: Int, started: time.Milliseconds, feeding: Feeding? = none }
 
-pub data Ending { tank: Text, meal: LocalTime, outcome: Outcome }
+pub data Ending {
+  tank: Text,
+  meal: LocalTime,
+  outcome: Outcome,
+  grams: Grams? = none,
+  day: Date? = none,
+}
+
+pub fn Feeding.ending(self, outcome: Outcome) -> Event {
+  claim result is :ended(ending) and ending.outcome == outcome and result.feeding() == self
+
+  :ended(Ending { tank: @tank, meal: @meal, outcome, grams: @grams, day: @day })
+}
+
 pub type Outcome = given | leader_lost | held_up | not_started | overran | exited(Int) | killed(Int)
 
 // Every outcome counts as given. This says why one is flagged, if it is.
@@ -57,10 +70,26 @@ pub table DropReason | message: Str {
 // any length.
 pub data Missed { tank: Text, first: LocalTime, last: LocalTime, count: Int }
 
+// Each of a feeding's entries describes it in full, so that it still counts if the others are
+// damaged and deleted. In a journal from an earlier release, only `started` does.
+pub fn Event.feeding(self) -> Feeding? {
+  match self {
+    :started(feeding) => feeding
+    :running(dispenser) => dispenser.feeding
+    :ended(ending) => Feeding {
+      tank: ending.tank,
+      meal: ending.meal,
+      grams: try ending.grams,
+      day: try ending.day,
+    }
+    :scheduled(_) | :dropped(_) | :missed(_) => none
+  }
+}
+
 // Whether this is the second or the third of that feeding's entries.
 pub fn Event.continues(self, feeding: Feeding) -> Bool {
   match self {
-    :running(_) => true
+    :running(dispenser) => dispenser.feeding is none or dispenser.feeding == feeding
     :ended(ending) => ending.tank == feeding.tank and ending.meal == feeding.meal
     :scheduled(_) | :started(_) | :dropped(_) | :missed(_) => false
   }

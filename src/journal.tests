@@ -25,6 +25,21 @@ test "an entry reads back, from one line" (entry: Entry) {
   expect decode(line) == entry and line.find('\n') == line.size - 1
 }
 
+test "a feeding that an earlier release recorded is counted once" {
+  var ledger = Ledger.new()
+  for event in [
+    `{"type":"started","tank":"a","meal":"2027-03-01T08:00:00","grams":10,"day":"2027-03-01"}`,
+    `{"type":"running","pid":99,"started":1000}`,
+    `{"type":"ended","tank":"a","meal":"2027-03-01T08:00:00","outcome":"given"}`,
+  ] {
+    body = `{"event":` + event + `,"at":{"wall":"2027-03-01T08:00:00.000Z","boot":"b","uptime":9}}`
+    ledger.apply(decode("{checksum(body)} {body}\n") else panic("it wasn't read"))
+  }
+
+  expect ledger.fate("a", meal("08:00")) == :ended(:given) and ledger.open is none
+  expect ledger.grams_on("a", meal("08:00").date) == 10
+}
+
 test "a standby follows what the leader records" {
   var standby = Journal("farm")
   standby.follow()

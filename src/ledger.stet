@@ -86,37 +86,31 @@ pub fn Ledger.apply(edit self, entry: Entry) {
   // Its grams count from then on too, however it ends.
   claim every tank: Text, day: Date {
     @grams_on(tank, day)
-      == (old self).grams_on(tank, day) + match entry.event {
-        :started(feeding) if feeding.tank == tank and feeding.day == day => feeding.grams
+      == (old self).grams_on(tank, day) + match (old self).begun_by(entry.event) {
+        some(feeding) if feeding.tank == tank and feeding.day == day => feeding.grams
         else => 0
       }
   }
 
   claim every tank: Text {
-    @last_fed(tank) == match entry.event {
-      :started(feeding) if feeding.tank == tank => some(entry.at)
-      :ended(ending) if ending.tank == tank => some(entry.at)
-      else => if (old self).cut_short_by(entry.event)?.tank == tank {
-        some(entry.at)
-      } else {
-        (old self).last_fed(tank)
-      }
-    }
+    @last_fed(tank)
+      == if (old self).begun_by(entry.event)?.tank == tank
+          or (old self).cut_short_by(entry.event)?.tank == tank
+          or (entry.event is :ended(ending) and ending.tank == tank) {
+            some(entry.at)
+          } else {
+            (old self).last_fed(tank)
+          }
   }
 
   if @cut_short_by(entry.event) is some(feeding) {
     @end(feeding.tank, feeding.meal, :ending_lost, entry.at)
   }
 
+  if @begun_by(entry.event) is some(feeding) { @begin(feeding, entry.at) }
   match entry.event {
     :scheduled(schedule) => @plans = schedule.plans
-    :started(feeding) => {
-      edit history = @tanks.get_or_insert(feeding.tank, History {})
-      history.settle(feeding.meal, :feeding)
-      history.grams_by_day.get_or_insert(feeding.day, 0) += feeding.grams
-      history.last_fed = entry.at
-      @open = OpenFeeding { feeding, at: entry.at }
-    }
+    :started(_) => {}
     :running(dispenser) => if edit @open is some(open) { open.dispenser = dispenser }
     :ended(ending) => @end(ending.tank, ending.meal, :ended(ending.outcome), entry.at)
     :dropped(dropped) => {
@@ -126,11 +120,24 @@ pub fn Ledger.apply(edit self, entry: Entry) {
   }
 }
 
+// The feeding of which this is the first entry. That's `started`, unless its line has been deleted.
+fn Ledger.begun_by(self, event: Event) -> Feeding? {
+  if @open is some(open) and event.continues(open.feeding) { none } else { event.feeding() }
+}
+
 // A leader records nothing else during a feeding. So an entry about something else shows that the
 // open feeding is over, and that its `ended` line has been deleted.
 fn Ledger.cut_short_by(self, event: Event) -> Feeding? {
   feeding = (try @open).feeding
   if event.continues(feeding) { none } else { feeding }
+}
+
+fn Ledger.begin(edit self, feeding: Feeding, at: Stamp) {
+  edit history = @tanks.get_or_insert(feeding.tank, History {})
+  history.settle(feeding.meal, :feeding)
+  history.grams_by_day.get_or_insert(feeding.day, 0) += feeding.grams
+  history.last_fed = at
+  @open = OpenFeeding { feeding, at }
 }
 
 fn Ledger.end(edit self, tank: Str, meal: LocalTime, fate: Fate, at: Stamp) {

@@ -45,3 +45,27 @@ test "a feeding with no ending is flagged once the journal goes on to something 
   expect ledger.flags().map(flag => copy flag.name) == ["a 2027-03-01 08:00"]
   expect ledger.open?.feeding.tank != "a" and ledger.last_fed("a") == at("08:05")
 }
+
+test "whichever lines of two feedings are left, each is counted once, and flagged if it has no end" {
+  var ledger = Ledger.new(), flagged = List<Text>()
+  day = meal("08:00").date
+  var total = 0
+  for clock in ["08:00", "12:00"] {
+    feeding = Feeding { tank: "a", meal: meal(clock), grams: 100, day }
+    events: List<Event> = [
+      :started(feeding),
+      :running(Dispenser { pid: 7, started: 0s, feeding }),
+      feeding.ending(:given),
+    ]
+
+    left = events.filter(_ => each(true, false))
+    for event in left { ledger.apply(Entry { event, at: at(clock) }) }
+    if not left.is_empty() { total += 100 }
+    if left.last() is some(:started(_) | :running(_)) { flagged.push("a 2027-03-01 {clock}") }
+    expect ledger.is_settled("a", meal(clock)) == not left.is_empty()
+  }
+
+  ledger.apply(Entry { event: :scheduled(Schedule { plans: [] }), at: at("13:00") })
+  expect ledger.grams_on("a", day) == total and ledger.open is none
+  expect ledger.flags().map(flag => copy flag.name) == flagged
+}

@@ -232,6 +232,32 @@ test "a feeding whose ending is deleted from the journal is flagged" {
   })
 }
 
+test "a feeding counts, once, whichever of its lines is deleted" {
+  with_farm(() => {
+    leader = start_controller()
+    wait(10s)
+    leader.signal(:kill)
+    damage_and_delete(each(`"type":"started"`, `"type":"running"`, `"type":"ended"`))
+    wait(7s)
+    expect status_view().contains("100 of 200 g") and status_view().contains("50 of 50 g")
+    wait(20s)
+    expect dispensed() == "a 100, b 50, a 100"
+  })
+}
+
+test "a meal isn't repeated if its leader died feeding it, and its first line is deleted" {
+  with_farm(() => {
+    leader = start_controller()
+    wait(5.5s)
+    leader.signal(:kill)
+    damage_and_delete(`"type":"started"`)
+    wait(15s)
+    expect dispensed() == "a 100, b 50" and status_view().contains("100 of 200 g")
+    expect status_view()
+      .ends_with("a 2027-03-01 09:00:05: the leader was lost during the feeding\n")
+  })
+}
+
 test "a dispensing command that goes missing uses up no meal" {
   with_farm(() => {
     _ = start_controller()

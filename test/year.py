@@ -38,9 +38,10 @@ with open("farm/journal", "wb") as journal:
         day = str(datetime.date.today() - datetime.timedelta(days_ago))
         for meal in (f"{day}T{clock}" for clock in clocks):
             for tank in tanks:
-                named = {"tank": tank, "meal": meal}
-                journal.write(line({"type": "started", **named, "grams": 10, "day": day}, meal))
-                journal.write(line({"type": "running", "pid": 99, "started": 1000}, meal))
+                named = {"tank": tank, "meal": meal, "grams": 10, "day": day}
+                journal.write(line({"type": "started", **named}, meal))
+                dispenser = {"pid": 99, "started": 1000, "feeding": named}
+                journal.write(line({"type": "running", **dispenser}, meal))
                 journal.write(line({"type": "ended", **named, "outcome": "given"}, meal))
     journal.write(b'0123abcd {"event":{"ty')
 
