@@ -9,9 +9,15 @@
   a feeding starts.
 - **May a late meal delay the next one?** We assumed not, so it's dropped once the next is less than a
   gap away. A tank therefore makes up only its latest missed meal.
+- **Is a meal still the same one when its time is changed?** We assumed so, within its calendar date.
+  Times that have gone from a tank's line are paired in order with the new ones, and a new time is
+  dropped for that date if the tank has had that meal or a later one of those that have gone. If
+  meals were added or removed too, every new time that could be that meal is dropped. A meal that's
+  moved across midnight is another date's, so only the gap and the ration hold it back.
 
 ## Rules that must always hold
-1. No tank gets a meal twice. A feeding that may have happened counts as given, and is flagged.
+1. No tank gets a meal twice, even if its time is changed. A feeding that may have happened counts as
+   given, and is flagged.
 2. No tank is fed sooner than its minimum gap, or more than its daily ration.
 3. A missed meal is served late if the gap and the ration allow it, and is otherwise dropped.
 4. Only the controller that holds the lock dispenses, and never while another dispenser is running.
@@ -23,6 +29,7 @@
 - A schedule is read at startup. To change it, restart the standby, hand over, and restart the other.
   The leader's is the one in force, and `status` shows a standby that has another.
 - A meal whose time had passed when it was first scheduled isn't owed.
+- A moved meal that will be dropped still keeps its room in the ration and its gap until it's due.
 - Grams are whole numbers. A time may have seconds. A tank's name has ASCII letters, digits, `-`, `_`
   and `.`, and begins with a letter or a digit.
 - When several meals are due, the one that's nearest to being dropped goes first.

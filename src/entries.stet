@@ -64,6 +64,7 @@ pub table DropReason | message: Str {
   gap                | "serving it would break the minimum gap"
   ration             | "serving it would break the daily ration"
   not_scheduled      | "its time had passed when it was added to the schedule"
+  moved              | "the tank may have had it before it was moved in the schedule"
 }
 
 // Meals that were still unserved when the tank's next one fell due. One entry covers an outage of

@@ -5,6 +5,7 @@ import zone { LocalTime }
 import ./entries { Dispenser, DropReason, Entry, Event, Feeding, Outcome }
 import ./schedule { Plan }
 import ./stamp { Stamp }
+import ./timetable { Timetable }
 
 pub type Fate =
   | feeding
@@ -28,6 +29,7 @@ type History {
   // Old meals and days are kept too, since the clock may be set back to any of them.
   fates: Map<LocalTime, Fate> = Map(),
   grams_by_day: Map<Date, Int> = Map(),
+  timetables: Map<Date, List<Timetable>> = Map(),  // those by which each date's meals were given
   last_fed: Stamp? = none,
   last_meal: LocalTime? = none,
 }
@@ -47,6 +49,24 @@ pub fn Ledger.fate(self, tank: Str, meal: LocalTime) -> Fate? {
 // A settled meal is never served, whatever its fate was.
 pub fn Ledger.is_settled(self, tank: Str, meal: LocalTime) -> Bool {
   @tanks.get(tank) is some(history) and history.fates.has(meal)
+}
+
+// Whether a feeding for that meal has begun, however it ended.
+pub fn Ledger.has_had(self, tank: Str, meal: LocalTime) -> Bool {
+  @fate(tank, meal) is some(:feeding | :ended(_) | :ending_lost)
+}
+
+// Whether the tank may have had this meal of the plan already, at another time on the same date.
+pub fn Ledger.had_before_move(self, plan: Plan, meal: LocalTime) -> Bool {
+  @timetables_on(plan.tank, meal.date).any(earlier => earlier.any(from => {
+    @has_had(plan.tank, LocalTime { date: meal.date, time: from })
+      and timetable.may_have_moved(from, meal.time, earlier, plan.timetable())
+  }))
+}
+
+fn Ledger.timetables_on(self, tank: Str, date: Date) -> List<Timetable> {
+  history = @tanks.get(tank) else return []
+  copy history.timetables.get(date) else []
 }
 
 pub fn Ledger.grams_on(self, tank: Str, day: Date) -> Int {
@@ -133,11 +153,19 @@ fn Ledger.cut_short_by(self, event: Event) -> Feeding? {
 }
 
 fn Ledger.begin(edit self, feeding: Feeding, at: Stamp) {
+  times = timetable_of(feeding, @plans)
   edit history = @tanks.get_or_insert(feeding.tank, History {})
   history.settle(feeding.meal, :feeding)
+  history.timetables.get_or_insert(feeding.meal.date, []).push_unique(times)
   history.grams_by_day.get_or_insert(feeding.day, 0) += feeding.grams
   history.last_fed = at
   @open = OpenFeeding { feeding, at }
+}
+
+// If the line with the feeding's schedule has been deleted, its own time is all that's known.
+fn timetable_of(feeding: Feeding, plans: [Plan]) -> Timetable {
+  times = plans.first_where(plan => plan.tank == feeding.tank)?.timetable() else []
+  if times.has(feeding.meal.time) { times } else { [feeding.meal.time] }
 }
 
 fn Ledger.end(edit self, tank: Str, meal: LocalTime, fate: Fate, at: Stamp) {

@@ -310,6 +310,24 @@ test "a dispenser that can't be killed stops the feeding, but doesn't keep the l
   })
 }
 
+test "a meal that's moved after it was given isn't given again that day" {
+  with_farm(() => {
+    write_file("tanks", "a gap=2s ration=300 09:00:05=100 09:00:30=70")
+    both = [start_controller(), start_controller()]
+    wait(7s)
+    for process in both { process.signal(:kill) }
+    write_file("tanks", "a gap=2s ration=300 09:00:11=100 09:00:30=70")
+    (leader, _) = (start_controller(), start_controller())
+    wait(30s)
+    expect dispensed() == "a 100, a 70"
+    expect has_said(leader, "09:00:11: dropped, as the tank may have had it before it was moved")
+
+    move_clock(24h - 30s)
+    wait(30s)
+    expect dispensed() == "a 100, a 70, a 100, a 70"
+  })
+}
+
 test "whatever fails, no meal is given twice, and none is lost without a flag" {
   set_time_limit(120s)
   with_farm(() => {

@@ -15,12 +15,14 @@ pub spec fn is_safe(feeding: Feeding, ledger: Ledger, now: Stamp) -> Bool {
 
 pub spec fn keeps_to(plan: Plan, feeding: Feeding, ledger: Ledger, now: Stamp) -> Bool {
   plan.tank == feeding.tank
+    and not ledger.had_before_move(plan, feeding.meal)
     and ledger.grams_on(feeding.tank, feeding.day) + feeding.grams <= plan.ration
     and if ledger.last_fed(feeding.tank) is some(fed) { now.since(fed) >= plan.gap }
 }
 
 // What's known about a meal that's due and unserved.
 data Situation {
+  was_moved: Bool,  // from a time at which the tank may have had it
   gap: Duration,
   gap_left: Duration,    // until the gap after the last feeding is over, which is 0s if it is
   until_next: Duration,  // until the tank's next meal is due
@@ -35,9 +37,11 @@ type Verdict = serve | wait | drop(DropReason)
 fn verdict(meal: Situation) -> Verdict {
   spec fits_ration = meal.grams <= meal.spare_grams
   spec fits_gaps = meal.gap_left + meal.gap <= meal.until_next
-  claim (result is :serve) == (fits_ration and fits_gaps and meal.gap_left <= 0s)
-  claim (result is :drop(_)) == not (fits_ration and fits_gaps)
+  claim (result is :serve)
+    == (not meal.was_moved and fits_ration and fits_gaps and meal.gap_left <= 0s)
+  claim (result is :drop(_)) == (meal.was_moved or not (fits_ration and fits_gaps))
 
+  if meal.was_moved { return :drop(:moved) }
   if meal.gap_left + meal.gap > meal.until_next { return :drop(:gap) }
   if meal.grams > meal.spare_grams { return :drop(:ration) }
   if meal.gap_left > 0s { :wait } else { :serve }
@@ -84,6 +88,7 @@ fn situation_of(
   since_fed = ledger.last_fed(plan.tank).map(fed => now.since(fed)) else forever
   committed = ledger.grams_on(plan.tank, local.date) + calendar.grams_later_today(plan, local)
   Situation {
+    was_moved: ledger.had_before_move(plan, meal.due),
     gap: plan.gap,
     gap_left: if since_fed < plan.gap { plan.gap - since_fed } else { 0s },
     until_next: calendar.moment_of(calendar.next_meal(plan, local).due, zone) - now.wall,

@@ -100,6 +100,42 @@ test "a meal in the hour that the clocks skip or repeat is served once" {
   expect farm.given.count(entry => entry.event is :started(f) and f.meal == meal("02:30", day)) == 1
 }
 
+fn Farm.adopt(edit self, text: Str, now: Stamp) {
+  for event in adoption(schedule.parse(text), @ledger, @zone.to_local(now.wall)) {
+    @ledger.apply(Entry { event, at: now })
+  }
+}
+
+test "a meal that's moved before it's given is served at its new time" {
+  var farm = Farm(three_meals)
+  expect farm.run(at("08:00")) == "fed a 8"
+  farm.adopt(three_meals.replace("12:00", "13:00"), at("11:00"))
+  expect farm.run(at("12:00")) == "" and farm.run(at("13:00")) == "fed a 13"
+}
+
+test "a meal that was given isn't served again, in however many steps it's moved" {
+  var farm = Farm(three_meals.replace("300", "900"))
+  expect farm.run(at("08:00")) == "fed a 8"
+  between = each(
+    "a gap=0s ration=900 08:30=100 12:00=100 18:00=100",
+    "a gap=0s ration=900 12:00=100 18:00=100",
+    "b gap=0s ration=1 01:00=1",
+  )
+  farm.adopt(between, at("08:10"))
+  farm.adopt("a gap=0s ration=900 09:00=100 12:00=100 19:00=100", at("08:20"))
+  expect farm.run(at("09:00")) == "dropped 9 for moved"
+  expect farm.run(at("12:00")) == "fed a 12" and farm.run(at("19:00")) == "fed a 19"
+  expect farm.run(at("09:00", 1)) == "fed a 9"
+}
+
+test "a meal that was given isn't served again if it's moved and its schedule's line is lost" {
+  var farm = Farm(three_meals), forgetful = Farm {}
+  expect farm.run(at("08:00")) == "fed a 8"
+  forgetful.ledger.apply(farm.given[0])
+  forgetful.adopt("a gap=0s ration=900 09:00=100", at("08:20"))
+  expect forgetful.run(at("09:00")) == "dropped 9 for moved"
+}
+
 fn after(start: Stamp, passed: Duration) -> Stamp {
   Stamp { ..start, wall: start.wall + passed, uptime: start.uptime + passed }
 }

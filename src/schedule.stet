@@ -3,6 +3,7 @@
 //     fry-1  gap=2h  ration=300  08:00=100  12:00=100  17:30=80
 import json { Json }
 import time { TimeOfDay }
+import ./timetable { Timetable }
 
 // The upper bound only keeps totals from overflowing.
 pub type Grams = Int where 1 <= it <= 1_000_000_000
@@ -12,6 +13,8 @@ pub data DailyMeal is Json { time: TimeOfDay, grams: Grams }
 // One tank's line. Its meals are in order of time.
 pub data Plan is Json { tank: Text, gap: time.Seconds, ration: Grams, meals: List<DailyMeal> }
   where meals.size > 0
+
+pub fn Plan.timetable(self) -> Timetable { @meals.map(meal => meal.time) }
 
 pub table Problem | message: LogLine {
   no_tanks        | "there are no tanks"
