@@ -1,6 +1,6 @@
 // What the journal's entries add up to. Only `apply` changes a Ledger, so a leader, a standby and
 // the status view that have read the same entries believe the same things.
-import time { Date }
+import time { Date, TimeOfDay }
 import zone { LocalTime }
 import ./entries { Dispenser, DropReason, Entry, Event, Feeding, Outcome }
 import ./schedule { Plan }
@@ -62,6 +62,12 @@ pub fn Ledger.had_before_move(self, plan: Plan, meal: LocalTime) -> Bool {
     @has_had(plan.tank, LocalTime { date: meal.date, time: from })
       and timetable.may_have_moved(from, meal.time, earlier, plan.timetable())
   }))
+}
+
+// The times of that date's meals that the tank has had, which may have left the schedule since.
+pub fn Ledger.times_had(self, tank: Str, date: Date) -> List<TimeOfDay> {
+  @timetables_on(tank, date)
+    .flat_map(times => times.filter(time => @has_had(tank, LocalTime { date, time })))
 }
 
 fn Ledger.timetables_on(self, tank: Str, date: Date) -> List<Timetable> {

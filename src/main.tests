@@ -321,6 +321,7 @@ test "a meal that's moved after it was given isn't given again that day" {
     wait(30s)
     expect dispensed() == "a 100, a 70"
     expect has_said(leader, "09:00:11: dropped, as the tank may have had it before it was moved")
+    expect status_view().contains("09:00:05 given, 09:00:11 dropped (moved), 09:00:30 given")
 
     move_clock(24h - 30s)
     wait(30s)

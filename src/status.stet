@@ -101,9 +101,10 @@ fn Status.leader_text(self) -> Text {
 fn Status.tank_row(self, plan: Plan, local_zone: Zone) -> List<Text> {
   local = local_zone.to_local(@now.wall)
   current = calendar.latest_meal(plan, local).due
-  meals = plan.meals.map(daily => {
-    state = @meal_state(plan.tank, LocalTime { date: local.date, time: daily.time }, current)
-    "{entries.clock_text(daily.time)} {state}"
+  times = Set.of(plan.timetable() + @ledger.times_had(plan.tank, local.date)).keys().sorted()
+  meals = times.map(time => {
+    state = @meal_state(plan, LocalTime { date: local.date, time }, current)
+    "{entries.clock_text(time)} {state}"
   })
 
   [
@@ -115,13 +116,14 @@ fn Status.tank_row(self, plan: Plan, local_zone: Zone) -> List<Text> {
   ]
 }
 
-fn Status.meal_state(self, tank: Str, meal: LocalTime, current: LocalTime) -> Text {
-  match @ledger.fate(tank, meal) {
+fn Status.meal_state(self, plan: Plan, meal: LocalTime, current: LocalTime) -> Text {
+  match @ledger.fate(plan.tank, meal) {
     some(:feeding) => "under way"
     some(:ended(:given)) => "given"
     some(:ended(_) | :ending_lost) => "in doubt"
     some(:dropped(:not_scheduled)) => "not owed"
     some(:dropped(reason)) => "dropped ({reason.name})"
+    none if @ledger.had_before_move(plan, meal) => "dropped (moved)"
     none if meal == current => "due"
     none => if calendar.is_before(meal, current) { "not served" } else { "to come" }
   }

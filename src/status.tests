@@ -66,3 +66,17 @@ test "a standby with another schedule needs attention" {
   expect status.needs_attention()
   expect status.text(Zone.new_utc()).contains("Standby: pid 8 (with a DIFFERENT schedule)\n")
 }
+
+test "a meal that was given stays in the view when it's moved or removed" {
+  var status = healthy_at_noon()
+  status.feed("fry", "08:00", :given)
+  for tank in ["fry", "smolt"] { status.feed(tank, "12:00", :given) }
+  plans = schedule.parse("""
+    fry gap=1h ration=40 06:00=10 08:00=10 13:00=10 18:00=10
+    smolt gap=1h ration=90 06:00=10
+    """)
+  status.add(:scheduled(Schedule { plans }), "12:00:01")
+  view = status.text(Zone.new_utc())
+  expect view.contains("08:00 given, 12:00 given, 13:00 dropped (moved), 18:00 to come\n")
+  expect view.ends_with("06:00 due, 12:00 given\n")
+}
