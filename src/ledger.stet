@@ -29,7 +29,7 @@ type History {
   // Old meals and days are kept too, since the clock may be set back to any of them.
   fates: Map<LocalTime, Fate> = Map(),
   grams_by_day: Map<Date, Int> = Map(),
-  timetables: Map<Date, List<Timetable>> = Map(),  // those by which each date's meals were given
+  timetables: Map<Timetable, Set<Date>> = Map(),  // the dates that had a meal given by each
   last_fed: Stamp? = none,
   last_meal: LocalTime? = none,
 }
@@ -72,7 +72,7 @@ pub fn Ledger.times_had(self, tank: Str, date: Date) -> List<TimeOfDay> {
 
 fn Ledger.timetables_on(self, tank: Str, date: Date) -> List<Timetable> {
   history = @tanks.get(tank) else return []
-  copy history.timetables.get(date) else []
+  history.timetables.keys().filter(times => history.timetables[times].has(date))
 }
 
 pub fn Ledger.grams_on(self, tank: Str, day: Date) -> Int {
@@ -162,7 +162,7 @@ fn Ledger.begin(edit self, feeding: Feeding, at: Stamp) {
   times = timetable_of(feeding, @plans)
   edit history = @tanks.get_or_insert(feeding.tank, History {})
   history.settle(feeding.meal, :feeding)
-  history.timetables.get_or_insert(feeding.meal.date, []).push_unique(times)
+  history.timetables.get_or_insert(times, Set()).add(feeding.meal.date)
   history.grams_by_day.get_or_insert(feeding.day, 0) += feeding.grams
   history.last_fed = at
   @open = OpenFeeding { feeding, at }

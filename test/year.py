@@ -34,6 +34,9 @@ with open("tanks", "w") as schedule:
 
 os.mkdir("farm")
 with open("farm/journal", "wb") as journal:
+    meals = [{"time": clock, "grams": 10} for clock in clocks]
+    plans = [{"tank": tank, "gap": 1800, "ration": 120, "meals": meals} for tank in tanks]
+    journal.write(line({"type": "scheduled", "plans": plans}, "2020-01-01T00:00:00"))
     for days_ago in range(366, 1, -1):
         day = str(datetime.date.today() - datetime.timedelta(days_ago))
         for meal in (f"{day}T{clock}" for clock in clocks):
@@ -48,7 +51,7 @@ with open("farm/journal", "wb") as journal:
 controllers = [start("first.log"), start("second.log")]
 try:
     began = time.monotonic()
-    while b'"scheduled"' not in subprocess.check_output(["tail", "-n", "200", "farm/journal"]):
+    while "using a new schedule" not in open("first.log").read() + open("second.log").read():
         assert time.monotonic() - began < 60, "nobody led"
         time.sleep(0.1)
     print(f"{os.path.getsize('farm/journal') >> 20} MB, read in {time.monotonic() - began:.1f} s")
