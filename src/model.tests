@@ -1,0 +1,260 @@
+// Compares the rules with a slow model of README.md's "Which meals are served", over two tanks,
+// outages, restarts, a clock that's set and schedules that change. The model counts in minutes,
+// knows its meals as breakfast, lunch and dinner, and shares no code with the rules.
+import zone { Zone }
+import ./entries { Entry, Event }
+import ./examples { at }
+import ./ledger { Ledger }
+import ./rules
+import ./schedule
+import ./stamp { Stamp }
+
+const day = 24 * 60
+
+type Tank = a | b
+type Course = breakfast | lunch | dinner
+
+table Gap | minutes: Int {
+  short   | 0
+  medium  | 120
+  long    | 240
+}
+
+// One tank's line in the schedule. Each course has an early and a late time.
+data Line { gap: Gap, is_late: [Bool; 3], has_spare_ration: Bool, has_big_lunch: Bool }
+
+table usual_time(course: Course, is_late: Bool) -> Int {
+  :breakfast | false => 6 * 60
+  :breakfast | true  => 7 * 60 + 30
+  :lunch     | false => 12 * 60
+  :lunch     | true  => 13 * 60
+  :dinner    | false => 18 * 60
+  :dinner    | true  => 23 * 60 + 30
+}
+
+fn Line.time(self, course: Course) -> Int { usual_time(course, @is_late[Int(course)]) }
+
+fn Line.grams(self, course: Course) -> Int {
+  if course is :lunch and @has_big_lunch { 200 } else { 90 + Int(course) }
+}
+
+fn Line.ration(self) -> Int {
+  Course.all.sum(course => @grams(course)) + if @has_spare_ration { 100 } else { 0 }
+}
+
+fn Line.text(self, tank: Tank) -> Text {
+  meals = Course.all.map(course => {
+    "{(@time(course) / 60).zero_pad(2)}:{(@time(course) % 60).zero_pad(2)}={@grams(course)}"
+  })
+
+  "{tank.name} gap={@gap.minutes}m ration={@ration()} {meals.join(" ")}\n"
+}
+
+data Meal { course: Course, date: Int, due: Int }
+
+// The meals of yesterday, today and tomorrow, in order.
+fn Line.meals_around(self, now: Int) -> List<Meal> {
+  [-1, 0, 1].flat_map(offset => {
+    date = now.floor_div(day) + offset
+    Course.all.map(course => Meal { course, date, due: date * day + @time(course) })
+  })
+}
+
+fn Line.latest(self, now: Int) -> Meal {
+  @meals_around(now).last_where(meal => meal.due <= now) else panic("yesterday had meals")
+}
+
+data Clocks { wall: Int = 0, boot: Int = 0, uptime: Int = 0 }
+
+fn Clocks.stamp(self) -> Stamp {
+  Stamp { wall: at("00:00").wall + 1m * @wall, boot: "{@boot}", uptime: 1m * @uptime }
+}
+
+data Given { tank: Tank, meal: Meal, line: Line, began: Clocks, ended: Clocks }
+
+type Model {
+  lines: [Line; 2],
+  now: Clocks = Clocks {},
+  given: List<Given> = [],
+  dropped: List<(Tank, Int)> = [],
+}
+
+fn Model.given_to(self, tank: Tank) -> List<Given> { @given.filter(given => given.tank == tank) }
+
+fn Model.gap_left(self, tank: Tank) -> Int {
+  last = @given_to(tank).last()?.ended else return 0
+  passed = if last.boot == @now.boot {
+    @now.uptime - last.uptime
+  } else {
+    max(@now.wall - last.wall, @now.uptime)
+  }
+
+  max(@lines[Int(tank)].gap.minutes - passed, 0)
+}
+
+fn Model.grams_today(self, tank: Tank) -> Int {
+  @given_to(tank)
+    .filter(given => given.began.wall.floor_div(day) == @now.wall.floor_div(day))
+    .sum(given => given.line.grams(given.meal.course))
+}
+
+// The meal's time has changed, and so has that of a meal, no earlier, that the tank had that day.
+fn Model.was_moved(self, tank: Tank, meal: Meal) -> Bool {
+  line = @lines[Int(tank)]
+  that_day = @given_to(tank).filter(given => given.meal.date == meal.date)
+  that_day.any(earlier => {
+    earlier.line.time(meal.course) != line.time(meal.course) and that_day.any(had => {
+      time = had.line.time(had.meal.course)
+      Int(had.meal.course) >= Int(meal.course)
+        and time == earlier.line.time(had.meal.course)
+        and time != line.time(had.meal.course)
+    })
+  })
+}
+
+// Serves or drops the tank's latest meal, and says which it did, if either.
+fn Model.decide(edit self, tank: Tank) -> Text? {
+  (line, now) = (@lines[Int(tank)], @now.wall)
+  meal = line.latest(now)
+  if @dropped.has((tank, meal.due)) { return none }
+  if @given_to(tank).any(given => given.meal.due == meal.due) { return none }
+
+  to_come = line.meals_around(now).filter(other => other.due > now)
+  rest_of_today = to_come.filter(other => other.date == now.floor_div(day))
+  needed = line.grams(meal.course) + rest_of_today.sum(other => line.grams(other.course))
+  if @was_moved(tank, meal)
+      or now + @gap_left(tank) + line.gap.minutes > to_come[0].due
+      or @grams_today(tank) + needed > line.ration() {
+    @dropped.push((tank, meal.due))
+    return "{tank.name} {meal.due}: dropped"
+  }
+
+  if @gap_left(tank) > 0 { return none }
+  @given.push(Given { tank, meal, line, began: @now, ended: @now })
+  "{tank.name} {meal.due}: {line.grams(meal.course)} g"
+}
+
+// The real rules and ledger, beside the model.
+type Farm { model: Model, ledger: Ledger = Ledger.new(), leaders_lost: Int = 0 }
+
+fn Farm.new(lines: [Line; 2]) -> Farm {
+  var farm = Farm { model: Model { lines } }
+  for tank in Tank.all {
+    farm.model.dropped.push((tank, lines[Int(tank)].latest(0).due))
+  }
+
+  farm.adopt()
+  farm
+}
+
+fn Farm.record(edit self, event: Event) { @ledger.apply(Entry { event, at: @model.now.stamp() }) }
+
+fn Farm.adopt(edit self) {
+  plans = schedule.parse(Tank.all.map(tank => @model.lines[Int(tank)].text(tank)).join(""))
+  local = Zone.new_utc().to_local(@model.now.stamp().wall)
+  for event in rules.adoption(plans, @ledger, local) { @record(event) }
+}
+
+fn Farm.change(edit self, tank: Tank, line: Line) {
+  due = line.latest(@model.now.wall).due
+  if due != @model.lines[Int(tank)].latest(@model.now.wall).due { @model.dropped.push((tank, due)) }
+  @model.lines[Int(tank)] = line
+  @adopt()
+}
+
+fn Farm.pass(edit self, minutes: Int) {
+  @model.now.wall += minutes
+  @model.now.uptime += minutes
+}
+
+// Does all that there is to do now. The last feeding is left open.
+fn Farm.lead(edit self) {
+  var expected = List<Text>(), done = List<Text>()
+  for tank in Tank.all {
+    if @model.decide(tank) is some(decision) { expected.push(decision) }
+  }
+
+  while done.size < expected.size {
+    @end_feeding(:given)
+    event = @next_decision() else break
+    @record(event)
+    match event {
+      :started(feeding) => done.push("{feeding.tank} {minute_of(feeding.meal)}: {feeding.grams} g")
+      :dropped(dropped) => done.push("{dropped.tank} {minute_of(dropped.meal)}: dropped")
+      else => panic("unexpected event")
+    }
+  }
+
+  expect done.sorted() == expected and @next_decision() is none
+}
+
+fn minute_of(meal: zone.LocalTime) -> Int { (meal.date.at(meal.time) - at("00:00").wall) / 1m }
+
+// The model has no record of the meals that a later one overtook, so those are noted and skipped.
+fn Farm.next_decision(edit self) -> Event? {
+  loop {
+    event = try rules.next_event(@ledger, Zone.new_utc(), @model.now.stamp())
+    if event is not :missed(_) { return event }
+    @record(event)
+  }
+}
+
+fn Farm.end_feeding(edit self, outcome: entries.Outcome) {
+  feeding = copy @ledger.open?.feeding else return
+  @record(feeding.ending(outcome))
+  if outcome is :leader_lost { @leaders_lost += 1 }
+  edit given = @model.given.last_where(each => each.tank.name == feeding.tank) else panic("no such")
+  given.ended = @model.now
+}
+
+type HalfHours = Int where 0 <= it <= 12
+type Hours = Int where -30 <= it <= 30
+
+type Step =
+  | wait(HalfHours)
+  | wait_for_meal(Tank)
+  | outage_hours(u8)
+  | lose_leader(HalfHours)  // during a feeding, if one has just begun
+  | restart_machine(HalfHours)
+  | set_clock(Hours)
+  | change(Tank, Line)
+
+fn Farm.take_step(edit self, step: Step) {
+  if step is not :lose_leader(_) | :restart_machine(_) { @end_feeding(:given) }
+  match step {
+    :wait(half_hours) | :lose_leader(half_hours) => @pass(30 * half_hours)
+    :wait_for_meal(tank) => {
+      now = @model.now.wall
+      @pass(@model.lines[Int(tank)].meals_around(now).filter(meal => meal.due > now)[0].due - now)
+    }
+    :outage_hours(hours) => @pass(60 * Int(hours))
+    :restart_machine(half_hours) => {
+      @model.now = Clocks { wall: @model.now.wall + 30 * half_hours, boot: @model.now.boot + 1 }
+    }
+    :set_clock(hours) => @model.now.wall += 60 * hours
+    :change(tank, line) => @change(tank, line)
+  }
+
+  @end_feeding(:leader_lost)
+  @lead()
+}
+
+test "the rules serve and drop just the meals that the model does" (
+  lines: [Line; 2],
+  steps: List<Step>,
+) {
+  var farm = Farm(lines)
+  for step in steps { farm.take_step(step) }
+  expect farm.ledger.flags().size == farm.leaders_lost
+
+  // Whatever the rule for a moved meal says, no tank has two breakfasts, lunches or dinners a day.
+  meals = farm.model.given.map(given => (given.tank, given.meal.date, given.meal.course))
+  expect Set.of(meals).size == meals.size
+}
+
+test "with nothing going wrong, each tank gets every meal at its time" (lines: [Line; 2]) {
+  var farm = Farm(lines)
+  for _ in 0..3 * 48 - 1 { farm.take_step(:wait(1)) }
+  expect farm.model.given.size == 3 * 2 * 3
+  expect farm.model.given.all(given => given.began.wall == given.meal.due)
+}
