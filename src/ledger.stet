@@ -39,6 +39,11 @@ pub type Ledger {
   pub readonly open: OpenFeeding? = none,
   tanks: Map<Text, History> = Map(),
 }
+  // The open feeding is the only one that's unfinished, so no meal is left "under way".
+  claim every tank: Text, meal: LocalTime {
+    (@tanks.get(tank) is some(history) and history.fates.get(meal) is some(:feeding))
+      == (@open is some(open) and open.feeding.tank == tank and open.feeding.meal == meal)
+  }
 
 pub fn Ledger.new() -> Ledger { Ledger {} }
 
@@ -89,13 +94,43 @@ pub fn Ledger.last_meal(self, tank: Str) -> LocalTime? { (try @tanks.get(tank)).
 // A feeding that was counted as given, but may not have been given in full.
 pub data Flag { name: Text, doubt: Text }
 
+// A feeding is in doubt once it's over, unless its dispenser was seen to succeed.
+pub spec fn Ledger.is_in_doubt(self, tank: Str, meal: LocalTime) -> Bool {
+  @has_had(tank, meal) and @fate(tank, meal) is not some(:feeding | :ended(:given))
+}
+
 pub fn Ledger.flags(self) -> List<Flag> {
+  claim every tank: Text, meal: LocalTime {
+    if @is_in_doubt(tank, meal) {
+      any flag in result { flag.name == entries.meal_name(tank, meal) }
+    }
+  }
+
   var flags = List<Flag>()
   for tank, history in @tanks {
-    for meal, fate in history.fates {
-      if fate.doubt() is some(doubt) {
-        flags.push(Flag { name: entries.meal_name(tank, meal), doubt })
+    invariant every done: Text, meal: LocalTime {
+      if @is_in_doubt(done, meal) and not _rest.has(done) {
+        any flag in flags { flag.name == entries.meal_name(done, meal) }
       }
+    }
+
+    flags += history.flags(tank)
+  }
+
+  flags
+}
+
+fn History.flags(self, tank: Str) -> List<Flag> {
+  claim every meal, fate in @fates {
+    if fate.doubt() is not none {
+      any flag in result { flag.name == entries.meal_name(tank, meal) }
+    }
+  }
+
+  var flags = List<Flag>()
+  for meal, fate in @fates {
+    if fate.doubt() is some(doubt) {
+      flags.push(Flag { name: entries.meal_name(tank, meal), doubt })
     }
   }
 
@@ -103,13 +138,51 @@ pub fn Ledger.flags(self) -> List<Flag> {
 }
 
 pub fn Ledger.apply(edit self, entry: Entry) {
-  // A meal is settled as soon as its feeding may have begun, and stays so for good.
-  claim if entry.event is :started(feeding) { @is_settled(feeding.tank, feeding.meal) }
+  claim @plans == if entry.event is :scheduled(schedule) { schedule.plans } else { old @plans }
+
+  // A feeding is open from its first entry, and counts from then on.
+  claim if entry.event is :started(feeding) {
+    @open == OpenFeeding { feeding, at: entry.at }
+      and @grams_on(feeding.tank, feeding.day)
+        == (old self).grams_on(feeding.tank, feeding.day) + feeding.grams
+      and @last_fed(feeding.tank) == entry.at
+  }
+
+  // Its other entries count it too, in case that one was deleted.
+  claim if entry.event.feeding() is some(feeding) { @has_had(feeding.tank, feeding.meal) }
+
+  // It stays open while its dispenser runs, and then keeps the outcome that was recorded.
+  claim if entry.event is :running(dispenser) and dispenser.feeding is some(feeding) {
+    @open is some(open) and open.feeding == feeding and open.dispenser == dispenser
+  }
+
+  claim if entry.event is :ended(ending) {
+    @open is none and @fate(ending.tank, ending.meal) == :ended(ending.outcome)
+  }
+
+  claim if entry.event is :scheduled(_) | :dropped(_) | :missed(_) { @open is none }
+  claim if entry.event is :dropped(dropped) { @is_settled(dropped.tank, dropped.meal) }
+
+  // No meal is forgotten, and only an entry for its own feeding can take a doubt away.
   claim every tank: Text, meal: LocalTime {
     if (old self).is_settled(tank, meal) { @is_settled(tank, meal) }
   }
 
-  // Its grams count from then on too, however it ends.
+  claim every tank: Text, meal: LocalTime {
+    if not is_about(entry.event, tank, meal) {
+      match (old self).fate(tank, meal) {
+        some(:feeding) => @fate(tank, meal) is some(:feeding | :ending_lost)
+        none | some(:dropped(_)) => not @has_had(tank, meal)
+        some(fate) => @fate(tank, meal) == fate
+      }
+    }
+  }
+
+  claim every tank: Text, meal: LocalTime {
+    if (old self).has_had(tank, meal) { @has_had(tank, meal) }
+  }
+
+  // A feeding's grams are counted once, however it ends, and nothing else is.
   claim every tank: Text, day: Date {
     @grams_on(tank, day)
       == (old self).grams_on(tank, day) + match (old self).begun_by(entry.event) {
@@ -140,10 +213,20 @@ pub fn Ledger.apply(edit self, entry: Entry) {
     :running(dispenser) => if edit @open is some(open) { open.dispenser = dispenser }
     :ended(ending) => @end(ending.tank, ending.meal, :ended(ending.outcome), entry.at)
     :dropped(dropped) => {
-      @tanks.get_or_insert(dropped.tank, History {}).settle(dropped.meal, :dropped(dropped.reason))
+      edit history = @tanks.get_or_insert(dropped.tank, History {})
+      history.settle(
+        dropped.meal,
+        copy history.fates.get(dropped.meal) else :dropped(dropped.reason),
+      )
     }
     :missed(missed) => @tanks.get_or_insert(missed.tank, History {}).last_meal = missed.last
   }
+}
+
+// Whether this is one of the entries of that meal's feeding.
+spec fn is_about(event: Event, tank: Str, meal: LocalTime) -> Bool {
+  (event.feeding() is some(feeding) and feeding.tank == tank and feeding.meal == meal)
+    or (event is :ended(ending) and ending.tank == tank and ending.meal == meal)
 }
 
 // The feeding of which this is the first entry. That's `started`, unless its line has been deleted.
@@ -159,6 +242,22 @@ fn Ledger.cut_short_by(self, event: Event) -> Feeding? {
 }
 
 fn Ledger.begin(edit self, feeding: Feeding, at: Stamp) {
+  proved require @open is none
+  claim every tank: Text, meal: LocalTime {
+    @fate(tank, meal)
+      == if tank == feeding.tank and meal == feeding.meal {
+        some(Fate.feeding)
+      } else {
+        (old self).fate(tank, meal)
+      }
+  }
+
+  claim every tank: Text, day: Date {
+    @grams_on(tank, day)
+      == (old self).grams_on(tank, day)
+        + if tank == feeding.tank and day == feeding.day { feeding.grams } else { 0 }
+  }
+
   times = timetable_of(feeding, @plans)
   edit history = @tanks.get_or_insert(feeding.tank, History {})
   history.settle(feeding.meal, :feeding)
@@ -175,6 +274,15 @@ fn timetable_of(feeding: Feeding, plans: [Plan]) -> Timetable {
 }
 
 fn Ledger.end(edit self, tank: Str, meal: LocalTime, fate: Fate, at: Stamp) {
+  proved require fate is not :feeding
+  proved require if @open is some(open) { open.feeding.tank == tank and open.feeding.meal == meal }
+  claim every other: Text, due: LocalTime {
+    @fate(other, due)
+      == if other == tank and due == meal { some(fate) } else { (old self).fate(other, due) }
+  }
+
+  claim every other: Text, day: Date { @grams_on(other, day) == (old self).grams_on(other, day) }
+
   edit history = @tanks.get_or_insert(tank, History {})
   history.settle(meal, fate)
   history.last_fed = at

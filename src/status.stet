@@ -50,6 +50,12 @@ fn Status.flags(self) -> List<Flag> {
 }
 
 pub fn Status.needs_attention(self) -> Bool {
+  claim every tank: Text, meal: LocalTime {
+    if @ledger.is_in_doubt(tank, meal) and not @acknowledged.has(entries.meal_name(tank, meal)) {
+      result
+    }
+  }
+
   @leader is none
     or @is_frozen()
     or @standbys.is_empty()
