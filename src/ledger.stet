@@ -63,6 +63,21 @@ pub fn Ledger.has_had(self, tank: Str, meal: LocalTime) -> Bool {
 
 // Whether the tank may have had this meal of the plan already, at another time on the same date.
 pub fn Ledger.had_before_move(self, plan: Plan, meal: LocalTime) -> Bool {
+  claim every earlier: Timetable, from: TimeOfDay {
+    if @was_fed_by(plan.tank, earlier, meal.date)
+        and @has_had(plan.tank, LocalTime { date: meal.date, time: from })
+        and timetable.is_only_move(from, meal.time, earlier, plan.timetable()) {
+      result
+    }
+  }
+
+  // So it doesn't hold up a meal whose time has been the same all day.
+  claim if result {
+    any earlier: Timetable {
+      @was_fed_by(plan.tank, earlier, meal.date) and not earlier.has(meal.time)
+    }
+  }
+
   @timetables_on(plan.tank, meal.date).any(earlier => earlier.any(from => {
     @has_had(plan.tank, LocalTime { date: meal.date, time: from })
       and timetable.may_have_moved(from, meal.time, earlier, plan.timetable())
@@ -75,7 +90,16 @@ pub fn Ledger.times_had(self, tank: Str, date: Date) -> List<TimeOfDay> {
     .flat_map(times => times.filter(time => @has_had(tank, LocalTime { date, time })))
 }
 
+// Whether one of that date's meals was given while the tank's schedule had these times.
+pub spec fn Ledger.was_fed_by(self, tank: Str, times: Timetable, date: Date) -> Bool {
+  @tanks.get(tank) is some(history)
+    and history.timetables.get(times) is some(dates)
+    and dates.has(date)
+}
+
 fn Ledger.timetables_on(self, tank: Str, date: Date) -> List<Timetable> {
+  claim every times: Timetable { result.has(times) == @was_fed_by(tank, times, date) }
+
   history = @tanks.get(tank) else return []
   history.timetables.keys().filter(times => history.timetables[times].has(date))
 }
@@ -180,6 +204,17 @@ pub fn Ledger.apply(edit self, entry: Entry) {
 
   claim every tank: Text, meal: LocalTime {
     if (old self).has_had(tank, meal) { @has_had(tank, meal) }
+  }
+
+  // Nor are the times that the schedule had when a meal was given.
+  claim if entry.event is :started(feeding)
+      and (old @plans).first_where(plan => plan.tank == feeding.tank) is some(plan)
+      and plan.timetable().has(feeding.meal.time) {
+    @was_fed_by(feeding.tank, plan.timetable(), feeding.meal.date)
+  }
+
+  claim every tank: Text, times: Timetable, date: Date {
+    if (old self).was_fed_by(tank, times, date) { @was_fed_by(tank, times, date) }
   }
 
   // A feeding's grams are counted once, however it ends, and nothing else is.
