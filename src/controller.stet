@@ -187,6 +187,7 @@ fn Controller.take_over(edit self) {
 // Taking the Lock keeps a standby's code from calling this.
 fn Controller.feed(edit self, feeding: Feeding, now: stamp.Stamp, _lock: io.Lock) {
   proved require rules.is_safe(feeding, @journal.ledger, now)
+  proved require rules.is_due(feeding, @journal.ledger, @options.zone, now)
 
   // The dispenser starts at most once, and only after its entry is on the disk.
   claim dispenser.start.calls.size <= 1

@@ -15,9 +15,43 @@ pub spec fn is_safe(feeding: Feeding, ledger: Ledger, now: Stamp) -> Bool {
 
 pub spec fn keeps_to(plan: Plan, feeding: Feeding, ledger: Ledger, now: Stamp) -> Bool {
   plan.tank == feeding.tank
+    and calendar.is_scheduled(Meal { due: feeding.meal, grams: feeding.grams }, plan)
     and not ledger.had_before_move(plan, feeding.meal)
     and ledger.grams_on(feeding.tank, feeding.day) + feeding.grams <= plan.ration
     and if ledger.last_fed(feeding.tank) is some(fed) { now.since(fed) >= plan.gap }
+}
+
+// The feeding is for its tank's latest meal, which can be served now, and counts against today.
+pub spec fn is_due(feeding: Feeding, ledger: Ledger, zone: Zone, now: Stamp) -> Bool {
+  local = zone.to_local(now.wall)
+  meal = Meal { due: feeding.meal, grams: feeding.grams }
+  feeding.day == local.date and any plan in ledger.plans {
+    plan.tank == feeding.tank
+      and calendar.is_latest(meal, plan, local)
+      and can_fit(meal, plan, ledger, zone, now)
+      and wait_for_gap(plan, ledger, now) == 0s
+  }
+}
+
+// README.md's conditions for a meal, once the gap after the last feeding is over.
+pub spec fn can_fit(meal: Meal, plan: Plan, ledger: Ledger, zone: Zone, now: Stamp) -> Bool {
+  local = zone.to_local(now.wall)
+  next = calendar.moment_of(calendar.next_meal(plan, local).due, zone)
+  later = calendar.grams_later_today(plan, local)
+  not ledger.had_before_move(plan, meal.due)
+    and wait_for_gap(plan, ledger, now) + plan.gap <= next - now.wall
+    and ledger.grams_on(plan.tank, local.date) + meal.grams + later <= plan.ration
+}
+
+pub spec fn wait_for_gap(plan: Plan, ledger: Ledger, now: Stamp) -> Duration {
+  fed = ledger.last_fed(plan.tank) else return 0s
+  max(plan.gap - now.since(fed), 0s)
+}
+
+spec fn can_rest(plan: Plan, ledger: Ledger, zone: Zone, now: Stamp) -> Bool {
+  meal = calendar.latest_meal(plan, zone.to_local(now.wall))
+  ledger.is_settled(plan.tank, meal.due)
+    or (can_fit(meal, plan, ledger, zone, now) and wait_for_gap(plan, ledger, now) > 0s)
 }
 
 // What's known about a meal that's due and unserved.
@@ -50,24 +84,49 @@ fn verdict(meal: Situation) -> Verdict {
 // Returns the next thing for the leader to record, or none if there's nothing to do now.
 pub fn next_event(ledger: Ledger, zone: Zone, now: Stamp) -> Event? {
   claim if result is some(:started(feeding)) { is_safe(feeding, ledger, now) }
-  claim if result is some(:started(feeding)) { feeding.day == zone.to_local(now.wall).date }
+  claim if result is some(:started(feeding)) { is_due(feeding, ledger, zone, now) }
+
+  // A meal is only dropped if it's due and unserved, and can't be served.
+  claim if result is some(:dropped(dropped)) {
+    not ledger.is_settled(dropped.tank, dropped.meal) and any plan in ledger.plans {
+      meal = calendar.latest_meal(plan, zone.to_local(now.wall))
+      plan.tank == dropped.tank
+        and meal.due == dropped.meal
+        and not can_fit(meal, plan, ledger, zone, now)
+    }
+  }
+
+  // The leader only rests if every meal that's still owed is waiting for its gap.
+  claim if result is none and ledger.open is none {
+    every plan in ledger.plans { can_rest(plan, ledger, zone, now) }
+  }
+
+  claim if result is some(event) {
+    ledger.open is none and event is :started(_) | :dropped(_) | :missed(_)
+  }
 
   if ledger.open is not none { return none }
 
   // One tank is fed at a time, so the meal that's nearest to being dropped goes first.
   local = zone.to_local(now.wall)
   var chosen: Event? = none, least_slack = forever
-  for plan in ledger.plans {
+  for at, plan in ledger.plans {
+    invariant if chosen is none {
+      every done in ledger.plans[..at] { can_rest(done, ledger, zone, now) }
+    }
+
     meal = calendar.latest_meal(plan, local)
     if ledger.is_settled(plan.tank, meal.due) { continue }
     if missed_before(meal.due, plan, ledger) is some(missed) { return :missed(missed) }
 
     situation = situation_of(meal, plan, ledger, zone, now, local)
+    prove situation.gap_left == wait_for_gap(plan, ledger, now)
+    prove (verdict(situation) is :drop(_)) == not can_fit(meal, plan, ledger, zone, now)
     slack = situation.until_next - situation.gap
     match verdict(situation) {
       :drop(reason) => return :dropped(Dropped { tank: plan.tank, meal: meal.due, reason })
       :wait => {}
-      :serve => if slack < least_slack {
+      :serve => if chosen is none or slack < least_slack {
         feeding = Feeding { tank: plan.tank, meal: meal.due, grams: meal.grams, day: local.date }
         (chosen, least_slack) = (:started(feeding), slack)
       }
@@ -85,7 +144,7 @@ fn situation_of(
   now: Stamp,
   local: LocalTime,
 ) -> Situation {
-  since_fed = ledger.last_fed(plan.tank).map(fed => now.since(fed)) else forever
+  since_fed = ledger.last_fed(plan.tank).map(fed => now.since(fed)) else plan.gap
   committed = ledger.grams_on(plan.tank, local.date) + calendar.grams_later_today(plan, local)
   Situation {
     was_moved: ledger.had_before_move(plan, meal.due),
