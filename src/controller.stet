@@ -140,6 +140,11 @@ fn Controller.listen_to_leader(edit self, edit silence: Silence) {
 
 // Feeds the tanks until there's a request. The caller then drops the lock.
 fn Controller.lead(edit self, lock: io.Lock) {
+  // Nothing is fed until the journal has been read to its end, and the last dispenser has gone.
+  claim before Controller.feed(_, _, _, _) {
+    Journal.recover returned _ and last Controller.see_out returned true
+  }
+
   @alarm.clear(:frozen)
   @beat()
   presence.leave_standbys(@options.folder, @boot) catch e {
@@ -149,6 +154,10 @@ fn Controller.lead(edit self, lock: io.Lock) {
   Log.line("leading")
   @take_over()
   while @request is none {
+    invariant if @request is none {
+      Journal.recover returned _ and last Controller.see_out returned true
+    }
+
     @beat()
     now = stamp.now(@boot)
     match rules.next_event(@journal.ledger, @options.zone, now) {
@@ -160,6 +169,15 @@ fn Controller.lead(edit self, lock: io.Lock) {
 }
 
 fn Controller.take_over(edit self) {
+  // An earlier leader's feeding is always flagged, and only ends when its dispenser has gone.
+  claim before Controller.record_ending(_, _, outcome) {
+    outcome is not :given and last Controller.see_out returned true
+  }
+
+  claim if succeeds and @request is none {
+    Journal.recover returned _ and last Controller.see_out returned true
+  }
+
   // A leftover dispenser is dealt with first, so that it's stopped even if the journal is unusable.
   // `recover` reports such a journal below.
   @journal.follow() catch _ {}
@@ -180,6 +198,8 @@ fn Controller.take_over(edit self) {
 
   now = stamp.now(@boot)
   for event in rules.adoption(@options.plans, @journal.ledger, @options.zone.to_local(now.wall)) {
+    invariant @journal.ledger.open is none
+
     @record(Entry { event, at: now })
   }
 }
@@ -195,6 +215,14 @@ fn Controller.feed(edit self, feeding: Feeding, now: stamp.Stamp, _lock: io.Lock
     dispensed == feeding
       and last Journal.record(_, entry) returned _
       and entry.event == :started(feeding)
+  }
+
+  // The feeding only ends when its dispenser has gone, and is flagged unless that was seen to
+  // succeed.
+  claim before Controller.record_ending(_, ended, outcome) {
+    ended == feeding
+      and (if dispenser.start returned some(_) { last Controller.see_out returned true })
+      and if outcome is :given { last Watch.outcome returned :given }
   }
 
   // A command that's missing mustn't use up the meal.
@@ -230,6 +258,10 @@ fn Controller.feed(edit self, feeding: Feeding, now: stamp.Stamp, _lock: io.Lock
 // Waits until nothing of the dispenser is running. Returns false if it gave that up for a request,
 // and left the feeding for the next leader to end.
 fn Controller.see_out(edit self, edit watch: Watch) -> Bool {
+  claim if succeeds {
+    if result { last Watch.check returned :gone } else { @request is not none }
+  }
+
   loop {
     @beat()
     match watch.check() {
@@ -248,6 +280,12 @@ fn Controller.see_out(edit self, edit watch: Watch) -> Bool {
 }
 
 fn Controller.record_ending(edit self, feeding: Feeding, outcome: entries.Outcome) {
+  proved require @journal.ledger.open?.feeding == feeding
+  claim if succeeds {
+    @journal.ledger.open is none
+      and @journal.ledger.fate(feeding.tank, feeding.meal) == :ended(outcome)
+  }
+
   @reach(:before_end)
   @record(Entry { event: feeding.ending(outcome), at: stamp.now(@boot) })
   @reach(:after_end)
@@ -256,6 +294,13 @@ fn Controller.record_ending(edit self, feeding: Feeding, outcome: entries.Outcom
 fn Controller.record(edit self, entry: Entry) {
   proved require if entry.event is :started(feeding) {
     rules.is_safe(feeding, @journal.ledger, entry.at)
+  }
+
+  proved require if @journal.ledger.open is some(open) { entry.event.continues(open.feeding) }
+  claim if succeeds {
+    @journal.ledger.reflects(entry.event)
+  } else {
+    identical(@journal.ledger, old @journal.ledger)
   }
 
   @beat()

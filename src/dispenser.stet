@@ -72,6 +72,8 @@ pub fn start(
   mark: Str,
   time_limit: Duration,
 ) -> Watch? {
+  claim if result is some(watch) { watch.recorded?.feeding == feeding }
+
   options = exec.Start {
     // The leader's terminal or pipe may close before the dispenser is done.
     output: :file("{folder}/dispenser.log", :append),
@@ -121,6 +123,10 @@ pub fn Watch.check(edit self) -> Progress {
 
 // How the feeding went, once `check` has returned :gone.
 pub fn Watch.outcome(self) -> Outcome {
+  claim if result is :given {
+    @is_own_child() and last exec.wait_for_end returned :exited(0)
+  }
+
   if @terminated_at is not none { return :overran }
   child = @child else return :leader_lost
   match exec.wait_for_end(child) {

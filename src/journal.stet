@@ -58,10 +58,14 @@ pub fn Journal.recover(edit self) -> Bool {
 // The entry is on the disk when this returns.
 pub fn Journal.record(edit self, entry: Entry) {
   proved require if entry.event is :started(feeding) { rules.is_safe(feeding, @ledger, entry.at) }
+
+  // The ledger takes any other entry during a feeding to mean that a line has been deleted.
+  proved require if @ledger.open is some(open) { entry.event.continues(open.feeding) }
   claim if succeeds and entry.event is :started(feeding) {
     @ledger.is_settled(feeding.tank, feeding.meal)
   }
 
+  claim if succeeds { @ledger.reflects(entry.event) } else { identical(@ledger, old @ledger) }
   claim if succeeds { io.Appender.sync returned _ }
   claim before io.Appender.sync(_) {
     last io.Appender.add(_, added) returned _ and added == encode(entry)

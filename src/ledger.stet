@@ -161,10 +161,24 @@ fn History.flags(self, tank: Str) -> List<Flag> {
   flags
 }
 
+// What holds just after this event. A feeding is open from its first entry until its last, and then
+// has the outcome that was recorded.
+pub spec fn Ledger.reflects(self, event: Event) -> Bool {
+  match event {
+    :started(feeding) => @open?.feeding == feeding
+    :running(dispenser) => if dispenser.feeding is some(feeding) {
+      @open is some(open) and open.feeding == feeding and open.dispenser == dispenser
+    }
+    :ended(ending) => @open is none and @fate(ending.tank, ending.meal) == :ended(ending.outcome)
+    :scheduled(_) | :dropped(_) | :missed(_) => @open is none
+  }
+}
+
 pub fn Ledger.apply(edit self, entry: Entry) {
   claim @plans == if entry.event is :scheduled(schedule) { schedule.plans } else { old @plans }
+  claim @reflects(entry.event)
 
-  // A feeding is open from its first entry, and counts from then on.
+  // A feeding counts from its first entry.
   claim if entry.event is :started(feeding) {
     @open == OpenFeeding { feeding, at: entry.at }
       and @grams_on(feeding.tank, feeding.day)
@@ -175,16 +189,6 @@ pub fn Ledger.apply(edit self, entry: Entry) {
   // Its other entries count it too, in case that one was deleted.
   claim if entry.event.feeding() is some(feeding) { @has_had(feeding.tank, feeding.meal) }
 
-  // It stays open while its dispenser runs, and then keeps the outcome that was recorded.
-  claim if entry.event is :running(dispenser) and dispenser.feeding is some(feeding) {
-    @open is some(open) and open.feeding == feeding and open.dispenser == dispenser
-  }
-
-  claim if entry.event is :ended(ending) {
-    @open is none and @fate(ending.tank, ending.meal) == :ended(ending.outcome)
-  }
-
-  claim if entry.event is :scheduled(_) | :dropped(_) | :missed(_) { @open is none }
   claim if entry.event is :dropped(dropped) { @is_settled(dropped.tank, dropped.meal) }
 
   // No meal is forgotten, and only an entry for its own feeding can take a doubt away.

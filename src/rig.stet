@@ -51,7 +51,6 @@ pub fn Rig.new(folder: Path, tank_count: Size, behavior: Behavior) -> Rig {
   io.save("{folder}/schedule", text)
 
   var journal = Journal("{folder}/farm")
-  _ = journal.recover()
   journal.record(Entry { event: :scheduled(Schedule { plans: schedule.parse(text) }), at: now })
   Rig { folder, behavior, tanks }
 }

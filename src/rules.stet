@@ -176,7 +176,7 @@ fn missed_before(current: LocalTime, plan: Plan, ledger: Ledger) -> Missed? {
 // What a leader records if its schedule isn't the journal's. A meal whose time has already passed
 // isn't owed unless the old schedule owed it too, since the tank may have been fed some other way.
 pub fn adoption(plans: [Plan], ledger: Ledger, local: LocalTime) -> List<Event> {
-  claim every event in result { event is not :started(_) }
+  claim every event in result { event is :dropped(_) | :scheduled(_) }
 
   var events = List<Event>()
   if plans == ledger.plans { return events }
