@@ -79,3 +79,25 @@ test "a child's outcome is how it ended" {
   while watch.check_after(1s) is not :gone {}
   expect watch.outcome() == expected and Exec.calls == [["dispense", "a", "100"]]
 }
+
+test "a session that has been seen is followed, however late its processes start" {
+  add_process(70, 70, "")
+  var watch = adopt(recorded_as(70), "1:2", 1h)
+  expect watch.check() == :running and watch.check_after(5m) == :running
+  add_process(71, 70, "")
+  io.remove_tree("/proc/70")
+  expect watch.check() == :running and watch.check_after(2s) == :running
+  expect watch.found.map(process => process.pid) == [71]
+}
+
+test "a dispenser whose pid wasn't recorded is given time to appear" {
+  io.make_folders("/proc")
+  var watch = adopt(OpenFeeding { feeding: breakfast(), at: at("08:00") }, "1:2", 1m)
+  expect watch.check() == :running and watch.check_after(900ms) == :running
+  add_process(70, 70, "FEEDER_FARM=1:2")
+  expect watch.check_after(200ms) == :running
+
+  // The quiet time begins again once it has been seen.
+  io.remove_tree("/proc/70")
+  expect watch.check_after(1s) == :running and watch.check_after(1s) == :gone
+}

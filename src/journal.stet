@@ -47,6 +47,9 @@ pub fn Journal.follow(edit self) {
 // A new leader calls this first. It reads to the end and cuts off a torn last line, and returns
 // whether there was one. Nothing was done on the strength of that line, as its flush never ended.
 pub fn Journal.recover(edit self) -> Bool {
+  // The last leader may have died before it flushed what has just been read.
+  claim if succeeds { io.Appender.sync returned _ }
+
   var log = io.open_appender(@path, wait: lock_wait)
   @read_on(log.file)
   is_torn = log.size > @end

@@ -92,6 +92,21 @@ test "a journal that's emptied or removed isn't used" {
   expect leader.recover() fails Fault.lost_entries
 }
 
+test "an older copy of the journal isn't used, until the entries are back" {
+  var leader = leader_with(["a", "b", "c"])
+  whole = copy Fs.files["farm/journal"]
+  Fs.files["farm/journal"] = encode(entry_for("a"))
+  expect leader.recover() fails Fault.lost_entries
+  Fs.files["farm/journal"] = whole
+  expect not leader.recover() and leader.tanks() == "abc"
+}
+
+test "a writer whose last entry has been replaced can't add to the journal" {
+  var stale = leader_with(["a"])
+  Fs.files["farm/journal"] = encode(entry_for("b"))
+  expect stale.record(entry_for("c")) fails io.Error { reason: :changed, .. }
+}
+
 test "a writer that's behind the journal can't add to it" {
   var stale = leader_with(["a"])
   _ = leader_with(["b"])

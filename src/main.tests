@@ -2,7 +2,7 @@
 // /proc only has the processes that a test writes there.
 import exec { Script }
 import server/scenarios {
-  HostProcess, becomes_true, main_host, move_clock, power_loss, read_file, run_command,
+  HostProcess, becomes_true, main_host, move_clock, power_loss, read_file, remove_file, run_command,
   set_disk_fault, start_command, wait, write_file,
 }
 import ./examples { stat_line }
@@ -168,6 +168,17 @@ test "an alarm that fails is tried again, and one that hangs delays no takeover"
   })
 }
 
+test "the alarm is repeated every 10 minutes while the leader stays frozen" {
+  with_farm(() => {
+    (leader, _) = (start_controller(), start_controller())
+    leader.signal(:stop)
+    wait(10m)
+    expect alarms() == "frozen"
+    wait(20s)
+    expect alarms() == "frozen, frozen"
+  })
+}
+
 test "a pause of the whole machine isn't a frozen leader" {
   with_farm(() => {
     _ = (start_controller(), start_controller())
@@ -307,6 +318,93 @@ test "a dispenser that can't be killed stops the feeding, but doesn't keep the l
     write_file("/proc/70/stat", stat_line(70, 70, 0s, state: "Z"))
     wait(1s)
     expect dispensed() == "a 100, b 50"
+  })
+}
+
+// Puts the running dispenser in /proc, with no mark, so that only the journal's pid leads to it.
+// Returns the path of its stat file.
+fn add_hidden_dispenser(state: Str = "S") -> Text {
+  wait(200ms)
+  journal = read_file("farm/journal") else panic("no journal")
+  pid = journal.cut_text(`"pid":`).1?.cut(',').0.to_int() else panic("no pid")
+  write_file("/proc/{pid}/stat", stat_line(pid, pid, 0s, state))
+  "/proc/{pid}/stat"
+}
+
+test "a new leader waits for the dispenser that the journal names, unless the machine restarted" {
+  with_farm(() => {
+    leader = start_controller()
+    expect becomes_true(10s, () => dispensed() == "a 100")
+    stat = add_hidden_dispenser()
+    leader.signal(:kill)
+    has_restarted = each(false, true)
+    if has_restarted { write_file("/proc/sys/kernel/random/boot_id", "second\n") }
+    _ = start_controller()
+    wait(3s)
+    expect dispensed() == if has_restarted { "a 100, b 50" } else { "a 100" }
+    remove_file(stat)
+    wait(1s)
+    expect dispensed() == "a 100, b 50"
+  })
+}
+
+test "a leader can be stopped while it waits for a dispenser that isn't its own, or can't be killed" {
+  with_farm(() => {
+    var leader = start_controller()
+    expect becomes_true(10s, () => dispensed() == "a 100")
+    _ = add_hidden_dispenser("D")
+    if each(true, false) {
+      leader.signal(:kill)
+      leader = start_controller()
+    } else {
+      expect becomes_true(15s, () => alarms() == "stuck")
+    }
+
+    leader.signal(:term)
+    expect leader.wait_for_exit(200ms) == 0 and dispensed() == "a 100"
+    expect status_view().contains("09:00:05 under way")
+  })
+}
+
+test "the gap runs from when a feeding is seen to be over" {
+  with_farm(() => {
+    write_file("tanks", "a gap=4s ration=200 09:00:05=100 09:00:10=100")
+    leader = start_controller()
+    expect becomes_true(10s, () => dispensed() == "a 100")
+    if each(true, false) {
+      leader.signal(:kill)
+      wait(2s)
+      _ = start_command(run_line)
+    } else {
+      wait(2s)
+    }
+
+    wait(3.8s)
+    expect dispensed() == "a 100"
+    wait(2s)
+    expect dispensed() == "a 100, a 100"
+  })
+}
+
+test "a long feeding isn't a frozen leader" {
+  with_farm(() => {
+    Exec.register("dispense", Script { steps: [:sleep(15s)] }, ["a"])
+    _ = (start_command(run_line.replace("5s", "1m")), start_command(run_line.replace("5s", "1m")))
+    wait(22s)
+    expect dispensed() == "a 100, b 50" and alarms() == ""
+  })
+}
+
+test "the alarm is given a frozen leader's pid, but not once a stranger has that pid" {
+  with_farm(() => {
+    (leader, _) = (start_controller(), start_controller())
+    leader.signal(:stop)
+    pid = read_file("farm/heartbeat")?.cut(':').1?.cut(',').0.to_int() else panic("no pid")
+    is_stranger = each(false, true)
+    write_file("/proc/{pid}/stat", stat_line(pid, pid, if is_stranger { 1000h } else { 0s }))
+    wait(11s)
+    [call] = Exec.calls else panic("expected one alarm")
+    expect call[3..].join(" ") == if is_stranger { "" } else { "{pid}" }
   })
 }
 

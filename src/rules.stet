@@ -177,6 +177,9 @@ fn missed_before(current: LocalTime, plan: Plan, ledger: Ledger) -> Missed? {
 // isn't owed unless the old schedule owed it too, since the tank may have been fed some other way.
 pub fn adoption(plans: [Plan], ledger: Ledger, local: LocalTime) -> List<Event> {
   claim every event in result { event is :dropped(_) | :scheduled(_) }
+  claim if plans != ledger.plans {
+    result.last() is some(:scheduled(new)) and new.plans == plans
+  }
 
   var events = List<Event>()
   if plans == ledger.plans { return events }

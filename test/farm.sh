@@ -1,7 +1,9 @@
 #!/bin/sh
 # Runs two controllers by the real clock, as a technician would: status, handover, a kill and a stop.
 set -eu
-export TZ=UTC
+
+# Meals go by local time, so this zone is far from UTC.
+export TZ=NPT-5:45
 
 wait_for() {
   for _ in $(seq 300); do
