@@ -124,7 +124,7 @@ pub fn Watch.check(edit self) -> Progress {
 // How the feeding went, once `check` has returned :gone.
 pub fn Watch.outcome(self) -> Outcome {
   claim if result is :given {
-    @is_own_child() and last exec.wait_for_end returned :exited(0)
+    @is_own_child() and @terminated_at is none and last exec.wait_for_end returned :exited(0)
   }
 
   if @terminated_at is not none { return :overran }

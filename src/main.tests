@@ -243,12 +243,13 @@ test "a feeding whose ending is deleted from the journal is flagged" {
   })
 }
 
-test "a feeding counts, once, whichever of its lines is deleted" {
+test "each feeding counts once, whichever kind of line is deleted" {
   with_farm(() => {
     leader = start_controller()
     wait(10s)
     leader.signal(:kill)
-    damage_and_delete(each(`"type":"started"`, `"type":"running"`, `"type":"ended"`))
+    kind = each("started", "running", "ended", "dropped", "scheduled")
+    damage_and_delete("\"type\":\"{kind}\"")
     wait(7s)
     expect status_view().contains("100 of 200 g") and status_view().contains("50 of 50 g")
     wait(20s)

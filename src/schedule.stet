@@ -14,7 +14,13 @@ pub data DailyMeal is Json { time: TimeOfDay, grams: Grams }
 pub data Plan is Json { tank: Text, gap: time.Seconds, ration: Grams, meals: List<DailyMeal> }
   where meals.size > 0
 
-pub fn Plan.timetable(self) -> Timetable { @meals.map(meal => meal.time) }
+pub fn Plan.timetable(self) -> Timetable {
+  claim every time: TimeOfDay {
+    result.has(time) == any meal in @meals { meal.time == time }
+  }
+
+  @meals.map(meal => meal.time)
+}
 
 pub table Problem | message: LogLine {
   no_tanks        | "there are no tanks"
