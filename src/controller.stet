@@ -145,6 +145,13 @@ fn Controller.lead(edit self, lock: io.Lock) {
     Journal.recover returned _ and last Controller.see_out returned true
   }
 
+  // By whatever route an ending is written, it only says "given" on a watched dispenser's word.
+  claim before Journal.record(_, entry) {
+    if entry.event is :ended(ending) and ending.outcome is :given {
+      last Watch.outcome returned :given
+    }
+  }
+
   @alarm.clear(:frozen)
   @beat()
   presence.leave_standbys(@options.folder, @boot) catch e {
