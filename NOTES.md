@@ -50,4 +50,6 @@
   it's restarted or the entries are back.
 - A feeding counts so long as any of its lines is left in the journal. If its `ended` line was
   deleted, it's flagged, and its gap runs from the journal's next entry.
+- If a `dropped` line is deleted, that meal is decided again. If the latest `scheduled` line is, the
+  schedule counts as new.
 - An alarm is repeated every 10 minutes while its cause lasts, or after 30 seconds if it failed.

@@ -48,7 +48,8 @@ A meal is served as soon after its time as all of these hold, and is dropped onc
 - There's at least that gap before its next meal.
 - Today's ration has room for this meal and for the rest of today's.
 
-A feeding that may have happened is counted as given and flagged, and is never tried again.
+A feeding that may have happened is counted as given and flagged, and is never tried again. If you
+change the time of a meal that the tank has already had today, its new time begins tomorrow.
 
 ## The journal
 farm/journal has a line for each entry: a CRC-32 and some JSON. A feeding has three, each flushed to
@@ -56,23 +57,49 @@ the disk: `started` before the dispenser runs, `running` with its pid, and `ende
 off a half-written last line, and flags a feeding that has no `ended`.
 
 If any other line is damaged, the alarm names it and nothing is fed. Check the tank that it was
-about and delete that line, and feeding goes on. Never restore an older journal, which wouldn't know
-the latest meals. The journal isn't trimmed. A year of 50 tanks with 12 meals a day is 120 MB, which
-a controller reads in under a second and keeps in 40 MB.
+about and delete that line, and feeding goes on. A feeding still counts so long as one of its lines
+is left, and is flagged if its `ended` is gone. One that loses all its lines is forgotten, so before
+you delete the last of them, stop both controllers, and take that meal out of the schedule until the
+tank's next one has been given. Never restore an older journal, which wouldn't know the latest meals.
+
+The journal isn't trimmed. A year of 50 tanks with 12 meals a day is 145 MB, which a controller reads
+in under a second and keeps in 40 MB.
 
 ## What's proved
+These go by the entries that a controller has read, and the clocks' readings.
+
 - A dispenser is only started once its feeding's entry has been written and flushed, and at most once
   for that entry.
-- That entry is only written if, by the entries that the controller has read, the tank hasn't had
-  that meal, no other feeding is unfinished, the minimum gap has passed, and the day's ration has
-  room for it.
-- A feeding counts toward those rules from its first entry, and no later entry undoes that.
+- That entry is only written for the tank's latest meal whose time has come, with the grams that the
+  schedule gives it. The tank hasn't had that meal, no other feeding is unfinished, and the three
+  conditions above hold.
+- If the tank has had a meal, and that's the only time to have gone from its line, no new time is
+  served on that date. Pairing the times when several have gone is only tested.
+- A feeding counts toward those rules from its first entry, and no later entry undoes that. It stays
+  unfinished until an entry ends it, and the leader records nothing else meanwhile.
 - Setting the clock doesn't shorten a gap, unless the machine restarted during it.
-- Given the time and the ration that are left, a due meal is dropped exactly when it can't meet the
-  three conditions above. Working out those amounts for its later meals is only tested.
+- The rules only drop a tank's latest meal if it can't meet the three conditions or may be one that
+  was moved. They only find nothing to do if a feeding is under way, or each tank's latest meal has
+  been given or dropped or is waiting for its gap. That the leader keeps asking them is only tested.
+- A leader feeds nothing until it has recovered the journal and its search for a leftover dispenser
+  has found none. It only ends a feeding when that search finds none, or if no dispenser was started.
+  The search itself is only tested.
+- A feeding is only recorded as given if the leader that started its dispenser saw that exit with 0,
+  without having had to stop it. Any other that has ended is flagged, and needs attention until it's
+  acknowledged. Printing the flags, and the exit code of `status`, are only tested.
+
+The claims about which meal is due assume that the calendar doesn't panic, as it would at the ends of
+the years 0 to 9999.
 
 ## What's only tested
-Reading the schedule and the journal back, the calendar, that due meals do get served, the
+Reading the schedule and the journal back, which meals are owed after a schedule changes, the record
+of meals that an outage overtook, when a meal in a skipped hour is due, which tank goes first, the
 dispenser's arguments, the lock, takeovers, finding dispensers in /proc, signals, alarms and the
-status view. src/main.tests runs both controllers on a simulated machine, with kills, power cuts and
-a failing disk. The scripts in test/ run the drill and real processes.
+status view.
+
+src/model.tests compares the rules with a slow model, over outages, restarts, a clock that's set and
+schedules that change. src/main.tests runs both controllers on a simulated machine, with kills, power
+cuts, a failing disk and deleted lines. The scripts in test/ run the drill and real processes.
+
+A controller checks as it runs that each line's checksum is right, that the journal still ends with
+the entry that it last read before it adds one, and that the date hasn't changed before it dispenses.

@@ -270,6 +270,26 @@ test "a meal isn't repeated if its leader died feeding it, and its first line is
   })
 }
 
+test "a feeding that has lost all its lines isn't repeated if it's out of the schedule for a time" {
+  with_farm(() => {
+    leader = start_controller()
+    wait(10s)
+    leader.signal(:kill)
+    journal = read_file("farm/journal") else panic("no journal")
+    kept = journal.lines().filter(line => not line.contains(`"a","meal":"2027-03-01T09:00:05"`))
+    expect kept.size == journal.lines().size - 3
+    write_file("farm/journal", kept.map(line => "{line}\n").join(""))
+    write_file("tanks", two_tanks.replace("09:00:05=100", ""))
+    next = start_controller()
+    wait(25s)
+    next.signal(:kill)
+    write_file("tanks", two_tanks)
+    _ = start_controller()
+    wait(10s)
+    expect dispensed() == "a 100, b 50, a 100"
+  })
+}
+
 test "a dispensing command that goes missing uses up no meal" {
   with_farm(() => {
     _ = start_controller()
