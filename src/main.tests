@@ -290,6 +290,25 @@ test "a feeding that has lost all its lines isn't repeated if it's out of the sc
   })
 }
 
+test "a meal isn't repeated if it's given while the damaged journal is open in an editor" {
+  with_farm(() => {
+    leader = start_controller()
+    journal = read_file("farm/journal") else panic("no journal")
+    line = journal.lines()[0]
+    write_file("farm/journal", journal.replace(line, line.replace("event", "evenu")))
+    standby = start_controller()
+    expect has_said(standby, "line 1 of the journal is damaged")
+
+    // The leader read that line while it was whole, so it feeds on until the editor saves.
+    wait(10s)
+    write_file("farm/journal", journal.replace("{line}\n", ""))
+    leader.signal(:usr1)
+    wait(10s)
+    expect dispensed() == "a 100, b 50"
+    expect has_said(standby, "the journal has lost entries")
+  })
+}
+
 test "a dispensing command that goes missing uses up no meal" {
   with_farm(() => {
     _ = start_controller()
