@@ -101,6 +101,42 @@ test "an older copy of the journal isn't used, until the entries are back" {
   expect not leader.recover() and leader.tanks() == "abc"
 }
 
+test "whichever lines are damaged, a follower knows the others, and notices if they're lost" {
+  lines = ["a", "b", "c", "d", "e"].map(tank => encode(entry_for(tank)))
+  is_damaged = List.filled_by(lines.size, at => at < lines.size - 1 and each(false, true))
+  io.make_folders("farm")
+  Fs.files["farm/journal"] = []
+
+  // It may follow each line as it's added, or find them all there.
+  var standby = Journal("farm"), whole = List<List<u8>>()
+  is_early = each(false, true)
+  for at, line in lines {
+    Fs.files["farm/journal"] += if is_damaged[at] { line.replace("event", "evenu") } else { line }
+    if not is_damaged[at] { whole.push(line) }
+    if is_early {
+      standby.follow() catch Fault(_) {}
+    }
+  }
+
+  if is_damaged.find(true) is some(first) {
+    expect standby.recover() fails Fault.damaged(number) and number == first + 1
+  } else {
+    standby.follow()
+  }
+
+  expect standby.tanks()
+    == ["a", "b", "c"].filter(tank => whole.has(encode(entry_for(tank)))).join("")
+
+  // The damaged lines are deleted, from a copy that may be out of date.
+  kept = each(0..=whole.size)
+  Fs.files["farm/journal"] = whole[..kept].flat_map(line => copy line)
+  if kept >= whole.size - 1 {
+    expect not standby.recover()
+  } else {
+    expect standby.recover() fails Fault.lost_entries
+  }
+}
+
 test "a writer whose last entry has been replaced can't add to the journal" {
   var stale = leader_with(["a"])
   Fs.files["farm/journal"] = encode(entry_for("b"))
