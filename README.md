@@ -56,11 +56,16 @@ farm/journal has a line for each entry: a CRC-32 and some JSON. A feeding has th
 the disk: `started` before the dispenser runs, `running` with its pid, and `ended`. A new leader cuts
 off a half-written last line, and flags a feeding that has no `ended`.
 
-If any other line is damaged, the alarm names it and nothing is fed. Check the tank that it was
-about and delete that line, and feeding goes on. A feeding still counts so long as one of its lines
-is left, and is flagged if its `ended` is gone. One that loses all its lines is forgotten, so before
-you delete the last of them, stop both controllers, and take that meal out of the schedule until the
-tank's next one has been given. Never restore an older journal, which wouldn't know the latest meals.
+A controller that finds any other line damaged names it in the alarm, and won't feed. A leader that
+read the line earlier feeds on, so **stop both controllers before you open the journal**. Then check
+the tank that the line was about, delete the line, and start them again. A feeding still counts so
+long as one of its lines is left, and is flagged if its `ended` is gone.
+
+A feeding that loses all its lines is forgotten, and may be given again. That happens if you delete
+the last of them, restore an older journal, or the disk loses the journal's end. A controller that
+was running then says that the journal has lost entries, and won't feed, but one that starts later
+can't tell. So before you start one, take each such meal out of the schedule until the tank's next
+one has been given.
 
 The journal isn't trimmed. A year of 50 tanks with 12 meals a day is 145 MB, which a controller reads
 in under a second and keeps in 40 MB.

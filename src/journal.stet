@@ -18,12 +18,21 @@ pub Fault is Shown {
   }
 }
 
+// A line that has been read. It's kept to tell whether it's still there.
+data Line { end: Size = 0, bytes: List<u8> = [] }
+
+fn Line.is_in(self, file: io.File) -> Bool {
+  file.read_exact(@end - @bytes.size, @bytes.size) == @bytes
+}
+
+data Damage { line: Line, line_number: Int }
+
 pub type Journal {
   pub readonly ledger: Ledger = Ledger.new(),
   path: Path,
-  end: Size = 0,             // where the last whole entry ends
-  last_line: List<u8> = [],  // that entry, to tell whether it's still there
-  count: Int = 0,
+  last: Line = Line {},
+  first_damage: Damage? = none,
+  count: Int = 0,  // of whole entries
   highest_count: Int = 0,
 }
 
@@ -52,8 +61,8 @@ pub fn Journal.recover(edit self) -> Bool {
 
   var log = io.open_appender(@path, wait: lock_wait)
   @read_on(log.file)
-  is_torn = log.size > @end
-  log.cut_to(@end)
+  is_torn = log.size > @last.end
+  log.cut_to(@last.end)
   log.sync()
   is_torn
 }
@@ -76,7 +85,7 @@ pub fn Journal.record(edit self, entry: Entry) {
 
   // The entry was decided from this ledger, so it only belongs after the entries that made it.
   var log = io.open_appender(@path, wait: lock_wait)
-  if log.size != @end or not @has_last_line(log.file) { fail log.file.error(:changed) }
+  if log.size != @last.end or not @last.is_in(log.file) { fail log.file.error(:changed) }
 
   line = encode(entry)
   log.add(line)
@@ -86,28 +95,30 @@ pub fn Journal.record(edit self, entry: Entry) {
 
 fn Journal.read_on(edit self, file: io.File) {
   // The leader removes an entry whose flush failed, and a follower may have read it by then.
-  if not @has_last_line(file) { @forget() }
+  if not @last.is_in(file) { @forget() }
+  if @first_damage is some(damage) and not damage.line.is_in(file) { @forget() }
 
   size = file.size()
   var unread = List<u8>()
-  while @end + unread.size < size {
-    at = @end + unread.size
+  while @last.end + unread.size < size {
+    at = @last.end + unread.size
     unread.append(file.read_exact(at, min(size - at, chunk_bytes)) else break)
     var used = 0
     while unread[used..].find('\n') is some(length) {
       line = unread[used..=used + length]
-      entry = decode(line) else {
-        if @end + line.size < size { fail Fault.damaged(@count + 1) }
-        break
+      match decode(line) {
+        some(entry) => @accept(entry, line)
+        none if @last.end + line.size < size => @pass_over(line)
+        none => break
       }
 
-      @accept(entry, line)
       used += line.size
     }
 
     unread.remove_range(0, used)
   }
 
+  if @first_damage is some(damage) { fail Fault.damaged(damage.line_number) }
   if has_two_entries(unread) { fail Fault.damaged(@count + 1) }
   @check_nothing_lost()
 }
@@ -118,16 +129,24 @@ fn has_two_entries(tail: [u8]) -> Bool {
   rest?.contains(entry_start) else false
 }
 
-fn Journal.has_last_line(self, file: io.File) -> Bool {
-  file.read_exact(@end - @last_line.size, @last_line.size) == @last_line
-}
-
 fn Journal.accept(edit self, entry: Entry, line: [u8]) {
   @ledger.apply(entry)
-  @end += line.size
-  @last_line = copy line
+  @advance(line)
   @count += 1
   @highest_count = max(@highest_count, @count)
+}
+
+// A leader that read this line while it was whole goes on feeding. So a follower has to read on
+// too, or it wouldn't notice if those feedings were lost when the journal is mended.
+fn Journal.pass_over(edit self, line: [u8]) {
+  @advance(line)
+  if @first_damage is none {
+    @first_damage = Damage { line: @last, line_number: @count + 1 }
+  }
+}
+
+fn Journal.advance(edit self, line: [u8]) {
+  @last = Line { end: @last.end + line.size, bytes: copy line }
 }
 
 fn Journal.forget(edit self) {

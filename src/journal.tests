@@ -76,6 +76,19 @@ test "damage before the last line is reported, and nothing is cut" {
   expect Fs.files["farm/journal"].size == 3 * size
 }
 
+test "a damaged line that's put right is read, and the next one is named" {
+  _ = leader_with(["a", "b", "c"])
+  size = encode(entry_for("a")).size
+  for at in [0, size] { Fs.files["farm/journal"][at] ^= 1 }
+  var standby = Journal("farm")
+  for line_number in [1, 2] {
+    expect standby.follow() fails Fault.damaged(number) and number == line_number
+    Fs.files["farm/journal"][(line_number - 1) * size] ^= 1
+  }
+
+  expect not standby.recover() and standby.tanks() == "abc"
+}
+
 test "a standby forgets an entry that the leader took back" {
   _ = leader_with(["a", "b"])
   var standby = Journal("farm")
