@@ -1,6 +1,7 @@
 #!/usr/bin/env python3
-# A leader that can't read /proc has to leave its dispenser to stop the motor.
-import os, resource, subprocess, tempfile, time
+# Whatever befalls a leader during a feeding, the dispenser has to get to stop its motor. It either
+# finishes, or gets SIGTERM at its time limit. A simulated child wouldn't show every kind of kill.
+import multiprocessing, os, resource, signal, subprocess, tempfile, time
 
 program = os.environ["PROGRAM"]
 os.environ["TZ"] = "UTC"
@@ -35,30 +36,54 @@ def runs_out_of_files(leader, folder):
     wait_for(f"{folder}/leader.log", "too many files are open")
 
 
-def play(mishap):
+def finds_the_journal_changed(leader, folder):
+    with open(f"{folder}/farm/journal", "a") as journal:
+        journal.write("rubbish")
+
+
+def is_killed(leader, folder):
+    leader.kill()
+
+
+def is_stopped(leader, folder):
+    leader.terminate()
+
+
+def hands_over(leader, folder):
+    leader.send_signal(signal.SIGUSR1)
+
+
+def play(mishap, overruns):
     folder = tempfile.mkdtemp(prefix=mishap.__name__, dir=".")
     with open(f"{folder}/dispense", "w") as script:
         script.write(dispenser)
     os.chmod(f"{folder}/dispense", 0o755)
     with open(f"{folder}/tanks", "w") as schedule:
-        due = time.strftime("%T", time.gmtime(time.time() + 5))
+        due = time.strftime("%T", time.gmtime(time.time() + 8))
         schedule.write(f"fry gap=1h ration=200 {due}=100\n")
 
-    controllers = [start(folder, "leader.log", "1m")]
+    time_limit = "5s" if overruns else "1m"
+    controllers = [start(folder, "leader.log", time_limit)]
     try:
         wait_for(f"{folder}/leader.log", "leading")
-        controllers.append(start(folder, "standby.log", "1m"))
+        controllers.append(start(folder, "standby.log", time_limit))
+        wait_for(f"{folder}/leader.log", "the dispenser is pid")
         wait_for(f"{folder}/motor", "on")
         mishap(controllers[0], folder)
         time.sleep(0.5)
-        open(f"{folder}/released", "w").close()
+        if not overruns:
+            open(f"{folder}/released", "w").close()
         wait_for(f"{folder}/farm/journal", '"ended"')
         motor = read(f"{folder}/motor").split()
-        assert motor == ["on", "finished"], f"the leader {mishap.__name__}: {motor}"
+        expected = ["on", "stopped" if overruns else "finished"]
+        assert motor == expected, f"the leader {mishap.__name__}: {motor}"
     finally:
         for controller in controllers:
             controller.kill()
             controller.wait()
 
 
-play(runs_out_of_files)
+mishaps = [runs_out_of_files, finds_the_journal_changed, is_killed, is_stopped, hands_over]
+rounds = [(mishap, overruns) for mishap in mishaps for overruns in (False, True)]
+with multiprocessing.get_context("fork").Pool(len(rounds)) as pool:
+    pool.starmap(play, rounds, chunksize=1)
