@@ -39,7 +39,8 @@ pub type Watch {
   mark: Text,
   time_limit: Duration,
   quiet_needed: Duration = quiet_time,
-  child: exec.Child? = none,
+  // Dropping an exec.Child would kill it. If a watch is given up, its child stays a zombie instead.
+  child: exec.ChildId? = none,
   pub readonly recorded: Dispenser? = none,
   pub readonly found: List<Running> = [],
   // These are uptimes.
@@ -85,7 +86,7 @@ pub fn start(
   command = exec.any_program(program, [feeding.tank, "{feeding.grams}"])
   :started(child) = exec.start_detached(command, options) else return none
   recorded = Dispenser { pid: Exec.pid(child), started: stamp.uptime(), feeding }
-  Watch { mark, time_limit, child: child.into_owner(), recorded, began: recorded.started }
+  Watch { mark, time_limit, child, recorded, began: recorded.started }
 }
 
 // Watches for whatever an earlier leader left. `open` is the journal's unfinished feeding, if that
@@ -127,13 +128,15 @@ pub fn Watch.outcome(self) -> Outcome {
     @is_own_child() and @terminated_at is none and last exec.wait_for_end returned :exited(0)
   }
 
+  // This reaps the child, so it comes first.
+  end = if @child is some(child) { some(exec.wait_for_end(child)) } else { none }
   if @terminated_at is not none { return :overran }
-  child = @child else return :leader_lost
-  match exec.wait_for_end(child) {
-    :exited(0) => :given
-    :exited(code) => :exited(code)
-    :killed(signal) => :killed(signal)
-    :gone | :timed_out => panic("the child has ended, and nothing else waits for it")
+  match end {
+    none => :leader_lost
+    some(:exited(0)) => :given
+    some(:exited(code)) => :exited(code)
+    some(:killed(signal)) => :killed(signal)
+    some(:gone | :timed_out) => panic("the child has ended, and nothing else waits for it")
   }
 }
 

@@ -78,6 +78,7 @@ test "a child's outcome is how it ended" {
   var watch = start("dispense", breakfast(), "farm", "1:2", 1m) else panic("it didn't start")
   while watch.check_after(1s) is not :gone {}
   expect watch.outcome() == expected and Exec.calls == [["dispense", "a", "100"]]
+  expect Exec.wait.calls.size == 1
 }
 
 test "a session that has been seen is followed, however late its processes start" {
