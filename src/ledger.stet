@@ -62,26 +62,42 @@ pub fn Ledger.has_had(self, tank: Str, meal: LocalTime) -> Bool {
 }
 
 // Whether the tank may have had this meal of the plan already, at another time on the same date.
-pub fn Ledger.had_before_move(self, plan: Plan, meal: LocalTime) -> Bool {
-  claim every earlier: Timetable, from: TimeOfDay {
-    if @was_fed_by(plan.tank, earlier, meal.date)
-        and @has_had(plan.tank, LocalTime { date: meal.date, time: from })
-        and timetable.is_only_move(from, meal.time, earlier, plan.timetable()) {
-      result
+pub spec fn Ledger.had_before_move(self, plan: Plan, meal: LocalTime) -> Bool {
+  @moved_times(plan, meal.date).has(meal.time)
+}
+
+// The plan's times whose meals the tank may have had already, at other times on that date.
+pub fn Ledger.moved_times(self, plan: Plan, date: Date) -> List<TimeOfDay> {
+  claim every earlier: Timetable, from: TimeOfDay, to: TimeOfDay {
+    if @was_fed_by(plan.tank, earlier, date)
+        and @has_had(plan.tank, LocalTime { date, time: from })
+        and timetable.is_only_move(from, to, earlier, plan.timetable()) {
+      result.has(to)
     }
   }
 
   // So it doesn't hold up a meal whose time has been the same all day.
-  claim if result {
+  claim every to in result {
     any earlier: Timetable {
-      @was_fed_by(plan.tank, earlier, meal.date) and not earlier.has(meal.time)
+      @was_fed_by(plan.tank, earlier, date) and not earlier.has(to)
     }
   }
 
-  @timetables_on(plan.tank, meal.date).any(earlier => earlier.any(from => {
-    @has_had(plan.tank, LocalTime { date: meal.date, time: from })
-      and timetable.may_have_moved(from, meal.time, earlier, plan.timetable())
-  }))
+  @timetables_on(plan.tank, date).flat_map(earlier => @moved_since(earlier, plan, date))
+}
+
+fn Ledger.moved_since(self, earlier: Timetable, plan: Plan, date: Date) -> List<TimeOfDay> {
+  claim every from: TimeOfDay, to: TimeOfDay {
+    if @has_had(plan.tank, LocalTime { date, time: from })
+        and timetable.is_only_move(from, to, earlier, plan.timetable()) {
+      result.has(to)
+    }
+  }
+
+  claim every to in result { not earlier.has(to) }
+
+  had = earlier.filter(time => @has_had(plan.tank, LocalTime { date, time }))
+  timetable.moved_times(had, earlier, plan.timetable())
 }
 
 // The times of that date's meals that the tank has had, which may have left the schedule since.

@@ -147,7 +147,7 @@ fn situation_of(
   since_fed = ledger.last_fed(plan.tank).map(fed => now.since(fed)) else plan.gap
   committed = ledger.grams_on(plan.tank, local.date) + calendar.grams_later_today(plan, local)
   Situation {
-    was_moved: ledger.had_before_move(plan, meal.due),
+    was_moved: ledger.moved_times(plan, meal.due.date).has(meal.due.time),
     gap: plan.gap,
     gap_left: if since_fed < plan.gap { plan.gap - since_fed } else { 0s },
     until_next: calendar.moment_of(calendar.next_meal(plan, local).due, zone) - now.wall,

@@ -108,8 +108,9 @@ fn Status.tank_row(self, plan: Plan, local_zone: Zone) -> List<Text> {
   local = local_zone.to_local(@now.wall)
   current = calendar.latest_meal(plan, local).due
   times = Set.of(plan.timetable() + @ledger.times_had(plan.tank, local.date)).keys().sorted()
+  moved = @ledger.moved_times(plan, local.date)
   meals = times.map(time => {
-    state = @meal_state(plan, LocalTime { date: local.date, time }, current)
+    state = @meal_state(plan, LocalTime { date: local.date, time }, current, moved.has(time))
     "{entries.clock_text(time)} {state}"
   })
 
@@ -122,14 +123,20 @@ fn Status.tank_row(self, plan: Plan, local_zone: Zone) -> List<Text> {
   ]
 }
 
-fn Status.meal_state(self, plan: Plan, meal: LocalTime, current: LocalTime) -> Text {
+fn Status.meal_state(
+  self,
+  plan: Plan,
+  meal: LocalTime,
+  current: LocalTime,
+  was_moved: Bool,
+) -> Text {
   match @ledger.fate(plan.tank, meal) {
     some(:feeding) => "under way"
     some(:ended(:given)) => "given"
     some(:ended(_) | :ending_lost) => "in doubt"
     some(:dropped(:not_scheduled)) => "not owed"
     some(:dropped(reason)) => "dropped ({reason.name})"
-    none if @ledger.had_before_move(plan, meal) => "dropped (moved)"
+    none if was_moved => "dropped (moved)"
     none if meal == current => "due"
     none => if calendar.is_before(meal, current) { "not served" } else { "to come" }
   }
