@@ -136,6 +136,21 @@ test "a meal that was given isn't served again if it's moved and its schedule's 
   expect forgetful.run(at("09:00")) == "dropped 9 for moved"
 }
 
+test "a meal that was given and then moved past lunch doesn't take lunch's room in the ration" {
+  var farm = Farm(three_meals)
+  expect farm.run(at("08:00")) == "fed a 8"
+  farm.adopt(three_meals.replace("08:00", "15:00"), at("09:00"))
+  expect farm.run(at("12:00")) == "fed a 12"
+  expect farm.run(at("15:00")) == "dropped 15 for moved" and farm.run(at("18:00")) == "fed a 18"
+}
+
+test "a meal that was given while the clock was ahead doesn't take its room in the ration twice" {
+  var farm = Farm(three_meals)
+  expect farm.run(at("08:00")) == "fed a 8"
+  expect farm.run(Stamp { ..at("10:00"), wall: at("18:00").wall }) == "missed 1, fed a 18"
+  expect farm.run(at("12:00")) == "fed a 12" and farm.run(at("18:00")) == ""
+}
+
 fn after(start: Stamp, passed: Duration) -> Stamp {
   Stamp { ..start, wall: start.wall + passed, uptime: start.uptime + passed }
 }
