@@ -112,15 +112,23 @@ fn Model.was_moved(self, tank: Tank, meal: Meal) -> Bool {
   })
 }
 
+fn Model.is_decided(self, tank: Tank, meal: Meal) -> Bool {
+  @dropped.has((tank, meal.due)) or @given_to(tank).any(given => given.meal.due == meal.due)
+}
+
 // Serves or drops the tank's latest meal, and says which it did, if either.
 fn Model.decide(edit self, tank: Tank) -> Text? {
   (line, now) = (@lines[Int(tank)], @now.wall)
   meal = line.latest(now)
-  if @dropped.has((tank, meal.due)) { return none }
-  if @given_to(tank).any(given => given.meal.due == meal.due) { return none }
+  if @is_decided(tank, meal) { return none }
 
   to_come = line.meals_around(now).filter(other => other.due > now)
-  rest_of_today = to_come.filter(other => other.date == now.floor_div(day))
+  rest_of_today = to_come.filter(other => {
+    other.date == now.floor_div(day)
+      and not @is_decided(tank, other)
+      and not @was_moved(tank, other)
+  })
+
   needed = line.grams(meal.course) + rest_of_today.sum(other => line.grams(other.course))
   if @was_moved(tank, meal)
       or now + @gap_left(tank) + line.gap.minutes > to_come[0].due
@@ -250,6 +258,22 @@ test "the rules serve and drop just the meals that the model does" (
   // Whatever the rule for a moved meal says, no tank has two breakfasts, lunches or dinners a day.
   meals = farm.model.given.map(given => (given.tank, given.meal.date, given.meal.course))
   expect Set.of(meals).size == meals.size
+}
+
+test "however the clock is set within a day, a tank that's in time for each meal gets them all" (
+  line: Line,
+) {
+  var farm = Farm([line, line])
+  var courses: List<Course> = [:breakfast, :lunch, :dinner]
+  while not courses.is_empty() {
+    course = courses.remove(each(0..courses.size))
+    farm.model.now.uptime += day
+    farm.model.now.wall = line.time(course)
+    farm.lead()
+    farm.end_feeding(:given)
+  }
+
+  expect farm.model.given.size == 2 * 3
 }
 
 test "with nothing going wrong, each tank gets every meal at its time" (lines: [Line; 2]) {

@@ -3,7 +3,7 @@ import zone { LocalTime, Zone }
 import ./calendar { Meal }
 import ./entries { DropReason, Dropped, Event, Feeding, Missed, Schedule }
 import ./ledger { Ledger }
-import ./schedule { Plan }
+import ./schedule { DailyMeal, Plan }
 import ./stamp { Stamp }
 
 // What the technician relies on for every feeding. It's worded apart from the rules below.
@@ -37,10 +37,18 @@ pub spec fn is_due(feeding: Feeding, ledger: Ledger, zone: Zone, now: Stamp) -> 
 pub spec fn can_fit(meal: Meal, plan: Plan, ledger: Ledger, zone: Zone, now: Stamp) -> Bool {
   local = zone.to_local(now.wall)
   next = calendar.moment_of(calendar.next_meal(plan, local).due, zone)
-  later = calendar.grams_later_today(plan, local)
+  later = plan.meals.filter(daily => is_still_owed(daily, plan, ledger, local)).sum(daily => daily.grams)
   not ledger.had_before_move(plan, meal.due)
     and wait_for_gap(plan, ledger, now) + plan.gap <= next - now.wall
     and ledger.grams_on(plan.tank, local.date) + meal.grams + later <= plan.ration
+}
+
+// Only a meal that will be served later today needs room in the ration.
+pub spec fn is_still_owed(daily: DailyMeal, plan: Plan, ledger: Ledger, now: LocalTime) -> Bool {
+  due = LocalTime { date: now.date, time: daily.time }
+  now.time < due.time
+    and not ledger.is_settled(plan.tank, due)
+    and not ledger.had_before_move(plan, due)
 }
 
 pub spec fn wait_for_gap(plan: Plan, ledger: Ledger, now: Stamp) -> Duration {
