@@ -29,7 +29,8 @@
 - A schedule is read at startup. To change it, restart the standby, hand over, and restart the other.
   The leader's is the one in force, and `status` shows a standby that has another.
 - A meal whose time had passed when it was first scheduled isn't owed.
-- A moved meal that will be dropped still keeps its room in the ration and its gap until it's due.
+- A later meal that won't be served, as it was moved or has been had, takes no room in the ration. It
+  still counts as the next meal, so a late one isn't served within a gap of it.
 - Grams are whole numbers. A time may have seconds. A tank's name has ASCII letters, digits, `-`, `_`
   and `.`, and begins with a letter or a digit.
 - When several meals are due, the one that's nearest to being dropped goes first.

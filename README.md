@@ -46,7 +46,7 @@ motor on SIGTERM. It outlives a dead leader, and the next one waits for it under
 A meal is served as soon after its time as all of these hold, and is dropped once they can't:
 - The minimum gap has passed since the tank's last feeding ended.
 - There's at least that gap before its next meal.
-- Today's ration has room for this meal and for the rest of today's.
+- Today's ration has room for this meal and for those still to be served today.
 
 A feeding that may have happened is counted as given and flagged, and is never tried again. If you
 change the time of a meal that the tank has already had today, its new time begins tomorrow.

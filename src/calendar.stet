@@ -55,13 +55,6 @@ pub fn next_meal(plan: Plan, now: LocalTime) -> Meal {
   meal_on(tomorrow, plan.meals.min_by(meal => meal.time) else panic("a plan has meals"))
 }
 
-pub fn grams_later_today(plan: Plan, now: LocalTime) -> Int {
-  claim result >= 0
-  claim result == plan.meals.filter(meal => now.time < meal.time).sum(meal => meal.grams)
-
-  plan.meals.sum(meal => if meal.time > now.time { Int(meal.grams) } else { 0 })
-}
-
 // When the local clock first reaches `due`, or jumps over it.
 pub fn moment_of(due: LocalTime, zone: Zone) -> Moment {
   claim every moment: Moment {

@@ -7,8 +7,6 @@ expect latest_meal(plan(), meal("07:59")) == Meal { due: meal("18:00", -1), gram
 expect latest_meal(plan(), meal("08:00")) == Meal { due: meal("08:00"), grams: 100 }
 expect next_meal(plan(), meal("08:00")).due == meal("18:00")
 expect next_meal(plan(), meal("18:00")).due == meal("08:00", 1)
-expect grams_later_today(plan(), meal("07:59")) == 150
-expect grams_later_today(plan(), meal("08:00")) == 50
 
 test "when the clocks change, a skipped time comes at the jump and a repeated one comes first" {
   oslo = zone.parse_posix("CET-1CEST,M3.5.0,M10.5.0/3") else panic("bad zone")

@@ -37,7 +37,8 @@ pub spec fn is_due(feeding: Feeding, ledger: Ledger, zone: Zone, now: Stamp) -> 
 pub spec fn can_fit(meal: Meal, plan: Plan, ledger: Ledger, zone: Zone, now: Stamp) -> Bool {
   local = zone.to_local(now.wall)
   next = calendar.moment_of(calendar.next_meal(plan, local).due, zone)
-  later = plan.meals.filter(daily => is_still_owed(daily, plan, ledger, local)).sum(daily => daily.grams)
+  later =
+    plan.meals.filter(daily => is_still_owed(daily, plan, ledger, local)).sum(daily => daily.grams)
   not ledger.had_before_move(plan, meal.due)
     and wait_for_gap(plan, ledger, now) + plan.gap <= next - now.wall
     and ledger.grams_on(plan.tank, local.date) + meal.grams + later <= plan.ration
@@ -69,7 +70,7 @@ data Situation {
   gap_left: Duration,    // until the gap after the last feeding is over, which is 0s if it is
   until_next: Duration,  // until the tank's next meal is due
   grams: Int,
-  spare_grams: Int,  // today's ration, less what was given and what's still scheduled today
+  spare_grams: Int,  // today's ration, less what was given and what's still owed today
 }
 
 type Verdict = serve | wait | drop(DropReason)
@@ -153,7 +154,7 @@ fn situation_of(
   local: LocalTime,
 ) -> Situation {
   since_fed = ledger.last_fed(plan.tank).map(fed => now.since(fed)) else plan.gap
-  committed = ledger.grams_on(plan.tank, local.date) + calendar.grams_later_today(plan, local)
+  committed = ledger.grams_on(plan.tank, local.date) + grams_still_owed(plan, ledger, local)
   Situation {
     was_moved: ledger.moved_times(plan, meal.due.date).has(meal.due.time),
     gap: plan.gap,
@@ -162,6 +163,21 @@ fn situation_of(
     grams: meal.grams,
     spare_grams: plan.ration - committed,
   }
+}
+
+// A later meal may have been had already, if it was moved or the clock was set back.
+fn grams_still_owed(plan: Plan, ledger: Ledger, now: LocalTime) -> Int {
+  claim result >= 0
+  claim result
+    == plan.meals.filter(daily => is_still_owed(daily, plan, ledger, now)).sum(daily => daily.grams)
+
+  moved = Set.of(ledger.moved_times(plan, now.date))
+  plan.meals.sum(daily => {
+    due = LocalTime { date: now.date, time: daily.time }
+    is_owed =
+      daily.time > now.time and not ledger.is_settled(plan.tank, due) and not moved.has(daily.time)
+    if is_owed { Int(daily.grams) } else { 0 }
+  })
 }
 
 // The meals since the tank's last entry that `current` has overtaken. Serving one now would leave

@@ -151,6 +151,12 @@ test "a meal that was given while the clock was ahead doesn't take its room in t
   expect farm.run(at("12:00")) == "fed a 12" and farm.run(at("18:00")) == ""
 }
 
+test "a meal needs room in the ration until its time comes" {
+  ledger = Farm(three_meals).ledger
+  expect grams_still_owed(ledger.plans[0], ledger, meal("07:59")) == 300
+  expect grams_still_owed(ledger.plans[0], ledger, meal("08:00")) == 200
+}
+
 fn after(start: Stamp, passed: Duration) -> Stamp {
   Stamp { ..start, wall: start.wall + passed, uptime: start.uptime + passed }
 }
