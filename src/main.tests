@@ -426,6 +426,43 @@ test "the gap runs from when a feeding is seen to be over" {
   })
 }
 
+// Starts a leader and a standby, and puts them in /proc for the status view to find.
+fn start_visible_pair() -> (HostProcess, HostProcess) {
+  pair = (start_controller(), start_controller())
+  for role in ["Leader", "Standby"] { set_state(role, "S") }
+  pair
+}
+
+// The simulated machine numbers its processes in order, and the leader was started first.
+fn set_state(role: Str, state: Str) {
+  leader = read_file("farm/heartbeat")?.cut(':').1?.cut(',').0.to_int() else panic("no pid")
+  pid = if role == "Leader" { leader } else { leader + 1 }
+  write_file("/proc/{pid}/stat", stat_line(pid, pid, 0s, state))
+}
+
+test "the status view says when a dispenser that can't be killed has stopped the feeding" {
+  with_farm(() => {
+    _ = start_visible_pair()
+    expect becomes_true(10s, () => dispensed() == "a 100")
+    expect run_command("status --folder farm").exit_code == 0
+    _ = add_hidden_dispenser("D")
+    expect becomes_true(15s, () => alarms() == "stuck")
+    wait(100ms)
+    result = run_command("status --folder farm")
+    expect result.exit_code == 1 and result.stdout.contains("STUCK")
+  })
+}
+
+test "the status view says when the standby is suspended" {
+  with_farm(() => {
+    (_, standby) = start_visible_pair()
+    standby.signal(:stop)
+    set_state("Standby", "T")
+    result = run_command("status --folder farm")
+    expect result.exit_code == 1 and result.stdout.contains("SUSPENDED")
+  })
+}
+
 test "a long feeding isn't a frozen leader" {
   with_farm(() => {
     Exec.register("dispense", Script { steps: [:sleep(15s)] }, ["a"])
