@@ -463,6 +463,69 @@ test "the status view says when the standby is suspended" {
   })
 }
 
+type Mishap =
+  | nothing
+  | leader_killed
+  | leader_suspended
+  | standby_killed
+  | standby_suspended
+  | dispenser_stuck
+  | leftover_stuck
+  | command_missing
+  | disk_failing
+  | journal_emptied
+
+test "status exits with 0 just when the tanks are being fed, and would be if the leader died" {
+  with_farm(() => {
+    write_file("tanks", "a gap=1s ration=900 09:00:05=1 09:00:10=2 09:00:30=3")
+    (leader, standby) = start_visible_pair()
+    expect becomes_true(10s, () => dispensed() == "a 1")
+    mishap = each(Mishap.all)
+    match mishap {
+      :nothing => {}
+      :leader_killed => {
+        leader.signal(:kill)
+        set_state("Leader", "Z")
+      }
+      :leader_suspended => {
+        set_state("Leader", "T")
+        leader.signal(:stop)
+      }
+      :standby_killed => {
+        standby.signal(:kill)
+        set_state("Standby", "Z")
+      }
+      :standby_suspended => {
+        standby.signal(:stop)
+        set_state("Standby", "T")
+      }
+      :dispenser_stuck => _ = add_hidden_dispenser("D")
+      :leftover_stuck => {
+        wait(3s)
+        mark = copy Exec.start_settings.flat_map(start => copy start.env)[0].value
+        write_file("/proc/70/stat", stat_line(70, 70, 0s, state: "D"))
+        write_file("/proc/70/environ", "FEEDER_FARM={mark}")
+        leader.signal(:usr1)
+      }
+      :command_missing => {
+        Exec.only_scripts = true
+        Exec.scripts.retain(script => script.program != "dispense")
+      }
+      :disk_failing => set_disk_fault(:error, checks_next_run: false)
+      :journal_emptied => write_file("farm/journal", "")
+    }
+
+    wait(18s)
+    is_well = run_command("status --folder farm").exit_code == 0
+    expect is_well == (mishap is :nothing)
+    if is_well {
+      leader.signal(:kill)
+      wait(15s)
+      expect dispensed() == "a 1, a 2, a 3"
+    }
+  })
+}
+
 test "a long feeding isn't a frozen leader" {
   with_farm(() => {
     Exec.register("dispense", Script { steps: [:sleep(15s)] }, ["a"])
