@@ -26,7 +26,8 @@ Start it twice in the same way, with your own programs in place of `echo`:
 | Stop a controller, after any feeding that's under way | `kill PID` |
 | Kill leaders at 13 awkward moments, on a pretend farm in a new folder | `out/feeder drill --folder drill-1` |
 
-`status` exits with 1 if anything needs your attention, and `drill` does if a round fails. An error
+`status` exits with 1 if a controller is missing or suspended, the leader is frozen, the schedules
+differ, a dispenser can't be killed or a feeding is flagged. `drill` does if a round fails. An error
 is 2. The drill takes about 20 seconds, and needs `sh` and `flock`.
 
 **The dispenser** is run as `PROGRAM TANK GRAMS`, for one tank at a time, and exits with 0 once the

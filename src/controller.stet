@@ -271,7 +271,9 @@ fn Controller.see_out(edit self, edit watch: Watch) -> Bool {
 
   loop {
     @beat()
-    match watch.check() {
+    progress = watch.check()
+    @presence.is_stuck = progress is :unkillable
+    match progress {
       :gone => return true
       // Only this process can learn how its own child ends, so that's worth waiting for.
       :running => if @request is not none and not watch.is_own_child() { return false }

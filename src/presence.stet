@@ -15,7 +15,8 @@ pub data Presence is Json {
   boot: Text,
   uptime: time.Milliseconds,
   freeze_after: time.Milliseconds,
-  schedule: u32,  // a checksum, to show whether two controllers have the same one
+  schedule: u32,           // a checksum, to show whether two controllers have the same one
+  is_stuck: Bool = false,  // behind a dispenser that can't be killed
 }
 
 pub fn own(boot: Str, freeze_after: Duration, plans: List<Plan>) -> Presence {
@@ -29,6 +30,9 @@ pub fn Presence.renewed(self) -> Presence { Presence { ..self, uptime: stamp.upt
 pub fn Presence.is_alive(self, boot: Str) -> Bool {
   @boot == boot and proc.find(@pid) is some(process) and process.started() <= @uptime
 }
+
+// A standby has no heartbeat, since a disk that hangs would then keep it from sounding the alarm.
+pub fn Presence.is_suspended(self) -> Bool { proc.find(@pid)?.is_suspended else false }
 
 // It's written in place, at a fixed size and with no flush, which spares the disk and needs no
 // room.

@@ -3,7 +3,8 @@ import io
 import unix
 
 // `start_ticks` tells this process from a later one with the same pid.
-pub data Running { pid: Int, session: Int, start_ticks: Int } where pid > 0
+pub data Running { pid: Int, session: Int, start_ticks: Int, is_suspended: Bool = false }
+  where pid > 0
 
 // Linux reports these times in hundredths of a second since boot.
 pub fn Running.started(self) -> Duration { 10ms * @start_ticks }
@@ -46,5 +47,10 @@ fn parse_stat(pid: Int, stat: [u8]) -> Running? {
 
   // A process shows as a zombie once its first thread has exited, though others may run on.
   if state[0] is 'Z' | 'X' and try threads.to_int() <= 1 { return none }
-  Running { pid, session: try session.to_int(), start_ticks: try start.to_int() }
+  Running {
+    pid,
+    session: try session.to_int(),
+    start_ticks: try start.to_int(),
+    is_suspended: state[0] == 'T',
+  }
 }

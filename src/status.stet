@@ -14,6 +14,7 @@ pub data Status {
   now: Stamp,
   leader: Presence?,
   standbys: List<Presence>,
+  suspended: List<Presence> = [],  // those of the standbys
   ledger: Ledger,
   acknowledged: Set<Text> = Set(),
 }
@@ -34,7 +35,8 @@ pub fn read(folder: Path) -> Status {
 
   names = io.read("{folder}/acknowledged") catch io.Error { reason: :missing, .. } { [] }
   acknowledged = Set.of(names.utf8_lossy().lines().map(name => copy name))
-  Status { now: stamp.now(boot), leader, standbys, ledger: journal.ledger, acknowledged }
+  suspended = standbys.filter(standby => standby.is_suspended())
+  Status { now: stamp.now(boot), leader, standbys, suspended, ledger: journal.ledger, acknowledged }
 }
 
 // Takes the current flags off the view, and returns them. They're listed in a file of their own,
@@ -58,17 +60,15 @@ pub fn Status.needs_attention(self) -> Bool {
 
   @leader is none
     or @is_frozen()
+    or @is_stuck()
     or @standbys.is_empty()
+    or not @suspended.is_empty()
     or @standbys.any(standby => @disagrees(standby))
     or not @flags().is_empty()
 }
 
 pub fn Status.text(self, local_zone: Zone) -> Text {
-  standbys = @standbys
-    .map(standby => {
-      "pid {standby.pid}{if @disagrees(standby) { " (with a DIFFERENT schedule)" } else { "" }}"
-    })
-    .join(", ")
+  standbys = @standbys.map(standby => @standby_text(standby)).join(", ")
   var text = "Leader:  {@leader_text()}\n"
   text.add("Standby: {if standbys == "" { "NONE" } else { standbys }}\n")
   if @ledger.open is some(open) {
@@ -98,10 +98,27 @@ fn Status.is_frozen(self) -> Bool {
   @leader is some(leader) and @now.uptime - leader.uptime >= leader.freeze_after
 }
 
+fn Status.is_stuck(self) -> Bool { @leader?.is_stuck else false }
+
 fn Status.leader_text(self) -> Text {
   leader = @leader else return "NONE"
-  if not @is_frozen() { return "pid {leader.pid}" }
-  "pid {leader.pid}, FROZEN for {(@now.uptime - leader.uptime).seconds()}s"
+  var text = "pid {leader.pid}"
+  if @is_frozen() {
+    text.add(", FROZEN for {(@now.uptime - leader.uptime).seconds()}s")
+  }
+
+  if @is_stuck() {
+    text.add(", waiting for a STUCK dispenser that can't be killed")
+  }
+
+  text
+}
+
+fn Status.standby_text(self, standby: Presence) -> Text {
+  var text = "pid {standby.pid}"
+  if @suspended.has(standby) { text.add(" (SUSPENDED)") }
+  if @disagrees(standby) { text.add(" (with a DIFFERENT schedule)") }
+  text
 }
 
 fn Status.tank_row(self, plan: Plan, local_zone: Zone) -> List<Text> {

@@ -38,6 +38,10 @@ wait_for shows "Leader:  pid $first$"
 start "$PWD/farm/"; second=$!
 wait_for shows "Standby: pid $second$"
 
+kill -STOP $second
+wait_for shows "Standby: pid $second (SUSPENDED)$"
+kill -CONT $second
+
 kill -USR1 $first
 wait_for shows "Leader:  pid $second$"
 wait_for shows "Standby: pid $first$"
