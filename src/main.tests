@@ -179,6 +179,35 @@ test "the alarm is repeated every 10 minutes while the leader stays frozen" {
   })
 }
 
+test "once a damaged line is deleted, the alarm names the next one" {
+  with_farm(() => {
+    start_controller().signal(:kill)
+    journal = read_file("farm/journal") else panic("no journal")
+    write_file("farm/journal", "rubbish\n{journal}more rubbish\n{journal}")
+    _ = start_controller()
+    write_file("farm/journal", "{journal}more rubbish\n{journal}")
+    wait(10s)
+    expect alarms() == "trouble, trouble"
+    expect Exec.calls[1][2].ends_with("line 4 of the journal is damaged")
+  })
+}
+
+test "a second dispenser that can't be killed sounds the alarm again" {
+  with_farm(() => {
+    _ = start_controller()
+    expect becomes_true(10s, () => dispensed() == "a 100")
+    mark = copy Exec.start_settings.flat_map(start => copy start.env)[0].value
+    for expected in ["stuck", "stuck, stuck"] {
+      write_file("/proc/70/stat", stat_line(70, 70, 0s, state: "D"))
+      write_file("/proc/70/environ", "FEEDER_FARM={mark}")
+      wait(13s)
+      expect alarms() == expected
+      remove_file("/proc/70/stat")
+      wait(1s)
+    }
+  })
+}
+
 test "a pause of the whole machine isn't a frozen leader" {
   with_farm(() => {
     _ = (start_controller(), start_controller())
