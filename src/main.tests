@@ -208,6 +208,47 @@ test "a second dispenser that can't be killed sounds the alarm again" {
   })
 }
 
+type Cause = frozen_leader | stuck_dispenser | missing_command | emptied_journal
+
+test "whatever its cause, an alarm is sounded once while that lasts, and again if it comes back" {
+  with_farm(() => {
+    write_file("tanks", "a gap=0s ration=900 09:00:02=1 09:00:20=2 09:02:00=3")
+    leader = start_controller()
+    cause = each(Cause.all)
+    if cause is :frozen_leader { _ = start_controller() }
+    wait(8s)
+    mark = copy Exec.start_settings.flat_map(start => copy start.env)[0].value
+    Exec.only_scripts = true
+
+    // Each time, it begins just before a meal.
+    for count in [1, 2] {
+      journal = read_file("farm/journal") else panic("no journal")
+      match cause {
+        :frozen_leader => leader.signal(:stop)
+        :stuck_dispenser => {
+          write_file("/proc/70/stat", stat_line(70, 70, 0s, state: "D"))
+          write_file("/proc/70/environ", "FEEDER_FARM={mark}")
+        }
+        :missing_command => Exec.scripts.retain(script => script.program != "dispense")
+        :emptied_journal => write_file("farm/journal", "")
+      }
+
+      wait(30s)
+      messages = Exec.calls.filter(call => call[0] == "alarm").map(call => copy call[2])
+      expect not messages.is_empty()
+      expect messages.all(message => messages.count(other => other == message) == count)
+      match cause {
+        :frozen_leader => leader.signal(:cont)
+        :stuck_dispenser => remove_file("/proc/70/stat")
+        :missing_command => Exec.register("dispense", Script {})
+        :emptied_journal => write_file("farm/journal", journal)
+      }
+
+      if count == 1 { wait(75s) }
+    }
+  })
+}
+
 test "a pause of the whole machine isn't a frozen leader" {
   with_farm(() => {
     _ = (start_controller(), start_controller())
