@@ -53,4 +53,5 @@
   deleted, it's flagged, and its gap runs from the journal's next entry.
 - If a `dropped` line is deleted, that meal is decided again. If the latest `scheduled` line is, the
   schedule counts as new.
-- An alarm is repeated every 10 minutes while its cause lasts, or after 30 seconds if it failed.
+- An alarm is repeated every 10 minutes while its cause lasts, or after 30 seconds if it failed. A new
+  cause is a new alarm. So is a trouble with another message, or one that has been gone for a minute.

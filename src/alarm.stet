@@ -10,11 +10,19 @@ pub type Reason = frozen | stuck | trouble
 const repeat_after = 10m
 const retry_after = 30s
 
-type Ringing { reason: Reason, child: exec.ChildId }
+// A cause that hasn't been seen for this long has passed. A controller in trouble tries far sooner.
+const forget_after = 1m
+
+// There are many kinds of trouble, which their messages tell apart.
+data Cause { reason: Reason, trouble: Text? }
+
+data Sounded { last_seen: MonotonicTime, quiet_until: MonotonicTime }
+
+type Ringing { cause: Cause, child: exec.ChildId }
 
 pub type Alarm {
   program: cli.Setting,
-  quiet_until: Map<Reason, MonotonicTime> = Map(),
+  causes: Map<Cause, Sounded> = Map(),
   ringing: List<Ringing> = [],
 }
 
@@ -33,8 +41,12 @@ pub fn check_exists(program: cli.Setting) {
 // Call this for as long as the cause lasts.
 pub fn Alarm.sound(edit self, reason: Reason, message: Str, pid: Int? = none) {
   now = Clock.monotonic()
-  if @quiet_until.get(reason) is some(until) and now < until { return }
-  @quiet_until[reason] = now + repeat_after
+  cause = Cause { reason, trouble: if reason is :trouble { message } else { none } }
+  @causes.retain((_, sounded) => now - sounded.last_seen < forget_after)
+  edit sounded = @causes.get_or_insert(cause, Sounded { last_seen: now, quiet_until: now })
+  sounded.last_seen = now
+  if now < sounded.quiet_until { return }
+  sounded.quiet_until = now + repeat_after
 
   var arguments: List<Text> = [reason.name, message]
   if pid is some(number) { arguments.push("{number}") }
@@ -43,23 +55,27 @@ pub fn Alarm.sound(edit self, reason: Reason, message: Str, pid: Int? = none) {
 
   Log.line("ALARM: {system.unquoted_line(message)}")
   match started {
-    :started(child) => @ringing.push(Ringing { reason, child })
-    :not_runnable | :failed(_) => @note_failure(reason)
+    :started(child) => @ringing.push(Ringing { cause, child })
+    :not_runnable | :failed(_) => @note_failure(cause)
   }
 }
 
 // The cause has passed, so if it comes back, that's a new alarm.
-pub fn Alarm.clear(edit self, reason: Reason) { _ = @quiet_until.swap_remove(reason) }
+pub fn Alarm.clear(edit self, reason: Reason) {
+  @causes.retain((cause, _) => cause.reason != reason)
+}
 
 // Collects the commands that have exited.
 pub fn Alarm.reap(edit self) {
   while @ringing.find_where(ringing => Exec.has_ended(ringing.child)) is some(index) {
     ended = @ringing.remove(index)
-    if exec.wait_for_end(ended.child) is not :exited(0) { @note_failure(ended.reason) }
+    if exec.wait_for_end(ended.child) is not :exited(0) { @note_failure(ended.cause) }
   }
 }
 
-fn Alarm.note_failure(edit self, reason: Reason) {
+fn Alarm.note_failure(edit self, cause: Cause) {
   Log.line("the alarm command failed")
-  if @quiet_until.has(reason) { @quiet_until[reason] = Clock.monotonic() + retry_after }
+  if edit @causes.get(cause) is some(sounded) {
+    sounded.quiet_until = Clock.monotonic() + retry_after
+  }
 }

@@ -274,7 +274,10 @@ fn Controller.see_out(edit self, edit watch: Watch) -> Bool {
     progress = watch.check()
     @presence.is_stuck = progress is :unkillable
     match progress {
-      :gone => return true
+      :gone => {
+        @alarm.clear(:stuck)
+        return true
+      }
       // Only this process can learn how its own child ends, so that's worth waiting for.
       :running => if @request is not none and not watch.is_own_child() { return false }
       :unkillable => {
