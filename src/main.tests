@@ -379,6 +379,21 @@ test "a meal isn't repeated if it's given while the damaged journal is open in a
   })
 }
 
+test "a meal isn't repeated if the journal's last lines turn to zeros" {
+  with_farm(() => {
+    leader = start_controller()
+    wait(10s)
+    leader.signal(:kill)
+    journal = read_file("farm/journal") else panic("no journal")
+    (kept, _) = journal.cut_text(`"a","meal":"2027-03-01T09:00:05"`)
+    write_file("farm/journal", kept + "\0".repeat(journal.size - kept.size))
+    next = start_controller()
+    wait(10s)
+    expect dispensed() == "a 100, b 50"
+    expect alarms() == "trouble" and has_said(next, "line 4 of the journal is damaged")
+  })
+}
+
 test "a dispensing command that goes missing uses up no meal" {
   with_farm(() => {
     _ = start_controller()
