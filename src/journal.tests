@@ -1,6 +1,8 @@
 import system { FakeDisk }
-import ./entries { Dropped }
+import ./entries { Dispenser, Dropped, Event, Feeding, Schedule }
 import ./examples { at, meal }
+import ./schedule
+import ./stamp { Stamp }
 
 with Fs, Disk, FileInfo, FileControl = FakeDisk.new()
 
@@ -74,6 +76,51 @@ test "damage before the last line is reported, and nothing is cut" {
   var next = Journal("farm")
   expect next.recover() fails Fault.damaged(2)
   expect Fs.files["farm/journal"].size == 3 * size
+}
+
+const boot_id = "94bca9e7-0000-0000-0000-2c4b77f2317b"
+
+// Records a schedule, and returns the three lines of a feeding that could follow it.
+fn feeding_lines(tank: Str, grams: schedule.Grams, uptime: Duration) -> List<List<u8>> {
+  now = Stamp { ..at("08:00"), boot: boot_id, uptime }
+  plans = schedule.parse("{tank} gap=1h ration={grams} 08:00={grams}")
+  var leader = leader_with([])
+  leader.record(Entry { event: :scheduled(Schedule { plans }), at: now })
+
+  feeding = Feeding { tank, meal: meal("08:00"), grams, day: meal("08:00").date }
+  events: List<Event> = [
+    :started(feeding),
+    :running(Dispenser { pid: 4_194_304, started: uptime, feeding }),
+    feeding.ending(:exited(255)),
+  ]
+
+  events.map(event => encode(Entry { event, at: now }))
+}
+
+test "wherever a run of damage joins a feeding's lines, they don't pass for one torn line" {
+  lines = feeding_lines("a", 1, 1s)
+  var tail = lines[..each(2, 3)].flat_map(line => copy line)
+
+  // With no beginning to go by, it could be a long schedule that's half written.
+  legible = tail.find_bytes(`,"tank"`) else panic("it names its tank")
+  from = lines[0].size - 1 - 10 * each(0..(lines[0].size - legible) / 10)
+  to = tail.size - 40 * each(0..(tail.size - lines[0].size) / 40)
+  byte = each(u8(0), u8(0xff))
+  for position in from..to { tail[position] = byte }
+  Fs.files["farm/journal"] += tail
+
+  var next = Journal("farm")
+  expect next.recover() fails Fault.damaged(2)
+}
+
+test "however long a feeding's line is, it's cut off if it's torn" {
+  lines = feeding_lines("a".repeat(each(1, 500)), 1_000_000_000, 24h * 36_500)
+  var line = copy lines[each(0..3)]
+  line[line.size - 1] = 0
+  Fs.files["farm/journal"] += line
+
+  var next = Journal("farm")
+  expect next.recover()
 }
 
 test "a damaged line that's put right is read, and the next one is named" {
