@@ -37,6 +37,8 @@
 - A meal in an hour that the clocks skip is due at the jump. One in a repeated hour is served once.
 - For a feeding whose leader was lost, the gap runs from when the next leader saw that it was over.
 - A half-written `started` entry isn't a feeding, since the dispenser only starts after the flush.
+  An unreadable end of the journal is taken to be half written, unless two entries begin in it, or it
+  begins as a feeding's line and is too long for one. Then it's damaged.
 - A dispenser that fails, overruns or won't start is flagged and counted as given. So is a meal whose
   leader was held up past midnight before it could dispense. A missing command uses up no meal.
 - A dispenser is every process that has the farm's `FEEDER_FARM` variable, or is in the session that
@@ -47,8 +49,8 @@
 - A standby ignores SIGUSR1. A leader that hands over becomes a standby, and leads again if nobody
   has taken the lock in 2 seconds. SIGINT and SIGHUP act as SIGTERM does.
 - A leader that's in trouble gives up the lock, and tries again in 5 seconds.
-- If the journal is emptied or loses entries under a running controller, that one won't feed until
-  it's restarted or the entries are back.
+- If the journal loses more than one entry under a running controller, that one won't feed until
+  it's restarted or the entries are back. One may have been taken back, as its flush failed.
 - A feeding counts so long as any of its lines is left in the journal. If its `ended` line was
   deleted, it's flagged, and its gap runs from the journal's next entry.
 - If a `dropped` line is deleted, that meal is decided again. If the latest `scheduled` line is, the

@@ -63,10 +63,10 @@ the tank that the line was about, delete the line, and start them again. A feedi
 long as one of its lines is left, and is flagged if its `ended` is gone.
 
 A feeding that loses all its lines is forgotten, and may be given again. That happens if you delete
-the last of them, restore an older journal, or the disk loses the journal's end. A controller that
-was running then says that the journal has lost entries, and won't feed, but one that starts later
-can't tell. So before you start one, take each such meal out of the schedule until the tank's next
-one has been given.
+the last of them, restore an older journal, or the disk loses the journal's end. A long damaged line
+may hold several feedings. A controller that was running then won't feed if more than one entry is
+lost, but one that starts later can't tell. So before you start one, take each such meal out of the
+schedule until the tank's next one has been given.
 
 The journal isn't trimmed. A year of 50 tanks with 12 meals a day is 145 MB, which a controller reads
 in under a second and keeps in 40 MB.

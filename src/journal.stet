@@ -40,6 +40,10 @@ const chunk_bytes = 1 << 20
 const lock_wait = 5s
 const entry_start = `{"event":`
 
+// Apart from its tank's name, each of a feeding's lines is shorter than this, and any two are
+// longer.
+const feeding_line_bytes = 320
+
 pub fn Journal.new(folder: Path) -> Journal { Journal { path: "{folder}/journal" } }
 
 // Reads the entries that have been added since the last call. A torn last line is left alone, since
@@ -119,7 +123,7 @@ fn Journal.read_on(edit self, file: io.File) {
   }
 
   if @first_damage is some(damage) { fail Fault.damaged(damage.line_number) }
-  if has_two_entries(unread) { fail Fault.damaged(@count + 1) }
+  if has_two_entries(unread) or @is_too_long_to_be_torn(unread) { fail Fault.damaged(@count + 1) }
   @check_nothing_lost()
 }
 
@@ -127,6 +131,12 @@ fn Journal.read_on(edit self, file: io.File) {
 fn has_two_entries(tail: [u8]) -> Bool {
   (_, rest) = tail.cut_bytes(entry_start)
   rest?.contains(entry_start) else false
+}
+
+// Damage may have wiped out all but the beginning of the first line.
+fn Journal.is_too_long_to_be_torn(self, tail: [u8]) -> Bool {
+  ["started", "running", "ended"].any(kind => tail.contains("\"type\":\"{kind}\""))
+    and tail.size > feeding_line_bytes + (@ledger.plans.map(plan => plan.tank.size).max() else 0)
 }
 
 fn Journal.accept(edit self, entry: Entry, line: [u8]) {
