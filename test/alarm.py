@@ -1,6 +1,6 @@
 #!/usr/bin/env python3
 # The alarm has to reach the technician, whatever has become of the standby's own output.
-import os, signal, subprocess, tempfile, time
+import multiprocessing, os, signal, subprocess, tempfile, time
 
 program = os.environ["PROGRAM"]
 
@@ -35,6 +35,16 @@ def closed_pipe():
     return writer
 
 
+def closed_terminal():
+    window, terminal = os.openpty()
+    os.close(window)
+    return terminal
+
+
+def full_disk():
+    return open("/dev/full", "w")
+
+
 def play(open_output):
     folder = tempfile.mkdtemp(prefix=open_output.__name__, dir=".")
     with open(f"{folder}/alarm", "w") as script:
@@ -55,4 +65,6 @@ def play(open_output):
             controller.wait()
 
 
-play(closed_pipe)
+outputs = [closed_pipe, closed_terminal, full_disk, tempfile.TemporaryFile]
+with multiprocessing.get_context("fork").Pool(len(outputs)) as pool:
+    pool.map(play, outputs, chunksize=1)
