@@ -16,7 +16,7 @@ const forget_after = 1m
 // There are many kinds of trouble, which their messages tell apart.
 data Cause { reason: Reason, trouble: Text? }
 
-data Sounded { last_seen: MonotonicTime, quiet_until: MonotonicTime }
+data Sounded { last_seen: MonotonicTime, quiet_until: MonotonicTime, has_failed: Bool = false }
 
 type Ringing { cause: Cause, child: exec.ChildId }
 
@@ -50,7 +50,10 @@ pub fn Alarm.sound(edit self, reason: Reason, message: Str, pid: Int? = none) {
 
   var arguments: List<Text> = [reason.name, message]
   if pid is some(number) { arguments.push("{number}") }
-  options = exec.Start { output: :inherit, error: :inherit, group: :new_session }
+
+  // It may have failed for printing, if our own output is a closed pipe or a full disk.
+  output: exec.Stdio = if sounded.has_failed { :discard } else { :inherit }
+  options = exec.Start { output: copy output, error: copy output, group: :new_session }
   started = exec.start_detached(exec.any_program(@program.setting(), arguments), options)
 
   Log.line("ALARM: {system.unquoted_line(message)}")
@@ -77,5 +80,6 @@ fn Alarm.note_failure(edit self, cause: Cause) {
   Log.line("the alarm command failed")
   if edit @causes.get(cause) is some(sounded) {
     sounded.quiet_until = Clock.monotonic() + retry_after
+    sounded.has_failed = true
   }
 }
