@@ -53,6 +53,11 @@ def hands_over(leader, folder):
     leader.send_signal(signal.SIGUSR1)
 
 
+def has_it_suspended(leader, folder):
+    pid = read(f"{folder}/leader.log").split("the dispenser is pid ")[1].split()[0]
+    os.killpg(int(pid), signal.SIGSTOP)
+
+
 def play(mishap, overruns):
     folder = tempfile.mkdtemp(prefix=mishap.__name__, dir=".")
     with open(f"{folder}/dispense", "w") as script:
@@ -85,5 +90,6 @@ def play(mishap, overruns):
 
 mishaps = [runs_out_of_files, finds_the_journal_changed, is_killed, is_stopped, hands_over]
 rounds = [(mishap, overruns) for mishap in mishaps for overruns in (False, True)]
+rounds.append((has_it_suspended, True))
 with multiprocessing.get_context("fork").Pool(len(rounds)) as pool:
     pool.starmap(play, rounds, chunksize=1)
