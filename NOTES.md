@@ -44,6 +44,7 @@
 - A dispenser is every process that has the farm's `FEEDER_FARM` variable, or is in the session that
   the journal names. One that drops the variable is overlooked if it also leaves the session, or if
   its leader died before recording the pid.
+- A dispenser that's suspended at its time limit is resumed, so that it can act on SIGTERM.
 - The lock is an flock on the folder. Both controllers have to run as the same user, and see the same
   /proc.
 - A standby ignores SIGUSR1. A leader that hands over becomes a standby, and leads again if nobody

@@ -115,6 +115,7 @@ pub fn Watch.check(edit self) -> Progress {
   terminated_at = @terminated_at else {
     @terminated_at = now
     @signal_all(:term)
+    @signal_all(:cont)  // One that's suspended has to run to stop its motor.
     return :running
   }
 

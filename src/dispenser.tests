@@ -61,8 +61,8 @@ test "past its time limit a dispenser is asked to stop, then killed, then report
   _ = tasks.sleep(50s)
   var watch = adopt(none, "1:2", 1m)
   expect watch.check() == :running and signals_sent() == ""
-  expect watch.check_after(10s) == :running and signals_sent() == "term 70"
-  expect watch.check_after(3s) == :running and signals_sent() == "term 70, kill 70"
+  expect watch.check_after(10s) == :running and signals_sent() == "term 70, cont 70"
+  expect watch.check_after(3s) == :running and signals_sent() == "term 70, cont 70, kill 70"
   expect watch.check_after(3s) == :unkillable
 }
 
