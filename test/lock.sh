@@ -14,6 +14,8 @@ wait_for() {
 }
 
 swap_the_folder() { mv site/farm old; mv copy/farm site/farm; }
+swap_its_parent() { mv site old; mv copy site; }
+link_to_a_copy() { mv site/farm old; ln -s ../copy/farm site/farm; }
 
 play() (
   mkdir -p "$1/site/farm"
@@ -35,4 +37,4 @@ play() (
   wait_for ": given"
 )
 
-play swap_the_folder
+for mishap in swap_its_parent swap_the_folder link_to_a_copy; do play $mishap; done
