@@ -1,5 +1,6 @@
 // One controller. It stands by until it gets the lock, and then leads.
 import cli
+import file_details
 import io
 import sockets
 import system
@@ -62,7 +63,7 @@ pub fn run(options: Options) {
       options,
       boot,
       presence: presence.own(boot, options.freeze_after, options.plans),
-      mark: dispenser.mark_of(options.folder),
+      mark: folder_id(options.folder),
       journal: Journal(options.folder),
       alarm: Alarm(options.alarm),
       signals,
@@ -72,6 +73,12 @@ pub fn run(options: Options) {
   })
 
   Log.line("stopped")
+}
+
+// This is the same for both controllers, however each spells the folder's path.
+fn folder_id(folder: Path) -> Text {
+  details = file_details.metadata(folder, true) else fail io.error(folder, :missing)
+  "{details.device}:{details.inode}"
 }
 
 // A controller that can't do its work calls for help and keeps trying, so that feeding goes on as
@@ -152,6 +159,7 @@ fn Controller.lead(edit self, lock: io.Lock) {
     }
   }
 
+  locked_folder = folder_id(@options.folder)
   @alarm.clear(:frozen)
   @beat()
   presence.leave_standbys(@options.folder, @boot) catch e {
@@ -164,6 +172,9 @@ fn Controller.lead(edit self, lock: io.Lock) {
     invariant if @request is none {
       Journal.recover returned _ and last Controller.see_out returned true
     }
+
+    // The lock doesn't cover a folder that's put in this one's place.
+    if folder_id(@options.folder) != locked_folder { fail io.error(@options.folder, :changed) }
 
     @beat()
     now = stamp.now(@boot)

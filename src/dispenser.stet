@@ -4,8 +4,6 @@
 // inherit the lock, so it can't keep that from the next leader. A dispenser is every process that
 // has the farm's mark in its environment, or is in the session that the journal names.
 import exec
-import file_details
-import io
 import system
 import unix
 import ./entries { Dispenser, Feeding, Outcome }
@@ -26,12 +24,6 @@ const long_quiet_time = 1s
 const session_trust_time = 1m
 
 const mark_name = "FEEDER_FARM"
-
-// This is the same for both controllers, however each spells the folder's path.
-pub fn mark_of(folder: Path) -> Text {
-  details = file_details.metadata(folder, true) else fail io.error(folder, :missing)
-  "{details.device}:{details.inode}"
-}
 
 pub type Progress = running | unkillable | gone
 

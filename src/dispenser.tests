@@ -1,5 +1,6 @@
 // These tests fill a fake /proc by hand.
 import exec { FakeChildren, FakeExec, FakeStreams, Script, Scripts }
+import io
 import system { Disks, FakeDisk }
 import tasks
 import unix { Children, FakeProcess }
