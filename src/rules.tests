@@ -67,6 +67,21 @@ test "a long outage is one entry, and only the latest meal is served" {
   expect farm.run(at("12:30", 10)) == "missed 30, fed a 12"
 }
 
+test "an outage's entry covers just the unserved meals between the last entry and the latest" {
+  meals = [0, 1, 2].flat_map(day => ["08:00", "12:00", "18:00"].map(clock => meal(clock, day)))
+  (last, current, ahead) = (each(0..meals.size), each(0..meals.size), each(0..meals.size))
+  var farm = Farm(three_meals)
+  for index in [ahead, last] {
+    dropped = Dropped { tank: "a", meal: meals[index], reason: :gap }
+    farm.ledger.apply(Entry { event: :dropped(dropped), at: at("00:00") })
+  }
+
+  between = meals[min(last + 1, current)..current].filter(due => due != meals[ahead])
+  missed = missed_before(meals[current], farm.ledger.plans[0], farm.ledger)
+  expect missed?.first == between.first() and missed?.last == between.last()
+  expect (missed?.count else 0) == between.size
+}
+
 test "a clock that's set forward doesn't shorten the gap" {
   var farm = Farm(three_meals)
   expect farm.run(at("08:00")) == "fed a 8"
