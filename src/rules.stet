@@ -183,18 +183,20 @@ fn grams_still_owed(plan: Plan, ledger: Ledger, now: LocalTime) -> Int {
 // The meals since the tank's last entry that `current` has overtaken. Serving one now would leave
 // no gap before `current`.
 fn missed_before(current: LocalTime, plan: Plan, ledger: Ledger) -> Missed? {
-  var missed: Missed? = none
-  var due = calendar.next_meal(plan, try ledger.last_meal(plan.tank)).due
-  while calendar.is_before(due, current) {
-    if not ledger.is_settled(plan.tank, due) {
-      (first, count) = (missed?.first else due, missed?.count else 0)
-      missed = Missed { tank: plan.tank, first, last: due, count: count + 1 }
+  since = try ledger.last_meal(plan.tank)
+  var first: LocalTime? = none, last = since, count = 0
+  for days in 0..current.date.day_number() - since.date.day_number() + 1 {
+    date = since.date.plus_days(days) else panic("it's between two dates")
+    for daily in plan.meals {
+      due = LocalTime { date, time: daily.time }
+      is_between = calendar.is_before(since, due) and calendar.is_before(due, current)
+      if is_between and not ledger.is_settled(plan.tank, due) {
+        (first, last, count) = (first else due, due, count + 1)
+      }
     }
-
-    due = calendar.next_meal(plan, due).due
   }
 
-  missed
+  Missed { tank: plan.tank, first: try first, last, count }
 }
 
 // What a leader records if its schedule isn't the journal's. A meal whose time has already passed
