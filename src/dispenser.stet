@@ -66,6 +66,7 @@ pub fn start(
   time_limit: Duration,
 ) -> Watch? {
   claim if result is some(watch) { watch.recorded?.feeding == feeding }
+  claim exec.start_detached.calls.size <= 1
 
   options = exec.Start {
     // The leader's terminal or pipe may close before the dispenser is done.
@@ -91,6 +92,11 @@ pub fn adopt(open: OpenFeeding?, mark: Str, time_limit: Duration) -> Watch {
 
 // Call this often until it returns :gone. It stops a dispenser that has run past its time limit.
 pub fn Watch.check(edit self) -> Progress {
+  // A dispenser that was stopped may still exit with 0, so that's never forgotten.
+  claim if Watch.signal_all called or (old @terminated_at) is not none {
+    @terminated_at is not none
+  }
+
   now = stamp.uptime()
   if not @is_overdue(now) and @found.first() is some(first) and first.is_alive() { return :running }
 

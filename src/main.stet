@@ -11,6 +11,7 @@ import ./status
 
 // Every feeding goes through the one function whose claims cover it.
 claim never uses dispenser.start except [controller.Controller.feed]
+claim never uses Exec.spawn except [dispenser.start, alarm.Alarm.sound, drill.run]
 
 // Feeds a fish farm's tanks from two controllers, a leader and a standby.
 type Feeder =

@@ -7,7 +7,7 @@ program = os.environ["PROGRAM"]
 os.environ["TZ"] = "UTC"
 
 dispenser = """#!/bin/sh
-trap 'echo stopped >> motor; exit 1' TERM
+trap 'echo stopped >> motor; exit 0' TERM
 echo on >> motor
 for _ in $(seq 600); do test -e released && break; sleep 0.1; done
 echo finished >> motor
@@ -82,6 +82,7 @@ def play(mishap, overruns):
         motor = read(f"{folder}/motor").split()
         expected = ["on", "stopped" if overruns else "finished"]
         assert motor == expected, f"the leader {mishap.__name__}: {motor}"
+        assert not (overruns and '"given"' in read(f"{folder}/farm/journal")), "it wasn't flagged"
     finally:
         for controller in controllers:
             controller.kill()
