@@ -12,12 +12,24 @@
 - **Is a meal still the same one when its time is changed?** We assumed so, within its calendar date.
   Times that have gone from a tank's line are paired in order with the new ones, and a new time is
   dropped for that date if the tank has had that meal or a later one of those that have gone. If
-  meals were added or removed too, every new time that could be that meal is dropped. A meal that's
-  moved across midnight is another date's, so only the gap and the ration hold it back.
+  meals were added or removed too, every new time that could be that meal is dropped.
+- **Is a meal that's moved across midnight the same one?** We assumed not. If 23:30 is given and then
+  changed to 00:30, the tank is fed again as soon as its gap allows, from the new day's ration. The
+  alternative is to drop that meal, which leaves a tank with one meal unfed for 25 hours.
+- **Should feeding wait when a dispenser may be running unseen?** We assumed not. One that hides its
+  environment, as under `env -i` or sudo, is overlooked if its leader died before recording the pid,
+  or if it leaves its session. Its meal isn't repeated, but it has no time limit, and the next tank
+  is fed beside it. For the first case, the alternative is to wait out the time limit.
+- **Should a controller distrust a journal or a clock that has gone back?** We assumed not. An older
+  journal that's restored while neither runs repeats a meal. A clock that's set to a date with no
+  feedings, such as 1970, owes that date's meals and ration, though the gap is kept. The alternatives
+  are a second record on another disk, and an alarm with no feeding until the clock has caught up.
+- **Should a flagged feeding sound the alarm?** We assumed not. So a dispenser that fails at every
+  meal only shows in the log and in `status`.
 
 ## Rules that must always hold
-1. No tank gets a meal twice, even if its time is changed. A feeding that may have happened counts as
-   given, and is flagged.
+1. No tank gets a meal twice, even if its time is changed within the date. A feeding that may have
+   happened counts as given, and is flagged.
 2. No tank is fed sooner than its minimum gap, or more than its daily ration.
 3. A missed meal is served late if the gap and the ration allow it, and is otherwise dropped.
 4. Only the controller that holds the lock dispenses, and never while another dispenser is running.
