@@ -1,5 +1,3 @@
-import arrays
-
 fn hour(number: Int) -> TimeOfDay { TimeOfDay.of(number, 0, 0) else panic("bad hour") }
 
 // The hours in `later` that may be the meal that was at `from`.
@@ -35,7 +33,8 @@ fn chosen_hours(choices: [Bool]) -> Timetable {
 }
 
 test "the moved times are those that pair with a meal that was had" (choices: [[Bool; 10]; 3]) {
-  [had, earlier, later] = arrays.map(choices, row => chosen_hours(row))
+  (had, earlier, later) =
+    (chosen_hours(choices[0]), chosen_hours(choices[1]), chosen_hours(choices[2]))
   expect moved_times(had, earlier, later)
     == later.filter(to => had.any(from => may_have_moved(from, to, earlier, later)))
 }
