@@ -1,29 +1,10 @@
 # Notes
 
 ## Open questions about the spec
-- **May two tanks be fed at once?** We assumed not, since they may share machinery. So a dispenser
-  that survives SIGKILL stops all feeding, with an alarm, though it never keeps the lock.
-- **Should a standby kill a frozen leader?** The spec only asks for the alarm, so it doesn't, nor does
-  it stop that leader's dispenser. The alarm command is given the pid, and may.
-- **Is the daily ration for a calendar day, or any 24 hours?** We took the local calendar day on which
-  a feeding starts.
-- **May a late meal delay the next one?** We assumed not, so it's dropped once the next is less than a
-  gap away. A tank therefore makes up only its latest missed meal.
-- **Is a meal still the same one when its time is changed?** We assumed so, within its calendar date.
-  Times that have gone from a tank's line are paired in order with the new ones, and a new time is
-  dropped for that date if the tank has had that meal or a later one of those that have gone. If
-  meals were added or removed too, every new time that could be that meal is dropped.
-- **Is a meal that's moved across midnight the same one?** We assumed not. If 23:30 is given and then
-  changed to 00:30, the tank is fed again as soon as its gap allows, from the new day's ration. The
-  alternative is to drop that meal, which leaves a tank with one meal unfed for 25 hours.
 - **Should feeding wait when a dispenser may be running unseen?** We assumed not. One that hides its
   environment, as under `env -i` or sudo, is overlooked if its leader died before recording the pid,
   or if it leaves its session. Its meal isn't repeated, but it has no time limit, and the next tank
   is fed beside it. For the first case, the alternative is to wait out the time limit.
-- **Should a controller distrust a journal or a clock that has gone back?** We assumed not. An older
-  journal that's restored while neither runs repeats a meal. A clock that's set to a date with no
-  feedings, such as 1970, owes that date's meals and ration, though the gap is kept. The alternatives
-  are a second record on another disk, and an alarm with no feeding until the clock has caught up.
 - **Should a flagged feeding sound the alarm?** We assumed not. So a dispenser that fails at every
   meal only shows in the log and in `status`.
 
@@ -38,6 +19,17 @@
 6. When the leader freezes, the standby runs the alarm command.
 
 ## Other rules
+- One tank is fed at a time. So a dispenser that survives SIGKILL stops all feeding, with an alarm,
+  though it never keeps the lock.
+- A standby never kills a frozen leader, nor stops its dispenser. The alarm command may.
+- The ration is for the local calendar day on which a feeding starts.
+- A late meal never delays the next, so a tank makes up only its latest missed meal.
+- A meal whose time changes is the same meal within its date. Times that have gone from a tank's line
+  are paired in order with the new ones, and a new time is dropped for that date if the tank has had
+  that meal or a later one of those that have gone. If meals were added or removed too, every new
+  time that could be that meal is dropped.
+- A meal that's moved across midnight is another meal, held back only by the gap and the ration.
+- A journal that's restored while no controller runs is trusted, and so is the clock's date.
 - A schedule is read at startup. To change it, restart the standby, hand over, and restart the other.
   The leader's is the one in force, and `status` shows a standby that has another.
 - A meal whose time had passed when it was first scheduled isn't owed.

@@ -54,6 +54,13 @@ A meal is served as soon after its time as all of these hold, and is dropped onc
 A feeding that may have happened is counted as given and flagged, and is never tried again. If you
 change the time of a meal that the tank has already had today, its new time begins tomorrow.
 
+That only holds within a date. If 23:30 is given and you then change it to 00:30, that's another meal,
+and the tank is fed again as soon as its gap and the new day's ration allow.
+
+The clock's date is trusted. If it's set to a date with no feedings, such as 1970, that date's meals
+and ration are owed, though the gap is kept. A journal that you restore while no controller runs is
+trusted too, so a meal that it lacks may be given again.
+
 ## The journal
 farm/journal has a line for each entry: a CRC-32 and some JSON. A feeding has three, each flushed to
 the disk: `started` before the dispenser runs, `running` with its pid, and `ended`. A new leader cuts
