@@ -1,6 +1,6 @@
 #!/usr/bin/env python3
 # Output that nobody reads mustn't hold anything up. Both controllers share it, as on one terminal.
-import multiprocessing, os, signal, subprocess, tempfile, termios, time
+import multiprocessing, os, signal, socket, subprocess, tempfile, termios, time
 
 program = os.environ["PROGRAM"]
 os.environ["TZ"] = "UTC"
@@ -8,6 +8,7 @@ os.environ["TZ"] = "UTC"
 dispenser = """#!/bin/sh
 echo feeding
 echo "$1" >> fed
+if test -e "$1-sticks"; then exec sleep 30; fi
 """
 
 alarm = """#!/bin/sh
@@ -23,6 +24,26 @@ def paused_terminal():
     _, terminal = os.openpty()
     termios.tcflow(terminal, termios.TCOOFF)
     return terminal
+
+
+def filled(writer):
+    os.set_blocking(writer, False)
+    try:
+        while True:
+            os.write(writer, b"x")
+    except BlockingIOError:
+        os.set_blocking(writer, True)
+        return writer
+
+
+def full_pipe():
+    return filled(os.pipe()[1])
+
+
+# A service manager's log is one of these.
+def full_socket():
+    _, writer = (end.detach() for end in socket.socketpair())
+    return filled(writer)
 
 
 class Farm:
@@ -74,6 +95,32 @@ def freeze(farm, leader, standby):
     assert farm.read("calls") == "frozen\n", farm.folder
 
 
+def overrun(farm, leader, standby):
+    farm.write("a-sticks", "")
+    farm.check_each_tank_is_fed_once()
+    assert '"overran"' in farm.read("farm/journal"), farm.folder
+
+
+def handover(farm, leader, standby):
+    leader.send_signal(signal.SIGUSR1)
+    farm.wait_for("farm/heartbeat", f'"pid":{standby.pid},')
+    farm.check_each_tank_is_fed_once()
+
+
+def stop(farm, leader, standby):
+    leader.terminate()
+    assert leader.wait(25) == 0, farm.folder
+    farm.check_each_tank_is_fed_once()
+
+
+def trouble(farm, leader, standby):
+    os.remove(f"{farm.folder}/dispense")
+    farm.wait_for("calls", "trouble")
+    farm.write("mended", dispenser)
+    os.rename(f"{farm.folder}/mended", f"{farm.folder}/dispense")
+    farm.check_each_tank_is_fed_once()
+
+
 def play(open_output, scene):
     farm = Farm(f"{open_output.__name__}-{scene.__name__}-", open_output())
     try:
@@ -88,6 +135,8 @@ def play(open_output, scene):
             controller.wait()
 
 
-rounds = [(paused_terminal, feeding), (paused_terminal, freeze)]
+outputs = [paused_terminal, full_pipe, full_socket]
+scenes = [feeding, freeze, overrun, handover, stop, trouble]
+rounds = [(output, scene) for output in outputs for scene in scenes]
 with multiprocessing.get_context("fork").Pool(len(rounds)) as pool:
     pool.starmap(play, rounds, chunksize=1)
