@@ -35,9 +35,12 @@ meal is given. Its output goes to farm/dispenser.log. If it, or anything that it
 running after `--time-limit` (2m), that gets SIGTERM, and SIGKILL 3 seconds later. Have it stop the
 motor on SIGTERM. It outlives a dead leader, and the next one waits for it under the same limit.
 
-**The alarm** is run as `PROGRAM REASON MESSAGE [PID]`, and shares the controller's output. If it
-fails, it's tried again in 30 seconds with its output discarded. Send each controller's output to a
-file, since a paused terminal or a pipe that nobody reads holds up both it and its alarm command.
+**A controller's log** goes to its standard error. What a paused terminal or a full pipe has no room
+for is lost, and holds nothing up.
+
+**The alarm** is run as `PROGRAM REASON MESSAGE [PID]`. Its message and its output go to
+farm/alarm.log, or are discarded if that can't be written within half a second. If it fails, it's
+tried again in 30 seconds with its output discarded.
 
 | Reason | What's wrong | PID |
 |-|-|-|

@@ -1,7 +1,10 @@
 // Runs the technician's alarm command. Nothing waits for it, so one that hangs delays no takeover.
 import cli
+import cores
 import exec
+import io
 import system
+import tasks
 
 // The case's name is the command's first argument.
 pub type Reason = frozen | stuck | trouble
@@ -13,6 +16,9 @@ const retry_after = 30s
 // A cause that hasn't been seen for this long has passed. A controller in trouble tries far sooner.
 const forget_after = 1m
 
+// How long an alarm waits for the disk that has its log.
+const log_wait = 500ms
+
 // There are many kinds of trouble, which their messages tell apart.
 data Cause { reason: Reason, trouble: Text? }
 
@@ -22,11 +28,14 @@ type Ringing { cause: Cause, child: exec.ChildId }
 
 pub type Alarm {
   program: cli.Setting,
+  log: Path,
   causes: Map<Cause, Sounded> = Map(),
   ringing: List<Ringing> = [],
 }
 
-pub fn Alarm.new(program: cli.Setting) -> Alarm { Alarm { program } }
+pub fn Alarm.new(program: cli.Setting, folder: Path) -> Alarm {
+  Alarm { program, log: "{folder}/alarm.log" }
+}
 
 pub data CannotRun { reason: system.FsError }
 
@@ -47,13 +56,15 @@ pub fn Alarm.sound(edit self, reason: Reason, message: Str, pid: Int? = none) {
   sounded.last_seen = now
   if now < sounded.quiet_until { return }
   sounded.quiet_until = now + repeat_after
+  has_failed = sounded.has_failed
 
   var arguments: List<Text> = [reason.name, message]
   if pid is some(number) { arguments.push("{number}") }
 
-  // It may have failed for printing, if our own output is a closed pipe or a full disk.
-  output: exec.Stdio = if sounded.has_failed { :discard } else { :inherit }
-  options = exec.Start { output: copy output, error: copy output, group: :new_session }
+  // Printing mustn't fail the command or hold it up, so it never shares our own output.
+  is_logged = @try_to_log("{Clock.now()} {reason.name}: {message}\n") and not has_failed
+  output: exec.Stdio = if is_logged { :file(@log, :append) } else { :discard }
+  options = exec.Start { output, error: :same_as_output, group: :new_session }
   started = exec.start_detached(exec.any_program(@program.setting(), arguments), options)
 
   Log.line("ALARM: {system.unquoted_line(message)}")
@@ -61,6 +72,19 @@ pub fn Alarm.sound(edit self, reason: Reason, message: Str, pid: Int? = none) {
     :started(child) => @ringing.push(Ringing { cause, child })
     :not_runnable | :failed(_) => @note_failure(cause)
   }
+}
+
+// The farm's disk may be full or hung, which may be just what the alarm is about.
+fn Alarm.try_to_log(self, line: Str) -> Bool {
+  with Log = system.Off {} {
+    tasks.limit_waits(log_wait, () => {
+      cores.without_blocking(() => io.append_lines(@log, line))
+    }) catch _ {
+      return false
+    }
+  }
+
+  true
 }
 
 // The cause has passed, so if it comes back, that's a new alarm.

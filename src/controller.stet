@@ -56,6 +56,11 @@ type Controller {
 
 // Runs until SIGTERM, SIGINT or SIGHUP. SIGUSR1 asks a leader to hand over.
 pub fn run(options: Options) {
+  // These wait for a reader.
+  claim never uses Console
+  claim never uses Stdout
+  claim never uses Stderr
+
   io.make_folders(options.folder)
   boot = stamp.read_boot_id()
   sockets.receive_signals([:usr1, :term, :int, :hup], signals => {
@@ -65,7 +70,7 @@ pub fn run(options: Options) {
       presence: presence.own(boot, options.freeze_after, options.plans),
       mark: folder_id(options.folder),
       journal: Journal(options.folder),
-      alarm: Alarm(options.alarm),
+      alarm: Alarm(options.alarm, options.folder),
       signals,
     }
 

@@ -1,4 +1,5 @@
 import cli
+import exec
 import io
 import system
 import zone
@@ -6,6 +7,7 @@ import ./alarm
 import ./controller
 import ./dispenser
 import ./drill
+import ./output { LossyLog }
 import ./schedule
 import ./status
 
@@ -61,7 +63,7 @@ fn run_controller(run: Run) -> u8 {
   plans = schedule.parse(io.read_text(run.schedule.path()))
   dispenser.check_exists(run.dispense.setting())
   alarm.check_exists(run.alarm)
-  controller.run(controller.Options {
+  options = controller.Options {
     folder: run.folder.path(),
     plans,
     zone: zone.local(system.time_zone()),
@@ -70,7 +72,12 @@ fn run_controller(run: Run) -> u8 {
     alarm: run.alarm,
     freeze_after: run.freeze_after,
     freeze_at: run.freeze_at,
-  })
+  }
+
+  match Exec.standard_stream(:error) {
+    :ok(stream) => with Log = LossyLog { stream } { controller.run(options) }
+    :failed(_) => controller.run(options)  // There's no such stream, as on a simulated machine.
+  }
 
   0
 }

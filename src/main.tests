@@ -168,6 +168,24 @@ test "an alarm that fails is tried again, and one that hangs delays no takeover"
   })
 }
 
+test "the alarm command prints to the farm's folder, unless the disk is what's wrong" {
+  with_farm(() => {
+    (leader, _) = (start_controller(), start_controller())
+    leader.signal(:stop)
+    write_file("farm/alarm.log", "")
+    fault = each(scenarios.DiskFault.ok, :full, :error, :stalled("farm/alarm.log"))
+    set_disk_fault(fault)
+    wait(11s)
+    [start] = Exec.start_settings else panic("expected one alarm")
+    if fault is :ok {
+      expect start.output is :file(_, :append)
+      expect read_file("farm/alarm.log")?.contains("frozen: the leader has been silent") == true
+    } else {
+      expect start.output is :discard
+    }
+  })
+}
+
 test "the alarm is repeated every 10 minutes while the leader stays frozen" {
   with_farm(() => {
     (leader, _) = (start_controller(), start_controller())
