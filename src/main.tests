@@ -412,6 +412,52 @@ test "a meal isn't repeated if the journal's last lines turn to zeros" {
   })
 }
 
+// Kills the leader as if just after it started the first dispenser, and returns its journal.
+fn kill_before_pid_is_recorded(leader: HostProcess) -> Text {
+  expect becomes_true(10s, () => dispensed() == "a 100")
+  leader.signal(:kill)
+  journal = read_file("farm/journal") else panic("no journal")
+  kept = journal.lines().filter(line => not line.contains(`"type":"running"`)).join("\n") + "\n"
+  write_file("farm/journal", kept)
+  kept
+}
+
+test "a meal isn't repeated if a digit changes in the journal's last line" {
+  with_farm(() => {
+    journal = kill_before_pid_is_recorded(start_controller())
+    spoiled = journal.replace(`"grams":100,"day"`, `"grams":900,"day"`)
+    write_file("farm/journal", spoiled)
+    next = start_controller()
+    wait(3s)
+    expect dispensed() == "a 100" and read_file("farm/journal") == spoiled
+    expect alarms() == "trouble" and Exec.calls[1][2].ends_with("line 4 of the journal is damaged")
+
+    write_file("farm/journal", journal)
+    wait(10s)
+    expect dispensed() == "a 100, b 50" and has_said(next, "a 2027-03-01 09:00:05: FLAGGED")
+  })
+}
+
+test "a half-written `started` line is cut off, and its meal is given at once with no flag" {
+  with_farm(() => {
+    leader = start_controller()
+    set_disk_fault(:slow(3s))
+    wait(5s)
+    leader.signal(:kill)
+    set_disk_fault(:ok)
+    wait(3s)
+
+    journal = read_file("farm/journal") else panic("no journal")
+    line = journal.lines()[3]
+    torn = each(copy line[..60], line.replace("grams", "gr\0ms") + "\n")
+    write_file("farm/journal", journal.replace("{line}\n", torn))
+    next = start_controller()
+    expect dispensed() == "a 100"
+    wait(5s)
+    expect dispensed() == "a 100, b 50" and alarms() == "" and not has_said(next, "FLAGGED")
+  })
+}
+
 test "a dispensing command that goes missing uses up no meal" {
   with_farm(() => {
     _ = start_controller()
