@@ -78,6 +78,34 @@ test "damage before the last line is reported, and nothing is cut" {
   expect Fs.files["farm/journal"].size == 3 * size
 }
 
+test "whichever byte of the last line is spoiled, it's reported and kept, until it's put right" {
+  var standby = leader_with(["a", "b"])
+  whole = copy Fs.files["farm/journal"]
+  position = each(encode(entry_for("a")).size..whole.size - 1)
+  byte = each(whole[position] ^ 1, u8(0xff), u8('\n'))
+  Fs.files["farm/journal"][position] = byte
+  spoiled = copy Fs.files["farm/journal"]
+
+  if each(true, false) { standby = Journal("farm") }
+  expect standby.follow() fails Fault.damaged(2)
+  expect standby.recover() fails Fault.damaged(2)
+  expect Fs.files["farm/journal"] == spoiled
+
+  Fs.files["farm/journal"] = whole
+  expect not standby.recover() and standby.tanks() == "ab"
+}
+
+test "a last line that has its newline and no zero byte is never cut off" (bytes: List<u8>) {
+  count = each(0..=1)
+  _ = leader_with(["a"][..count])
+  Fs.files["farm/journal"] += concat([bytes.filter(byte => byte != 0), "\n"])
+  spoiled = copy Fs.files["farm/journal"]
+
+  var next = Journal("farm")
+  expect next.recover() fails Fault.damaged(number) and number == count + 1
+  expect Fs.files["farm/journal"] == spoiled
+}
+
 const boot_id = "94bca9e7-0000-0000-0000-2c4b77f2317b"
 
 // Records a schedule, and returns the three lines of a feeding that could follow it.
