@@ -41,8 +41,6 @@
 - A meal in an hour that the clocks skip is due at the jump. One in a repeated hour is served once.
 - For a feeding whose leader was lost, the gap runs from when the next leader saw that it was over.
 - A half-written `started` entry isn't a feeding, since the dispenser only starts after the flush.
-  An unreadable end of the journal is taken to be half written, unless two entries begin in it, or it
-  begins as a feeding's line and is too long for one. Then it's damaged.
 - A dispenser that fails, overruns or won't start is flagged and counted as given. So is a meal whose
   leader was held up past midnight before it could dispense. A missing command uses up no meal.
 - A dispenser is every process that has the farm's `FEEDER_FARM` variable, or is in the session that

@@ -69,6 +69,12 @@ farm/journal has a line for each entry: a CRC-32 and some JSON. A feeding has th
 the disk: `started` before the dispenser runs, `running` with its pid, and `ended`. A new leader cuts
 off a half-written last line, and flags a feeding that has no `ended`.
 
+An unreadable last line is taken to be half written if it lacks its newline or has a zero byte, unless
+two entries begin in it, or it begins as a feeding's line and is too long for one. So **some damage
+still passes for half written**: a last line that's cut short, loses its newline or gets a zero byte,
+and several last lines that are wiped like that with no legible start of a feeding's line. A meal
+that loses all its lines that way may be given again, with no flag.
+
 A controller that finds any other line damaged names it in the alarm, and won't feed. A leader that
 read the line earlier feeds on, so **stop both controllers before you open the journal**. Then check
 the tank that the line was about, delete the line, and start them again. A feeding still counts so

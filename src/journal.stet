@@ -112,8 +112,9 @@ fn Journal.read_on(edit self, file: io.File) {
       line = unread[used..=used + length]
       match decode(line) {
         some(entry) => @accept(entry, line)
-        none if @last.end + line.size < size => @pass_over(line)
-        none => break
+        // A torn line only has its newline if a power cut left a hole in it, which reads as zeros.
+        none if @last.end + line.size == size and line.has(0) => break
+        none => @pass_over(line)
       }
 
       used += line.size
