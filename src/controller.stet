@@ -192,6 +192,9 @@ fn Controller.lead(edit self, lock: io.Lock) {
 }
 
 fn Controller.take_over(edit self) {
+  // The last leader may have recorded a dispenser since this one last read the journal.
+  claim before dispenser.adopt(_, _, _) { Journal.follow called }
+
   // An earlier leader's feeding is always flagged, and only ends when its dispenser has gone.
   claim before Controller.record_ending(_, _, outcome) {
     outcome is not :given and last Controller.see_out returned true

@@ -537,6 +537,32 @@ test "a new leader waits for the dispenser that the journal names, unless the ma
   })
 }
 
+test "a new leader finds a dispenser by entries that were added after its last read as a standby" {
+  with_farm(() => {
+    leader = start_controller()
+    earlier = read_file("farm/journal") else panic("no journal")
+    expect becomes_true(10s, () => dispensed() == "a 100")
+    stat = add_hidden_dispenser()
+    leader.signal(:kill)
+    journal = read_file("farm/journal") else panic("no journal")
+
+    // The standby reads a journal without the feeding, and is held up before its first heartbeat.
+    write_file("farm/journal", earlier)
+    set_disk_fault(:stalled("farm/heartbeat"))
+    next = start_controller()
+    expect has_said(next, "standing by") and not has_said(next, "leading")
+    write_file("farm/journal", journal)
+    set_disk_fault(:ok)
+
+    wait(7s)
+    expect dispensed() == "a 100" and not has_said(next, "FLAGGED")
+    remove_file(stat)
+    wait(500ms)
+    expect dispensed() == "a 100, b 50"
+    expect status_view().contains("a 2027-03-01 09:00:05: the dispenser ran past its time limit")
+  })
+}
+
 test "a leader can be stopped while it waits for a dispenser that isn't its own, or can't be killed" {
   with_farm(() => {
     var leader = start_controller()
