@@ -581,6 +581,17 @@ test "a leader can be stopped while it waits for a dispenser that isn't its own,
   })
 }
 
+test "the next tank isn't fed beside a hidden dispenser whose pid wasn't recorded" {
+  with_farm(() => {
+    _ = kill_before_pid_is_recorded(start_controller())
+    next = start_command(run_line)
+    wait(4.9s)
+    expect dispensed() == "a 100" and not has_said(next, "FLAGGED")
+    wait(300ms)
+    expect dispensed() == "a 100, b 50" and has_said(next, "a 2027-03-01 09:00:05: FLAGGED")
+  })
+}
+
 test "the gap runs from when a feeding is seen to be over" {
   with_farm(() => {
     write_file("tanks", "a gap=4s ration=200 09:00:05=100 09:00:10=100")
