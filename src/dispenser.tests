@@ -103,3 +103,17 @@ test "a dispenser whose pid wasn't recorded is given time to appear" {
   io.remove_tree("/proc/70")
   expect watch.check_after(1s) == :running and watch.check_after(1s) == :gone
 }
+
+test "a dispenser that was found by its mark isn't lost if it, or a child in its session, hides" {
+  add_process(70, 70, "FEEDER_FARM=1:2")
+  add_process(71, 70, "")
+  add_process(72, 72, "")
+  var watch = adopt(OpenFeeding { feeding: breakfast(), at: at("08:00") }, "1:2", 1m)
+  expect watch.check() == :running
+  io.save("/proc/70/environ", "")
+  expect watch.check_after(1m) == :running
+    and signals_sent() == "term 70, term 71, cont 70, cont 71"
+
+  io.remove_tree("/proc/70")
+  expect watch.check_after(3s) == :running and watch.check_after(3s) == :unkillable
+}

@@ -5,6 +5,7 @@ import server/scenarios {
   HostProcess, becomes_true, main_host, move_clock, power_loss, read_file, remove_file, run_command,
   set_disk_fault, start_command, wait, write_file,
 }
+import unix
 import ./examples { stat_line }
 
 with scenarios
@@ -589,6 +590,70 @@ test "the next tank isn't fed beside a hidden dispenser whose pid wasn't recorde
     expect dispensed() == "a 100" and not has_said(next, "FLAGGED")
     wait(300ms)
     expect dispensed() == "a 100, b 50" and has_said(next, "a 2027-03-01 09:00:05: FLAGGED")
+  })
+}
+
+type PidLoss = never_written | torn | spoiled_until_mended | mended_during_takeover
+
+test "however the pid was lost, a leader that finds no dispenser waits out the time limit" {
+  with_farm(() => {
+    journal = kill_before_pid_is_recorded(start_controller())
+    loss = each(PidLoss.all)
+    write_file("farm/journal", match loss {
+      :never_written => journal
+      :torn => journal + `0123abcd {"event":{"type":"running","pid":7`
+      :spoiled_until_mended | :mended_during_takeover => journal.replace("started", "starved")
+    })
+
+    // The wait runs from the takeover, however long ago the feeding began.
+    wait(each(0s, 8s))
+    next = start_command(run_line)
+    if loss is :spoiled_until_mended | :mended_during_takeover {
+      wait(if loss is :spoiled_until_mended { 1s } else { 20ms })
+      write_file("farm/journal", journal)
+      expect becomes_true(6s, () => next.stderr().count("leading") == 2 or dispensed() != "a 100")
+    }
+
+    wait(4.8s)
+    expect dispensed() == "a 100"
+    wait(400ms)
+    expect dispensed() == "a 100, b 50"
+  })
+}
+
+test "a leader that waits for an unseen dispenser isn't frozen, and its successor waits afresh" {
+  with_farm(() => {
+    _ = kill_before_pid_is_recorded(start_controller())
+    (leader, standby) = (start_controller(), start_command("{run_line} --freeze-after 1s"))
+    wait(3s)
+    signal = each(unix.SignalKind.term, :usr1, :kill)
+    leader.signal(signal)
+    wait(200ms)
+    expect has_said(standby, "leading") and (leader.exit_code() == 0) == (signal is :term)
+    wait(4.6s)
+    expect dispensed() == "a 100" and alarms() == ""
+    wait(500ms)
+    expect dispensed() == "a 100, b 50"
+  })
+}
+
+test "there's no such wait if the dispenser is found, or the machine has restarted" {
+  with_farm(() => {
+    _ = kill_before_pid_is_recorded(start_controller())
+    if each(true, false) {
+      write_file("/proc/sys/kernel/random/boot_id", "second\n")
+      _ = start_controller()
+    } else {
+      mark = copy Exec.start_settings.flat_map(start => copy start.env)[0].value
+      write_file("/proc/70/stat", stat_line(70, 70, 1000h))
+      write_file("/proc/70/environ", "FEEDER_FARM={mark}")
+      _ = start_controller()
+      expect dispensed() == "a 100"
+      remove_file("/proc/70/stat")
+      wait(1.2s)
+    }
+
+    expect dispensed() == "a 100, b 50"
   })
 }
 
