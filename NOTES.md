@@ -1,10 +1,6 @@
 # Notes
 
 ## Open questions about the spec
-- **Should feeding wait when a dispenser may be running unseen?** We assumed not. One that hides its
-  environment, as under `env -i` or sudo, is overlooked if its leader died before recording the pid,
-  or if it leaves its session. Its meal isn't repeated, but it has no time limit, and the next tank
-  is fed beside it. For the first case, the alternative is to wait out the time limit.
 - **Should a flagged feeding sound the alarm?** We assumed not. So a dispenser that fails at every
   meal only shows in the log and in `status`.
 
@@ -43,9 +39,11 @@
 - A half-written `started` entry isn't a feeding, since the dispenser only starts after the flush.
 - A dispenser that fails, overruns or won't start is flagged and counted as given. So is a meal whose
   leader was held up past midnight before it could dispense. A missing command uses up no meal.
-- A dispenser is every process that has the farm's `FEEDER_FARM` variable, or is in the session that
-  the journal names. One that drops the variable is overlooked if it also leaves the session, or if
-  its leader died before recording the pid.
+- A dispenser is every process that has been seen with the farm's `FEEDER_FARM` variable, or is in a
+  session that one of those leads or that the journal names. One that drops the variable and leaves
+  the session before it's seen is overlooked.
+- Each new leader waits afresh for an unseen dispenser, and for at least a second. One that can't use
+  the journal doesn't wait until that's mended.
 - A dispenser that's suspended at its time limit is resumed, so that it can act on SIGTERM.
 - The lock is an flock on the folder. Both controllers have to run as the same user, and see the same
   /proc. If the folder is replaced, that's trouble for the leader, and the new folder's lock decides.

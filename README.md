@@ -28,12 +28,18 @@ Start it twice in the same way, with your own programs in place of `echo`:
 
 `status` exits with 1 if a controller is missing or suspended, the leader is frozen, the schedules
 differ, a dispenser can't be killed or a feeding is flagged. `drill` does if a round fails. An error
-is 2. The drill takes about 20 seconds, and needs `sh` and `flock`.
+is 2. The drill takes under a minute, and needs `sh` and `flock`.
 
 **The dispenser** is run as `PROGRAM TANK GRAMS`, for one tank at a time, and exits with 0 once the
 meal is given. Its output goes to farm/dispenser.log. If it, or anything that it started, is still
 running after `--time-limit` (2m), that gets SIGTERM, and SIGKILL 3 seconds later. Have it stop the
 motor on SIGTERM. It outlives a dead leader, and the next one waits for it under the same limit.
+
+A dispenser that hides its environment, as under `env -i` or sudo, can't be found if its leader died
+before recording the pid. So if an unfinished feeding from this boot has no pid, and the new leader
+finds no dispenser, it feeds nothing until the time limit has passed since it took the lock. Then it
+flags that feeding and goes on. Nothing stops **an unseen dispenser, which can outlast this wait**,
+and the next tank is then fed beside it.
 
 **A controller's log** goes to its standard error. What a paused terminal or a full pipe has no room
 for is lost, and holds nothing up.

@@ -10,6 +10,7 @@ import ./alarm { Alarm }
 import ./dispenser { Watch }
 import ./entries { Entry, Event, Feeding }
 import ./journal { Journal }
+import ./ledger { OpenFeeding }
 import ./presence { Presence, Silence }
 import ./rules
 import ./schedule { Plan }
@@ -194,6 +195,7 @@ fn Controller.lead(edit self, lock: io.Lock) {
 fn Controller.take_over(edit self) {
   // The last leader may have recorded a dispenser since this one last read the journal.
   claim before dispenser.adopt(_, _, _) { Journal.follow called }
+  claim before Journal.recover(_) { Journal.follow returned _ }
 
   // An earlier leader's feeding is always flagged, and only ends when its dispenser has gone.
   claim before Controller.record_ending(_, _, outcome) {
@@ -204,15 +206,16 @@ fn Controller.take_over(edit self) {
     Journal.recover returned _ and last Controller.see_out returned true
   }
 
-  // A leftover dispenser is dealt with first, so that it's stopped even if the journal is unusable.
-  // `recover` reports such a journal below.
-  @journal.follow() catch _ {}
-  open = if @journal.ledger.open?.at.boot == @boot { copy @journal.ledger.open } else { none }
-  var leftover = dispenser.adopt(open, @mark, @options.time_limit)
-  if leftover.check() is :running and leftover.found.first() is some(process) {
-    Log.line("an earlier leader's dispenser is still running, as pid {process.pid}")
+  // A leftover dispenser is stopped even if the journal is unusable. Nothing is fed on this turn,
+  // even if that's mended meanwhile, so there's no need to wait for one that can't be seen.
+  @journal.follow() catch e {
+    open = @open_in_this_boot()
+    var leftover = @look_for_leftover(if open?.dispenser is none { none } else { open })
+    if @see_out(edit leftover) { fail e }
+    return
   }
 
+  var leftover = @look_for_leftover(@open_in_this_boot())
   if not @see_out(edit leftover) { return }
   if @journal.recover() {
     Log.line("removed a half-written entry from the end of the journal")
@@ -228,6 +231,21 @@ fn Controller.take_over(edit self) {
 
     @record(Entry { event, at: now })
   }
+}
+
+fn Controller.open_in_this_boot(self) -> OpenFeeding? {
+  if @journal.ledger.open?.at.boot == @boot { @journal.ledger.open } else { none }
+}
+
+fn Controller.look_for_leftover(self, open: OpenFeeding?) -> Watch {
+  var leftover = dispenser.adopt(open, @mark, @options.time_limit)
+  if leftover.check() is :running and leftover.found.first() is some(process) {
+    Log.line("an earlier leader's dispenser is still running, as pid {process.pid}")
+  } else if leftover.may_be_unseen {
+    Log.line("waiting {@options.time_limit}, as a dispenser may be running unseen")
+  }
+
+  leftover
 }
 
 // Taking the Lock keeps a standby's code from calling this.

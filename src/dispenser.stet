@@ -2,7 +2,8 @@
 //
 // A dispenser outlives its leader on purpose, since SIGKILL could leave a motor turning. It doesn't
 // inherit the lock, so it can't keep that from the next leader. A dispenser is every process that
-// has the farm's mark in its environment, or is in the session that the journal names.
+// has been seen with the farm's mark in its environment, or is in a session that one of those leads
+// or that the journal names.
 import exec
 import system
 import unix
@@ -31,6 +32,8 @@ pub type Watch {
   mark: Text,
   time_limit: Duration,
   quiet_needed: Duration = quiet_time,
+  // A dispenser with no recorded pid may have hidden its mark, so it's given its whole time limit.
+  pub readonly may_be_unseen: Bool = false,
   // Dropping an exec.Child would kill it. If a watch is given up, its child stays a zombie instead.
   child: exec.ChildId? = none,
   pub readonly recorded: Dispenser? = none,
@@ -86,8 +89,9 @@ pub fn start(
 // began since the machine booted.
 pub fn adopt(open: OpenFeeding?, mark: Str, time_limit: Duration) -> Watch {
   recorded = open?.dispenser
-  quiet_needed = if open is not none and recorded is none { long_quiet_time } else { quiet_time }
-  Watch { mark, time_limit, quiet_needed, recorded, began: recorded?.started }
+  may_be_unseen = open is not none and recorded is none
+  quiet_needed = if may_be_unseen { long_quiet_time } else { quiet_time }
+  Watch { mark, time_limit, quiet_needed, may_be_unseen, recorded, began: recorded?.started }
 }
 
 // Call this often until it returns :gone. It stops a dispenser that has run past its time limit.
@@ -104,10 +108,12 @@ pub fn Watch.check(edit self) -> Progress {
   if @found.is_empty() and not (@child is some(child) and not Exec.has_ended(child)) {
     since = @quiet_since else now
     @quiet_since = since
+    if @may_be_unseen and now - since < @time_limit { return :running }
     return if now - since >= @quiet_needed { :gone } else { :running }
   }
 
   @quiet_since = none
+  @may_be_unseen = false
   if not @is_overdue(now) { return :running }
 
   terminated_at = @terminated_at else {
@@ -151,10 +157,17 @@ fn Watch.scan(edit self) {
   own_pid = Process.pid()
   @found = processes.filter(process => {
     process.pid != own_pid
-      and (process.session == session or process.has_variable("{mark_name}={@mark}"))
+      and (process.session == session
+        or @is_followed(process)
+        or process.has_variable("{mark_name}={@mark}"))
   })
 
   if @began is none { @began = @found.map(process => process.started()).min() }
+}
+
+// A process that has been found may drop its mark, or start another without it.
+fn Watch.is_followed(self, process: Running) -> Bool {
+  @found.any(seen => (seen.pid == process.pid or seen.pid == process.session) and seen.is_alive())
 }
 
 // The recorded pid is also the number of the dispenser's session, which is how to find a process

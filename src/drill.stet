@@ -99,6 +99,11 @@ fn kill_at_random(folder: Path) {
   deadline = Clock.monotonic() + 20s
   while Clock.monotonic() < deadline and farm.times_dispenser_said("began tank-39") == 0 {
     _ = tasks.sleep(1ms * Random.below(300))
+
+    // Each new leader waits afresh for an unseen dispenser, so one has to be left to finish that.
+    view = farm.status()
+    if view.ledger.open is some(open) and view.now.since(open.at) > 1s { continue }
+
     chosen = Random.below(2)
     if Random.below(5) == 0 and farm.status().leader?.pid == Exec.pid(controllers[chosen]) {
       _ = Exec.signal(controllers[chosen], :usr1, false)

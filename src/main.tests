@@ -593,6 +593,11 @@ test "the next tank isn't fed beside a hidden dispenser whose pid wasn't recorde
   })
 }
 
+// Returns within 10ms of the controller's taking the lock for that turn.
+fn wait_for_lead(process: HostProcess, turn: Int) {
+  while process.stderr().count("leading") < turn { wait(10ms) }
+}
+
 type PidLoss = never_written | torn | spoiled_until_mended | mended_during_takeover
 
 test "however the pid was lost, a leader that finds no dispenser waits out the time limit" {
@@ -609,9 +614,10 @@ test "however the pid was lost, a leader that finds no dispenser waits out the t
     wait(each(0s, 8s))
     next = start_command(run_line)
     if loss is :spoiled_until_mended | :mended_during_takeover {
+      wait_for_lead(next, 1)
       wait(if loss is :spoiled_until_mended { 1s } else { 20ms })
       write_file("farm/journal", journal)
-      expect becomes_true(6s, () => next.stderr().count("leading") == 2 or dispensed() != "a 100")
+      wait_for_lead(next, 2)
     }
 
     wait(4.8s)
@@ -831,7 +837,7 @@ test "whatever fails, no meal is given twice, and none is lost without a flag" {
 
     main_host().kill()
     _ = start_controller()
-    wait(2s)
+    wait(if read_file("farm/journal")?.contains(`"running"`) == true { 2s } else { 7s })
 
     journal = read_file("farm/journal") else panic("no journal")
     expect dispensed() is "" | "a 100"

@@ -83,7 +83,9 @@ fn dispenser_script(behavior: Behavior) -> Text {
 pub fn Rig.start_controller(self, freeze_at: DrillPoint? = none) -> exec.Child {
   var points = List<Text>()
   if freeze_at is some(point) { points.push(point.name.replace("_", "-")) }
-  seconds = if @behavior is :stuck { 4 } else { 60 }
+
+  // A leader that can't find a dispenser waits this long, so it's short where that may happen.
+  seconds = if @behavior is :quick | :stuck { 4 } else { 60 }
   farm: Path = "{@folder}/farm"
   plans: Path = "{@folder}/schedule"
   dispense: Path = "{@folder}/dispense"
