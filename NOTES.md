@@ -1,8 +1,9 @@
 # Notes
 
 ## Open questions about the spec
-- **Should a flagged feeding sound the alarm?** We assumed not. So a dispenser that fails at every
-  meal only shows in the log and in `status`.
+- **Which flags has a controller "rung for"?** We took its alarm to cover those that it adds while
+  that cause lasts. So on leading again, it only rings at once for another leader's flags. Otherwise
+  a dispenser that won't start, which costs the leader its lock, would ring for every tank.
 
 ## Rules that must always hold
 1. No tank gets a meal twice, even if its time is changed within the date. A feeding that may have
@@ -13,6 +14,9 @@
 5. When the leader dies, the standby takes over, even if the last journal entry is half written or a
    dispenser is stuck.
 6. When the leader freezes, the standby runs the alarm command.
+7. A paused terminal or an unread pipe never keeps a tank from being fed, or an alarm from sounding.
+8. A last line of the journal that has its newline and no zero byte is never cut off.
+9. While a leader runs, no flag stays unacknowledged without the alarm being sounded.
 
 ## Other rules
 - One tank is fed at a time. So a dispenser that survives SIGKILL stops all feeding, with an alarm,
@@ -58,3 +62,5 @@
   schedule counts as new.
 - An alarm is repeated every 10 minutes while its cause lasts, or after 30 seconds if it failed. A new
   cause is a new alarm. So is a trouble with another message, or one that has been gone for a minute.
+- If a leader can't read what has been acknowledged, it feeds on, and rings by what it last read.
+- A controller that has found a damaged line sounds `trouble`, and `flagged` once that's mended.
