@@ -53,6 +53,11 @@ tried again in 30 seconds with its output discarded.
 | `frozen` | The leader has been silent for `--freeze-after` (10s). Kill it, and the standby takes over | The leader's, if it's known |
 | `stuck` | A dispenser can't be killed, and no tank is fed until it's gone | The dispenser's |
 | `trouble` | A controller can't use the journal or run the dispenser. It keeps trying | |
+| `flagged` | Feedings are flagged and unacknowledged. The message counts them, and gives the tank, meal and doubt of the latest | |
+
+Only the leader sounds `flagged`, and it feeds on. All unacknowledged flags are one alarm, which is
+repeated every 10 minutes until `ack` has cleared them. The first flag after that rings at once. So
+does a controller that takes over and finds flags that it hasn't rung for.
 
 ## Which meals are served
 A meal is served as soon after its time as all of these hold, and is dropped once they can't:

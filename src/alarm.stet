@@ -7,13 +7,14 @@ import system
 import tasks
 
 // The case's name is the command's first argument.
-pub type Reason = frozen | stuck | trouble
+pub type Reason = frozen | stuck | trouble | flagged
 
 // While its cause lasts, an alarm is repeated. That's sooner if the command failed.
 const repeat_after = 10m
 const retry_after = 30s
 
 // A cause that hasn't been seen for this long has passed. A controller in trouble tries far sooner.
+// Flags are the exception, since only `ack` ends them, and a standby doesn't look.
 const forget_after = 1m
 
 // How long an alarm waits for the disk that has its log.
@@ -51,7 +52,9 @@ pub fn check_exists(program: cli.Setting) {
 pub fn Alarm.sound(edit self, reason: Reason, message: Str, pid: Int? = none) {
   now = Clock.monotonic()
   cause = Cause { reason, trouble: if reason is :trouble { message } else { none } }
-  @causes.retain((_, sounded) => now - sounded.last_seen < forget_after)
+  @causes.retain(
+    (kept, sounded) => kept.reason is :flagged or now - sounded.last_seen < forget_after
+  )
   edit sounded = @causes.get_or_insert(cause, Sounded { last_seen: now, quiet_until: now })
   sounded.last_seen = now
   if now < sounded.quiet_until { return }

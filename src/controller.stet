@@ -9,6 +9,7 @@ import zone { Zone }
 import ./alarm { Alarm }
 import ./dispenser { Watch }
 import ./entries { Entry, Event, Feeding }
+import ./flags { Occasion, Reminder }
 import ./journal { Journal }
 import ./ledger { OpenFeeding }
 import ./presence { Presence, Silence }
@@ -51,6 +52,7 @@ type Controller {
   mark: Text,
   journal: Journal,
   alarm: Alarm,
+  reminder: Reminder,
   signals: read sockets.SignalQueue,
   request: Request? = none,
 }
@@ -72,6 +74,7 @@ pub fn run(options: Options) {
       mark: folder_id(options.folder),
       journal: Journal(options.folder),
       alarm: Alarm(options.alarm, options.folder),
+      reminder: Reminder(options.folder),
       signals,
     }
 
@@ -105,6 +108,15 @@ fn Controller.take_turns(edit self) {
 
 fn Controller.report_trouble(edit self, cause: Str) {
   @alarm.sound(:trouble, "controller {Process.pid()} can't feed: {cause}")
+}
+
+// A leader calls this wherever it loops, so that no wait or run of meals holds the alarm up.
+fn Controller.report_flags(edit self, occasion: Occasion) {
+  // That's reported as trouble, and a feeding may only seem flagged for want of the line.
+  if @journal.has_skipped_a_line() { return }
+
+  if @reminder.update(@journal.ledger, occasion) { @alarm.clear(:flagged) }
+  if @reminder.message is some(message) { @alarm.sound(:flagged, message) }
 }
 
 // Follows the journal until it gets the lock, which it doesn't try for at first if it's to hold
@@ -183,6 +195,7 @@ fn Controller.lead(edit self, lock: io.Lock) {
     if folder_id(@options.folder) != locked_folder { fail io.error(@options.folder, :changed) }
 
     @beat()
+    @report_flags(:routine)
     now = stamp.now(@boot)
     match rules.next_event(@journal.ledger, @options.zone, now) {
       some(:started(feeding)) => @feed(feeding, now, lock)
@@ -215,6 +228,7 @@ fn Controller.take_over(edit self) {
     return
   }
 
+  @report_flags(:takeover)
   var leftover = @look_for_leftover(@open_in_this_boot())
   if not @see_out(edit leftover) { return }
   if @journal.recover() {
@@ -308,6 +322,7 @@ fn Controller.see_out(edit self, edit watch: Watch) -> Bool {
 
   loop {
     @beat()
+    @report_flags(:routine)
     progress = watch.check()
     @presence.is_stuck = progress is :unkillable
     match progress {
@@ -338,6 +353,7 @@ fn Controller.record_ending(edit self, feeding: Feeding, outcome: entries.Outcom
   @reach(:before_end)
   @record(Entry { event: feeding.ending(outcome), at: stamp.now(@boot) })
   @reach(:after_end)
+  if outcome is not :given { @report_flags(:new_flag) }
 }
 
 fn Controller.record(edit self, entry: Entry) {

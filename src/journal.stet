@@ -57,6 +57,8 @@ pub fn Journal.follow(edit self) {
   @read_on(file)
 }
 
+pub fn Journal.has_skipped_a_line(self) -> Bool { @first_damage is not none }
+
 // A new leader calls this first. It reads to the end and cuts off a torn last line, and returns
 // whether there was one. Nothing was done on the strength of that line, as its flush never ended.
 pub fn Journal.recover(edit self) -> Bool {

@@ -132,7 +132,7 @@ pub fn Ledger.last_fed(self, tank: Str) -> Stamp? { copy (try @tanks.get(tank)).
 pub fn Ledger.last_meal(self, tank: Str) -> LocalTime? { (try @tanks.get(tank)).last_meal }
 
 // A feeding that was counted as given, but may not have been given in full.
-pub data Flag { name: Text, doubt: Text }
+pub data Flag { name: Text, meal: LocalTime, doubt: Text }
 
 // A feeding is in doubt once it's over, unless its dispenser was seen to succeed.
 pub spec fn Ledger.is_in_doubt(self, tank: Str, meal: LocalTime) -> Bool {
@@ -170,7 +170,7 @@ fn History.flags(self, tank: Str) -> List<Flag> {
   var flags = List<Flag>()
   for meal, fate in @fates {
     if fate.doubt() is some(doubt) {
-      flags.push(Flag { name: entries.meal_name(tank, meal), doubt })
+      flags.push(Flag { name: entries.meal_name(tank, meal), meal, doubt })
     }
   }
 

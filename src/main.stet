@@ -19,7 +19,7 @@ claim never uses Exec.spawn except [dispenser.start, alarm.Alarm.sound, drill.ru
 type Feeder =
   | run(Run)      // run a controller, which leads if no other does
   | status(Farm)  // show the controllers, today's meals and the flagged feedings
-  | ack(Farm)     // take the flagged feedings off the status view, once you've checked them
+  | ack(Farm)     // clear the flagged feedings and their alarm, once you've checked them
   | drill(Drill)  // kill leaders at awkward moments, on a pretend farm
 
 data Run {

@@ -216,7 +216,7 @@ test "a second dispenser that can't be killed sounds the alarm again" {
     _ = start_controller()
     expect becomes_true(10s, () => dispensed() == "a 100")
     mark = copy Exec.start_settings.flat_map(start => copy start.env)[0].value
-    for expected in ["stuck", "stuck, stuck"] {
+    for expected in ["stuck", "stuck, flagged, stuck"] {
       write_file("/proc/70/stat", stat_line(70, 70, 0s, state: "D"))
       write_file("/proc/70/environ", "FEEDER_FARM={mark}")
       wait(13s)
@@ -253,7 +253,12 @@ test "whatever its cause, an alarm is sounded once while that lasts, and again i
       }
 
       wait(30s)
-      messages = Exec.calls.filter(call => call[0] == "alarm").map(call => copy call[2])
+
+      // The first stuck dispenser's feeding was flagged when it had gone.
+      expect flagged_alarms().size == Int(cause is :stuck_dispenser and count == 2)
+      messages = Exec.calls
+        .filter(call => call[0] == "alarm" and call[1] != "flagged")
+        .map(call => copy call[2])
       expect not messages.is_empty()
       expect messages.all(message => messages.count(other => other == message) == count)
       match cause {
@@ -478,7 +483,7 @@ test "a dispenser that won't start is flagged, and sounds the alarm" {
     Exec.spawn.answer_next(:failed(:other))
     wait(15s)
     expect has_said(leader, "FLAGGED and counted as given, as the dispenser couldn't be started")
-    expect alarms() == "trouble" and dispensed() == "b 50"
+    expect alarms() == "flagged, trouble" and dispensed() == "b 50"
   })
 }
 
@@ -860,6 +865,158 @@ test "acknowledging clears the flags so far, and not later ones" {
     wait(25s)
     view = run_command("status --folder farm").stdout
     expect view.ends_with("counted as given:\n  {flag.replace(":05", ":30")}")
+  })
+}
+
+fn flagged_alarms() -> List<Text> {
+  Exec.calls.filter(call => call[1] == "flagged").map(call => call[2..].join(" and pid "))
+}
+
+fn acknowledge_flags() { expect run_command("ack --folder farm").exit_code == 0 }
+
+test "flags are one alarm, which is repeated until they're acknowledged" {
+  set_time_limit(120s)
+  with_farm(() => {
+    write_file(
+      "tanks",
+      """
+        a gap=1h ration=100 09:00:05=100
+        b gap=1h ration=100 09:00:05=100
+        c gap=1h ration=100 09:15:05=100
+        """,
+    )
+    Exec.register("dispense", Script { code: 1 })
+    _ = (start_controller(), start_controller())
+    wait(10m)
+    failure = "the dispenser exited with code 1"
+    expect dispensed() == "a 100, b 100"
+    expect flagged_alarms()
+      == ["1 unacknowledged flag, and the latest is a 2027-03-01 09:00:05: {failure}"]
+
+    wait(6s)
+    expect flagged_alarms() is [_, second] and second.starts_with("2 unacknowledged flags")
+    wait(4m + 57s)
+    acknowledge_flags()
+    wait(2s)
+    expect flagged_alarms()[2..]
+      == ["1 unacknowledged flag, and the latest is c 2027-03-01 09:15:05: {failure}"]
+
+    wait(1m)
+    acknowledge_flags()
+    wait(11m)
+    expect alarms() == "flagged, flagged, flagged"
+  })
+}
+
+test "the first flag after an `ack` rings at once, however soon it comes, and no other does" {
+  with_farm(() => {
+    write_file("tanks", "a gap=0s ration=9 09:00:01=1 09:00:02=1")
+    Exec.register("dispense", Script { code: 1 })
+    _ = start_controller()
+    wait(1.3s + 20ms * each(0..40))
+    has_cleared_both = run_command("ack --folder farm").stdout.lines().size == 2
+    wait(1s)
+    expect dispensed() == "a 1, a 1"
+      and flagged_alarms().size == if has_cleared_both { 1 } else { 2 }
+  })
+}
+
+test "a standby only rings for flags when it takes over, unless they've been acknowledged" {
+  with_farm(() => {
+    Exec.register("dispense", Script { code: 1 })
+    (leader, standby) = (start_controller(), start_controller())
+    wait(10s)
+    is_acknowledged = each(false, true)
+    if is_acknowledged { acknowledge_flags() }
+    expect alarms() == "flagged" and not has_said(standby, "ALARM")
+    leader.signal(:kill)
+    wait(200ms)
+    expect flagged_alarms()[1..].map(message => copy message.cut(',').0).join("")
+      == if is_acknowledged { "" } else { "2 unacknowledged flags" }
+  })
+}
+
+test "a controller that leads again only rings at once for flags that it hasn't rung for" {
+  with_farm(() => {
+    Exec.register("dispense", Script { code: 1 })
+    (first, second) = (start_controller(), start_controller())
+    wait(10s)
+    first.signal(:usr1)
+    has_new_flag = each(false, true)
+    if not has_new_flag { Exec.register("dispense", Script {}) }
+    wait(70s)
+    expect alarms() == "flagged, flagged"
+    second.signal(:usr1)
+    wait(200ms)
+    expect flagged_alarms().size == 2 + Int(has_new_flag)
+  })
+}
+
+type Busy = idle | feeding | waiting_for_unseen | unable_to_read_acks
+
+test "a flagged alarm that fails is tried again, whatever the leader is doing" {
+  with_farm(() => {
+    Exec.register("dispense", Script { code: 1 }, ["a"])
+    Exec.register("alarm", Script { code: 1 })
+    busy = each(Busy.all)
+    if busy is :unable_to_read_acks { write_file("farm/acknowledged/in-a-folder", "") }
+    if busy is :feeding | :waiting_for_unseen {
+      Exec.register("dispense", Script { steps: [:sleep(50s)] }, ["b"])
+    }
+
+    leader = start_command(run_line.replace("5s", "1m"))
+    wait(6s)
+    if busy is :waiting_for_unseen {
+      leader.signal(:kill)
+      journal = read_file("farm/journal") else panic("no journal")
+      write_file("farm/journal", journal[..journal.size - 9])
+      _ = start_command(run_line.replace("5s", "1m"))
+      wait(200ms)
+    }
+
+    count = if busy is :waiting_for_unseen { 2 } else { 1 }
+    expect dispensed() == "a 100, b 50" and flagged_alarms().size == count
+    wait(28s)
+    expect flagged_alarms().size == count
+    wait(3s)
+    expect flagged_alarms().size == count + 1
+  })
+}
+
+test "a leader that's stopping rings for the flag of its last feeding" {
+  with_farm(() => {
+    Exec.register("dispense", Script { steps: [:sleep(2s)], code: 1 })
+    leader = start_controller()
+    wait(5.5s)
+    leader.signal(:term)
+    expect leader.wait_for_exit(3s) == 0 and alarms() == "flagged"
+  })
+}
+
+test "the alarm names the flag whose meal is latest, whichever tank that is" {
+  with_farm(() => {
+    Exec.register("dispense", Script { code: 1 })
+    (leader, _) = (start_controller(), start_controller())
+    wait(31s)
+    leader.signal(:kill)
+    wait(200ms)
+    expect flagged_alarms()[1]
+      .starts_with("3 unacknowledged flags, and the latest is a 2027-03-01 09:00:30")
+  })
+}
+
+test "a feeding isn't rung for because its ending is damaged" {
+  with_farm(() => {
+    leader = start_controller()
+    wait(10s)
+    acknowledge_flags()
+    leader.signal(:kill)
+    journal = read_file("farm/journal") else panic("no journal")
+    write_file("farm/journal", journal.replace("given", "gixen"))
+    _ = start_controller()
+    write_file("farm/journal", journal)
+    wait(10s)
+    expect alarms() == "trouble"
   })
 }
 

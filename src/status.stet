@@ -4,6 +4,7 @@ import unicode
 import zone { LocalTime, Zone }
 import ./calendar
 import ./entries
+import ./flags
 import ./journal { Journal }
 import ./ledger { Flag, Ledger }
 import ./presence { Presence }
@@ -33,23 +34,19 @@ pub fn read(folder: Path) -> Status {
     leader = none
   }
 
-  names = io.read("{folder}/acknowledged") catch io.Error { reason: :missing, .. } { [] }
-  acknowledged = Set.of(names.utf8_lossy().lines().map(name => copy name))
+  acknowledged = flags.read_acknowledged(folder)
   suspended = standbys.filter(standby => standby.is_suspended())
   Status { now: stamp.now(boot), leader, standbys, suspended, ledger: journal.ledger, acknowledged }
 }
 
-// Takes the current flags off the view, and returns them. They're listed in a file of their own,
-// since only a leader writes the journal.
+// Takes the current flags off the view, and returns them.
 pub fn acknowledge(folder: Path) -> List<Flag> {
-  flags = read(folder).flags()
-  io.append_lines("{folder}/acknowledged", flags.map(flag => "{flag.name}\n").join(""))
-  flags
+  current = read(folder).flags()
+  flags.acknowledge(folder, current)
+  current
 }
 
-fn Status.flags(self) -> List<Flag> {
-  @ledger.flags().filter(flag => not @acknowledged.has(flag.name))
-}
+fn Status.flags(self) -> List<Flag> { flags.unacknowledged(@ledger, @acknowledged) }
 
 pub fn Status.needs_attention(self) -> Bool {
   claim every tank: Text, meal: LocalTime {
@@ -80,12 +77,12 @@ pub fn Status.text(self, local_zone: Zone) -> Text {
   for plan in @ledger.plans { rows.push(@tank_row(plan, local_zone)) }
   text.add("\n{unicode.format_table(rows, [])}")
 
-  flags = @flags()
-  if not flags.is_empty() {
+  current = @flags()
+  if not current.is_empty() {
     text.add("\nCheck these feedings, which were counted as given:\n")
   }
 
-  for flag in flags { text.add("  {flag.name}: {flag.doubt}\n") }
+  for flag in current { text.add("  {flag.name}: {flag.doubt}\n") }
   text
 }
 

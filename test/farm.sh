@@ -68,4 +68,4 @@ kill -TERM $first
 wait $first
 shows "Leader:  NONE"
 test "$(wc -l < fed)" = 2
-test ! -e alarms
+test "$(cat alarms)" = flagged

@@ -99,6 +99,8 @@ def overrun(farm, leader, standby):
     farm.write("a-sticks", "")
     farm.check_each_tank_is_fed_once()
     assert '"overran"' in farm.read("farm/journal"), farm.folder
+    farm.wait_for("calls", "flagged")
+    farm.wait_for("farm/alarm.log", "was stopped\ncalling\nstill calling\n")
 
 
 def handover(farm, leader, standby):
