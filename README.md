@@ -88,8 +88,8 @@ that loses all its lines that way may be given again, with no flag.
 
 A controller that finds any other line damaged names it in the alarm, and won't feed. A leader that
 read the line earlier feeds on, so **stop both controllers before you open the journal**. Then check
-the tank that the line was about, delete the line, and start them again. A feeding still counts so
-long as one of its lines is left, and is flagged if its `ended` is gone.
+the tank that the line was about, mend or delete the line, and start them again. A feeding still
+counts so long as one of its lines is left, and is flagged if its `ended` is gone.
 
 A feeding that loses all its lines is forgotten, and may be given again. That happens if you delete
 the last of them, restore an older journal, or the disk loses the journal's end. A long damaged line
@@ -118,7 +118,9 @@ These go by the entries that a controller has read, and the clocks' readings.
   been given or dropped or is waiting for its gap. That the leader keeps asking them is only tested.
 - A leader feeds nothing until it has recovered the journal and its search for a leftover dispenser
   has found none. It only ends a feeding when that search finds none, or if no dispenser was started.
-  The search itself is only tested.
+  The search itself, and its wait for an unseen dispenser, are only tested.
+- A new leader tries to read the journal's last entries before it begins that search, and only goes
+  on to recover the journal if it could.
 - A feeding is only recorded as given if the leader that started its dispenser saw that exit with 0,
   without having had to stop it. Any other that has ended is flagged, and needs attention until it's
   acknowledged. Printing the flags, and the exit code of `status`, are only tested.
@@ -127,10 +129,11 @@ The claims about which meal is due assume that the calendar doesn't panic, as it
 the years 0 to 9999.
 
 ## What's only tested
-Reading the schedule and the journal back, which meals are owed after a schedule changes, the record
+Reading the schedule and the journal back, telling a damaged last line from a half-written one,
+which meals are owed after a schedule changes, the record
 of meals that an outage overtook, when a meal in a skipped hour is due, which tank goes first, the
-dispenser's arguments, the lock, takeovers, finding dispensers in /proc, signals, alarms and the
-status view.
+dispenser's arguments, the lock, takeovers, finding dispensers in /proc, signals, alarms, output that
+nobody reads and the status view.
 
 src/model.tests compares the rules with a slow model, over outages, restarts, a clock that's set and
 schedules that change. src/main.tests runs both controllers on a simulated machine, with kills, power
