@@ -1,14 +1,14 @@
 # Notes
 
 ## Open questions about the spec
-- **Which flags has a controller "rung for"?** We took its alarm to cover those that it adds while
-  that cause lasts. So on leading again, it only rings at once for another leader's flags. Otherwise
-  a dispenser that won't start, which costs the leader its lock, would ring for every tank.
+- **When is a meal "still due" for `fed --at`?** We go by the time that she gives, so hers takes the
+  place of a meal that a later one has overtaken since. But one that a leader has already recorded as
+  dropped stays dropped. Neither would be dispensed at that time of day in any case.
 
 ## Rules that must always hold
 1. No tank gets a meal twice, even if its time is changed within the date. A feeding that may have
    happened counts as given, and is flagged.
-2. No tank is fed sooner than its minimum gap, or more than its daily ration.
+2. No controller feeds a tank sooner than its minimum gap, or more than its daily ration.
 3. A missed meal is served late if the gap and the ration allow it, and is otherwise dropped.
 4. Only the controller that holds the lock dispenses, and never while another dispenser is running.
 5. When the leader dies, the standby takes over, even if the last journal entry is half written or a
@@ -17,6 +17,12 @@
 7. A paused terminal or an unread pipe never keeps a tank from being fed, or an alarm from sounding.
 8. A last line of the journal that has its newline and no zero byte is never cut off.
 9. While a leader runs, no flag stays unacknowledged without the alarm being sounded.
+10. Once `fast` has succeeded, no dispenser starts for that tank during the fast, except for a feeding
+    that it reported as under way.
+11. Once `fed` has succeeded, with the same exception, every later feeding counts that one toward its
+    gap and ration, and the meal that it replaced is never dispensed.
+12. `fast`, `resume` and `fed` exit with 0 only once their order would survive a power cut. An order
+    counts in full or not at all, and the command waits for nobody and holds nobody up.
 
 ## Other rules
 - One tank is fed at a time. So a dispenser that survives SIGKILL stops all feeding, with an alarm,
@@ -33,8 +39,8 @@
 - A schedule is read at startup. To change it, restart the standby, hand over, and restart the other.
   The leader's is the one in force, and `status` shows a standby that has another.
 - A meal whose time had passed when it was first scheduled isn't owed.
-- A later meal that won't be served, as it was moved or has been had, takes no room in the ration. It
-  still counts as the next meal, so a late one isn't served within a gap of it.
+- A later meal that won't be served, as it was moved, has been had or falls in a fast, takes no room
+  in the ration. It still counts as the next meal, so a late one isn't served within a gap of it.
 - Grams are whole numbers. A time may have seconds. A tank's name has ASCII letters, digits, `-`, `_`
   and `.`, and begins with a letter or a digit.
 - When several meals are due, the one that's nearest to being dropped goes first.
@@ -56,11 +62,21 @@
 - A leader that's in trouble gives up the lock, and tries again in 5 seconds.
 - If the journal loses more than one entry under a running controller, that one won't feed until
   it's restarted or the entries are back. One may have been taken back, as its flush failed.
-- A feeding counts so long as any of its lines is left in the journal. If its `ended` line was
-  deleted, it's flagged, and its gap runs from the journal's next entry.
+- A feeding that wasn't withdrawn counts so long as any of its lines is left in the journal. If its
+  `ended` or `withdrawn` line was deleted, it's flagged, and its gap runs from the next entry.
 - If a `dropped` line is deleted, that meal is decided again. If the latest `scheduled` line is, the
   schedule counts as new.
 - An alarm is repeated every 10 minutes while its cause lasts, or after 30 seconds if it failed. A new
   cause is a new alarm. So is a trouble with another message, or one that has been gone for a minute.
 - If a leader can't read what has been acknowledged, it feeds on, and rings by what it last read.
 - A controller that has found a damaged line sounds `trouble`, and `flagged` once that's mended.
+- A controller's `flagged` alarm covers the flags that it adds while that cause lasts. So on leading
+  again, it only rings at once for another leader's.
+- A fast goes by the wall clock. `resume` ends the fasts that it could read, and no later one.
+- A meal that's waiting for its gap isn't dropped until a fast starts, since `resume` may come first.
+- A fasted meal that an outage overtook is in the journal's `missed` entry, and `status` gives its
+  reason as `fasting`. So it does for a meal that was both moved and fasted.
+- A meal that was fed by hand has been had, so it isn't served if its time is changed within the date.
+  A hand feeding doesn't take the place of a meal that a fast had dropped by then.
+- `fed` warns of the gap if another feeding is within a gap of it, whether before or after.
+- If a leader is lost before it can withdraw a feeding, that's flagged and counted as given.
