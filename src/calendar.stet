@@ -69,6 +69,11 @@ pub fn moment_of(due: LocalTime, zone: Zone) -> Moment {
   }
 }
 
+// A time as the commands and the status view print it.
+pub fn moment_text(moment: Moment, local_zone: Zone) -> Text {
+  local_zone.format("%Y-%m-%d %H:%M:%S", moment).trim_suffix(":00")
+}
+
 fn meal_on(date: Date, daily: DailyMeal) -> Meal {
   Meal { due: LocalTime { date, time: daily.time }, grams: daily.grams }
 }

@@ -65,6 +65,7 @@ pub table DropReason | message: Str {
   ration             | "serving it would break the daily ration"
   not_scheduled      | "its time had passed when it was added to the schedule"
   moved              | "the tank may have had it before it was moved in the schedule"
+  fasting            | "the tank was fasting"
 }
 
 // Meals that were still unserved when the tank's next one fell due. One entry covers an outage of

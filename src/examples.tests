@@ -1,6 +1,7 @@
 // Values for the other tests. Their day is 2027-03-01, and the machine booted as it began.
 import time
 import zone { LocalTime }
+import ./orders { Order, Period }
 import ./stamp { Stamp }
 
 pub fn meal(clock: Str, days_later: Int = 0) -> LocalTime {
@@ -12,6 +13,11 @@ pub fn at(clock: Str, days_later: Int = 0) -> Stamp {
   local = meal(clock, days_later)
   wall = local.date.at(local.time)
   Stamp { wall, boot: "first", uptime: wall - meal("00:00").date.start_of_day() }
+}
+
+pub fn fast(tank: Str, from: Str, until: Str) -> Order {
+  period = Period { from: at(from).wall, until: at(until).wall }
+  Order { id: "fast {tank} {from}", tank, action: :fast(period), at: at("00:00") }
 }
 
 // What /proc/PID/stat has for a process that started at that uptime.

@@ -1,8 +1,9 @@
-// What the journal's entries add up to. Only `apply` changes a Ledger, so a leader, a standby and
-// the status view that have read the same entries believe the same things.
+// What the journal's entries and the technician's orders add up to. Nothing else changes a Ledger,
+// so a leader, a standby and the status view that have read the same ones believe the same things.
 import time { Date, TimeOfDay }
 import zone { LocalTime }
 import ./entries { Dispenser, DropReason, Entry, Event, Feeding, Outcome }
+import ./orders { Orders }
 import ./schedule { Plan }
 import ./stamp { Stamp }
 import ./timetable { Timetable }
@@ -37,6 +38,7 @@ type History {
 pub type Ledger {
   pub readonly plans: List<Plan> = [],
   pub readonly open: OpenFeeding? = none,
+  pub readonly orders: Orders,
   tanks: Map<Text, History> = Map(),
 }
   // The open feeding is the only one that's unfinished, so no meal is left "under way".
@@ -45,7 +47,9 @@ pub type Ledger {
       == (@open is some(open) and open.feeding.tank == tank and open.feeding.meal == meal)
   }
 
-pub fn Ledger.new() -> Ledger { Ledger {} }
+pub fn Ledger.new() -> Ledger { Ledger { orders: Orders.of([]) } }
+
+pub fn Ledger.set_orders(edit self, take current: Orders) { @orders = current }
 
 pub fn Ledger.fate(self, tank: Str, meal: LocalTime) -> Fate? {
   copy (try @tanks.get(tank)).fates.get(meal)

@@ -1,10 +1,12 @@
 // Compares the rules with a slow model of README.md's "Which meals are served", over two tanks,
-// outages, restarts, a clock that's set and schedules that change. The model counts in minutes,
-// knows its meals as breakfast, lunch and dinner, and shares no code with the rules.
+// outages, restarts, a clock that's set, schedules that change and the technician's orders. The
+// model counts in minutes, knows its meals as breakfast, lunch and dinner, and shares no code with
+// the rules.
 import zone { Zone }
 import ./entries { Entry, Event }
 import ./examples { at }
 import ./ledger { Ledger }
+import ./orders { Action, Order, Orders, Period, Resume }
 import ./rules
 import ./schedule
 import ./stamp { Stamp }
@@ -72,11 +74,23 @@ fn Clocks.stamp(self) -> Stamp {
 
 data Given { tank: Tank, meal: Meal, line: Line, began: Clocks, ended: Clocks }
 
+data Fast { tank: Tank, from: Int, until: Int }
+
 type Model {
   lines: [Line; 2],
   now: Clocks = Clocks {},
   given: List<Given> = [],
   dropped: List<(Tank, Int)> = [],
+  fasts: List<Fast> = [],
+}
+
+fn Model.is_fasting(self, tank: Tank, minute: Int) -> Bool {
+  @fasts.any(fast => fast.tank == tank and fast.from <= minute < fast.until)
+}
+
+fn Model.was_fasted(self, tank: Tank, meal: Meal, now: Int) -> Bool {
+  @is_fasting(tank, meal.due)
+    or @fasts.any(fast => fast.tank == tank and meal.due <= fast.from <= now)
 }
 
 fn Model.given_to(self, tank: Tank) -> List<Given> { @given.filter(given => given.tank == tank) }
@@ -127,14 +141,16 @@ fn Model.decide(edit self, tank: Tank) -> Text? {
     other.date == now.floor_div(day)
       and not @is_decided(tank, other)
       and not @was_moved(tank, other)
+      and not @is_fasting(tank, other.due)
   })
 
   needed = line.grams(meal.course) + rest_of_today.sum(other => line.grams(other.course))
   if @was_moved(tank, meal)
+      or @was_fasted(tank, meal, now)
       or now + @gap_left(tank) + line.gap.minutes > to_come[0].due
       or @grams_today(tank) + needed > line.ration() {
     @dropped.push((tank, meal.due))
-    return "{tank.name} {meal.due}: dropped"
+    return "{tank.name} {meal.due}: dropped, fasting {@was_fasted(tank, meal, now)}"
   }
 
   if @gap_left(tank) > 0 { return none }
@@ -143,7 +159,12 @@ fn Model.decide(edit self, tank: Tank) -> Text? {
 }
 
 // The real rules and ledger, beside the model.
-type Farm { model: Model, ledger: Ledger = Ledger.new(), leaders_lost: Int = 0 }
+type Farm {
+  model: Model,
+  ledger: Ledger = Ledger.new(),
+  ordered: List<Order> = [],
+  leaders_lost: Int = 0,
+}
 
 fn Farm.new(lines: [Line; 2]) -> Farm {
   var farm = Farm { model: Model { lines } }
@@ -170,6 +191,29 @@ fn Farm.change(edit self, tank: Tank, line: Line) {
   @adopt()
 }
 
+fn Farm.order(edit self, tank: Tank, action: Action) {
+  @ordered.push(Order { id: "{@ordered.size}", tank: tank.name, action, at: @model.now.stamp() })
+  @ledger.set_orders(Orders.of(@ordered))
+}
+
+fn moment_at(minute: Int) -> Moment { at("00:00").wall + 1m * minute }
+
+fn Farm.fast(edit self, tank: Tank, from: Int, until: Int) {
+  @model.fasts.push(Fast { tank, from, until })
+  @order(tank, :fast(Period { from: moment_at(from), until: moment_at(until) }))
+}
+
+fn Farm.resume(edit self, tank: Tank) {
+  now = @model.now.wall
+  for edit fast in @model.fasts {
+    if fast.tank == tank { fast.until = min(fast.until, now) }
+  }
+
+  @model.fasts.retain(fast => fast.from < fast.until)
+  fasts = @ledger.orders.fasts_left(tank.name, moment_at(now)).map(fast => copy fast.id)
+  @order(tank, :resume(Resume { fasts }))
+}
+
 fn Farm.pass(edit self, minutes: Int) {
   @model.now.wall += minutes
   @model.now.uptime += minutes
@@ -188,7 +232,9 @@ fn Farm.lead(edit self) {
     @record(event)
     match event {
       :started(feeding) => done.push("{feeding.tank} {minute_of(feeding.meal)}: {feeding.grams} g")
-      :dropped(dropped) => done.push("{dropped.tank} {minute_of(dropped.meal)}: dropped")
+      :dropped(dropped) => done.push(
+        "{dropped.tank} {minute_of(dropped.meal)}: dropped, fasting {dropped.reason is :fasting}"
+      )
       else => panic("unexpected event")
     }
   }
@@ -226,6 +272,8 @@ type Step =
   | restart_machine(HalfHours)
   | set_clock(Hours)
   | change(Tank, Line)
+  | fast(Tank, delay: HalfHours, length: HalfHours)
+  | resume(Tank)
 
 fn Farm.take_step(edit self, step: Step) {
   if step is not :lose_leader(_) | :restart_machine(_) { @end_feeding(:given) }
@@ -241,6 +289,11 @@ fn Farm.take_step(edit self, step: Step) {
     }
     :set_clock(hours) => @model.now.wall += 60 * hours
     :change(tank, line) => @change(tank, line)
+    :fast(tank, delay, length) => {
+      from = @model.now.wall + 30 * delay
+      @fast(tank, from, from + 30 + 90 * length)
+    }
+    :resume(tank) => @resume(tank)
   }
 
   @end_feeding(:leader_lost)

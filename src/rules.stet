@@ -10,7 +10,19 @@ import ./stamp { Stamp }
 pub spec fn is_safe(feeding: Feeding, ledger: Ledger, now: Stamp) -> Bool {
   ledger.open is none
     and not ledger.is_settled(feeding.tank, feeding.meal)
+    and not is_fasting(feeding.tank, ledger, now.wall)
     and any plan in ledger.plans { keeps_to(plan, feeding, ledger, now) }
+}
+
+pub spec fn is_fasting(tank: Str, ledger: Ledger, moment: Moment) -> Bool {
+  any fast in ledger.orders.fasts_of(tank) { fast.from <= moment < fast.until }
+}
+
+// The meal's time fell in a fast, or one has started since.
+pub spec fn was_fasted(tank: Str, meal: LocalTime, ledger: Ledger, zone: Zone, now: Stamp) -> Bool {
+  due = min(calendar.moment_of(meal, zone), now.wall)
+  is_fasting(tank, ledger, due)
+    or any fast in ledger.orders.fasts_of(tank) { due < fast.from <= now.wall }
 }
 
 pub spec fn keeps_to(plan: Plan, feeding: Feeding, ledger: Ledger, now: Stamp) -> Bool {
@@ -37,19 +49,28 @@ pub spec fn is_due(feeding: Feeding, ledger: Ledger, zone: Zone, now: Stamp) -> 
 pub spec fn can_fit(meal: Meal, plan: Plan, ledger: Ledger, zone: Zone, now: Stamp) -> Bool {
   local = zone.to_local(now.wall)
   next = calendar.moment_of(calendar.next_meal(plan, local).due, zone)
-  later =
-    plan.meals.filter(daily => is_still_owed(daily, plan, ledger, local)).sum(daily => daily.grams)
+  later = plan.meals
+    .filter(daily => is_still_owed(daily, plan, ledger, zone, local))
+    .sum(daily => daily.grams)
   not ledger.had_before_move(plan, meal.due)
+    and not was_fasted(plan.tank, meal.due, ledger, zone, now)
     and wait_for_gap(plan, ledger, now) + plan.gap <= next - now.wall
     and ledger.grams_on(plan.tank, local.date) + meal.grams + later <= plan.ration
 }
 
 // Only a meal that will be served later today needs room in the ration.
-pub spec fn is_still_owed(daily: DailyMeal, plan: Plan, ledger: Ledger, now: LocalTime) -> Bool {
+pub spec fn is_still_owed(
+  daily: DailyMeal,
+  plan: Plan,
+  ledger: Ledger,
+  zone: Zone,
+  now: LocalTime,
+) -> Bool {
   due = LocalTime { date: now.date, time: daily.time }
   now.time < due.time
     and not ledger.is_settled(plan.tank, due)
     and not ledger.had_before_move(plan, due)
+    and not is_fasting(plan.tank, ledger, calendar.moment_of(due, zone))
 }
 
 pub spec fn wait_for_gap(plan: Plan, ledger: Ledger, now: Stamp) -> Duration {
@@ -65,7 +86,8 @@ spec fn can_rest(plan: Plan, ledger: Ledger, zone: Zone, now: Stamp) -> Bool {
 
 // What's known about a meal that's due and unserved.
 data Situation {
-  was_moved: Bool,  // from a time at which the tank may have had it
+  was_fasted: Bool,  // at any time since it fell due
+  was_moved: Bool,   // from a time at which the tank may have had it
   gap: Duration,
   gap_left: Duration,    // until the gap after the last feeding is over, which is 0s if it is
   until_next: Duration,  // until the tank's next meal is due
@@ -80,10 +102,12 @@ type Verdict = serve | wait | drop(DropReason)
 fn verdict(meal: Situation) -> Verdict {
   spec fits_ration = meal.grams <= meal.spare_grams
   spec fits_gaps = meal.gap_left + meal.gap <= meal.until_next
+  spec is_ruled_out = meal.was_fasted or meal.was_moved
   claim (result is :serve)
-    == (not meal.was_moved and fits_ration and fits_gaps and meal.gap_left <= 0s)
-  claim (result is :drop(_)) == (meal.was_moved or not (fits_ration and fits_gaps))
+    == (not is_ruled_out and fits_ration and fits_gaps and meal.gap_left <= 0s)
+  claim (result is :drop(_)) == (is_ruled_out or not (fits_ration and fits_gaps))
 
+  if meal.was_fasted { return :drop(:fasting) }
   if meal.was_moved { return :drop(:moved) }
   if meal.gap_left + meal.gap > meal.until_next { return :drop(:gap) }
   if meal.grams > meal.spare_grams { return :drop(:ration) }
@@ -154,8 +178,10 @@ fn situation_of(
   local: LocalTime,
 ) -> Situation {
   since_fed = ledger.last_fed(plan.tank).map(fed => now.since(fed)) else plan.gap
-  committed = ledger.grams_on(plan.tank, local.date) + grams_still_owed(plan, ledger, local)
+  committed = ledger.grams_on(plan.tank, local.date) + grams_still_owed(plan, ledger, zone, local)
+  due = min(calendar.moment_of(meal.due, zone), now.wall)
   Situation {
+    was_fasted: ledger.orders.has_fast_during(plan.tank, due, now.wall),
     was_moved: ledger.moved_times(plan, meal.due.date).has(meal.due.time),
     gap: plan.gap,
     gap_left: if since_fed < plan.gap { plan.gap - since_fed } else { 0s },
@@ -165,17 +191,36 @@ fn situation_of(
   }
 }
 
+// Whether a fast has dropped this unsettled meal, or will if nothing changes.
+pub fn is_lost_to_fast(meal: Meal, plan: Plan, ledger: Ledger, zone: Zone, now: Stamp) -> Bool {
+  if ledger.orders.fasts_of(plan.tank).is_empty() { return false }
+  due = calendar.moment_of(meal.due, zone)
+  overtaken = calendar.moment_of(calendar.next_meal(plan, meal.due).due, zone)
+  if overtaken <= now.wall {
+    return ledger.orders.has_fast_during(plan.tank, due, max(due, overtaken - 1ms))
+  }
+
+  decided = now.moved_to(max(due, now.wall))
+  situation = situation_of(meal, plan, ledger, zone, decided, zone.to_local(decided.wall))
+  wait = if verdict(situation) is :wait { situation.gap_left } else { 0s }
+  ledger.orders.has_fast_during(plan.tank, due, decided.wall + wait)
+}
+
 // A later meal may have been had already, if it was moved or the clock was set back.
-fn grams_still_owed(plan: Plan, ledger: Ledger, now: LocalTime) -> Int {
+fn grams_still_owed(plan: Plan, ledger: Ledger, zone: Zone, now: LocalTime) -> Int {
   claim result >= 0
-  claim result
-    == plan.meals.filter(daily => is_still_owed(daily, plan, ledger, now)).sum(daily => daily.grams)
+  claim result == plan.meals
+    .filter(daily => is_still_owed(daily, plan, ledger, zone, now))
+    .sum(daily => daily.grams)
 
   moved = Set.of(ledger.moved_times(plan, now.date))
   plan.meals.sum(daily => {
     due = LocalTime { date: now.date, time: daily.time }
-    is_owed =
-      daily.time > now.time and not ledger.is_settled(plan.tank, due) and not moved.has(daily.time)
+    moment = calendar.moment_of(due, zone)
+    is_owed = daily.time > now.time
+      and not ledger.is_settled(plan.tank, due)
+      and not moved.has(daily.time)
+      and not ledger.orders.has_fast_during(plan.tank, moment, moment)
     if is_owed { Int(daily.grams) } else { 0 }
   })
 }

@@ -168,8 +168,8 @@ test "a meal that was given while the clock was ahead doesn't take its room in t
 
 test "a meal needs room in the ration until its time comes" {
   ledger = Farm(three_meals).ledger
-  expect grams_still_owed(ledger.plans[0], ledger, meal("07:59")) == 300
-  expect grams_still_owed(ledger.plans[0], ledger, meal("08:00")) == 200
+  expect grams_still_owed(ledger.plans[0], ledger, Zone.new_utc(), meal("07:59")) == 300
+  expect grams_still_owed(ledger.plans[0], ledger, Zone.new_utc(), meal("08:00")) == 200
 }
 
 fn after(start: Stamp, passed: Duration) -> Stamp {

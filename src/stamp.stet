@@ -18,6 +18,12 @@ pub fn now(boot: Str) -> Stamp {
   Stamp { wall: Clock.now().round_down(1ms), boot, uptime: uptime() }
 }
 
+// The stamp for another time, if the clock isn't set in between. Before boot, its uptime is
+// negative.
+pub fn Stamp.moved_to(self, wall: Moment) -> Stamp {
+  Stamp { wall, boot: @boot, uptime: @uptime + (wall - @wall) }
+}
+
 pub fn Stamp.since(self, earlier: Stamp) -> Duration {
   // Setting the clock can't shorten or lengthen a gap, unless the machine restarted during it.
   claim if @boot == earlier.boot { result == @uptime - earlier.uptime }

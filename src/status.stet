@@ -2,12 +2,13 @@
 import io
 import unicode
 import zone { LocalTime, Zone }
-import ./calendar
-import ./entries
+import ./calendar { Meal }
+import ./entries { DropReason }
 import ./flags
 import ./journal { Journal }
 import ./ledger { Flag, Ledger }
 import ./presence { Presence }
+import ./rules
 import ./schedule { Plan }
 import ./stamp { Stamp }
 
@@ -76,6 +77,7 @@ pub fn Status.text(self, local_zone: Zone) -> Text {
   var rows: List<List<Text>> = [["Tank", "Today", "Last fed", "Today's meals"]]
   for plan in @ledger.plans { rows.push(@tank_row(plan, local_zone)) }
   text.add("\n{unicode.format_table(rows, [])}")
+  text.add(section("Fasts", @fast_lines(local_zone)))
 
   current = @flags()
   if not current.is_empty() {
@@ -84,6 +86,16 @@ pub fn Status.text(self, local_zone: Zone) -> Text {
 
   for flag in current { text.add("  {flag.name}: {flag.doubt}\n") }
   text
+}
+
+fn section(title: Str, lines: [Text]) -> Text {
+  if lines.is_empty() { "" } else { "\n{title}:\n  {lines.join("\n  ")}\n" }
+}
+
+fn Status.fast_lines(self, local_zone: Zone) -> List<Text> {
+  @ledger.orders.fasts.keys().sorted().flat_map(tank => {
+    @ledger.orders.fasts_left(tank, @now.wall).map(fast => "{tank} {fast.text(local_zone)}")
+  })
 }
 
 // A takeover by this standby would change the schedule.
@@ -123,8 +135,16 @@ fn Status.tank_row(self, plan: Plan, local_zone: Zone) -> List<Text> {
   current = calendar.latest_meal(plan, local).due
   times = Set.of(plan.timetable() + @ledger.times_had(plan.tank, local.date)).keys().sorted()
   moved = @ledger.moved_times(plan, local.date)
+  var foreseen = Map.of(moved, time => (time, DropReason.moved))
+  for daily in plan.meals {
+    meal = Meal { due: LocalTime { date: local.date, time: daily.time }, grams: daily.grams }
+    if rules.is_lost_to_fast(meal, plan, @ledger, local_zone, @now) {
+      foreseen[daily.time] = :fasting
+    }
+  }
+
   meals = times.map(time => {
-    state = @meal_state(plan, LocalTime { date: local.date, time }, current, moved.has(time))
+    state = @meal_state(plan, LocalTime { date: local.date, time }, current, foreseen.get(time))
     "{entries.clock_text(time)} {state}"
   })
 
@@ -142,7 +162,7 @@ fn Status.meal_state(
   plan: Plan,
   meal: LocalTime,
   current: LocalTime,
-  was_moved: Bool,
+  foreseen: DropReason?,
 ) -> Text {
   match @ledger.fate(plan.tank, meal) {
     some(:feeding) => "under way"
@@ -150,7 +170,7 @@ fn Status.meal_state(
     some(:ended(_) | :ending_lost) => "in doubt"
     some(:dropped(:not_scheduled)) => "not owed"
     some(:dropped(reason)) => "dropped ({reason.name})"
-    none if was_moved => "dropped (moved)"
+    none if foreseen is some(reason) => "dropped ({reason.name})"
     none if meal == current => "due"
     none => if calendar.is_before(meal, current) { "not served" } else { "to come" }
   }

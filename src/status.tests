@@ -1,5 +1,6 @@
 import ./entries { Dropped, Ending, Entry, Event, Feeding, Outcome, Schedule }
-import ./examples { at, meal }
+import ./examples { at, fast, meal }
+import ./orders { Orders }
 import ./schedule
 
 fn Status.add(edit self, event: Event, clock: Str) { @ledger.apply(Entry { event, at: at(clock) }) }
@@ -79,4 +80,36 @@ test "a meal that was given stays in the view when it's moved or removed" {
   view = status.text(Zone.new_utc())
   expect view.contains("08:00 given, 12:00 given, 13:00 dropped (moved), 18:00 to come\n")
   expect view.ends_with("06:00 due, 12:00 given\n")
+}
+
+test "the view lists the fasts that are left, and the meals that any has dropped or will" {
+  var status = healthy_at_noon()
+  status.ledger.set_orders(Orders.of([
+    fast("smolt", "08:00", "08:10"),
+    fast("fry", "18:00", "19:00:30"),
+    fast("fry", "11:00", "13:00"),
+  ]))
+
+  expect not status.needs_attention()
+  view = status.text(Zone.new_utc())
+  expect view.contains(
+    "06:00 not served, 08:00 dropped (fasting), 12:00 dropped (fasting), 18:00 dropped (fasting)\n"
+  )
+  expect view.ends_with("""
+    06:00 not served, 08:00 dropped (fasting), 12:00 due
+
+    Fasts:
+      fry from 2027-03-01 11:00 until 2027-03-01 13:00
+      fry from 2027-03-01 18:00 until 2027-03-01 19:00:30
+
+    """)
+}
+
+test "the view foresees that a fast will start while a meal waits for its gap" {
+  var status = healthy_at_noon()
+  status.add(:ended(Ending { tank: "fry", meal: meal("08:00"), outcome: :given }), "11:30")
+  status.now = at(each("11:45", "12:10"))
+  from = each("12:30", "12:30:01")
+  status.ledger.set_orders(Orders.of([fast("fry", from, "13:00")]))
+  expect status.text(Zone.new_utc()).contains("12:00 dropped (fasting)") == (from == "12:30")
 }
