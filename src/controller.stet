@@ -131,6 +131,7 @@ fn Controller.stand_by(edit self, hold_back: Duration) -> io.Lock? {
   var silence = Silence(began)
   loop {
     @journal.follow() catch e { @report_trouble("{e}") }
+    @journal.follow_orders(:routine) catch e { @report_trouble("{e}") }
     is_trying = Clock.monotonic() - began >= hold_back
     lock = if is_trying { @try_lock() } else { none }
     if is_trying and lock is none { @listen_to_leader(edit silence) }
@@ -196,7 +197,10 @@ fn Controller.lead(edit self, lock: io.Lock) {
 
     @beat()
     @report_flags(:routine)
+
+    // The clock is read first, so that no order from before `now` is missed if this is held up.
     now = stamp.now(@boot)
+    @journal.follow_orders(:routine)
     match rules.next_event(@journal.ledger, @options.zone, now) {
       some(:started(feeding)) => @feed(feeding, now, lock)
       some(event) => @record(Entry { event, at: now })

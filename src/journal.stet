@@ -1,11 +1,12 @@
 // The journal is a text file with a line for each entry: a checksum, a space and some JSON. Each
 // line is flushed before the next is written, so a crash can only tear the last one.
-import crc
 import io
 import json
 import ./entries { Entry }
 import ./ledger { Ledger }
+import ./order_files { Look, OrderFiles }
 import ./rules
+import ./sealed
 
 pub type Fault = damaged(line_number: Int) | lost_entries
 
@@ -30,6 +31,7 @@ data Damage { line: Line, line_number: Int }
 pub type Journal {
   pub readonly ledger: Ledger = Ledger.new(),
   path: Path,
+  orders: OrderFiles,
   last: Line = Line {},
   first_damage: Damage? = none,
   count: Int = 0,  // of whole entries
@@ -44,7 +46,9 @@ const entry_start = `{"event":`
 // longer.
 const feeding_line_bytes = 320
 
-pub fn Journal.new(folder: Path) -> Journal { Journal { path: "{folder}/journal" } }
+pub fn Journal.new(folder: Path) -> Journal {
+  Journal { path: "{folder}/journal", orders: OrderFiles(folder) }
+}
 
 // Reads the entries that have been added since the last call. A torn last line is left alone, since
 // the leader may still be writing it.
@@ -56,6 +60,16 @@ pub fn Journal.follow(edit self) {
 
   @read_on(file)
 }
+
+// Brings the ledger up to date with the technician's orders. If one is damaged, this fails, though
+// the ledger has the others.
+pub fn Journal.follow_orders(edit self, look: Look) {
+  if @orders.update(look) { @ledger.set_orders(@orders.total()) }
+  @orders.check_undamaged()
+}
+
+// Makes sure that the orders which have been read would outlast a power cut.
+pub fn Journal.sync_orders(edit self) { @orders.sync() }
 
 pub fn Journal.has_skipped_a_line(self) -> Bool { @first_damage is not none }
 
@@ -89,7 +103,8 @@ pub fn Journal.record(edit self, entry: Entry) {
     last io.Appender.add(_, added) returned _ and added == encode(entry)
   }
 
-  // The entry was decided from this ledger, so it only belongs after the entries that made it.
+  // The entry was decided from this ledger, so it only belongs after all that made it.
+  @sync_orders()
   var log = io.open_appender(@path, wait: lock_wait)
   if log.size != @last.end or not @last.is_in(log.file) { fail log.file.error(:changed) }
 
@@ -163,7 +178,9 @@ fn Journal.advance(edit self, line: [u8]) {
 }
 
 fn Journal.forget(edit self) {
-  self = Journal { path: @path, highest_count: @highest_count }
+  ordered = @ledger.orders
+  self = Journal { path: @path, orders: @orders, highest_count: @highest_count }
+  @ledger.set_orders(ordered)
 }
 
 // A failed flush takes back one entry. If more are gone, someone has emptied the journal or
@@ -172,16 +189,5 @@ fn Journal.check_nothing_lost(self) {
   if @count < @highest_count - 1 { fail Fault.lost_entries }
 }
 
-fn encode(entry: Entry) -> List<u8> {
-  body = json.encode(entry)
-  concat([checksum(body), " ", body, "\n"])
-}
-
-fn decode(line: [u8]) -> Entry? {
-  (sum, rest) = (try line.strip_suffix("\n")).cut(' ')
-  body = try rest
-  if sum != checksum(body).bytes { return none }
-  json.try_decode<Entry>(try body.utf8())
-}
-
-fn checksum(body: [u8]) -> Text { crc.crc32(0, body).hex(8) }
+fn encode(entry: Entry) -> List<u8> { sealed.line(json.encode(entry)) }
+fn decode(line: [u8]) -> Entry? { json.try_decode<Entry>(try sealed.body(line)) }

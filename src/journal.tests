@@ -1,6 +1,6 @@
 import system { FakeDisk }
 import ./entries { Dispenser, Dropped, Event, Feeding, Schedule }
-import ./examples { at, meal }
+import ./examples { at, fast, meal }
 import ./schedule
 import ./stamp { Stamp }
 
@@ -35,7 +35,7 @@ test "a feeding that an earlier release recorded is counted once" {
     `{"type":"ended","tank":"a","meal":"2027-03-01T08:00:00","outcome":"given"}`,
   ] {
     body = `{"event":` + event + `,"at":{"wall":"2027-03-01T08:00:00.000Z","boot":"b","uptime":9}}`
-    ledger.apply(decode("{checksum(body)} {body}\n") else panic("it wasn't read"))
+    ledger.apply(decode("{sealed.checksum(body)} {body}\n") else panic("it wasn't read"))
   }
 
   expect ledger.fate("a", meal("08:00")) == :ended(:given) and ledger.open is none
@@ -171,6 +171,16 @@ test "a standby forgets an entry that the leader took back" {
   Fs.files["farm/journal"] = encode(entry_for("a")) + encode(entry_for("c"))
   standby.follow()
   expect standby.tanks() == "ac"
+}
+
+test "a standby that forgets an entry still knows the orders" {
+  var standby = leader_with(["a", "b"])
+  order_files.save("farm", fast("a", "08:00", "09:00"))
+  standby.follow_orders(:routine)
+  Fs.files["farm/journal"] = encode(entry_for("a"))
+  standby.follow()
+  standby.follow_orders(:routine)
+  expect standby.tanks() == "a" and standby.ledger.orders.fasts_of("a").size == 1
 }
 
 test "a journal that's emptied or removed isn't used" {

@@ -26,6 +26,7 @@ pub fn read(folder: Path) -> Status {
   if not io.exists("{folder}/journal") { fail io.error("{folder}/journal", :missing) }
   var journal = Journal(folder)
   journal.follow()
+  journal.follow_orders(:thorough)
 
   boot = stamp.read_boot_id()
   standbys = presence.standbys(folder, boot)
