@@ -30,8 +30,8 @@ data Damage { line: Line, line_number: Int }
 
 pub type Journal {
   pub readonly ledger: Ledger = Ledger.new(),
+  pub readonly orders: OrderFiles,
   path: Path,
-  orders: OrderFiles,
   last: Line = Line {},
   first_damage: Damage? = none,
   count: Int = 0,  // of whole entries

@@ -4,6 +4,7 @@ import io
 import system
 import zone
 import ./alarm
+import ./commands { Report, Tank }
 import ./controller
 import ./dispenser
 import ./drill
@@ -17,10 +18,12 @@ claim never uses Exec.spawn except [dispenser.start, alarm.Alarm.sound, drill.ru
 
 // Feeds a fish farm's tanks from two controllers, a leader and a standby.
 type Feeder =
-  | run(Run)      // run a controller, which leads if no other does
-  | status(Farm)  // show the controllers, today's meals and the flagged feedings
-  | ack(Farm)     // clear the flagged feedings and their alarm, once you've checked them
-  | drill(Drill)  // kill leaders at awkward moments, on a pretend farm
+  | run(Run)        // run a controller, which leads if no other does
+  | status(Farm)    // show the controllers, today's meals and the flagged feedings
+  | ack(Farm)       // clear the flagged feedings and their alarm, once you've checked them
+  | fast(Fast)      // keep a tank from being fed for a time
+  | resume(Resume)  // end a tank's fasts, and cancel those to come
+  | drill(Drill)    // kill leaders at awkward moments, on a pretend farm
 
 data Run {
   folder: cli.File,                   // where both controllers keep the journal
@@ -36,6 +39,18 @@ data Farm {
   folder: cli.File,  // the controllers' folder
 }
 
+data Fast {
+  folder: cli.File,  // the controllers' folder
+  tank: Text,        // its name in the schedule
+  until: Text,       // when the fast ends, in local time, such as 2027-01-08T06:00
+  from: Text?,       // when it starts, if that's later than now
+}
+
+data Resume {
+  folder: cli.File,  // the controllers' folder
+  tank: Text,        // its name in the schedule
+}
+
 data Drill {
   folder: cli.File,  // a new folder, for the drill's journals and logs
 }
@@ -48,6 +63,14 @@ type FreezeTime = Duration where it >= 1s
 Feeder is cli.Cli
 Drill is cli.Cli { folder as "--folder FOLDER" }
 Farm is cli.Cli { folder as "--folder FOLDER" }
+Resume is cli.Cli { folder as "--folder FOLDER", tank as "--tank TANK" }
+
+Fast is cli.Cli {
+  folder as "--folder FOLDER"
+  tank as "--tank TANK"
+  until as "--until TIME"
+  from as "--from TIME"
+}
 
 Run is cli.Cli {
   folder as "--folder FOLDER"
@@ -93,13 +116,26 @@ fn acknowledge(folder: Path) -> u8 {
   0
 }
 
-fn main() -> u8 {
+fn find_tank(folder: Path, name: Str) -> Tank {
+  Tank.find(folder, name, zone.local(system.time_zone()))
+}
+
+fn print_report(report: Report) -> u8 {
+  for line in report.lines { Console.print(line) }
+  for warning in report.warnings { io.print_error("warning: {warning}") }
+  0
+}
+
+pub fn main() -> u8 {
   command = cli.read<Feeder>("feeder") catch e { return cli.report(e) }
   {
     match command {
       :run(run) => run_controller(run)
       :status(farm) => show_status(farm.folder.path())
       :ack(farm) => acknowledge(farm.folder.path())
+      :fast(fast) =>
+        print_report(find_tank(fast.folder.path(), fast.tank).fast(fast.from, fast.until))
+      :resume(resume) => print_report(find_tank(resume.folder.path(), resume.tank).resume())
       :drill(options) => if drill.run(options.folder.path()) { 0 } else { 1 }
     }
   } catch e {

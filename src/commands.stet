@@ -1,0 +1,106 @@
+// The commands that record an order. They take no lock, and never write the journal.
+import codec
+import io
+import time { Date, TimeOfDay }
+import zone { LocalTime, Zone }
+import ./journal { Journal }
+import ./order_files
+import ./orders { Action, Fast, Order, Period, Resume }
+import ./stamp { Stamp }
+
+pub type Refusal =
+  | unknown_tank(Text)
+  | malformed_time(Text)
+  | skipped_time(Text)
+  | repeated_time(Text)
+  | empty_fast
+
+pub Refusal is Shown {
+  fn text(self) -> LogLine {
+    match self {
+      :unknown_tank(tank) => "tank {tank} isn't in the farm's schedule"
+      :malformed_time(text) => "{text} isn't a time like 2027-01-08T06:00"
+      :skipped_time(text) => "the clocks skip {text}"
+      :repeated_time(text) => "the clocks repeat {text}"
+      :empty_fast => "--until has to be after the fast's start"
+    }
+  }
+}
+
+// A tank, as a command finds it.
+pub type Tank { name: Text, folder: Path, zone: Zone, journal: Journal, now: Stamp }
+
+pub fn Tank.find(folder: Path, name: Str, local_zone: Zone) -> Tank {
+  if not io.exists("{folder}/journal") { fail io.error("{folder}/journal", :missing) }
+  var farm = Journal(folder)
+  read_past_damage(edit farm)
+  if not farm.ledger.plans.any(plan => plan.tank == name) { fail Refusal.unknown_tank(name) }
+  Tank { name, folder, zone: local_zone, journal: farm, now: stamp.now(stamp.read_boot_id()) }
+}
+
+// The controllers report damage, and it mustn't keep an order from being recorded.
+fn read_past_damage(edit farm: Journal) {
+  farm.follow() catch journal.Fault(_) {}
+  farm.follow_orders(:thorough) catch order_files.Damaged(_) {}
+}
+
+pub data Report { lines: List<Text>, warnings: List<Text> = [] }
+
+pub fn Tank.fast(self, from_text: Text?, until_text: Str) -> Report {
+  claim if succeeds { order_files.save returned _ }
+  claim if fails Refusal(_) { order_files.save never called }
+
+  from = if from_text is some(text) { max(parse_time(text, @zone), @now.wall) } else { @now.wall }
+  until = parse_time(until_text, @zone)
+  if until <= from { fail Refusal.empty_fast }
+
+  order = @record("fast", :fast(Period { from, until }))
+  fast = Fast { id: order.id, from, until }
+  @report(order, ["{@name}: fasting {fast.text(@zone)}"])
+}
+
+pub fn Tank.resume(take self) -> Report {
+  fasts = @journal.ledger.orders.fasts_left(@name, @now.wall)
+  if fasts.is_empty() {
+    @journal.sync_orders()
+    return Report { lines: ["{@name}: there's no fast to end"], warnings: @damage_warnings() }
+  }
+
+  order = @record("resume", :resume(Resume { fasts: fasts.map(fast => copy fast.id) }))
+  @report(order, fasts.map(fast => {
+    "{@name}: {if fast.from <= @now.wall { "ended" } else { "canceled" }} the fast {fast.text(@zone)}"
+  }))
+}
+
+fn Tank.record(self, command: Str, action: Action) -> Order {
+  id = "{command}-{@zone.to_local(@now.wall).date}-{codec.hex(Random.bytes(8))}"
+  order = Order { id, tank: @name, action, at: @now }
+  order_files.save(@folder, order)
+  order
+}
+
+fn Tank.report(self, order: Order, take lines: List<Text>) -> Report {
+  lines.push("recorded in {@folder}/orders/{order_files.name_of(order)}")
+  Report { lines, warnings: @damage_warnings() }
+}
+
+// It may be a fast that `resume` should have ended, and that comes back if it's restored.
+fn Tank.damage_warnings(self) -> List<Text> {
+  @journal.orders.check_undamaged() catch e { return ["{e}, and was left out"] }
+  []
+}
+
+fn parse_time(text: Str, local_zone: Zone) -> Moment {
+  local = parse_local(text) else fail Refusal.malformed_time(text)
+  match local_zone.to_moment(local) {
+    :unique(moment) => moment
+    :skipped(_, _) => fail Refusal.skipped_time(text)
+    :ambiguous(_, _) => fail Refusal.repeated_time(text)
+  }
+}
+
+fn parse_local(text: Str) -> LocalTime? {
+  (date, some(clock)) = text.cut('T') else return none
+  if clock.size > "HH:MM:SS".size { return none }
+  LocalTime { date: try Date.parse(date), time: try TimeOfDay.parse(clock) }
+}

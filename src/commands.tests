@@ -1,0 +1,226 @@
+// These run the real main on a simulated machine. Two controllers start on a new farm at 06:00 on
+// 2027-01-08, and times are on that date.
+import exec { Script }
+import server/scenarios {
+  CommandResult, HostProcess, main_host, move_clock, power_loss, read_file, remove_file,
+  run_command, start_command, wait, write_file,
+}
+import ./examples { stat_line }
+import ./main as feeder
+
+with scenarios
+
+const two_tanks = """
+  a gap=2h ration=300 08:00=100 12:00=100 17:00=100
+  b gap=2h ration=300 08:00=100 12:00=100 17:00=100
+  """
+
+const london = "TZ=GMT0BST,M3.5.0/1,M10.5.0"
+const boot_id = "/proc/sys/kernel/random/boot_id"
+const run_line = "run --folder farm --schedule tanks --dispense dispense --alarm alarm"
+
+// The scene is given the leader.
+fn with_farm(tanks: Str = two_tanks, scene: fn(HostProcess)) {
+  files: [(Str, [u8])] = [("tanks", tanks), (boot_id, "first\n")]
+  scenarios.run(feeder.main, autostart: false, settings: [london], files: files, () => {
+    Exec.register("dispense", Script {})
+    Exec.register("alarm", Script {})
+    move_clock(time_until("06:00"))
+    scene(start_both())
+  })
+}
+
+fn time_until(clock: Str) -> Duration {
+  local = parse_local("2027-01-08T{clock}") else parse_local(clock) else panic("bad time")
+  local.date.at(local.time) - main_host().run_function(() => Clock.now())
+}
+
+// Returns the leader. Both are put in /proc, for the status view to find.
+fn start_both() -> HostProcess {
+  leader = start_command(run_line)
+  wait(500ms)
+  _ = start_command(run_line)
+  wait(500ms)
+  first = read_file("farm/heartbeat")?.cut(':').1?.cut(',').0.to_int() else panic("no pid")
+  for pid in [first, first + 1] { write_file("/proc/{pid}/stat", stat_line(pid, pid, 0s)) }
+  leader
+}
+
+// The controllers sleep until each of these times, and then run for a second.
+fn visit(clocks: Str) {
+  for clock in clocks.words() {
+    time = time_until(clock)
+    main_host().pause(time)
+    wait(time)
+    wait(1s)
+  }
+}
+
+fn attempt(command: Str, tank: Str = "a") -> CommandResult {
+  run_command("{command.replace("@", "2027-01-08T")} --folder farm --tank {tank}")
+}
+
+// Runs a command that should succeed with no warning. In its text, @ stands for the date.
+fn order(command: Str, tank: Str = "a") -> Text {
+  result = attempt(command, tank)
+  expect result.exit_code == 0 and result.stderr == ""
+  result.stdout
+}
+
+fn first_arguments(program: Str) -> Text {
+  Exec.calls.filter(call => call[0] == program).map(call => call[1]).join(" ")
+}
+
+fn dispensed() -> Text { first_arguments("dispense") }
+fn alarms() -> Text { first_arguments("alarm") }
+fn status() -> CommandResult { run_command("status --folder farm") }
+
+// The tank's line in the status view, with single spaces.
+fn row(tank: Str = "a") -> Text {
+  view = status().stdout
+  line = view.lines().first_where(text => text.starts_with("{tank} ")) else panic("no such row")
+  line.words().list()[1..].join(" ")
+}
+
+fn order_paths() -> List<Text> {
+  main_host().edit_disk(disk => disk.files.keys().filter(path => path.starts_with("farm/orders/")))
+}
+
+test "a fast outlasts a takeover, and its meals aren't made up" {
+  with_farm(leader => {
+    visit("07:00")
+    until = each("12:30", "12:00")
+    expect order("fast --until @{until}").starts_with(
+      "a: fasting from 2027-01-08 07:00:01 until 2027-01-08 {until}\nrecorded in farm/orders/fast-2027-01-08-"
+    )
+    visit("07:30")
+    leader.signal(:kill)
+    visit("08:00 12:00 12:30 17:00")
+    if until == "12:30" {
+      expect dispensed() == "b b a b"
+      expect row().ends_with("08:00 dropped (fasting), 12:00 dropped (fasting), 17:00 given")
+    } else {
+      expect dispensed() == "b a b a b"
+    }
+
+    expect row("b").starts_with("300 of 300 g") and alarms() == ""
+  })
+}
+
+test "resume ends a fast and cancels those to come, and a dropped meal stays dropped" {
+  with_farm(_ => {
+    visit("07:00")
+    _ = order("fast --from @11:00 --until @13:00")
+    _ = order("fast --from @16:00 --until 2027-01-09T09:00")
+    expect status().exit_code == 0 and status().stdout.ends_with("""
+      Fasts:
+        a from 2027-01-08 11:00 until 2027-01-08 13:00
+        a from 2027-01-08 16:00 until 2027-01-09 09:00
+
+      """)
+    expect row().ends_with("08:00 to come, 12:00 dropped (fasting), 17:00 dropped (fasting)")
+
+    visit("08:00 12:00 12:10")
+    expect order("resume").starts_with("""
+      a: ended the fast from 2027-01-08 11:00 until 2027-01-08 13:00
+      a: canceled the fast from 2027-01-08 16:00 until 2027-01-09 09:00
+      """)
+    expect not status().stdout.contains("Fasts")
+    visit("12:11 17:00")
+    expect row().ends_with("08:00 given, 12:00 dropped (fasting), 17:00 given")
+    expect order("resume") == "a: there's no fast to end\n" and order_paths().size == 3
+    expect dispensed() == "a b b a b" and alarms() == ""
+  })
+}
+
+test "a meal that was due when a fast started is dropped, though no controller ran during it" {
+  with_farm(_ => {
+    visit("07:00")
+    main_host().send_sigterm()
+    visit("08:10")
+    is_resumed = each(false, true)
+    _ = order(if is_resumed { "fast --until @20:00" } else { "fast --until @08:20" })
+    visit("08:20")
+    if is_resumed { _ = order("resume") }
+    visit("08:30")
+    _ = start_both()
+    expect dispensed() == "b"
+    expect row() == "0 of 300 g never 08:00 dropped (fasting), 12:00 to come, 17:00 to come"
+  })
+}
+
+test "a fast whose --from is past starts now, and may last to the end of the calendar" {
+  with_farm(_ => {
+    expect order("fast --from 0000-01-01T00:00 --until 9999-12-31T23:59:59")
+      .starts_with("a: fasting from 2027-01-08 06:00:01 until 9999-12-31 23:59:59\n")
+    visit("08:00")
+    expect dispensed() == "b" and alarms() == ""
+  })
+}
+
+test "a fast outlasts a power cut, and a schedule that leaves its tank out for a time" {
+  with_farm(_ => {
+    _ = order("fast --until @12:30")
+    for tanks in [copy two_tanks.lines()[1], two_tanks.replace("08:00", "09:00")] {
+      power_loss()
+      write_file("tanks", tanks)
+      _ = start_both()
+      expect status().stdout.contains("Fasts:\n  a from")
+    }
+
+    visit("09:00")
+    expect dispensed() == "b" and row().contains("09:00 dropped (fasting)")
+  })
+}
+
+fn expect_refusal(result: CommandResult, why: Str) {
+  expect result.exit_code == 2 and result.stdout == "" and result.stderr.contains(why)
+  expect order_paths().is_empty()
+}
+
+test "a command that's refused says why, and changes nothing" {
+  with_farm(_ => {
+    visit("07:00")
+    expect_refusal(run_command("resume --folder typo --tank a"), "no such file")
+    expect_refusal(attempt("fast --until @09:00", "c"), "tank c isn't in the farm's schedule")
+    expect_refusal(attempt("resume", "c"), "tank c isn't in the farm's schedule")
+    for times in [
+      "--until @06:59",
+      "--from @10:00 --until @10:00",
+      "--from @06:00 --until @06:30",
+    ] {
+      expect_refusal(attempt("fast {times}"), "--until has to be after the fast's start")
+    }
+
+    for command in ["fast --until", "fast --until 2028-01-01T00:00 --from"] {
+      for time in ["2027-02-30T08:00", "2027-01-09", "09:00", "@24:00", "@09:00Z", "@09:00:00.5"] {
+        expect_refusal(attempt("{command} {time}"), "isn't a time like")
+      }
+
+      expect_refusal(attempt("{command} 2027-03-28T01:30"), "the clocks skip")
+      expect_refusal(attempt("{command} 2027-10-31T01:30"), "the clocks repeat")
+    }
+  })
+}
+
+test "a damaged order is trouble, and stops the feeding until it's given again and deleted" {
+  with_farm(_ => {
+    _ = order("fast --until @09:00")
+    path = copy order_paths()[0]
+    write_file(path, "rubbish\n")
+    visit("08:00")
+    expect dispensed() == "" and alarms() == "trouble trouble"
+    damage = "the file {path.trim_prefix("farm/")} is damaged"
+    expect Exec.calls[0][2].ends_with(damage)
+    expect status() == CommandResult { exit_code: 2, stderr: "feeder: {damage}\n" }
+
+    for command in ["resume", "fast --until @09:00"] {
+      result = attempt(command)
+      expect result.exit_code == 0 and result.stderr == "warning: {damage}, and was left out\n"
+    }
+
+    remove_file(path)
+    wait(6s)
+    expect dispensed() == "b" and row().contains("08:00 dropped (fasting)")
+  })
+}
