@@ -3,7 +3,9 @@ import codec
 import io
 import time { Date, TimeOfDay }
 import zone { LocalTime, Zone }
+import ./entries
 import ./journal { Journal }
+import ./ledger { OpenFeeding }
 import ./order_files
 import ./orders { Action, Fast, Order, Period, Resume }
 import ./stamp { Stamp }
@@ -46,8 +48,9 @@ fn read_past_damage(edit farm: Journal) {
 
 pub data Report { lines: List<Text>, warnings: List<Text> = [] }
 
-pub fn Tank.fast(self, from_text: Text?, until_text: Str) -> Report {
-  claim if succeeds { order_files.save returned _ }
+pub fn Tank.fast(take self, from_text: Text?, until_text: Str) -> Report {
+  claim if succeeds { order_files.save returned _ and Journal.follow called }
+  claim before Journal.follow(_) { order_files.save returned _ }
   claim if fails Refusal(_) { order_files.save never called }
 
   from = if from_text is some(text) { max(parse_time(text, @zone), @now.wall) } else { @now.wall }
@@ -74,14 +77,33 @@ pub fn Tank.resume(take self) -> Report {
 
 fn Tank.record(self, command: Str, action: Action) -> Order {
   id = "{command}-{@zone.to_local(@now.wall).date}-{codec.hex(Random.bytes(8))}"
-  order = Order { id, tank: @name, action, at: @now }
+  order = Order { id, tank: @name, action, at: @now, under_way: @under_way()?.at }
   order_files.save(@folder, order)
   order
 }
 
-fn Tank.report(self, order: Order, take lines: List<Text>) -> Report {
+// A feeding that started before the order was saved may go ahead, so this has to look again.
+fn Tank.report(edit self, order: Order, take lines: List<Text>) -> Report {
+  claim Journal.follow called
+
+  var warnings = @damage_warnings()
+  earlier = @under_way()
+  read_past_damage(edit @journal) catch e {
+    warnings.push("a feeding may be under way, as the farm couldn't be read again: {e}")
+  }
+
   lines.push("recorded in {@folder}/orders/{order_files.name_of(order)}")
-  Report { lines, warnings: @damage_warnings() }
+  if (@under_way() else earlier) is some(open) {
+    name = entries.meal_name(@name, open.feeding.meal)
+    lines.push("{name}: this feeding was already under way, and is left to finish")
+  }
+
+  Report { lines, warnings }
+}
+
+fn Tank.under_way(self) -> OpenFeeding? {
+  open = try @journal.ledger.open
+  if open.feeding.tank == @name and open.at.boot == @now.boot { open } else { none }
 }
 
 // It may be a fast that `resume` should have ended, and that comes back if it's restored.

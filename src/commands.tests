@@ -1,9 +1,10 @@
 // These run the real main on a simulated machine. Two controllers start on a new farm at 06:00 on
 // 2027-01-08, and times are on that date.
 import exec { Script }
+import io
 import server/scenarios {
   CommandResult, HostProcess, main_host, move_clock, power_loss, read_file, remove_file,
-  run_command, start_command, wait, write_file,
+  run_command, set_disk_fault, start_command, wait, write_file,
 }
 import ./examples { stat_line }
 import ./main as feeder
@@ -222,5 +223,104 @@ test "a damaged order is trouble, and stops the feeding until it's given again a
     remove_file(path)
     wait(6s)
     expect dispensed() == "b" and row().contains("08:00 dropped (fasting)")
+  })
+}
+
+fn has_started() -> Bool {
+  read_file("farm/journal")?.contains(`"type":"started"`) == true
+}
+
+type Point = before_start | after_start
+
+// Replaces the controllers with one that has chosen a's 08:00 meal, and is suspended just before or
+// just after it writes `started`.
+fn suspend_at(point: Point) -> HostProcess {
+  main_host().send_sigterm()
+  leader = start_command(run_line)
+  wait(1s)
+  match point {
+    :before_start => main_host().run_function(() => {
+      _lock = io.lock("farm/journal") catch _ { panic("the journal is locked") }
+      visit("08:00")
+      leader.signal(:stop)
+    })
+    :after_start => {
+      set_disk_fault(:slow(2s))
+      visit("08:00")
+      expect scenarios.becomes_true(5s, has_started)
+      leader.signal(:stop)
+      set_disk_fault(:ok)
+    }
+  }
+
+  expect dispensed() == "" and has_started() == (point is :after_start)
+  leader
+}
+
+fn wake(leader: HostProcess) {
+  leader.signal(:cont)
+  wait(3s)
+}
+
+test "a fast stops a meal that a suspended leader has chosen, even if it's over when that wakes" {
+  with_farm(_ => {
+    leader = suspend_at(:before_start)
+    expect not order("fast --until @09:00").contains("under way")
+    visit(each("08:01", "09:01"))
+    wake(leader)
+    expect dispensed() == "b" and alarms() == ""
+    expect row() == "0 of 300 g never 08:00 dropped (fasting), 12:00 to come, 17:00 to come"
+  })
+}
+
+test "no dispenser starts in a fast that began while its leader was held up" {
+  with_farm(_ => {
+    _ = order("fast --from @08:05 --until @09:00")
+    leader = suspend_at(each(Point.all))
+    is_late = each(false, true)
+    visit(if is_late { "08:05" } else { "08:04" })
+    wake(leader)
+    expect alarms() == "" and dispensed() == if is_late { "b" } else { "a b" }
+  })
+}
+
+test "a feeding that's under way is reported, and left to finish" {
+  with_farm(first => {
+    Exec.register("dispense", Script { steps: [:sleep(2s)] }, ["a"])
+    is_running = each(true, false)
+    leader = if is_running { first } else { suspend_at(:after_start) }
+    if is_running { visit("08:00") }
+    command = "fast --until @09:00"
+    expect attempt(command).stdout
+      .ends_with("a 2027-01-08 08:00: this feeding was already under way, and is left to finish\n")
+    expect not order(command, "b").contains("under way")
+    wake(leader)
+    wait(1s)
+    expect dispensed() == "a" and alarms() == "" and row().contains("08:00 given")
+  })
+}
+
+test "a feeding is reported if it starts while the order is being saved" {
+  with_farm(_ => {
+    Exec.register("dispense", Script { steps: [:sleep(30s)] })
+    visit("07:59:50")
+    set_disk_fault(:slow(15s))
+    command = start_command("fast --folder farm --tank a --until 2027-01-08T09:00")
+    wait(1s)
+    set_disk_fault(:ok)
+    expect command.wait_for_exit(20s) == 0
+    expect dispensed() == "a" and command.stdout().contains("under way")
+  })
+}
+
+test "an order that's found damaged at the last moment uses up no meal" {
+  with_farm(_ => {
+    leader = suspend_at(:after_start)
+    write_file("farm/orders/lost.order", "")
+    wake(leader)
+    expect dispensed() == "" and alarms() == "trouble"
+    remove_file("farm/orders/lost.order")
+    wait(5s)
+    expect dispensed() == "a b" and alarms() == "trouble" and row().starts_with("100 of 300 g")
   })
 }

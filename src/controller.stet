@@ -279,6 +279,18 @@ fn Controller.feed(edit self, feeding: Feeding, now: stamp.Stamp, _lock: io.Lock
       and entry.event == :started(feeding)
   }
 
+  // Nor does it start unless the orders were read after that, and still allow it.
+  claim before Journal.follow_orders(_, _) { Journal.record returned _ }
+  claim before rules.still_stands(_, _, _, _, _) { Journal.follow_orders(_, :thorough) returned _ }
+  claim before dispenser.start(_, _, _, _, _) {
+    last rules.still_stands(feeding, now, _, _, _) returned true
+  }
+
+  // A feeding that may have happened is never withdrawn.
+  claim before Journal.record(_, entry) {
+    if entry.event is :withdrawn(_) { dispenser.start never called }
+  }
+
   // The feeding only ends when its dispenser has gone, and is flagged unless that was seen to
   // succeed.
   claim before Controller.record_ending(_, ended, outcome) {
@@ -295,10 +307,20 @@ fn Controller.feed(edit self, feeding: Feeding, now: stamp.Stamp, _lock: io.Lock
   @record(Entry { event: :started(feeding), at: now })
   @reach(:after_start)
 
-  // A flush can hang for hours, and the meal was only checked against one day's ration.
-  if @options.zone.to_local(Clock.now()).date != feeding.day {
-    return @record_ending(feeding, :held_up)
+  // A command saves its order and then reads the journal, and this does the reverse. So either the
+  // order is seen here, or the command reports this feeding as under way.
+  @journal.follow_orders(:thorough) catch e {
+    @withdraw(feeding)
+    fail e
   }
+
+  wall = Clock.now()
+  if not rules.still_stands(feeding, now, @journal.ledger, @options.zone, wall) {
+    return @withdraw(feeding)
+  }
+
+  // A flush can hang for hours, and the meal was only checked against one day's ration.
+  if @options.zone.to_local(wall).date != feeding.day { return @record_ending(feeding, :held_up) }
 
   var watch = dispenser.start(program, feeding, @options.folder, @mark, @options.time_limit) else {
     @record_ending(feeding, :not_started)
@@ -358,6 +380,12 @@ fn Controller.record_ending(edit self, feeding: Feeding, outcome: entries.Outcom
   @record(Entry { event: feeding.ending(outcome), at: stamp.now(@boot) })
   @reach(:after_end)
   if outcome is not :given { @report_flags(:new_flag) }
+}
+
+fn Controller.withdraw(edit self, feeding: Feeding) {
+  proved require @journal.ledger.open?.feeding == feeding
+
+  @record(Entry { event: :withdrawn(feeding), at: stamp.now(@boot) })
 }
 
 fn Controller.record(edit self, entry: Entry) {

@@ -15,6 +15,7 @@ pub type Event =
   | ended(Ending)  // Nothing of the dispenser is running any more.
   | dropped(Dropped)
   | missed(Missed)
+  | withdrawn(Feeding)  // An order overtook its `started`, and no dispenser was started.
 
 pub Event is Json { tag = :member("type") }
 
@@ -84,7 +85,7 @@ pub fn Event.feeding(self) -> Feeding? {
       grams: try ending.grams,
       day: try ending.day,
     }
-    :scheduled(_) | :dropped(_) | :missed(_) => none
+    :scheduled(_) | :dropped(_) | :missed(_) | :withdrawn(_) => none
   }
 }
 
@@ -93,6 +94,7 @@ pub fn Event.continues(self, feeding: Feeding) -> Bool {
   match self {
     :running(dispenser) => dispenser.feeding is none or dispenser.feeding == feeding
     :ended(ending) => ending.tank == feeding.tank and ending.meal == feeding.meal
+    :withdrawn(withdrawn) => withdrawn == feeding
     :scheduled(_) | :started(_) | :dropped(_) | :missed(_) => false
   }
 }
@@ -111,6 +113,8 @@ pub fn Event.description(self) -> Text {
     :started(feeding) => "{meal_name(feeding.tank, feeding.meal)}: feeding {feeding.grams} g"
     :running(dispenser) => "the dispenser is pid {dispenser.pid}"
     :ended(ending) => "{meal_name(ending.tank, ending.meal)}: {ending.outcome.description()}"
+    :withdrawn(feeding) =>
+      "{meal_name(feeding.tank, feeding.meal)}: withdrawn, with nothing dispensed"
     :dropped(dropped) =>
       "{meal_name(dropped.tank, dropped.meal)}: dropped, as {dropped.reason.message}"
     :missed(missed) => {

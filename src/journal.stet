@@ -153,7 +153,7 @@ fn has_two_entries(tail: [u8]) -> Bool {
 
 // Damage may have wiped out all but the beginning of the first line.
 fn Journal.is_too_long_to_be_torn(self, tail: [u8]) -> Bool {
-  ["started", "running", "ended"].any(kind => tail.contains("\"type\":\"{kind}\""))
+  ["started", "running", "ended", "withdrawn"].any(kind => tail.contains("\"type\":\"{kind}\""))
     and tail.size > feeding_line_bytes + (@ledger.plans.map(plan => plan.tank.size).max() else 0)
 }
 

@@ -23,8 +23,14 @@ fn Fate.doubt(self) -> Text? {
   }
 }
 
-// A feeding that has started and hasn't ended.
-pub data OpenFeeding { feeding: Feeding, at: Stamp, dispenser: Dispenser? = none }
+// A feeding that has started and hasn't ended. If it's withdrawn, the gap runs from `fed_before`
+// again.
+pub data OpenFeeding {
+  feeding: Feeding,
+  at: Stamp,
+  dispenser: Dispenser? = none,
+  fed_before: Stamp? = none,
+}
 
 type History {
   // Old meals and days are kept too, since the clock may be set back to any of them.
@@ -190,17 +196,18 @@ pub spec fn Ledger.reflects(self, event: Event) -> Bool {
       @open is some(open) and open.feeding == feeding and open.dispenser == dispenser
     }
     :ended(ending) => @open is none and @fate(ending.tank, ending.meal) == :ended(ending.outcome)
-    :scheduled(_) | :dropped(_) | :missed(_) => @open is none
+    :scheduled(_) | :dropped(_) | :missed(_) | :withdrawn(_) => @open is none
   }
 }
 
 pub fn Ledger.apply(edit self, entry: Entry) {
   claim @plans == if entry.event is :scheduled(schedule) { schedule.plans } else { old @plans }
   claim @reflects(entry.event)
+  spec undone = (old self).withdrawn_by(entry.event)
 
   // A feeding counts from its first entry.
   claim if entry.event is :started(feeding) {
-    @open == OpenFeeding { feeding, at: entry.at }
+    @open == OpenFeeding { feeding, at: entry.at, fed_before: @open?.fed_before }
       and @grams_on(feeding.tank, feeding.day)
         == (old self).grams_on(feeding.tank, feeding.day) + feeding.grams
       and @last_fed(feeding.tank) == entry.at
@@ -211,13 +218,21 @@ pub fn Ledger.apply(edit self, entry: Entry) {
 
   claim if entry.event is :dropped(dropped) { @is_settled(dropped.tank, dropped.meal) }
 
-  // No meal is forgotten, and only an entry for its own feeding can take a doubt away.
+  // A withdrawal puts the tank back as it was before the feeding's first entry.
+  claim if (old self).begun_by(entry.event) is some(feeding) and (old @open) is none {
+    @open?.fed_before == (old self).last_fed(feeding.tank)
+  }
+
+  // No meal is forgotten unless its feeding is withdrawn, and only an entry for its own feeding can
+  // take a doubt away.
   claim every tank: Text, meal: LocalTime {
-    if (old self).is_settled(tank, meal) { @is_settled(tank, meal) }
+    if (old self).is_settled(tank, meal) and not is_for(undone, tank, meal) {
+      @is_settled(tank, meal)
+    }
   }
 
   claim every tank: Text, meal: LocalTime {
-    if not is_about(entry.event, tank, meal) {
+    if not is_about(entry.event, tank, meal) and not is_for(undone, tank, meal) {
       match (old self).fate(tank, meal) {
         some(:feeding) => @fate(tank, meal) is some(:feeding | :ending_lost)
         none | some(:dropped(_)) => not @has_had(tank, meal)
@@ -227,7 +242,7 @@ pub fn Ledger.apply(edit self, entry: Entry) {
   }
 
   claim every tank: Text, meal: LocalTime {
-    if (old self).has_had(tank, meal) { @has_had(tank, meal) }
+    if (old self).has_had(tank, meal) and not is_for(undone, tank, meal) { @has_had(tank, meal) }
   }
 
   // Nor are the times that the schedule had when a meal was given.
@@ -241,13 +256,13 @@ pub fn Ledger.apply(edit self, entry: Entry) {
     if (old self).was_fed_by(tank, times, date) { @was_fed_by(tank, times, date) }
   }
 
-  // A feeding's grams are counted once, however it ends, and nothing else is.
+  // A feeding's grams are counted once, however it ends, unless it's withdrawn, and nothing else
+  // is.
   claim every tank: Text, day: Date {
     @grams_on(tank, day)
-      == (old self).grams_on(tank, day) + match (old self).begun_by(entry.event) {
-        some(feeding) if feeding.tank == tank and feeding.day == day => feeding.grams
-        else => 0
-      }
+      == (old self).grams_on(tank, day)
+        + grams_for((old self).begun_by(entry.event), tank, day)
+        - grams_for(undone, tank, day)
   }
 
   claim every tank: Text {
@@ -256,6 +271,8 @@ pub fn Ledger.apply(edit self, entry: Entry) {
           or (old self).cut_short_by(entry.event)?.tank == tank
           or (entry.event is :ended(ending) and ending.tank == tank) {
             some(entry.at)
+          } else if undone?.tank == tank {
+            (old @open)?.fed_before
           } else {
             (old self).last_fed(tank)
           }
@@ -279,7 +296,21 @@ pub fn Ledger.apply(edit self, entry: Entry) {
       )
     }
     :missed(missed) => @tanks.get_or_insert(missed.tank, History {}).last_meal = missed.last
+    :withdrawn(_) => @withdraw()
   }
+}
+
+// Only the open feeding can be withdrawn.
+spec fn Ledger.withdrawn_by(self, event: Event) -> Feeding? {
+  if event is :withdrawn(feeding) and @open?.feeding == feeding { feeding } else { none }
+}
+
+spec fn grams_for(feeding: Feeding?, tank: Str, day: Date) -> Int {
+  if feeding is some(known) and known.tank == tank and known.day == day { known.grams } else { 0 }
+}
+
+spec fn is_for(feeding: Feeding?, tank: Str, meal: LocalTime) -> Bool {
+  feeding is some(known) and known.tank == tank and known.meal == meal
 }
 
 // Whether this is one of the entries of that meal's feeding.
@@ -322,8 +353,18 @@ fn Ledger.begin(edit self, feeding: Feeding, at: Stamp) {
   history.settle(feeding.meal, :feeding)
   history.timetables.get_or_insert(times, Set()).add(feeding.meal.date)
   history.grams_by_day.get_or_insert(feeding.day, 0) += feeding.grams
-  history.last_fed = at
-  @open = OpenFeeding { feeding, at }
+  fed_before = replace(edit history.last_fed, at)
+  @open = OpenFeeding { feeding, at, fed_before }
+}
+
+// There's no open feeding if its `started` line has been deleted.
+fn Ledger.withdraw(edit self) {
+  open = copy @open else return
+  edit history = @tanks.get_or_insert(open.feeding.tank, History {})
+  _ = history.fates.swap_remove(open.feeding.meal)
+  history.grams_by_day.get_or_insert(open.feeding.day, 0) -= open.feeding.grams
+  history.last_fed = open.fed_before
+  @open = none
 }
 
 // If the line with the feeding's schedule has been deleted, its own time is all that's known.

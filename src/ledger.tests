@@ -69,3 +69,27 @@ test "whichever lines of two feedings are left, each is counted once, and flagge
   expect ledger.grams_on("a", day) == total and ledger.open is none
   expect ledger.flags().map(flag => copy flag.name) == flagged
 }
+
+test "a withdrawn feeding counts for nothing, unless that line is deleted" {
+  var ledger = during_breakfast()
+  breakfast = copy ledger.open?.feeding else panic("it's open")
+  ledger.apply(Entry { event: breakfast.ending(:given), at: at("08:02") })
+
+  lunch = Feeding { ..breakfast, meal: meal("12:00") }
+  (has_start, has_withdrawal) = (each(true, false), each(true, false))
+  if has_start {
+    ledger.apply(Entry { event: :started(lunch), at: at("12:00") })
+  }
+
+  if has_withdrawal {
+    ledger.apply(Entry { event: :withdrawn(lunch), at: at("12:01") })
+  }
+
+  // Nor can a feeding be withdrawn once it has ended.
+  ledger.apply(Entry { event: :withdrawn(breakfast), at: at("12:02") })
+  counts = has_start and not has_withdrawal
+  expect ledger.open is none and ledger.fate("a", breakfast.meal) == :ended(:given)
+  expect ledger.is_settled("a", lunch.meal) == counts and ledger.flags().size == Int(counts)
+  expect ledger.grams_on("a", lunch.day) == if counts { 200 } else { 100 }
+  expect ledger.last_fed("a") == at(if counts { "12:02" } else { "08:02" })
+}

@@ -4,7 +4,8 @@ import zone { Zone }
 import ./calendar { moment_text }
 import ./stamp { Stamp }
 
-pub data Order { id: Text, tank: Text, action: Action, at: Stamp }
+// If the tank was being fed, `under_way` is the stamp of that feeding, which is left to finish.
+pub data Order { id: Text, tank: Text, action: Action, at: Stamp, under_way: Stamp? = none }
 pub Order is Json { is_saved = true }
 
 pub type Action = fast(Period) | resume(Resume)
@@ -17,7 +18,7 @@ pub data Period { from: Moment, until: Moment }
 pub data Resume { fasts: List<Text> }
 
 // A fast as it stands after any `resume`.
-pub data Fast { id: Text, from: Moment, until: Moment } where from < until
+pub data Fast { id: Text, from: Moment, until: Moment, under_way: Stamp? = none } where from < until
 
 // Whether it's in force at any time from `first` to `last`, including both.
 pub fn Fast.overlaps(self, first: Moment, last: Moment) -> Bool { @from <= last and first < @until }
@@ -45,7 +46,7 @@ pub fn Orders.of(orders: [Order]) -> Orders {
       :fast(period) => {
         until = min(period.until, resumed.get(order.id) else period.until)
         if until <= period.from { continue }
-        fast = Fast { id: order.id, from: period.from, until }
+        fast = Fast { id: order.id, from: period.from, until, under_way: order.under_way }
         total.fasts.get_or_insert(order.tank, []).push(fast)
       }
       :resume(_) => {}

@@ -191,6 +191,23 @@ fn situation_of(
   }
 }
 
+// Whether a feeding that was chosen at one time may have its dispenser started at another.
+pub fn still_stands(
+  feeding: Feeding,
+  chosen: Stamp,
+  ledger: Ledger,
+  zone: Zone,
+  now: Moment,
+) -> Bool {
+  claim every fast in ledger.orders.fasts_of(feeding.tank) {
+    if result and fast.from <= now < fast.until { fast.under_way == chosen }
+  }
+
+  due = min(calendar.moment_of(feeding.meal, zone), now)
+  ledger.orders.fasts_of(feeding.tank)
+    .all(fast => fast.under_way == chosen or not fast.overlaps(due, now))
+}
+
 // Whether a fast has dropped this unsettled meal, or will if nothing changes.
 pub fn is_lost_to_fast(meal: Meal, plan: Plan, ledger: Ledger, zone: Zone, now: Stamp) -> Bool {
   if ledger.orders.fasts_of(plan.tank).is_empty() { return false }
