@@ -281,9 +281,12 @@ fn Controller.feed(edit self, feeding: Feeding, now: stamp.Stamp, _lock: io.Lock
 
   // Nor does it start unless the orders were read after that, and still allow it.
   claim before Journal.follow_orders(_, _) { Journal.record returned _ }
-  claim before rules.still_stands(_, _, _, _, _) { Journal.follow_orders(_, :thorough) returned _ }
+  claim before rules.still_stands(_, _, _, _, _, _) {
+    Journal.follow_orders(_, :thorough) returned _
+  }
+
   claim before dispenser.start(_, _, _, _, _) {
-    last rules.still_stands(feeding, now, _, _, _) returned true
+    last rules.still_stands(feeding, now, _, _, _, _) returned true
   }
 
   // A feeding that may have happened is never withdrawn.
@@ -303,6 +306,7 @@ fn Controller.feed(edit self, feeding: Feeding, now: stamp.Stamp, _lock: io.Lock
   program = @options.dispense.setting()
   dispenser.check_exists(program)
 
+  counted = copy @journal.ledger.orders.hand_feedings(feeding.tank)
   @reach(:before_start)
   @record(Entry { event: :started(feeding), at: now })
   @reach(:after_start)
@@ -315,7 +319,7 @@ fn Controller.feed(edit self, feeding: Feeding, now: stamp.Stamp, _lock: io.Lock
   }
 
   wall = Clock.now()
-  if not rules.still_stands(feeding, now, @journal.ledger, @options.zone, wall) {
+  if not rules.still_stands(feeding, now, counted, @journal.ledger, @options.zone, wall) {
     return @withdraw(feeding)
   }
 

@@ -13,13 +13,14 @@ pub type Fate =
   | ended(Outcome)
   | ending_lost  // The line that said how it ended was damaged, and has been deleted.
   | dropped(DropReason)
+  | by_hand
 
 // Says why a meal is flagged, if it is.
 fn Fate.doubt(self) -> Text? {
   match self {
     :ended(outcome) => outcome.doubt()
     :ending_lost => "the journal has lost how it ended"
-    :feeding | :dropped(_) => none
+    :feeding | :dropped(_) | :by_hand => none
   }
 }
 
@@ -57,18 +58,23 @@ pub fn Ledger.new() -> Ledger { Ledger { orders: Orders.of([]) } }
 
 pub fn Ledger.set_orders(edit self, take current: Orders) { @orders = current }
 
+// A leader may have decided a meal before it learned that a hand feeding had taken its place.
 pub fn Ledger.fate(self, tank: Str, meal: LocalTime) -> Fate? {
+  recorded = @recorded_fate(tank, meal)
+  is_undispensed = recorded is none | some(:dropped(_))
+  if is_undispensed and @orders.has_replaced(tank, meal) { :by_hand } else { recorded }
+}
+
+fn Ledger.recorded_fate(self, tank: Str, meal: LocalTime) -> Fate? {
   copy (try @tanks.get(tank)).fates.get(meal)
 }
 
 // A settled meal is never served, whatever its fate was.
-pub fn Ledger.is_settled(self, tank: Str, meal: LocalTime) -> Bool {
-  @tanks.get(tank) is some(history) and history.fates.has(meal)
-}
+pub fn Ledger.is_settled(self, tank: Str, meal: LocalTime) -> Bool { @fate(tank, meal) is not none }
 
 // Whether a feeding for that meal has begun, however it ended.
 pub fn Ledger.has_had(self, tank: Str, meal: LocalTime) -> Bool {
-  @fate(tank, meal) is some(:feeding | :ended(_) | :ending_lost)
+  @fate(tank, meal) is some(:feeding | :ended(_) | :ending_lost | :by_hand)
 }
 
 // Whether the tank may have had this meal of the plan already, at another time on the same date.
@@ -118,25 +124,48 @@ pub fn Ledger.times_had(self, tank: Str, date: Date) -> List<TimeOfDay> {
 
 // Whether one of that date's meals was given while the tank's schedule had these times.
 pub spec fn Ledger.was_fed_by(self, tank: Str, times: Timetable, date: Date) -> Bool {
-  @tanks.get(tank) is some(history)
-    and history.timetables.get(times) is some(dates)
-    and dates.has(date)
+  @orders.timetables_on(tank, date).has(times)
+    or (@tanks.get(tank) is some(history)
+      and history.timetables.get(times) is some(dates)
+      and dates.has(date))
 }
 
 fn Ledger.timetables_on(self, tank: Str, date: Date) -> List<Timetable> {
   claim every times: Timetable { result.has(times) == @was_fed_by(tank, times, date) }
 
-  history = @tanks.get(tank) else return []
-  history.timetables.keys().filter(times => history.timetables[times].has(date))
+  by_hand = copy @orders.timetables_on(tank, date)
+  history = @tanks.get(tank) else return by_hand
+  by_hand + history.timetables.keys().filter(times => history.timetables[times].has(date))
 }
 
 pub fn Ledger.grams_on(self, tank: Str, day: Date) -> Int {
+  @grams_dispensed(tank, day) + @orders.grams_on(tank, day)
+}
+
+fn Ledger.grams_dispensed(self, tank: Str, day: Date) -> Int {
   history = @tanks.get(tank) else return 0
   history.grams_by_day.get(day) else 0
 }
 
-// The latest time at which feed may have entered the tank.
-pub fn Ledger.last_fed(self, tank: Str) -> Stamp? { copy (try @tanks.get(tank)).last_fed }
+// The latest time at which feed may have entered the tank, by the clocks that measure a gap.
+pub fn Ledger.last_fed(self, tank: Str, now: Stamp) -> Stamp? {
+  claim if @last_dispensed(tank) is some(fed) {
+    result is some(last) and now.since(last) <= now.since(fed)
+  }
+
+  claim every fed in @orders.hand_feedings(tank) {
+    result is some(last) and now.since(last) <= now.since(fed.at)
+  }
+
+  var latest = @last_dispensed(tank)
+  for fed in @orders.hand_feedings(tank) {
+    if not (latest is some(last) and last.is_after(fed.at, now)) { latest = fed.at }
+  }
+
+  latest
+}
+
+pub fn Ledger.last_dispensed(self, tank: Str) -> Stamp? { copy (try @tanks.get(tank)).last_fed }
 
 // The meal that the tank's latest entry was about.
 pub fn Ledger.last_meal(self, tank: Str) -> LocalTime? { (try @tanks.get(tank)).last_meal }
@@ -146,7 +175,7 @@ pub data Flag { name: Text, meal: LocalTime, doubt: Text }
 
 // A feeding is in doubt once it's over, unless its dispenser was seen to succeed.
 pub spec fn Ledger.is_in_doubt(self, tank: Str, meal: LocalTime) -> Bool {
-  @has_had(tank, meal) and @fate(tank, meal) is not some(:feeding | :ended(:given))
+  @has_had(tank, meal) and @fate(tank, meal) is not some(:feeding | :ended(:given) | :by_hand)
 }
 
 pub fn Ledger.flags(self) -> List<Flag> {
@@ -210,7 +239,7 @@ pub fn Ledger.apply(edit self, entry: Entry) {
     @open == OpenFeeding { feeding, at: entry.at, fed_before: @open?.fed_before }
       and @grams_on(feeding.tank, feeding.day)
         == (old self).grams_on(feeding.tank, feeding.day) + feeding.grams
-      and @last_fed(feeding.tank) == entry.at
+      and @last_dispensed(feeding.tank) == entry.at
   }
 
   // Its other entries count it too, in case that one was deleted.
@@ -220,7 +249,7 @@ pub fn Ledger.apply(edit self, entry: Entry) {
 
   // A withdrawal puts the tank back as it was before the feeding's first entry.
   claim if (old self).begun_by(entry.event) is some(feeding) and (old @open) is none {
-    @open?.fed_before == (old self).last_fed(feeding.tank)
+    @open?.fed_before == (old self).last_dispensed(feeding.tank)
   }
 
   // No meal is forgotten unless its feeding is withdrawn, and only an entry for its own feeding can
@@ -266,7 +295,7 @@ pub fn Ledger.apply(edit self, entry: Entry) {
   }
 
   claim every tank: Text {
-    @last_fed(tank)
+    @last_dispensed(tank)
       == if (old self).begun_by(entry.event)?.tank == tank
           or (old self).cut_short_by(entry.event)?.tank == tank
           or (entry.event is :ended(ending) and ending.tank == tank) {
@@ -274,7 +303,7 @@ pub fn Ledger.apply(edit self, entry: Entry) {
           } else if undone?.tank == tank {
             (old @open)?.fed_before
           } else {
-            (old self).last_fed(tank)
+            (old self).last_dispensed(tank)
           }
   }
 

@@ -20,7 +20,7 @@ test "a feeding counts as given however it ends, and the gap runs from its end" 
   var ledger = during_breakfast()
   ending = Ending { tank: "a", meal: meal("08:00"), outcome }
   ledger.apply(Entry { event: :ended(ending), at: at("08:02") })
-  expect ledger.open is none and ledger.last_fed("a") == at("08:02")
+  expect ledger.open is none and ledger.last_dispensed("a") == at("08:02")
   expect ledger.is_settled("a", meal("08:00")) and ledger.grams_on("a", meal("08:00").date) == 100
 }
 
@@ -28,7 +28,7 @@ test "a dropped meal is settled, and isn't a feeding" {
   var ledger = Ledger.new()
   dropped = Dropped { tank: "a", meal: meal("08:00"), reason: :gap }
   ledger.apply(Entry { event: :dropped(dropped), at: at("11:00") })
-  expect ledger.is_settled("a", meal("08:00")) and ledger.last_fed("a") is none
+  expect ledger.is_settled("a", meal("08:00")) and ledger.last_dispensed("a") is none
 }
 
 test "a feeding with no ending is flagged once the journal goes on to something else" {
@@ -43,7 +43,7 @@ test "a feeding with no ending is flagged once the journal goes on to something 
 
   ledger.apply(Entry { event, at: at("08:05") })
   expect ledger.flags().map(flag => copy flag.name) == ["a 2027-03-01 08:00"]
-  expect ledger.open?.feeding.tank != "a" and ledger.last_fed("a") == at("08:05")
+  expect ledger.open?.feeding.tank != "a" and ledger.last_dispensed("a") == at("08:05")
 }
 
 test "whichever lines of two feedings are left, each is counted once, and flagged if it has no end" {
@@ -91,5 +91,5 @@ test "a withdrawn feeding counts for nothing, unless that line is deleted" {
   expect ledger.open is none and ledger.fate("a", breakfast.meal) == :ended(:given)
   expect ledger.is_settled("a", lunch.meal) == counts and ledger.flags().size == Int(counts)
   expect ledger.grams_on("a", lunch.day) == if counts { 200 } else { 100 }
-  expect ledger.last_fed("a") == at(if counts { "12:02" } else { "08:02" })
+  expect ledger.last_dispensed("a") == at(if counts { "12:02" } else { "08:02" })
 }

@@ -74,6 +74,7 @@ fn Clocks.stamp(self) -> Stamp {
 
 data Given { tank: Tank, meal: Meal, line: Line, began: Clocks, ended: Clocks }
 
+data HandFeeding { tank: Tank, grams: Int, at: Clocks }
 data Fast { tank: Tank, from: Int, until: Int }
 
 type Model {
@@ -82,6 +83,8 @@ type Model {
   given: List<Given> = [],
   dropped: List<(Tank, Int)> = [],
   fasts: List<Fast> = [],
+  by_hand: List<HandFeeding> = [],
+  replaced: List<Given> = [],
 }
 
 fn Model.is_fasting(self, tank: Tank, minute: Int) -> Bool {
@@ -95,27 +98,36 @@ fn Model.was_fasted(self, tank: Tank, meal: Meal, now: Int) -> Bool {
 
 fn Model.given_to(self, tank: Tank) -> List<Given> { @given.filter(given => given.tank == tank) }
 
-fn Model.gap_left(self, tank: Tank) -> Int {
-  last = @given_to(tank).last()?.ended else return 0
-  passed = if last.boot == @now.boot {
-    @now.uptime - last.uptime
-  } else {
-    max(@now.wall - last.wall, @now.uptime)
-  }
+fn Model.had_by(self, tank: Tank) -> List<Given> {
+  (@given + @replaced).filter(had => had.tank == tank)
+}
 
-  max(@lines[Int(tank)].gap.minutes - passed, 0)
+fn Model.gap_left(self, tank: Tank) -> Int {
+  var feedings = @by_hand.filter(fed => fed.tank == tank).map(fed => fed.at)
+  if @given_to(tank).last() is some(given) { feedings.push(given.ended) }
+  ages = feedings.map(fed => if fed.boot == @now.boot {
+    @now.uptime - fed.uptime
+  } else {
+    max(@now.wall - fed.wall, @now.uptime)
+  })
+
+  max(@lines[Int(tank)].gap.minutes - (ages.min() else return 0), 0)
 }
 
 fn Model.grams_today(self, tank: Tank) -> Int {
-  @given_to(tank)
-    .filter(given => given.began.wall.floor_div(day) == @now.wall.floor_div(day))
-    .sum(given => given.line.grams(given.meal.course))
+  by_hand = @by_hand.filter(
+    fed => fed.tank == tank and fed.at.wall.floor_div(day) == @now.wall.floor_div(day)
+  )
+  by_hand.sum(fed => fed.grams)
+    + @given_to(tank)
+      .filter(given => given.began.wall.floor_div(day) == @now.wall.floor_div(day))
+      .sum(given => given.line.grams(given.meal.course))
 }
 
 // The meal's time has changed, and so has that of a meal, no earlier, that the tank had that day.
 fn Model.was_moved(self, tank: Tank, meal: Meal) -> Bool {
   line = @lines[Int(tank)]
-  that_day = @given_to(tank).filter(given => given.meal.date == meal.date)
+  that_day = @had_by(tank).filter(given => given.meal.date == meal.date)
   that_day.any(earlier => {
     earlier.line.time(meal.course) != line.time(meal.course) and that_day.any(had => {
       time = had.line.time(had.meal.course)
@@ -127,7 +139,7 @@ fn Model.was_moved(self, tank: Tank, meal: Meal) -> Bool {
 }
 
 fn Model.is_decided(self, tank: Tank, meal: Meal) -> Bool {
-  @dropped.has((tank, meal.due)) or @given_to(tank).any(given => given.meal.due == meal.due)
+  @dropped.has((tank, meal.due)) or @had_by(tank).any(given => given.meal.due == meal.due)
 }
 
 // Serves or drops the tank's latest meal, and says which it did, if either.
@@ -214,6 +226,21 @@ fn Farm.resume(edit self, tank: Tank) {
   @order(tank, :resume(Resume { fasts }))
 }
 
+fn Farm.feed_by_hand(edit self, tank: Tank, grams: schedule.Grams, minutes_ago: Int) {
+  (line, now) = (@model.lines[Int(tank)], @model.now)
+  then = Clocks { ..now, wall: now.wall - minutes_ago, uptime: now.uptime - minutes_ago }
+  meal = line.latest(then.wall)
+  @model.by_hand.push(HandFeeding { tank, grams, at: then })
+  if not (@model.is_decided(tank, meal)
+      or @model.was_moved(tank, meal)
+      or @model.was_fasted(tank, meal, then.wall)) {
+    @model.replaced.push(Given { tank, meal, line, began: then, ended: then })
+  }
+
+  plan = @ledger.plans[Int(tank)]
+  @order(tank, :fed(rules.hand_feeding(grams, moment_at(then.wall), plan, @ledger, Zone.new_utc())))
+}
+
 fn Farm.pass(edit self, minutes: Int) {
   @model.now.wall += minutes
   @model.now.uptime += minutes
@@ -274,6 +301,7 @@ type Step =
   | change(Tank, Line)
   | fast(Tank, delay: HalfHours, length: HalfHours)
   | resume(Tank)
+  | feed_by_hand(Tank, grams: u8, outage: HalfHours, ago: HalfHours)
 
 fn Farm.take_step(edit self, step: Step) {
   if step is not :lose_leader(_) | :restart_machine(_) { @end_feeding(:given) }
@@ -294,6 +322,10 @@ fn Farm.take_step(edit self, step: Step) {
       @fast(tank, from, from + 30 + 90 * length)
     }
     :resume(tank) => @resume(tank)
+    :feed_by_hand(tank, grams, outage, ago) => {
+      @pass(30 * outage)
+      @feed_by_hand(tank, 1 + Int(grams), 30 * ago)
+    }
   }
 
   @end_feeding(:leader_lost)
@@ -311,6 +343,7 @@ test "the rules serve and drop just the meals that the model does" (
   // Whatever the rule for a moved meal says, no tank has two breakfasts, lunches or dinners a day.
   meals = farm.model.given.map(given => (given.tank, given.meal.date, given.meal.course))
   expect Set.of(meals).size == meals.size
+  expect not farm.model.replaced.any(had => meals.has((had.tank, had.meal.date, had.meal.course)))
 }
 
 test "however the clock is set within a day, a tank that's in time for each meal gets them all" (

@@ -1,14 +1,17 @@
 // What the technician has ordered. Only a leader writes the journal, so these are kept beside it.
 import json { Json }
-import zone { Zone }
+import time { Date }
+import zone { LocalTime, Zone }
 import ./calendar { moment_text }
+import ./schedule { Grams }
 import ./stamp { Stamp }
+import ./timetable { Timetable }
 
 // If the tank was being fed, `under_way` is the stamp of that feeding, which is left to finish.
 pub data Order { id: Text, tank: Text, action: Action, at: Stamp, under_way: Stamp? = none }
 pub Order is Json { is_saved = true }
 
-pub type Action = fast(Period) | resume(Resume)
+pub type Action = fast(Period) | resume(Resume) | fed(Fed)
 pub Action is Json { tag = :member("type") }
 
 // It includes its start, and excludes its end.
@@ -16,6 +19,14 @@ pub data Period { from: Moment, until: Moment }
 
 // It names the orders that it ends, so that no clock has to say which came first.
 pub data Resume { fasts: List<Text> }
+
+// `day` is the day whose ration it counts against.
+pub data Fed { grams: Grams, time: Moment, day: Date, replaces: Replaced? }
+
+// The schedule's times are kept, so that the meal is still known if it's moved.
+pub data Replaced { meal: LocalTime, times: Timetable }
+
+pub data HandFeeding { grams: Grams, at: Stamp, day: Date, under_way: Stamp? }
 
 // A fast as it stands after any `resume`.
 pub data Fast { id: Text, from: Moment, until: Moment, under_way: Stamp? = none } where from < until
@@ -27,8 +38,30 @@ pub fn Fast.text(self, zone: Zone) -> Text {
   "from {moment_text(@from, zone)} until {moment_text(@until, zone)}"
 }
 
+// One tank's hand feedings, and what the rules look up about them.
+type ByHand {
+  feedings: List<HandFeeding> = [],
+  grams_by_day: Map<Date, Int> = Map(),
+  meals: Set<LocalTime> = Set(),
+  timetables: Map<Date, List<Timetable>> = Map(),
+}
+  claim every day: Date {
+    (@grams_by_day.get(day) else 0)
+      == @feedings.sum(fed => if fed.day == day { fed.grams } else { 0 })
+  }
+
+fn ByHand.add(edit self, fed: Fed, order: Order) {
+  at = order.at.moved_to(fed.time)
+  @feedings.push(HandFeeding { grams: fed.grams, at, day: fed.day, under_way: order.under_way })
+  @grams_by_day.get_or_insert(fed.day, 0) += fed.grams
+  if fed.replaces is some(replaced) {
+    @meals.add(replaced.meal)
+    @timetables.get_or_insert(replaced.meal.date, []).push_unique(replaced.times)
+  }
+}
+
 // What the orders add up to, in whatever sequence they came.
-pub type Orders { pub readonly fasts: Map<Text, List<Fast>> = Map() }
+pub type Orders { fasts: Map<Text, List<Fast>> = Map(), by_hand: Map<Text, ByHand> = Map() }
 
 pub fn Orders.of(orders: [Order]) -> Orders {
   var resumed = Map<Text, Moment>()
@@ -50,11 +83,15 @@ pub fn Orders.of(orders: [Order]) -> Orders {
         total.fasts.get_or_insert(order.tank, []).push(fast)
       }
       :resume(_) => {}
+      :fed(fed) => total.by_hand.get_or_insert(order.tank, ByHand {}).add(fed, order)
     }
   }
 
   total
 }
+
+// Some may have left the schedule.
+pub fn Orders.tanks(self) -> List<Text> { Set.of(@fasts.keys() + @by_hand.keys()).keys().sorted() }
 
 pub fn Orders.fasts_of(self, tank: Str) -> [Fast] { @fasts.get(tank) else return [] }
 
@@ -65,4 +102,25 @@ pub fn Orders.fasts_left(self, tank: Str, now: Moment) -> List<Fast> {
 
 pub fn Orders.has_fast_during(self, tank: Str, first: Moment, last: Moment) -> Bool {
   @fasts_of(tank).any(fast => fast.overlaps(first, last))
+}
+
+pub fn Orders.hand_feedings(self, tank: Str) -> [HandFeeding] {
+  (@by_hand.get(tank) else return []).feedings
+}
+
+pub fn Orders.grams_on(self, tank: Str, day: Date) -> Int {
+  claim result == @hand_feedings(tank).sum(fed => if fed.day == day { fed.grams } else { 0 })
+
+  by_hand = @by_hand.get(tank) else return 0
+  by_hand.grams_by_day.get(day) else 0
+}
+
+pub fn Orders.has_replaced(self, tank: Str, meal: LocalTime) -> Bool {
+  @by_hand.get(tank) is some(by_hand) and by_hand.meals.has(meal)
+}
+
+// The times that the tank's schedule had, whenever one of that date's meals was fed by hand.
+pub fn Orders.timetables_on(self, tank: Str, date: Date) -> [Timetable] {
+  by_hand = @by_hand.get(tank) else return []
+  by_hand.timetables.get(date) else return []
 }

@@ -132,7 +132,7 @@ fn count_lines(path: Path, wanted: Str) -> Int {
 pub fn Rig.audit(self) -> List<Text> {
   wait_until("every meal to end", () => {
     ledger = @status().ledger
-    ledger.open is none and @tanks.all(tank => ledger.last_fed(tank) is not none)
+    ledger.open is none and @tanks.all(tank => ledger.last_dispensed(tank) is not none)
   })
 
   check(@times_dispenser_said("overlapped") == 0, "two dispensers ran at once")

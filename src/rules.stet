@@ -3,13 +3,15 @@ import zone { LocalTime, Zone }
 import ./calendar { Meal }
 import ./entries { DropReason, Dropped, Event, Feeding, Missed, Schedule }
 import ./ledger { Ledger }
-import ./schedule { DailyMeal, Plan }
+import ./orders { Fed, HandFeeding, Replaced }
+import ./schedule { DailyMeal, Grams, Plan }
 import ./stamp { Stamp }
 
 // What the technician relies on for every feeding. It's worded apart from the rules below.
 pub spec fn is_safe(feeding: Feeding, ledger: Ledger, now: Stamp) -> Bool {
   ledger.open is none
     and not ledger.is_settled(feeding.tank, feeding.meal)
+    and not ledger.orders.has_replaced(feeding.tank, feeding.meal)
     and not is_fasting(feeding.tank, ledger, now.wall)
     and any plan in ledger.plans { keeps_to(plan, feeding, ledger, now) }
 }
@@ -30,7 +32,8 @@ pub spec fn keeps_to(plan: Plan, feeding: Feeding, ledger: Ledger, now: Stamp) -
     and calendar.is_scheduled(Meal { due: feeding.meal, grams: feeding.grams }, plan)
     and not ledger.had_before_move(plan, feeding.meal)
     and ledger.grams_on(feeding.tank, feeding.day) + feeding.grams <= plan.ration
-    and if ledger.last_fed(feeding.tank) is some(fed) { now.since(fed) >= plan.gap }
+    and if ledger.last_dispensed(feeding.tank) is some(fed) { now.since(fed) >= plan.gap }
+    and every fed in ledger.orders.hand_feedings(feeding.tank) { now.since(fed.at) >= plan.gap }
 }
 
 // The feeding is for its tank's latest meal, which can be served now, and counts against today.
@@ -74,7 +77,7 @@ pub spec fn is_still_owed(
 }
 
 pub spec fn wait_for_gap(plan: Plan, ledger: Ledger, now: Stamp) -> Duration {
-  fed = ledger.last_fed(plan.tank) else return 0s
+  fed = ledger.last_fed(plan.tank, now) else return 0s
   max(plan.gap - now.since(fed), 0s)
 }
 
@@ -177,7 +180,7 @@ fn situation_of(
   now: Stamp,
   local: LocalTime,
 ) -> Situation {
-  since_fed = ledger.last_fed(plan.tank).map(fed => now.since(fed)) else plan.gap
+  since_fed = ledger.last_fed(plan.tank, now).map(fed => now.since(fed)) else plan.gap
   committed = ledger.grams_on(plan.tank, local.date) + grams_still_owed(plan, ledger, zone, local)
   due = min(calendar.moment_of(meal.due, zone), now.wall)
   Situation {
@@ -192,9 +195,12 @@ fn situation_of(
 }
 
 // Whether a feeding that was chosen at one time may have its dispenser started at another.
+// `counted` is the hand feedings that were known then. If they've changed, the meal has to be
+// decided again.
 pub fn still_stands(
   feeding: Feeding,
   chosen: Stamp,
+  counted: [HandFeeding],
   ledger: Ledger,
   zone: Zone,
   now: Moment,
@@ -203,9 +209,29 @@ pub fn still_stands(
     if result and fast.from <= now < fast.until { fast.under_way == chosen }
   }
 
+  claim every fed in ledger.orders.hand_feedings(feeding.tank) {
+    if result { counted.has(fed) or fed.under_way == chosen }
+  }
+
+  binding = ledger.orders.hand_feedings(feeding.tank).filter(fed => fed.under_way != chosen)
+  if binding != counted.filter(fed => fed.under_way != chosen) { return false }
+
   due = min(calendar.moment_of(feeding.meal, zone), now)
   ledger.orders.fasts_of(feeding.tank)
     .all(fast => fast.under_way == chosen or not fast.overlaps(due, now))
+}
+
+// What to record for feed that was given by hand.
+pub fn hand_feeding(grams: Grams, at: Moment, plan: Plan, ledger: Ledger, zone: Zone) -> Fed {
+  local = zone.to_local(at)
+  meal = calendar.latest_meal(plan, local).due
+
+  // A feeding that's under way may yet be withdrawn, and another by hand deleted as a mistake.
+  is_open = ledger.fate(plan.tank, meal) is none | some(:feeding | :by_hand)
+    and not ledger.moved_times(plan, meal.date).has(meal.time)
+    and not ledger.orders.has_fast_during(plan.tank, calendar.moment_of(meal, zone), at)
+  replaces = if is_open { Replaced { meal, times: plan.timetable() } } else { none }
+  Fed { grams, time: at, day: local.date, replaces }
 }
 
 // Whether a fast has dropped this unsettled meal, or will if nothing changes.

@@ -34,3 +34,9 @@ pub fn Stamp.since(self, earlier: Stamp) -> Duration {
   // Whatever the wall clock says, an earlier boot ended before this one began.
   max(@wall - earlier.wall, @uptime)
 }
+
+// Whether this is the more recent, as seen from `now`. Two from earlier boots can seem as old.
+pub fn Stamp.is_after(self, other: Stamp, now: Stamp) -> Bool {
+  (age, other_age) = (now.since(self), now.since(other))
+  age < other_age or (age == other_age and @wall > other.wall)
+}

@@ -79,6 +79,7 @@ pub fn Status.text(self, local_zone: Zone) -> Text {
   for plan in @ledger.plans { rows.push(@tank_row(plan, local_zone)) }
   text.add("\n{unicode.format_table(rows, [])}")
   text.add(section("Fasts", @fast_lines(local_zone)))
+  text.add(section("Today's hand feedings", @hand_feeding_lines(local_zone)))
 
   current = @flags()
   if not current.is_empty() {
@@ -94,8 +95,18 @@ fn section(title: Str, lines: [Text]) -> Text {
 }
 
 fn Status.fast_lines(self, local_zone: Zone) -> List<Text> {
-  @ledger.orders.fasts.keys().sorted().flat_map(tank => {
+  @ledger.orders.tanks().flat_map(tank => {
     @ledger.orders.fasts_left(tank, @now.wall).map(fast => "{tank} {fast.text(local_zone)}")
+  })
+}
+
+fn Status.hand_feeding_lines(self, local_zone: Zone) -> List<Text> {
+  today = local_zone.to_local(@now.wall).date
+  @ledger.orders.tanks().flat_map(tank => {
+    feedings = @ledger.orders.hand_feedings(tank).filter(fed => fed.day == today)
+    feedings
+      .sorted_by(fed => fed.at.wall)
+      .map(fed => "{tank} {calendar.moment_text(fed.at.wall, local_zone)}: {fed.grams} g")
   })
 }
 
@@ -152,7 +163,7 @@ fn Status.tank_row(self, plan: Plan, local_zone: Zone) -> List<Text> {
   [
     plan.tank,
     "{@ledger.grams_on(plan.tank, local.date)} of {plan.ration} g",
-    @ledger.last_fed(plan.tank).map(fed => local_zone.format("%Y-%m-%d %H:%M", fed.wall))
+    @ledger.last_fed(plan.tank, @now).map(fed => local_zone.format("%Y-%m-%d %H:%M", fed.wall))
       else "never",
     meals.join(", "),
   ]
@@ -168,6 +179,7 @@ fn Status.meal_state(
   match @ledger.fate(plan.tank, meal) {
     some(:feeding) => "under way"
     some(:ended(:given)) => "given"
+    some(:by_hand) => "by hand"
     some(:ended(_) | :ending_lost) => "in doubt"
     some(:dropped(:not_scheduled)) => "not owed"
     some(:dropped(reason)) => "dropped ({reason.name})"
