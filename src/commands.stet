@@ -3,11 +3,14 @@ import codec
 import io
 import time { Date, TimeOfDay }
 import zone { LocalTime, Zone }
+import ./calendar
 import ./entries
 import ./journal { Journal }
 import ./ledger { OpenFeeding }
 import ./order_files
-import ./orders { Action, Fast, Order, Period, Resume }
+import ./orders { Action, Fast, HandFeeding, Order, Period, Resume }
+import ./rules
+import ./schedule { Plan, Problem }
 import ./stamp { Stamp }
 
 pub type Refusal =
@@ -16,6 +19,8 @@ pub type Refusal =
   | skipped_time(Text)
   | repeated_time(Text)
   | empty_fast
+  | future_feeding
+  | bad_grams
 
 pub Refusal is Shown {
   fn text(self) -> LogLine {
@@ -25,19 +30,22 @@ pub Refusal is Shown {
       :skipped_time(text) => "the clocks skip {text}"
       :repeated_time(text) => "the clocks repeat {text}"
       :empty_fast => "--until has to be after the fast's start"
+      :future_feeding => "--at is in the future"
+      :bad_grams => Problem.bad_grams.message
     }
   }
 }
 
 // A tank, as a command finds it.
-pub type Tank { name: Text, folder: Path, zone: Zone, journal: Journal, now: Stamp }
+pub type Tank { name: Text, plan: Plan, folder: Path, zone: Zone, journal: Journal, now: Stamp }
 
 pub fn Tank.find(folder: Path, name: Str, local_zone: Zone) -> Tank {
   if not io.exists("{folder}/journal") { fail io.error("{folder}/journal", :missing) }
   var farm = Journal(folder)
   read_past_damage(edit farm)
-  if not farm.ledger.plans.any(plan => plan.tank == name) { fail Refusal.unknown_tank(name) }
-  Tank { name, folder, zone: local_zone, journal: farm, now: stamp.now(stamp.read_boot_id()) }
+  plan = copy farm.ledger.plans.first_where(line => line.tank == name)
+    else fail Refusal.unknown_tank(name)
+  Tank { name, plan, folder, zone: local_zone, journal: farm, now: stamp.now(stamp.read_boot_id()) }
 }
 
 // The controllers report damage, and it mustn't keep an order from being recorded.
@@ -73,6 +81,29 @@ pub fn Tank.resume(take self) -> Report {
   @report(order, fasts.map(fast => {
     "{@name}: {if fast.from <= @now.wall { "ended" } else { "canceled" }} the fast {fast.text(@zone)}"
   }))
+}
+
+pub fn Tank.fed(take self, grams_text: Str, at_text: Text?) -> Report {
+  claim if succeeds { order_files.save returned _ and Journal.follow called }
+  claim before Journal.follow(_) { order_files.save returned _ }
+  claim if fails Refusal(_) { order_files.save never called }
+
+  grams = schedule.parse_grams(grams_text) catch _ { fail Refusal.bad_grams }
+  at = if at_text is some(text) { parse_time(text, @zone) } else { @now.wall }
+  if at > @now.wall { fail Refusal.future_feeding }
+
+  // The meal before it might be off the start of the calendar.
+  if at_text is some(text) and text.starts_with("0000") { fail Refusal.malformed_time(text) }
+
+  fed = rules.hand_feeding(grams, at, @plan, @journal.ledger, @zone)
+  order = @record("fed", :fed(fed))
+  var report = @report(order, ["{@name}: fed {grams} g at {calendar.moment_text(at, @zone)}"])
+  if fed.replaces is some(replaced) and @journal.ledger.fate(@name, replaced.meal) == :by_hand {
+    report.lines[0].add(", in place of the {entries.clock_text(replaced.meal.time)} meal")
+  }
+
+  report.warnings += rules.broken_by(HandFeeding(fed, order), @plan, @journal.ledger, @now)
+  report
 }
 
 fn Tank.record(self, command: Str, action: Action) -> Order {

@@ -43,7 +43,8 @@ fn start_both() -> HostProcess {
   _ = start_command(run_line)
   wait(500ms)
   first = read_file("farm/heartbeat")?.cut(':').1?.cut(',').0.to_int() else panic("no pid")
-  for pid in [first, first + 1] { write_file("/proc/{pid}/stat", stat_line(pid, pid, 0s)) }
+  standbys = paths_in("farm/standbys/").filter_map(path => path.cut_last('/').1?.to_int())
+  for pid in standbys + [first] { write_file("/proc/{pid}/stat", stat_line(pid, pid, 0s)) }
   leader
 }
 
@@ -83,8 +84,10 @@ fn row(tank: Str = "a") -> Text {
   line.words().list()[1..].join(" ")
 }
 
-fn order_paths() -> List<Text> {
-  main_host().edit_disk(disk => disk.files.keys().filter(path => path.starts_with("farm/orders/")))
+fn order_paths() -> List<Text> { paths_in("farm/orders/") }
+
+fn paths_in(folder: Str) -> List<Text> {
+  main_host().edit_disk(disk => disk.files.keys().filter(path => path.starts_with(folder)))
 }
 
 test "a fast outlasts a takeover, and its meals aren't made up" {
@@ -193,7 +196,14 @@ test "a command that's refused says why, and changes nothing" {
       expect_refusal(attempt("fast {times}"), "--until has to be after the fast's start")
     }
 
-    for command in ["fast --until", "fast --until 2028-01-01T00:00 --from"] {
+    expect_refusal(attempt("fed --grams 100", "c"), "tank c isn't in the farm's schedule")
+    expect_refusal(attempt("fed --grams 100 --at @07:01"), "--at is in the future")
+    expect_refusal(attempt("fed --grams 100 --at 0000-01-01T00:00"), "isn't a time like")
+    for grams in ["0", "1.5", "-1", "+1", "1000000001", "99999999999999999999"] {
+      expect_refusal(attempt("fed --grams {grams}"), "grams are a whole number")
+    }
+
+    for command in ["fed --grams 1 --at", "fast --until", "fast --until 2028-01-01T00:00 --from"] {
       for time in ["2027-02-30T08:00", "2027-01-09", "09:00", "@24:00", "@09:00Z", "@09:00:00.5"] {
         expect_refusal(attempt("{command} {time}"), "isn't a time like")
       }
@@ -290,7 +300,7 @@ test "a feeding that's under way is reported, and left to finish" {
     is_running = each(true, false)
     leader = if is_running { first } else { suspend_at(:after_start) }
     if is_running { visit("08:00") }
-    command = "fast --until @09:00"
+    command = each("fast --until @09:00", "fed --grams 100")
     expect attempt(command).stdout
       .ends_with("a 2027-01-08 08:00: this feeding was already under way, and is left to finish\n")
     expect not order(command, "b").contains("under way")
@@ -322,5 +332,135 @@ test "an order that's found damaged at the last moment uses up no meal" {
     remove_file("farm/orders/lost.order")
     wait(5s)
     expect dispensed() == "a b" and alarms() == "trouble" and row().starts_with("100 of 300 g")
+  })
+}
+
+// Runs a `fed` that should succeed, and returns what it warns of.
+fn warnings(options: Str, tank: Str = "a") -> Text {
+  result = attempt("fed {options}", tank)
+  subjects = ["gap", "ration", "fast"].filter(subject => result.stderr.contains(subject))
+  expect result.exit_code == 0 and result.stderr.lines().size == subjects.size
+  subjects.join(" ")
+}
+
+test "a hand feeding takes the place of the meal that's due, and outlasts a power cut" {
+  with_farm(_ => {
+    visit("07:00")
+    main_host().send_sigterm()
+    visit("08:20")
+    expect order("fed --grams 100 --at @08:05")
+      .starts_with("a: fed 100 g at 2027-01-08 08:05, in place of the 08:00 meal\n")
+    power_loss()
+    write_file(boot_id, "second\n")
+    visit("08:30")
+    _ = start_both()
+    expect dispensed() == "b"
+    expect row() == "100 of 300 g 2027-01-08 08:05 08:00 by hand, 12:00 to come, 17:00 to come"
+    expect status().exit_code == 0
+    expect status().stdout.ends_with("Today's hand feedings:\n  a 2027-01-08 08:05: 100 g\n")
+    visit("12:00 17:00")
+    expect dispensed() == "b a b a b" and alarms() == ""
+  })
+}
+
+test "a meal that was fed by hand isn't given when its time is changed" {
+  with_farm(_ => {
+    main_host().send_sigterm()
+    visit("08:05")
+    _ = order("fed --grams 1")
+    write_file("tanks", "a gap=0s ration=900 09:00=100 12:00=100 17:00=100")
+    _ = start_both()
+    visit("09:00")
+    expect dispensed() == "" and row().contains("08:00 by hand, 09:00 dropped (moved)")
+  })
+}
+
+test "a snack by hand costs the next meal its room in the ration" {
+  with_farm(_ => {
+    visit("08:00 11:00")
+    expect warnings("--grams 50") == ""
+    visit("12:00 13:00:02 17:00")
+    expect row() == "250 of 300 g 2027-01-08 17:00 08:00 given, 12:00 dropped (ration), 17:00 given"
+  })
+}
+
+test "if the ration or a fast leaves room, the next meal waits for the gap after a snack" {
+  has_fast = each(false, true)
+  with_farm(two_tanks.replace("300", if has_fast { "300" } else { "350" }), _ => {
+    visit("07:00")
+    if has_fast { _ = order("fast --from @16:00 --until @18:00") }
+    visit("08:00 10:59:59")
+    expect warnings("--grams 50") == ""
+    visit("12:00 12:59:58")
+    expect dispensed() == "a b b"
+    visit("13:00")
+    expect dispensed() == "a b b a"
+    visit("17:00")
+    expect row().starts_with(if has_fast { "250 of 300 g" } else { "350 of 350 g" })
+  })
+}
+
+test "a hand feeding is recorded whatever it broke, and only counts toward its own date" {
+  with_farm(_ => {
+    visit("08:00 09:00")
+    expect warnings("--grams 250") == "gap ration" and row().starts_with("350 of 300 g")
+    visit("11:00")
+    expect warnings("--grams 40 --at 2027-01-07T22:00", "b") == ""
+    expect row("b").starts_with("100 of 300 g 2027-01-08 08:00")
+    expect status().exit_code == 0
+      and status().stdout.ends_with("feedings:\n  a 2027-01-08 09:00:01: 250 g\n")
+    visit("12:00 17:00")
+    expect dispensed() == "a b b b"
+      and row().ends_with("12:00 dropped (ration), 17:00 dropped (ration)")
+    visit("2027-01-09T08:00")
+    expect dispensed() == "a b b b a b" and alarms() == ""
+  })
+}
+
+test "a hand feeding's warnings go by its own time, whatever the tank has had since" {
+  with_farm("a gap=1h ration=207 08:00=100 12:00=100", _ => {
+    _ = order("fast --from @10:00 --until @10:30")
+    visit("08:00 12:00 16:00")
+    for (clock, expected) in [
+      ("07:10", "gap"),
+      ("08:50", "gap"),
+      ("10:00", "fast"),
+      ("10:30", "gap"),
+      ("14:00", ""),
+      ("15:00", ""),
+      ("15:00", "gap"),
+      ("10:29", "gap ration fast"),
+    ] {
+      expect warnings("--grams 1 --at @{clock}") == expected
+    }
+  })
+}
+
+test "a meal that a suspended leader has chosen is decided again after a hand feeding" {
+  with_farm(_ => {
+    leader = suspend_at(:before_start)
+    (options, given, shown) = each(
+      ("--grams 100", "b", "100 of 300 g 2027-01-08 08:00 08:00 by hand,"),
+      ("--grams 1 --at @05:00", "b", "1 of 300 g 2027-01-08 05:00 08:00 dropped (ration),"),
+      ("--grams 1 --at 2027-01-07T22:00", "a b", "100 of 300 g 2027-01-08 08:00 08:00 given,"),
+    )
+
+    expect not order("fed {options}").contains("under way")
+    wake(leader)
+    expect dispensed() == given and alarms() == "" and row().starts_with(shown)
+  })
+}
+
+test "a mistyped hand feeding is corrected by recording it again, and deleting its file" {
+  with_farm(_ => {
+    main_host().send_sigterm()
+    visit("08:10")
+    expect warnings("--grams 1000 --at @08:05") == "ration"
+    mistake = copy order_paths()[0]
+    _ = start_both()
+    _ = warnings("--grams 100 --at @08:05")
+    remove_file(mistake)
+    visit("12:00")
+    expect row() == "200 of 300 g 2027-01-08 12:00 08:00 by hand, 12:00 given, 17:00 to come"
   })
 }

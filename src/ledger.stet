@@ -40,6 +40,7 @@ type History {
   timetables: Map<Timetable, Set<Date>> = Map(),  // the dates that had a meal given by each
   last_fed: Stamp? = none,
   last_meal: LocalTime? = none,
+  runs: List<(Moment, Moment)> = [],  // when each feeding began and ended
 }
 
 pub type Ledger {
@@ -166,6 +167,12 @@ pub fn Ledger.last_fed(self, tank: Str, now: Stamp) -> Stamp? {
 }
 
 pub fn Ledger.last_dispensed(self, tank: Str) -> Stamp? { copy (try @tanks.get(tank)).last_fed }
+
+// Whether any finished feeding ran less than this far from that time, by the wall clock.
+pub fn Ledger.dispensed_near(self, tank: Str, moment: Moment, distance: Duration) -> Bool {
+  @tanks.get(tank) is some(history)
+    and history.runs.any(((began, ended)) => began - distance < moment < ended + distance)
+}
 
 // The meal that the tank's latest entry was about.
 pub fn Ledger.last_meal(self, tank: Str) -> LocalTime? { (try @tanks.get(tank)).last_meal }
@@ -414,6 +421,7 @@ fn Ledger.end(edit self, tank: Str, meal: LocalTime, fate: Fate, at: Stamp) {
 
   edit history = @tanks.get_or_insert(tank, History {})
   history.settle(meal, fate)
+  history.runs.push((@open?.at.wall else at.wall, at.wall))
   history.last_fed = at
   @open = none
 }

@@ -23,6 +23,7 @@ type Feeder =
   | ack(Farm)       // clear the flagged feedings and their alarm, once you've checked them
   | fast(Fast)      // keep a tank from being fed for a time
   | resume(Resume)  // end a tank's fasts, and cancel those to come
+  | fed(Fed)        // record feed that you gave by hand
   | drill(Drill)    // kill leaders at awkward moments, on a pretend farm
 
 data Run {
@@ -51,6 +52,13 @@ data Resume {
   tank: Text,        // its name in the schedule
 }
 
+data Fed {
+  folder: cli.File,  // the controllers' folder
+  tank: Text,        // its name in the schedule
+  grams: Text,       // how much you gave
+  at: Text?,         // when you gave it, in local time, if that wasn't just now
+}
+
 data Drill {
   folder: cli.File,  // a new folder, for the drill's journals and logs
 }
@@ -70,6 +78,13 @@ Fast is cli.Cli {
   tank as "--tank TANK"
   until as "--until TIME"
   from as "--from TIME"
+}
+
+Fed is cli.Cli {
+  folder as "--folder FOLDER"
+  tank as "--tank TANK"
+  grams as "--grams N"
+  at as "--at TIME"
 }
 
 Run is cli.Cli {
@@ -136,6 +151,7 @@ pub fn main() -> u8 {
       :fast(fast) =>
         print_report(find_tank(fast.folder.path(), fast.tank).fast(fast.from, fast.until))
       :resume(resume) => print_report(find_tank(resume.folder.path(), resume.tank).resume())
+      :fed(fed) => print_report(find_tank(fed.folder.path(), fed.tank).fed(fed.grams, fed.at))
       :drill(options) => if drill.run(options.folder.path()) { 0 } else { 1 }
     }
   } catch e {

@@ -21,7 +21,11 @@ pub fn save(farm: Path, order: Order) {
 
   io.make_folders("{farm}/orders")
   path: Path = "{farm}/orders/{name_of(order)}"
-  io.save(path, sealed.line(json.encode(order))) catch e {
+  line = sealed.line(json.encode(order))
+  {
+    // This times out if the command is suspended, when a leader may have acted on the order.
+    io.save(path, line) catch io.Error { reason: :busy, .. } { io.save(path, line) }
+  } catch e {
     // It may have been renamed already, and mustn't count twice if the command is run again.
     io.remove(path) catch _ {}
     fail e
@@ -50,6 +54,11 @@ pub fn OrderFiles.new(farm: Path) -> OrderFiles { OrderFiles { folder: "{farm}/o
 
 // Reads the files that are new or have changed, and returns whether the orders may have.
 pub fn OrderFiles.update(edit self, look: Look) -> Bool {
+  // A call on the disk times out if the process is suspended during it.
+  @update_once(look) catch io.Error { reason: :busy, .. } { @update_once(look) }
+}
+
+fn OrderFiles.update_once(edit self, look: Look) -> Bool {
   (folder, now) = (io.stat(@folder), Clock.monotonic())
   is_resting = @listed_at is some(then) and now - then < rest_per_file * @files.size
   if look is :routine and is_resting and folder == @folder_as_listed { return false }

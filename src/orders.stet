@@ -26,7 +26,12 @@ pub data Fed { grams: Grams, time: Moment, day: Date, replaces: Replaced? }
 // The schedule's times are kept, so that the meal is still known if it's moved.
 pub data Replaced { meal: LocalTime, times: Timetable }
 
-pub data HandFeeding { grams: Grams, at: Stamp, day: Date, under_way: Stamp? }
+pub data HandFeeding { id: Text, grams: Grams, at: Stamp, day: Date, under_way: Stamp? }
+
+pub fn HandFeeding.new(fed: Fed, order: Order) -> HandFeeding {
+  at = order.at.moved_to(fed.time)
+  HandFeeding { id: order.id, grams: fed.grams, at, day: fed.day, under_way: order.under_way }
+}
 
 // A fast as it stands after any `resume`.
 pub data Fast { id: Text, from: Moment, until: Moment, under_way: Stamp? = none } where from < until
@@ -51,8 +56,7 @@ type ByHand {
   }
 
 fn ByHand.add(edit self, fed: Fed, order: Order) {
-  at = order.at.moved_to(fed.time)
-  @feedings.push(HandFeeding { grams: fed.grams, at, day: fed.day, under_way: order.under_way })
+  @feedings.push(HandFeeding(fed, order))
   @grams_by_day.get_or_insert(fed.day, 0) += fed.grams
   if fed.replaces is some(replaced) {
     @meals.add(replaced.meal)

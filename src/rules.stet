@@ -234,6 +234,31 @@ pub fn hand_feeding(grams: Grams, at: Moment, plan: Plan, ledger: Ledger, zone: 
   Fed { grams, time: at, day: local.date, replaces }
 }
 
+// The rules that a hand feeding broke. The ledger has it already.
+pub fn broken_by(fed: HandFeeding, plan: Plan, ledger: Ledger, now: Stamp) -> List<Text> {
+  var others = ledger.orders.hand_feedings(plan.tank)
+    .filter(other => other.id != fed.id)
+    .map(other => other.at)
+  if ledger.last_dispensed(plan.tank) is some(last) { others.push(last) }
+
+  var broken = List<Text>()
+  if ledger.dispensed_near(plan.tank, fed.at.wall, plan.gap)
+      or others.any(other => (now.since(other) - now.since(fed.at)).abs() < plan.gap) {
+    broken.push("this broke the minimum gap between feedings")
+  }
+
+  grams = ledger.grams_on(plan.tank, fed.day)
+  if grams > plan.ration {
+    broken.push("this broke the daily ration, with {grams} of {plan.ration} g on {fed.day}")
+  }
+
+  if ledger.orders.has_fast_during(plan.tank, fed.at.wall, fed.at.wall) {
+    broken.push("this broke a fast")
+  }
+
+  broken
+}
+
 // Whether a fast has dropped this unsettled meal, or will if nothing changes.
 pub fn is_lost_to_fast(meal: Meal, plan: Plan, ledger: Ledger, zone: Zone, now: Stamp) -> Bool {
   if ledger.orders.fasts_of(plan.tank).is_empty() { return false }

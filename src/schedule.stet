@@ -94,7 +94,7 @@ fn is_tank_name(word: Str) -> Bool {
     and word.bytes.all(byte => byte.is_letter() or byte.is_digit() or byte is '-' | '_' | '.')
 }
 
-fn parse_grams(text: Str) -> Grams {
+pub fn parse_grams(text: Str) -> Grams {
   number = text.parse_digits(10) else fail Problem.bad_grams
   Grams.of(number) else fail Problem.bad_grams
 }
