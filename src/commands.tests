@@ -48,7 +48,8 @@ fn start_both() -> HostProcess {
   leader
 }
 
-// The controllers sleep until each of these times, and then run for a second.
+// The controllers sleep until each of these times, and then run for a second. That wakes one that
+// was suspended.
 fn visit(clocks: Str) {
   for clock in clocks.words() {
     time = time_until(clock)
@@ -462,5 +463,111 @@ test "a mistyped hand feeding is corrected by recording it again, and deleting i
     remove_file(mistake)
     visit("12:00")
     expect row() == "200 of 300 g 2027-01-08 12:00 08:00 by hand, 12:00 given, 17:00 to come"
+  })
+}
+
+type Outage = leader_frozen | leader_frozen_in_flush | no_controller | line_damaged | line_torn
+
+test "the commands work at once, whatever is wrong with the controllers or the journal" {
+  with_farm(leader => {
+    journal_text = read_file("farm/journal") else panic("no journal")
+    match each(Outage.all) {
+      :leader_frozen => leader.signal(:stop)
+      :leader_frozen_in_flush => _ = suspend_at(:after_start)
+      :no_controller => main_host().kill()
+      :line_damaged => write_file("farm/journal", "rubbish\n{journal_text}more rubbish\n")
+      :line_torn => write_file("farm/journal", "{journal_text}0123")
+    }
+
+    earlier = time_until("23:00")
+    _ = (order("fed --grams 1", "b"), order("fast --until @09:00", "b"), order("resume", "b"))
+    expect order_paths().size == 3 and earlier - time_until("23:00") < 500ms
+  })
+}
+
+const every_command: List<Text> = [
+  "fast --folder farm --tank a --from 2027-01-08T11:00 --until 2027-01-08T13:00",
+  "fed --folder farm --tank a --grams 7 --at 2027-01-08T05:00",
+  "resume --folder farm --tank a",
+]
+
+test "whatever fails, a command counts in full or not at all, and for good if it exits with 0" {
+  set_time_limit(120s)
+  with_farm(_ => {
+    main_host().send_sigterm()
+    command = each(every_command)
+    if command.starts_with("resume") {
+      _ = (order("fast --from @08:00 --until @09:00"), order("fast --from @17:00 --until @18:00"))
+    }
+
+    // A trial run shows what the command does in full.
+    power_loss()
+    (before, kept) = (status(), order_paths())
+    expect run_command(command).exit_code == 0
+    after = status()
+    for path in order_paths() {
+      if not kept.has(path) { remove_file(path) }
+    }
+
+    power_loss()
+    expect status() == before and before != after
+
+    var exit_code = 1
+    simulate(() => { exit_code = run_command(command).exit_code })
+    expect [before, after].has(status())
+    if command.starts_with("resume") and each(false, true) {
+      exit_code = run_command(command).exit_code
+    }
+
+    power_loss()
+    expect status() == after or (exit_code != 0 and status() == before)
+  })
+}
+
+test "commands that run together all count" {
+  with_farm(_ => {
+    commands = [0, 1, 1, 0, 1].map(index => start_command(every_command[index]))
+    for command in commands { expect command.wait_for_exit(1s) == 0 }
+    expect row().starts_with("21 of 300 g") and status().stdout.count("  a from ") == 2
+  })
+}
+
+test "a command that's suspended midway holds up no feeding and no other command" {
+  with_farm(_ => {
+    visit("07:59:20")
+    set_disk_fault(:slow(1s))
+    suspended = start_command(every_command[0])
+    wait(500ms + 1s * each(0..3))
+    suspended.signal(:stop)
+    set_disk_fault(:ok)
+
+    _ = order("fast --until @09:00", "b")
+    wait(40s)
+    expect dispensed() == "a" and alarms() == "" and suspended.exit_code() is none
+    suspended.signal(:cont)
+    expect suspended.wait_for_exit(1s) == 0 and row().contains("12:00 dropped (fasting)")
+  })
+}
+
+test "however a command races the leader, no dispenser starts after it, unless it said so" {
+  set_time_limit(120s)
+  with_farm(two_tanks.lines()[0], _ => {
+    main_host().send_sigterm()
+    visit("08:00")
+    (command, delay) = (each("fast --until @09:00", "fed --grams 100"), 20ms * each(1..5))
+    var result = CommandResult {}, by_then = ""
+    simulate(() => {
+      _ = start_command(run_line)
+      wait(delay)
+      result = attempt(command)
+      by_then = dispensed()
+    })
+
+    _ = start_command(run_line)
+    wait(3s)
+    expect dispensed() is "" | "a"
+    if result.exit_code == 0 and not (result.stdout + result.stderr).contains("under way") {
+      expect dispensed() == by_then
+    }
   })
 }
