@@ -281,8 +281,9 @@ fn Controller.feed(edit self, feeding: Feeding, now: stamp.Stamp, _lock: io.Lock
 
   // Nor does it start unless the orders were read after that, and still allow it.
   claim before Journal.follow_orders(_, _) { Journal.record returned _ }
-  claim before rules.still_stands(_, _, _, _, _, _) {
-    Journal.follow_orders(_, :thorough) returned _
+  claim before rules.still_stands(_, _, known, _, _, _) {
+    known == (old self).journal.ledger.orders.hand_feedings(feeding.tank)
+      and Journal.follow_orders(_, :thorough) returned _
   }
 
   claim before dispenser.start(_, _, _, _, _) {

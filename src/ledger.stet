@@ -125,10 +125,13 @@ pub fn Ledger.times_had(self, tank: Str, date: Date) -> List<TimeOfDay> {
 
 // Whether one of that date's meals was given while the tank's schedule had these times.
 pub spec fn Ledger.was_fed_by(self, tank: Str, times: Timetable, date: Date) -> Bool {
-  @orders.timetables_on(tank, date).has(times)
-    or (@tanks.get(tank) is some(history)
-      and history.timetables.get(times) is some(dates)
-      and dates.has(date))
+  @was_dispensed_by(tank, times, date) or @orders.timetables_on(tank, date).has(times)
+}
+
+pub spec fn Ledger.was_dispensed_by(self, tank: Str, times: Timetable, date: Date) -> Bool {
+  @tanks.get(tank) is some(history)
+    and history.timetables.get(times) is some(dates)
+    and dates.has(date)
 }
 
 fn Ledger.timetables_on(self, tank: Str, date: Date) -> List<Timetable> {
@@ -143,7 +146,7 @@ pub fn Ledger.grams_on(self, tank: Str, day: Date) -> Int {
   @grams_dispensed(tank, day) + @orders.grams_on(tank, day)
 }
 
-fn Ledger.grams_dispensed(self, tank: Str, day: Date) -> Int {
+pub fn Ledger.grams_dispensed(self, tank: Str, day: Date) -> Int {
   history = @tanks.get(tank) else return 0
   history.grams_by_day.get(day) else 0
 }
@@ -239,6 +242,7 @@ pub spec fn Ledger.reflects(self, event: Event) -> Bool {
 pub fn Ledger.apply(edit self, entry: Entry) {
   claim @plans == if entry.event is :scheduled(schedule) { schedule.plans } else { old @plans }
   claim @reflects(entry.event)
+  claim identical(@orders, old @orders)
   spec undone = (old self).withdrawn_by(entry.event)
 
   // A feeding counts from its first entry.
@@ -255,7 +259,7 @@ pub fn Ledger.apply(edit self, entry: Entry) {
   claim if entry.event is :dropped(dropped) { @is_settled(dropped.tank, dropped.meal) }
 
   // A withdrawal puts the tank back as it was before the feeding's first entry.
-  claim if (old self).begun_by(entry.event) is some(feeding) and (old @open) is none {
+  claim if entry.event is :started(feeding) and (old @open) is none {
     @open?.fed_before == (old self).last_dispensed(feeding.tank)
   }
 
@@ -289,14 +293,14 @@ pub fn Ledger.apply(edit self, entry: Entry) {
   }
 
   claim every tank: Text, times: Timetable, date: Date {
-    if (old self).was_fed_by(tank, times, date) { @was_fed_by(tank, times, date) }
+    if (old self).was_dispensed_by(tank, times, date) { @was_dispensed_by(tank, times, date) }
   }
 
   // A feeding's grams are counted once, however it ends, unless it's withdrawn, and nothing else
   // is.
   claim every tank: Text, day: Date {
-    @grams_on(tank, day)
-      == (old self).grams_on(tank, day)
+    @grams_dispensed(tank, day)
+      == (old self).grams_dispensed(tank, day)
         + grams_for((old self).begun_by(entry.event), tank, day)
         - grams_for(undone, tank, day)
   }
@@ -314,6 +318,8 @@ pub fn Ledger.apply(edit self, entry: Entry) {
           }
   }
 
+  if entry.event is :withdrawn(feeding) and @open?.feeding == feeding { return @withdraw() }
+  prove undone is none
   if @cut_short_by(entry.event) is some(feeding) {
     @end(feeding.tank, feeding.meal, :ending_lost, entry.at)
   }
@@ -332,7 +338,7 @@ pub fn Ledger.apply(edit self, entry: Entry) {
       )
     }
     :missed(missed) => @tanks.get_or_insert(missed.tank, History {}).last_meal = missed.last
-    :withdrawn(_) => @withdraw()
+    :withdrawn(_) => {}  // Its `started` line has been deleted.
   }
 }
 
@@ -379,9 +385,18 @@ fn Ledger.begin(edit self, feeding: Feeding, at: Stamp) {
   }
 
   claim every tank: Text, day: Date {
-    @grams_on(tank, day)
-      == (old self).grams_on(tank, day)
+    @grams_dispensed(tank, day)
+      == (old self).grams_dispensed(tank, day)
         + if tank == feeding.tank and day == feeding.day { feeding.grams } else { 0 }
+  }
+
+  claim every tank: Text {
+    @last_dispensed(tank)
+      == if tank == feeding.tank { some(at) } else { (old self).last_dispensed(tank) }
+  }
+
+  claim every tank: Text, earlier: Timetable, date: Date {
+    if (old self).was_dispensed_by(tank, earlier, date) { @was_dispensed_by(tank, earlier, date) }
   }
 
   times = timetable_of(feeding, @plans)
@@ -393,9 +408,32 @@ fn Ledger.begin(edit self, feeding: Feeding, at: Stamp) {
   @open = OpenFeeding { feeding, at, fed_before }
 }
 
-// There's no open feeding if its `started` line has been deleted.
 fn Ledger.withdraw(edit self) {
-  open = copy @open else return
+  proved require @open is not none
+  spec undone = (old @open)?.feeding
+  claim every tank: Text, meal: LocalTime {
+    if not is_for(undone, tank, meal) { @fate(tank, meal) == (old self).fate(tank, meal) }
+  }
+
+  claim every tank: Text, day: Date {
+    @grams_dispensed(tank, day)
+      == (old self).grams_dispensed(tank, day) - grams_for(undone, tank, day)
+  }
+
+  claim every tank: Text, times: Timetable, date: Date {
+    @was_dispensed_by(tank, times, date) == (old self).was_dispensed_by(tank, times, date)
+  }
+
+  claim every tank: Text {
+    @last_dispensed(tank)
+      == if undone?.tank == tank {
+        (old @open)?.fed_before
+      } else {
+        (old self).last_dispensed(tank)
+      }
+  }
+
+  open = copy @open else panic("a feeding is open")
   edit history = @tanks.get_or_insert(open.feeding.tank, History {})
   _ = history.fates.swap_remove(open.feeding.meal)
   history.grams_by_day.get_or_insert(open.feeding.day, 0) -= open.feeding.grams
@@ -410,14 +448,25 @@ fn timetable_of(feeding: Feeding, plans: [Plan]) -> Timetable {
 }
 
 fn Ledger.end(edit self, tank: Str, meal: LocalTime, fate: Fate, at: Stamp) {
-  proved require fate is not :feeding
+  proved require fate is :ended(_) | :ending_lost
   proved require if @open is some(open) { open.feeding.tank == tank and open.feeding.meal == meal }
   claim every other: Text, due: LocalTime {
     @fate(other, due)
       == if other == tank and due == meal { some(fate) } else { (old self).fate(other, due) }
   }
 
-  claim every other: Text, day: Date { @grams_on(other, day) == (old self).grams_on(other, day) }
+  claim every other: Text, day: Date {
+    @grams_dispensed(other, day) == (old self).grams_dispensed(other, day)
+  }
+
+  claim every other: Text {
+    @last_dispensed(other)
+      == if other == tank { some(at) } else { (old self).last_dispensed(other) }
+  }
+
+  claim every other: Text, times: Timetable, date: Date {
+    @was_dispensed_by(other, times, date) == (old self).was_dispensed_by(other, times, date)
+  }
 
   edit history = @tanks.get_or_insert(tank, History {})
   history.settle(meal, fate)

@@ -67,7 +67,8 @@ fn ByHand.add(edit self, fed: Fed, order: Order) {
 // What the orders add up to, in whatever sequence they came.
 pub type Orders { fasts: Map<Text, List<Fast>> = Map(), by_hand: Map<Text, ByHand> = Map() }
 
-pub fn Orders.of(orders: [Order]) -> Orders {
+// When each fast was first resumed, by its id.
+fn resume_times(orders: [Order]) -> Map<Text, Moment> {
   var resumed = Map<Text, Moment>()
   for order in orders {
     :resume(resume) = order.action else continue
@@ -77,6 +78,11 @@ pub fn Orders.of(orders: [Order]) -> Orders {
     }
   }
 
+  resumed
+}
+
+pub fn Orders.of(orders: [Order]) -> Orders {
+  resumed = resume_times(orders)
   var total = Orders {}
   for order in orders {
     match order.action {
