@@ -74,6 +74,6 @@ pub fn moment_text(moment: Moment, local_zone: Zone) -> Text {
   local_zone.format("%Y-%m-%d %H:%M:%S", moment).trim_suffix(":00")
 }
 
-fn meal_on(date: Date, daily: DailyMeal) -> Meal {
+pub fn meal_on(date: Date, daily: DailyMeal) -> Meal {
   Meal { due: LocalTime { date, time: daily.time }, grams: daily.grams }
 }

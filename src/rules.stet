@@ -1,4 +1,5 @@
 // Decides which meals are served, and which are dropped.
+import time { TimeOfDay }
 import zone { LocalTime, Zone }
 import ./calendar { Meal }
 import ./entries { DropReason, Dropped, Event, Feeding, Missed, Schedule }
@@ -180,14 +181,13 @@ fn situation_of(
   now: Stamp,
   local: LocalTime,
 ) -> Situation {
-  since_fed = ledger.last_fed(plan.tank, now).map(fed => now.since(fed)) else plan.gap
   committed = ledger.grams_on(plan.tank, local.date) + grams_still_owed(plan, ledger, zone, local)
   due = min(calendar.moment_of(meal.due, zone), now.wall)
   Situation {
     was_fasted: ledger.orders.has_fast_during(plan.tank, due, now.wall),
     was_moved: ledger.moved_times(plan, meal.due.date).has(meal.due.time),
     gap: plan.gap,
-    gap_left: if since_fed < plan.gap { plan.gap - since_fed } else { 0s },
+    gap_left: gap_left(plan, ledger, now),
     until_next: calendar.moment_of(calendar.next_meal(plan, local).due, zone) - now.wall,
     grams: meal.grams,
     spare_grams: plan.ration - committed,
@@ -259,19 +259,38 @@ pub fn broken_by(fed: HandFeeding, plan: Plan, ledger: Ledger, now: Stamp) -> Li
   broken
 }
 
-// Whether a fast has dropped this unsettled meal, or will if nothing changes.
-pub fn is_lost_to_fast(meal: Meal, plan: Plan, ledger: Ledger, zone: Zone, now: Stamp) -> Bool {
-  if ledger.orders.fasts_of(plan.tank).is_empty() { return false }
-  due = calendar.moment_of(meal.due, zone)
-  overtaken = calendar.moment_of(calendar.next_meal(plan, meal.due).due, zone)
-  if overtaken <= now.wall {
-    return ledger.orders.has_fast_during(plan.tank, due, max(due, overtaken - 1ms))
+// The times of today's meals that a fast has dropped, or will if nothing changes, unless they're
+// settled.
+pub fn fasted_times(plan: Plan, ledger: Ledger, zone: Zone, now: Stamp) -> List<TimeOfDay> {
+  date = zone.to_local(now.wall).date
+  meals = plan.meals.map(daily => calendar.meal_on(date, daily))
+  var times = List<TimeOfDay>()
+  for at, meal in meals {
+    due = calendar.moment_of(meal.due, zone)
+    overtaken = meals.get(at + 1).map(next => calendar.moment_of(next.due, zone))
+    owed_until = if overtaken is some(moment) and moment <= now.wall {
+      max(due, moment - 1ms)
+    } else {
+      decision_time(meal, plan, ledger, zone, now.moved_to(max(due, now.wall)))
+    }
+
+    if ledger.orders.has_fast_during(plan.tank, due, owed_until) { times.push(meal.due.time) }
   }
 
-  decided = now.moved_to(max(due, now.wall))
-  situation = situation_of(meal, plan, ledger, zone, decided, zone.to_local(decided.wall))
-  wait = if verdict(situation) is :wait { situation.gap_left } else { 0s }
-  ledger.orders.has_fast_during(plan.tank, due, decided.wall + wait)
+  times
+}
+
+// When a meal that's due will be served or dropped.
+fn decision_time(meal: Meal, plan: Plan, ledger: Ledger, zone: Zone, now: Stamp) -> Moment {
+  wait = gap_left(plan, ledger, now)
+  if wait == 0s { return now.wall }
+  situation = situation_of(meal, plan, ledger, zone, now, zone.to_local(now.wall))
+  if verdict(situation) is :wait { now.wall + wait } else { now.wall }
+}
+
+fn gap_left(plan: Plan, ledger: Ledger, now: Stamp) -> Duration {
+  since_fed = ledger.last_fed(plan.tank, now).map(fed => now.since(fed)) else plan.gap
+  if since_fed < plan.gap { plan.gap - since_fed } else { 0s }
 }
 
 // A later meal may have been had already, if it was moved or the clock was set back.

@@ -148,13 +148,7 @@ fn Status.tank_row(self, plan: Plan, local_zone: Zone) -> List<Text> {
   times = Set.of(plan.timetable() + @ledger.times_had(plan.tank, local.date)).keys().sorted()
   moved = @ledger.moved_times(plan, local.date)
   var foreseen = Map.of(moved, time => (time, DropReason.moved))
-  for daily in plan.meals {
-    meal = Meal { due: LocalTime { date: local.date, time: daily.time }, grams: daily.grams }
-    if rules.is_lost_to_fast(meal, plan, @ledger, local_zone, @now) {
-      foreseen[daily.time] = :fasting
-    }
-  }
-
+  for time in rules.fasted_times(plan, @ledger, local_zone, @now) { foreseen[time] = :fasting }
   meals = times.map(time => {
     state = @meal_state(plan, LocalTime { date: local.date, time }, current, foreseen.get(time))
     "{entries.clock_text(time)} {state}"
