@@ -3,7 +3,10 @@
 ## Open questions about the spec
 - **When is a meal "still due" for `fed --at`?** We go by the time that she gives, so hers takes the
   place of a meal that a later one has overtaken since. But one that a leader has already recorded as
-  dropped stays dropped. Neither would be dispensed at that time of day in any case.
+  dropped stays dropped. The meal is found in the latest schedule, even if that has changed since.
+- **Is one instant's gap in rule 10 acceptable?** A leader that's held up between its last look at the
+  clock and starting the dispenser can feed in a fast that was ordered earlier and began meanwhile.
+  No program can make those two steps one. Refusing meals just before a fast would only narrow it.
 
 ## Rules that must always hold
 1. No tank gets a meal twice, even if its time is changed within the date. A feeding that may have

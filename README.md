@@ -20,8 +20,11 @@ Start it twice in the same way, with your own programs in place of `echo`:
 
 | To | Run |
 |-|-|
-| See the controllers, today's meals and the flagged feedings | `out/feeder status --folder farm` |
+| See the controllers, the fasts, today's meals and hand feedings, and the flags | `out/feeder status --folder farm` |
 | Clear the flags, once you've checked those tanks | `out/feeder ack --folder farm` |
+| Fast a tank, from now or from `--from TIME` | `out/feeder fast --folder farm --tank smolt --until 2027-01-08T06:00` |
+| End a tank's fasts, and cancel those to come | `out/feeder resume --folder farm --tank smolt` |
+| Record feed that you gave, now or `--at TIME` | `out/feeder fed --folder farm --tank smolt --grams 450` |
 | Hand over, after any feeding that's under way | `kill -USR1 PID`, with the leader's pid from `status` |
 | Stop a controller, after any feeding that's under way | `kill PID` |
 | Kill leaders at 13 awkward moments, on a pretend farm in a new folder | `out/feeder drill --folder drill-1` |
@@ -52,7 +55,7 @@ tried again in 30 seconds with its output discarded.
 |-|-|-|
 | `frozen` | The leader has been silent for `--freeze-after` (10s). Kill it, and the standby takes over | The leader's, if it's known |
 | `stuck` | A dispenser can't be killed, and no tank is fed until it's gone | The dispenser's |
-| `trouble` | A controller can't use the journal or run the dispenser. It keeps trying | |
+| `trouble` | A controller can't use the journal or an order, or run the dispenser. It keeps trying | |
 | `flagged` | Feedings are flagged and unacknowledged. The message counts them, and gives the tank, meal and doubt of the latest | |
 
 Only the leader sounds `flagged`, and it feeds on. All unacknowledged flags are one alarm, which is
@@ -64,6 +67,7 @@ A meal is served as soon after its time as all of these hold, and is dropped onc
 - The minimum gap has passed since the tank's last feeding ended.
 - There's at least that gap before its next meal.
 - Today's ration has room for this meal and for those still to be served today.
+- No fast has been in force since its time.
 
 A feeding that may have happened is counted as given and flagged, and is never tried again. If you
 change the time of a meal that the tank has already had today, its new time begins tomorrow.
@@ -75,10 +79,40 @@ The clock's date is trusted. If it's set to a date with no feedings, such as 197
 and ration are owed, though the gap is kept. A journal that you restore while no controller runs is
 trusted too, so a meal that it lacks may be given again.
 
+## Fasts and hand feedings
+**Restart both controllers with this release before you use these commands.** An earlier one feeds on
+regardless, and takes the journal's new kinds of entry for damage.
+
+A time is local, and may have seconds. A fast includes its start and excludes its end. A meal that
+falls in one, or is still unserved when one starts, is dropped and isn't made up.
+
+A hand feeding counts toward its date's ration and the gap. It takes the place of the tank's latest
+meal at that time, unless that was given or dropped. It's recorded even if it broke the gap, the
+ration or a fast, with a warning for each on standard error.
+
+`fast`, `resume` and `fed` each save an *order*, as a file in farm/orders, and print its name. They
+exit with 0 once that's on the disk, and wait for no controller. If they say that a feeding is under
+way, it's left to finish, unless the leader hadn't started its dispenser and finds that it shouldn't.
+`status` shows which. The leader's last look at the orders and the clock is just before it starts a
+dispenser. If it's held up in that instant, until a fast with a later `--from` has begun, it still feeds.
+
+**To correct a mistyped hand feeding,** run `fed` again with the right tank, grams and `--at`, and then
+delete the wrong one's file. Both count until you do, so expect warnings. The controllers can keep
+running, but a meal that they've dropped meanwhile stays dropped. To find the file again:
+
+    grep '"grams":4500,' farm/orders/fed-*
+
+**If an order's file is damaged,** the controllers name it in a `trouble` alarm and feed no tank, and
+`status` exits with 2. Its name has the command and the date on which you ran it. If that was a `fast`
+or a `fed` that still matters, run it again. Then delete the damaged file, and feeding goes on within
+seconds. If it was a `resume`, delete the file and run `resume` at once, since its fasts come back.
+An order whose file is deleted is forgotten, with no alarm, so back up farm/orders with the journal.
+
 ## The journal
 farm/journal has a line for each entry: a CRC-32 and some JSON. A feeding has three, each flushed to
 the disk: `started` before the dispenser runs, `running` with its pid, and `ended`. A new leader cuts
-off a half-written last line, and flags a feeding that has no `ended`.
+off a half-written last line, and flags a feeding that has no `ended`. If an order stops a
+feeding after `started`, the next entry is `withdrawn`: nothing was dispensed, and it doesn't count.
 
 An unreadable last line is taken to be half written if it lacks its newline or has a zero byte, unless
 two entries begin in it, or it begins as a feeding's line and is too long for one. So **some damage
@@ -98,24 +132,32 @@ lost, but one that starts later can't tell. So before you start one, take each s
 schedule until the tank's next one has been given.
 
 The journal isn't trimmed. A year of 50 tanks with 12 meals a day is 145 MB, which a controller reads
-in under a second and keeps in 40 MB.
+in under a second and keeps in 45 MB. Nor are the orders, and 20,000 add less than a second to a command.
 
 ## What's proved
-These go by the entries that a controller has read, and the clocks' readings.
+These go by the entries, fasts and hand feedings that a controller knows of, and the clocks' readings.
 
 - A dispenser is only started once its feeding's entry has been written and flushed, and at most once
   for that entry.
 - That entry is only written for the tank's latest meal whose time has come, with the grams that the
-  schedule gives it. The tank hasn't had that meal, no other feeding is unfinished, and the three
-  conditions above hold.
+  schedule gives it. The tank hasn't had that meal, no other feeding is unfinished, and the four
+  conditions above hold. Hand feedings count toward the gap and the ration, and a meal that one
+  replaced is never chosen.
+- Between that entry and its dispenser, the leader reads the orders again and passes a last check. That
+  check fails if a fast is in force or there's a new hand feeding, unless its command found this
+  feeding under way.
+- `fast` and `fed` only succeed after saving their order, and then trying to read the journal again.
+  Printing the feeding that they find under way is only tested.
 - If the tank has had a meal, and that's the only time to have gone from its line, no new time is
   served on that date. Pairing the times when several have gone is only tested.
-- A feeding counts toward those rules from its first entry, and no later entry undoes that. It stays
-  unfinished until an entry ends it, and the leader records nothing else meanwhile.
+- A feeding counts toward those rules from its first entry, and only its withdrawal undoes that. The
+  code that feeds a meal never withdraws it once it has tried to start the dispenser. A feeding stays
+  unfinished until an entry ends or withdraws it, and the leader records nothing else meanwhile.
 - Setting the clock doesn't shorten a gap, unless the machine restarted during it.
-- The rules only drop a tank's latest meal if it can't meet the three conditions or may be one that
+- The rules only drop a tank's latest meal if it can't meet the four conditions or may be one that
   was moved. They only find nothing to do if a feeding is under way, or each tank's latest meal has
-  been given or dropped or is waiting for its gap. That the leader keeps asking them is only tested.
+  been given, fed by hand or dropped, or is waiting for its gap. That the leader keeps asking them is
+  only tested.
 - A leader feeds nothing until it has recovered the journal and its search for a leftover dispenser
   has found none. It only ends a feeding when that search finds none, or if no dispenser was started.
   The search itself, and its wait for an unseen dispenser, are only tested.
@@ -133,11 +175,13 @@ Reading the schedule and the journal back, telling a damaged last line from a ha
 which meals are owed after a schedule changes, the record
 of meals that an outage overtook, when a meal in a skipped hour is due, which tank goes first, the
 dispenser's arguments, the lock, takeovers, finding dispensers in /proc, signals, alarms, output that
-nobody reads and the status view.
+nobody reads and the status view. So are reading the orders back and adding them up, `resume`, which
+meal a hand feeding replaces, and the commands' refusals and warnings.
 
-src/model.tests compares the rules with a slow model, over outages, restarts, a clock that's set and
-schedules that change. src/main.tests runs both controllers on a simulated machine, with kills, power
-cuts, a failing disk and deleted lines. The scripts in test/ run the drill and real processes.
+src/model.tests compares the rules with a slow model, over outages, restarts, a clock that's set,
+schedules that change, fasts and hand feedings. src/main.tests runs both controllers on a simulated
+machine, with kills, power cuts, a failing disk and deleted lines. src/commands.tests does so for the
+three commands, and races them against a leader. The scripts in test/ run the drill and real processes.
 
 A controller checks as it runs that each line's checksum is right, that the journal still ends with
 the entry that it last read before it adds one, and that the date hasn't changed before it dispenses.
