@@ -103,9 +103,9 @@ running, but a meal that they've dropped meanwhile stays dropped. To find the fi
     grep '"grams":4500,' farm/orders/fed-*
 
 **If an order's file is damaged,** the controllers name it in a `trouble` alarm and feed no tank, and
-`status` exits with 2. Its name has the command and the date on which you ran it. If that was a `fast`
-or a `fed` that still matters, run it again. Then delete the damaged file, and feeding goes on within
-seconds. If it was a `resume`, delete the file and run `resume` at once, since its fasts come back.
+`status` exits with 2. Its name has the command and the date on which you ran it. Run that command again
+if it still matters, with `--at` for a `fed`. Then delete the damaged file, and feeding goes on within
+seconds. A `resume` that's run again ends its fasts only then, so the meal that's due may be dropped.
 An order whose file is deleted is forgotten, with no alarm, so back up farm/orders with the journal.
 
 ## The journal
@@ -145,7 +145,7 @@ These go by the entries, fasts and hand feedings that a controller knows of, and
   replaced is never chosen.
 - Between that entry and its dispenser, the leader reads the orders again and passes a last check. That
   check fails if a fast is in force or there's a new hand feeding, unless its command found this
-  feeding under way.
+  feeding under way. That the check is given those orders and the current time is only tested.
 - `fast` and `fed` only succeed after saving their order, and then trying to read the journal again.
   Printing the feeding that they find under way is only tested.
 - If the tank has had a meal, and that's the only time to have gone from its line, no new time is
