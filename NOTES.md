@@ -1,12 +1,16 @@
 # Notes
 
 ## Open questions about the spec
-- **When is a meal "still due" for `fed --at`?** We go by the time that she gives, so hers takes the
-  place of a meal that a later one has overtaken since. But one that a leader has already recorded as
-  dropped stays dropped. The meal is found in the latest schedule, even if that has changed since.
-- **Is one instant's gap in rule 10 acceptable?** A leader that's held up between its last look at the
-  clock and starting the dispenser can feed in a fast that was ordered earlier and began meanwhile.
-  No program can make those two steps one. Refusing meals just before a fast would only narrow it.
+- **Should `serve` override the gap, the ration or a fast?** The ticket doesn't name them, so rules 2
+  and 10 outrank it. `serve` refuses, and doesn't queue the meal, since you wouldn't be there to watch.
+  It also refuses a meal that would take a later one's room in the ration.
+- **Should a second `serve` go on to the meal after?** We assume not. Until the first one's own time
+  has come, it's still the first meal whose time hasn't, and rule 1 has `serve` refuse it.
+- **May `serve` take a meal whose own time is in a fast that hasn't begun?** We assume so, as it's then
+  served before the fast.
+- **What if a fast starts, or you feed by hand, before a leader has served the early meal?** We assume
+  that the fast cancels the request, and the meal goes back to its own time. A hand feeding takes its
+  place, as it does for any meal that's due.
 
 ## Rules that must always hold
 1. No tank gets a meal twice, even if its time is changed within the date. A feeding that may have
@@ -24,8 +28,9 @@
     that it reported as under way.
 11. Once `fed` has succeeded, with the same exception, every later feeding counts that one toward its
     gap and ration, and the meal that it replaced is never dispensed.
-12. `fast`, `resume` and `fed` exit with 0 only once their order would survive a power cut. An order
-    counts in full or not at all, and the command waits for nobody and holds nobody up.
+12. `fast`, `resume`, `fed` and `serve` exit with 0 only once their order would survive a power cut. An
+    order counts in full or not at all, and the command waits for nobody and holds nobody up.
+13. `serve` brings forward only the one meal that it names, and never changes its grams.
 
 ## Other rules
 - One tank is fed at a time. So a dispenser that survives SIGKILL stops all feeding, with an alarm,
@@ -83,3 +88,11 @@
   A hand feeding doesn't take the place of a meal that a fast had dropped by then.
 - `fed` warns of the gap if another feeding is within a gap of it, whether before or after.
 - If a leader is lost before it can withdraw a feeding, that's flagged and counted as given.
+- For `fed --at`, a meal is still due if it was at the time that she gives, unless a leader has already
+  recorded it as dropped. The meal is found in the latest schedule, even if that has changed since.
+- A request to serve early goes by the wall clock, and holds from when it was made.
+- If the gap or the ration stops an early meal after `serve` has succeeded, it stays due, and is served
+  as soon as they allow. It's never dropped before its own time.
+- If the schedule changes before an early meal is served, it has the new schedule's grams, and waits
+  for any meal that's been put before it. If its own time is changed or removed, the request lapses.
+- `serve` refuses a tank whose feeding hasn't ended, even if its leader has been lost.
