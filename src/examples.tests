@@ -1,7 +1,7 @@
 // Values for the other tests. Their day is 2027-03-01, and the machine booted as it began.
 import time
 import zone { LocalTime }
-import ./orders { Order, Period }
+import ./orders { Order, Period, Serve }
 import ./stamp { Stamp }
 
 pub fn meal(clock: Str, days_later: Int = 0) -> LocalTime {
@@ -18,6 +18,15 @@ pub fn at(clock: Str, days_later: Int = 0) -> Stamp {
 pub fn fast(tank: Str, from: Str, until: Str) -> Order {
   period = Period { from: at(from).wall, until: at(until).wall }
   Order { id: "fast {tank} {from}", tank, action: :fast(period), at: at("00:00") }
+}
+
+pub fn serve(tank: Str, due: Str, asked: Str) -> Order {
+  Order {
+    id: "serve {tank} {asked}",
+    tank,
+    action: :serve(Serve { meal: meal(due) }),
+    at: at(asked),
+  }
 }
 
 // What /proc/PID/stat has for a process that started at that uptime.

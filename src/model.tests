@@ -6,7 +6,7 @@ import zone { Zone }
 import ./entries { Entry, Event }
 import ./examples { at }
 import ./ledger { Ledger }
-import ./orders { Action, Order, Orders, Period, Resume }
+import ./orders { Action, Order, Orders, Period, Resume, Serve }
 import ./rules
 import ./schedule
 import ./stamp { Stamp }
@@ -66,6 +66,10 @@ fn Line.latest(self, now: Int) -> Meal {
   @meals_around(now).last_where(meal => meal.due <= now) else panic("yesterday had meals")
 }
 
+fn Line.next_today(self, now: Int) -> Meal? {
+  @meals_around(now).first_where(meal => meal.due > now and meal.date == now.floor_div(day))
+}
+
 data Clocks { wall: Int = 0, boot: Int = 0, uptime: Int = 0 }
 
 fn Clocks.stamp(self) -> Stamp {
@@ -76,6 +80,7 @@ data Given { tank: Tank, meal: Meal, line: Line, began: Clocks, ended: Clocks }
 
 data HandFeeding { tank: Tank, grams: Int, at: Clocks }
 data Fast { tank: Tank, from: Int, until: Int }
+data Request { tank: Tank, due: Int, asked: Int }
 
 type Model {
   lines: [Line; 2],
@@ -85,6 +90,7 @@ type Model {
   fasts: List<Fast> = [],
   by_hand: List<HandFeeding> = [],
   replaced: List<Given> = [],
+  requests: List<Request> = [],
 }
 
 fn Model.is_fasting(self, tank: Tank, minute: Int) -> Bool {
@@ -142,13 +148,23 @@ fn Model.is_decided(self, tank: Tank, meal: Meal) -> Bool {
   @dropped.has((tank, meal.due)) or @had_by(tank).any(given => given.meal.due == meal.due)
 }
 
-// Serves or drops the tank's latest meal, and says which it did, if either.
-fn Model.decide(edit self, tank: Tank) -> Text? {
-  (line, now) = (@lines[Int(tank)], @now.wall)
-  meal = line.latest(now)
-  if @is_decided(tank, meal) { return none }
+// The next meal, if it had been asked for by then, with no fast since.
+fn Model.asked_for(self, tank: Tank, now: Int) -> Meal? {
+  meal = try @lines[Int(tank)].next_today(now)
+  is_asked = @requests.any(request => {
+    request.tank == tank
+      and request.due == meal.due
+      and request.asked <= now
+      and not @was_fasted(tank, Meal { ..meal, due: request.asked }, now)
+  })
 
-  to_come = line.meals_around(now).filter(other => other.due > now)
+  if is_asked and not @was_moved(tank, meal) { meal } else { none }
+}
+
+// Whether the meal can be served once the gap is over.
+fn Model.can_serve(self, tank: Tank, meal: Meal) -> Bool {
+  (line, now) = (@lines[Int(tank)], @now.wall)
+  to_come = line.meals_around(now).filter(other => other.due > now and other != meal)
   rest_of_today = to_come.filter(other => {
     other.date == now.floor_div(day)
       and not @is_decided(tank, other)
@@ -157,10 +173,26 @@ fn Model.decide(edit self, tank: Tank) -> Text? {
   })
 
   needed = line.grams(meal.course) + rest_of_today.sum(other => line.grams(other.course))
-  if @was_moved(tank, meal)
-      or @was_fasted(tank, meal, now)
-      or now + @gap_left(tank) + line.gap.minutes > to_come[0].due
-      or @grams_today(tank) + needed > line.ration() {
+  not (@was_moved(tank, meal)
+    or @was_fasted(tank, Meal { ..meal, due: min(meal.due, now) }, now)
+    or now + @gap_left(tank) + line.gap.minutes > to_come[0].due
+    or @grams_today(tank) + needed > line.ration())
+}
+
+// Serves or drops the tank's latest meal, or else serves the one that was asked for. It says what
+// it did, if anything.
+fn Model.decide(edit self, tank: Tank) -> Text? {
+  (line, now) = (@lines[Int(tank)], @now.wall)
+  meal = if @is_decided(tank, line.latest(now)) {
+    try @asked_for(tank, now)
+  } else {
+    line.latest(now)
+  }
+
+  if @is_decided(tank, meal) { return none }
+
+  if not @can_serve(tank, meal) {
+    if meal.due > now { return none }
     @dropped.push((tank, meal.due))
     return "{tank.name} {meal.due}: dropped, fasting {@was_fasted(tank, meal, now)}"
   }
@@ -241,6 +273,13 @@ fn Farm.feed_by_hand(edit self, tank: Tank, grams: schedule.Grams, minutes_ago: 
   @order(tank, :fed(rules.hand_feeding(grams, moment_at(then.wall), plan, @ledger, Zone.new_utc())))
 }
 
+fn Farm.ask(edit self, tank: Tank) {
+  now = @model.now.wall
+  meal = @model.lines[Int(tank)].next_today(now) else return
+  @model.requests.push(Request { tank, due: meal.due, asked: now })
+  @order(tank, :serve(Serve { meal: Zone.new_utc().to_local(moment_at(meal.due)) }))
+}
+
 fn Farm.pass(edit self, minutes: Int) {
   @model.now.wall += minutes
   @model.now.uptime += minutes
@@ -250,7 +289,7 @@ fn Farm.pass(edit self, minutes: Int) {
 fn Farm.lead(edit self) {
   var expected = List<Text>(), done = List<Text>()
   for tank in Tank.all {
-    if @model.decide(tank) is some(decision) { expected.push(decision) }
+    while @model.decide(tank) is some(decision) { expected.push(decision) }
   }
 
   while done.size < expected.size {
@@ -266,7 +305,7 @@ fn Farm.lead(edit self) {
     }
   }
 
-  expect done.sorted() == expected and @next_decision() is none
+  expect done.sorted() == expected.sorted() and @next_decision() is none
 }
 
 fn minute_of(meal: zone.LocalTime) -> Int { (meal.date.at(meal.time) - at("00:00").wall) / 1m }
@@ -302,6 +341,7 @@ type Step =
   | fast(Tank, delay: HalfHours, length: HalfHours)
   | resume(Tank)
   | feed_by_hand(Tank, grams: u8, outage: HalfHours, ago: HalfHours)
+  | ask(Tank)  // for its next meal, whether or not that can be served
 
 fn Farm.take_step(edit self, step: Step) {
   if step is not :lose_leader(_) | :restart_machine(_) { @end_feeding(:given) }
@@ -326,6 +366,7 @@ fn Farm.take_step(edit self, step: Step) {
       @pass(30 * outage)
       @feed_by_hand(tank, 1 + Int(grams), 30 * ago)
     }
+    :ask(tank) => @ask(tank)
   }
 
   @end_feeding(:leader_lost)

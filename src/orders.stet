@@ -11,7 +11,7 @@ import ./timetable { Timetable }
 pub data Order { id: Text, tank: Text, action: Action, at: Stamp, under_way: Stamp? = none }
 pub Order is Json { is_saved = true }
 
-pub type Action = fast(Period) | resume(Resume) | fed(Fed)
+pub type Action = fast(Period) | resume(Resume) | fed(Fed) | serve(Serve)
 pub Action is Json { tag = :member("type") }
 
 // It includes its start, and excludes its end.
@@ -25,6 +25,12 @@ pub data Fed { grams: Grams, time: Moment, day: Date, replaces: Replaced? }
 
 // The schedule's times are kept, so that the meal is still known if it's moved.
 pub data Replaced { meal: LocalTime, times: Timetable }
+
+// It names the meal, so that it can't come to mean another, however long it waits for a leader.
+pub data Serve { meal: LocalTime }
+
+// A meal that was asked for ahead of its time, and when that was.
+pub data Request { meal: LocalTime, at: Moment }
 
 pub data HandFeeding { id: Text, grams: Grams, at: Stamp, day: Date, under_way: Stamp? }
 
@@ -65,7 +71,11 @@ fn ByHand.add(edit self, fed: Fed, order: Order) {
 }
 
 // What the orders add up to, in whatever sequence they came.
-pub type Orders { fasts: Map<Text, List<Fast>> = Map(), by_hand: Map<Text, ByHand> = Map() }
+pub type Orders {
+  fasts: Map<Text, List<Fast>> = Map(),
+  by_hand: Map<Text, ByHand> = Map(),
+  requests: Map<Text, List<Request>> = Map(),
+}
 
 // When each fast was first resumed, by its id.
 fn resume_times(orders: [Order]) -> Map<Text, Moment> {
@@ -94,6 +104,10 @@ pub fn Orders.of(orders: [Order]) -> Orders {
       }
       :resume(_) => {}
       :fed(fed) => total.by_hand.get_or_insert(order.tank, ByHand {}).add(fed, order)
+      :serve(serve) => {
+        request = Request { meal: serve.meal, at: order.at.wall }
+        total.requests.get_or_insert(order.tank, []).push(request)
+      }
     }
   }
 
@@ -113,6 +127,8 @@ pub fn Orders.fasts_left(self, tank: Str, now: Moment) -> List<Fast> {
 pub fn Orders.has_fast_during(self, tank: Str, first: Moment, last: Moment) -> Bool {
   @fasts_of(tank).any(fast => fast.overlaps(first, last))
 }
+
+pub fn Orders.requests_of(self, tank: Str) -> [Request] { @requests.get(tank) else return [] }
 
 pub fn Orders.hand_feedings(self, tank: Str) -> [HandFeeding] {
   (@by_hand.get(tank) else return []).feedings

@@ -37,24 +37,51 @@ pub spec fn keeps_to(plan: Plan, feeding: Feeding, ledger: Ledger, now: Stamp) -
     and every fed in ledger.orders.hand_feedings(feeding.tank) { now.since(fed.at) >= plan.gap }
 }
 
-// The feeding is for its tank's latest meal, which can be served now, and counts against today.
+// The feeding is for its tank's latest meal, or else the one that was brought forward. It can be
+// served now, and counts against today.
 pub spec fn is_due(feeding: Feeding, ledger: Ledger, zone: Zone, now: Stamp) -> Bool {
   local = zone.to_local(now.wall)
   meal = Meal { due: feeding.meal, grams: feeding.grams }
   feeding.day == local.date and any plan in ledger.plans {
     plan.tank == feeding.tank
-      and calendar.is_latest(meal, plan, local)
+      and (calendar.is_latest(meal, plan, local)
+        or is_brought_forward(meal, plan, ledger, zone, now))
       and can_fit(meal, plan, ledger, zone, now)
       and wait_for_gap(plan, ledger, now) == 0s
+  }
+}
+
+// It's the tank's next meal today, the one before it is settled, and it has been asked for.
+pub spec fn is_brought_forward(
+  meal: Meal,
+  plan: Plan,
+  ledger: Ledger,
+  zone: Zone,
+  now: Stamp,
+) -> Bool {
+  local = zone.to_local(now.wall)
+  calendar.is_next(meal, plan, local)
+    and meal.due.date == local.date
+    and ledger.is_settled(plan.tank, calendar.latest_meal(plan, local).due)
+    and is_requested(plan.tank, meal.due, ledger, now.wall)
+}
+
+// `serve` has named this meal, and no fast has been in force since.
+pub spec fn is_requested(tank: Str, meal: LocalTime, ledger: Ledger, now: Moment) -> Bool {
+  any request in ledger.orders.requests_of(tank) {
+    request.meal == meal
+      and request.at <= now
+      and every fast in ledger.orders.fasts_of(tank) { fast.until <= request.at or now < fast.from }
   }
 }
 
 // README.md's conditions for a meal, once the gap after the last feeding is over.
 pub spec fn can_fit(meal: Meal, plan: Plan, ledger: Ledger, zone: Zone, now: Stamp) -> Bool {
   local = zone.to_local(now.wall)
-  next = calendar.moment_of(calendar.next_meal(plan, local).due, zone)
+  after = if calendar.precedes(local, meal.due) { meal.due } else { local }
+  next = calendar.moment_of(calendar.next_meal(plan, after).due, zone)
   later = plan.meals
-    .filter(daily => is_still_owed(daily, plan, ledger, zone, local))
+    .filter(daily => is_still_owed(daily, plan, ledger, zone, after))
     .sum(daily => daily.grams)
   not ledger.had_before_move(plan, meal.due)
     and not was_fasted(plan.tank, meal.due, ledger, zone, now)
@@ -84,8 +111,17 @@ pub spec fn wait_for_gap(plan: Plan, ledger: Ledger, now: Stamp) -> Duration {
 
 spec fn can_rest(plan: Plan, ledger: Ledger, zone: Zone, now: Stamp) -> Bool {
   meal = calendar.latest_meal(plan, zone.to_local(now.wall))
-  ledger.is_settled(plan.tank, meal.due)
-    or (can_fit(meal, plan, ledger, zone, now) and wait_for_gap(plan, ledger, now) > 0s)
+  next = calendar.next_meal(plan, zone.to_local(now.wall))
+  must_wait = wait_for_gap(plan, ledger, now) > 0s
+  if not ledger.is_settled(plan.tank, meal.due) {
+    can_fit(meal, plan, ledger, zone, now) and must_wait
+  } else if is_brought_forward(next, plan, ledger, zone, now) {
+    ledger.is_settled(plan.tank, next.due)
+      or not can_fit(next, plan, ledger, zone, now)
+      or must_wait
+  } else {
+    true
+  }
 }
 
 // What's known about a meal that's due and unserved.
@@ -123,6 +159,12 @@ pub fn next_event(ledger: Ledger, zone: Zone, now: Stamp) -> Event? {
   claim if result is some(:started(feeding)) { is_safe(feeding, ledger, now) }
   claim if result is some(:started(feeding)) { is_due(feeding, ledger, zone, now) }
 
+  // No meal goes out before its time unless `serve` named that very meal.
+  claim if result is some(:started(feeding))
+      and calendar.precedes(zone.to_local(now.wall), feeding.meal) {
+    any request in ledger.orders.requests_of(feeding.tank) { request.meal == feeding.meal }
+  }
+
   // A meal is only dropped if it's due and unserved, and can't be served.
   claim if result is some(:dropped(dropped)) {
     not ledger.is_settled(dropped.tank, dropped.meal) and any plan in ledger.plans {
@@ -133,7 +175,8 @@ pub fn next_event(ledger: Ledger, zone: Zone, now: Stamp) -> Event? {
     }
   }
 
-  // The leader only rests if every meal that's still owed is waiting for its gap.
+  // The leader only rests if every meal that's still owed is waiting for its gap, or is early and
+  // can't be served yet.
   claim if result is none and ledger.open is none {
     every plan in ledger.plans { can_rest(plan, ledger, zone, now) }
   }
@@ -152,15 +195,18 @@ pub fn next_event(ledger: Ledger, zone: Zone, now: Stamp) -> Event? {
       every done in ledger.plans[..at] { can_rest(done, ledger, zone, now) }
     }
 
-    meal = calendar.latest_meal(plan, local)
+    latest = calendar.latest_meal(plan, local)
+    is_early = ledger.is_settled(plan.tank, latest.due)
+    meal = if is_early { early_meal(plan, ledger, zone, now.wall) else continue } else { latest }
     if ledger.is_settled(plan.tank, meal.due) { continue }
     if missed_before(meal.due, plan, ledger) is some(missed) { return :missed(missed) }
 
-    situation = situation_of(meal, plan, ledger, zone, now, local)
+    situation = situation_of(meal, plan, ledger, zone, now, if is_early { meal.due } else { local })
     prove situation.gap_left == wait_for_gap(plan, ledger, now)
     prove (verdict(situation) is :drop(_)) == not can_fit(meal, plan, ledger, zone, now)
     slack = situation.until_next - situation.gap
     match verdict(situation) {
+      :drop(_) if is_early => {}  // It has another chance at its own time.
       :drop(reason) => return :dropped(Dropped { tank: plan.tank, meal: meal.due, reason })
       :wait => {}
       :serve => if chosen is none or slack < least_slack {
@@ -173,6 +219,27 @@ pub fn next_event(ledger: Ledger, zone: Zone, now: Stamp) -> Event? {
   chosen
 }
 
+// The tank's next meal, if `serve` has brought it forward. A fast cancels the request.
+pub fn early_meal(plan: Plan, ledger: Ledger, zone: Zone, now: Moment) -> Meal? {
+  requests = ledger.orders.requests_of(plan.tank)
+  if requests.is_empty() { return none }
+
+  local = zone.to_local(now)
+  meal = calendar.next_meal(plan, local)
+  is_wanted = meal.due.date == local.date and requests.any(request => {
+    request.meal == meal.due
+      and request.at <= now
+      and not ledger.orders.has_fast_during(plan.tank, request.at, now)
+  })
+
+  if is_wanted and not ledger.moved_times(plan, local.date).has(meal.due.time) {
+    meal
+  } else {
+    none
+  }
+}
+
+// The meals that come later are those after `local`. That's the time now, or an early meal's own.
 fn situation_of(
   meal: Meal,
   plan: Plan,
@@ -216,7 +283,8 @@ pub fn still_stands(
   binding = ledger.orders.hand_feedings(feeding.tank).filter(fed => fed.under_way != chosen)
   if binding != counted.filter(fed => fed.under_way != chosen) { return false }
 
-  due = min(calendar.moment_of(feeding.meal, zone), now)
+  // An early meal was due by the time that it was chosen.
+  due = min(calendar.moment_of(feeding.meal, zone), min(chosen.wall, now))
   ledger.orders.fasts_of(feeding.tank)
     .all(fast => fast.under_way == chosen or not fast.overlaps(due, now))
 }

@@ -1,6 +1,7 @@
 import time
 import ./entries { Ending, Entry, Schedule }
-import ./examples { at, meal }
+import ./examples { at, fast, meal, serve }
+import ./orders { Order, Orders }
 import ./schedule
 
 const three_meals = "a gap=2h ration=300 08:00=100 12:00=100 18:00=100"
@@ -214,4 +215,80 @@ test "a new schedule owes a meal that has passed only if the old one did" {
 
   expect farm.run(at("08:30")) == "fed a 8"
   expect adoption(changed, farm.ledger, meal("08:30")).is_empty()
+}
+
+// Breakfast has been given, and lunch was asked for at 11:00.
+fn with_early_lunch(others: List<Order> = []) -> Farm {
+  var farm = Farm(three_meals)
+  _ = farm.run(at("08:00"))
+  farm.ledger.set_orders(Orders.of(others + [serve("a", "12:00", "11:00")]))
+  farm
+}
+
+test "a meal that's asked for is served early, once, and no other is" {
+  var farm = with_early_lunch([serve("a", "12:00", "11:00:01")])
+  expect farm.run(at("10:59")) == "" and farm.run(at("11:05")) == "fed a 12"
+  expect farm.run(at("12:00")) == "" and farm.run(at("17:59")) == ""
+  expect farm.run(at("18:00")) == "fed a 18" and farm.run(at("08:00", 1)) == "fed a 8"
+  expect farm.run(at("11:59", 1)) == "" and farm.run(at("12:00", 1)) == "fed a 12"
+}
+
+test "a meal that was asked for is like any other once its time has come" {
+  expect with_early_lunch().run_once(at("16:00")) == "fed a 12"
+  expect with_early_lunch().run_once(at("16:01")) == "dropped 12 for gap"
+  expect with_early_lunch().run_once(at("18:00")) == "missed 1, fed a 18"
+}
+
+test "an early meal waits for the one before it, and then for the gap" {
+  var farm = Farm(three_meals)
+  farm.ledger.set_orders(Orders.of([serve("a", "12:00", "08:30")]))
+  expect farm.run(at("09:00")) == "fed a 8" and farm.run(at("10:59")) == ""
+  expect farm.run(at("11:00")) == "fed a 12"
+}
+
+test "an early meal that the ration has no room for isn't dropped until its time" {
+  var farm = with_early_lunch()
+  farm.adopt("a gap=2h ration=250 08:00=50 12:00=100 18:00=100", at("11:10"))
+  expect farm.run(at("11:20")) == "" and farm.run(at("12:00")) == "dropped 12 for ration"
+}
+
+test "a fast cancels a request, and the meal goes back to its own time" {
+  var farm = with_early_lunch([fast("a", "11:10", "11:30")])
+  expect farm.run(at("11:20")) == "" and farm.run(at("11:30")) == ""
+  expect farm.run(at("12:00")) == "fed a 12"
+}
+
+test "a fast that's over or yet to start doesn't stop an early meal" {
+  farm = with_early_lunch([fast("a", "10:00", "11:00"), fast("a", "11:30", "13:00")])
+  expect farm.run_once(at("11:00")) == "fed a 12"
+}
+
+test "a fast stops an early meal that has been chosen, even if it's over by the last check" {
+  farm = with_early_lunch([fast("a", "11:10", "11:30")])
+  some(:started(feeding)) = next_event(farm.ledger, farm.zone, at("11:00")) else panic("not fed")
+  clock = each("11:09", "11:10", "11:40")
+  expect still_stands(feeding, at("11:00"), [], farm.ledger, farm.zone, at(clock).wall)
+    == (clock == "11:09")
+}
+
+test "a request never comes to mean another meal when the schedule changes" {
+  var farm = with_early_lunch()
+  (meals, expected) = each(
+    ("13:00=100 18:00=100", ""),
+    ("18:00=100", ""),
+    ("11:30=1 12:00=100", ""),
+    ("12:00=70 18:00=100", "fed a 12"),
+  )
+
+  farm.adopt("a gap=10m ration=300 08:00=100 {meals}", at("11:10"))
+  expect farm.run(at("11:20")) == expected
+  expect farm.ledger.grams_on("a", meal("12:00").date) == if expected == "" { 100 } else { 170 }
+}
+
+test "a meal that was served early isn't served again if its time is changed" {
+  var farm = with_early_lunch()
+  expect farm.run(at("11:00")) == "fed a 12"
+  farm.adopt("a gap=0s ration=900 08:00=100 13:00=100 18:00=100", at("11:10"))
+  farm.ledger.set_orders(Orders.of([serve("a", "13:00", "11:20")]))
+  expect farm.run(at("11:20")) == "" and farm.run(at("13:00")) == "dropped 13 for moved"
 }
