@@ -1,6 +1,7 @@
 // The commands that record an order. They take no lock, and never write the journal.
 import codec
 import io
+import system
 import time { Date, TimeOfDay }
 import zone { LocalTime, Zone }
 import ./calendar
@@ -8,8 +9,8 @@ import ./entries
 import ./journal { Journal }
 import ./ledger { OpenFeeding }
 import ./order_files
-import ./orders { Action, Fast, HandFeeding, Order, Period, Resume }
-import ./rules
+import ./orders { Action, Fast, HandFeeding, Order, Period, Resume, Serve }
+import ./rules { Obstacle }
 import ./schedule { Plan, Problem }
 import ./stamp { Stamp }
 
@@ -21,6 +22,7 @@ pub type Refusal =
   | empty_fast
   | future_feeding
   | bad_grams
+  | cannot_serve(why: Text)
 
 pub Refusal is Shown {
   fn text(self) -> LogLine {
@@ -32,6 +34,7 @@ pub Refusal is Shown {
       :empty_fast => "--until has to be after the fast's start"
       :future_feeding => "--at is in the future"
       :bad_grams => Problem.bad_grams.message
+      :cannot_serve(why) => "{system.unquoted_line(why)}"
     }
   }
 }
@@ -106,6 +109,42 @@ pub fn Tank.fed(take self, grams_text: Str, at_text: Text?) -> Report {
   report
 }
 
+pub fn Tank.serve(take self) -> Report {
+  claim if succeeds { order_files.save returned _ }
+  claim if fails Refusal(_) { order_files.save never called }
+
+  // Its one order names the meal that the rules chose, and nothing else.
+  claim order_files.save.calls.size <= 1
+  claim before order_files.save(_, saved) {
+    last rules.meal_to_serve returned chosen
+      and saved.tank == @name
+      and saved.action == :serve(Serve { meal: chosen.due })
+  }
+
+  meal = rules.meal_to_serve(@plan, @journal.ledger, @zone, @now) catch obstacle {
+    fail Refusal.cannot_serve(@explain(obstacle))
+  }
+
+  order = @record("serve", :serve(Serve { meal: meal.due }))
+  line = "{@name}: serving the {entries.clock_text(meal.due.time)} meal early, {meal.grams} g"
+  Report { lines: [line, @receipt(order)], warnings: @damage_warnings() }
+}
+
+fn Tank.explain(self, obstacle: Obstacle) -> Text {
+  match obstacle {
+    :no_meal_left => "tank {@name} has no meal left today"
+    :under_way(meal) => "{entries.meal_name(@name, meal)}: this feeding hasn't ended"
+    :still_due(meal) => "{entries.meal_name(@name, meal)}: this meal is still due, and comes first"
+    :settled(meal) =>
+      "{entries.meal_name(@name, meal)}: this meal has been served, fed by hand or dropped already"
+    :ruled_out(_, :fasting) => "tank {@name} is fasting"
+    :ruled_out(meal, reason) =>
+      "{entries.meal_name(@name, meal)}: this meal can't be served, as {reason.message}"
+    :too_soon(gap_ends) =>
+      "tank {@name}'s minimum gap lasts until {calendar.moment_text(gap_ends, @zone)}"
+  }
+}
+
 fn Tank.record(self, command: Str, action: Action) -> Order {
   id = "{command}-{@zone.to_local(@now.wall).date}-{codec.hex(Random.bytes(8))}"
   order = Order { id, tank: @name, action, at: @now, under_way: @under_way()?.at }
@@ -123,13 +162,17 @@ fn Tank.report(edit self, order: Order, take lines: List<Text>) -> Report {
     warnings.push("a feeding may be under way, as the farm couldn't be read again: {e}")
   }
 
-  lines.push("recorded in {@folder}/orders/{order_files.name_of(order)}")
+  lines.push(@receipt(order))
   if (@under_way() else earlier) is some(open) {
     name = entries.meal_name(@name, open.feeding.meal)
     lines.push("{name}: this feeding was already under way, and is left to finish")
   }
 
   Report { lines, warnings }
+}
+
+fn Tank.receipt(self, order: Order) -> Text {
+  "recorded in {@folder}/orders/{order_files.name_of(order)}"
 }
 
 fn Tank.under_way(self) -> OpenFeeding? {

@@ -571,3 +571,180 @@ test "however a command races the leader, no dispenser starts after it, unless i
     }
   })
 }
+
+const uneven_meals = """
+  a gap=2h ration=300 08:00=60 12:00=100 17:00=140
+  b gap=2h ration=300 08:00=60 12:00=100 17:00=140
+  """
+
+fn served() -> Text {
+  Exec.calls.filter(call => call[0] == "dispense").map(call => call[1..].join(" ")).join(", ")
+}
+
+test "serve brings the next meal forward, and every other keeps its time" {
+  with_farm(uneven_meals, _ => {
+    visit("08:00 11:00")
+    expect order("serve").starts_with(
+      "a: serving the 12:00 meal early, 100 g\nrecorded in farm/orders/serve-2027-01-08-"
+    )
+    wait(2s)
+    expect served() == "a 60, b 60, a 100" and status().exit_code == 0
+    expect row() == "160 of 300 g 2027-01-08 11:00 08:00 given, 12:00 given, 17:00 to come"
+    visit("12:00 16:59")
+    expect served() == "a 60, b 60, a 100, b 100"
+    visit("17:00 2027-01-09T07:59")
+    expect served() == "a 60, b 60, a 100, b 100, a 140, b 140"
+    visit("2027-01-09T08:00 2027-01-09T11:59")
+    expect dispensed() == "a b a b a b a b"
+    visit("2027-01-09T12:00 2027-01-09T17:00")
+    expect served().ends_with("b 140, a 60, b 60, a 100, b 100, a 140, b 140") and alarms() == ""
+  })
+}
+
+test "each of a day's meals can be served early" {
+  with_farm(uneven_meals, _ => {
+    for (early, usual, grams) in [
+      ("06:30", "08:00", 60),
+      ("10:30", "12:00", 100),
+      ("15:00", "17:00", 140),
+    ] {
+      visit(early)
+      expect order("serve").starts_with("a: serving the {usual} meal early, {grams} g\n")
+      wait(2s)
+      expect served().ends_with("a {grams}")
+      visit(usual)
+    }
+
+    expect served() == "a 60, b 60, a 100, b 100, a 140, b 140" and alarms() == ""
+    expect row().starts_with("300 of 300 g 2027-01-08 15:00")
+    expect row("b").starts_with("300 of 300 g 2027-01-08 17:00")
+  })
+}
+
+test "a meal that's asked for with no leader outlasts a power cut, until a later one overtakes it" {
+  with_farm(uneven_meals, _ => {
+    visit("08:00 10:30")
+    main_host().send_sigterm()
+    visit("11:00")
+    _ = order("serve")
+    expect time_until("11:00:02") > 0s and row().ends_with("08:00 given, 12:00 due, 17:00 to come")
+    power_loss()
+    write_file(boot_id, "second\n")
+    (restart, given, shown) = each(
+      ("11:20", "a 100", "160 of 300 g 2027-01-08 11:20 08:00 given, 12:00 given, 17:00 to come"),
+      (
+        "17:30",
+        "a 140, b 140",
+        "200 of 300 g 2027-01-08 17:30 08:00 given, 12:00 not served, 17:00 given",
+      ),
+    )
+
+    visit(restart)
+    _ = start_both()
+    expect served() == "a 60, b 60, {given}" and row() == shown and alarms() == ""
+  })
+}
+
+test "an early meal whose dispenser fails or whose leader dies is flagged, and isn't tried again" {
+  with_farm(uneven_meals, leader => {
+    visit("08:00 11:00")
+    is_killed = each(false, true)
+    Exec.register_once("dispense", Script {
+      code: 1,
+      steps: if is_killed { [:sleep(5s)] } else { [] },
+    })
+
+    _ = order("serve")
+    wait(2s)
+    if is_killed { leader.signal(:kill) }
+    wait(5s)
+    expect row() == "160 of 300 g 2027-01-08 11:00 08:00 given, 12:00 in doubt, 17:00 to come"
+    expect alarms() == "flagged"
+    visit("12:00 14:00")
+    expect served() == "a 60, b 60, a 100, b 100"
+  })
+}
+
+fn expect_no_serving(why: Str, tank: Str = "a") {
+  kept = order_paths()
+  expect attempt("serve", tank) == CommandResult { exit_code: 2, stderr: "feeder: {why}\n" }
+  expect order_paths() == kept
+}
+
+test "serve is refused for a wrong folder or tank, a meal that's still due, or none left" {
+  with_farm(uneven_meals, _ => {
+    expect_refusal(run_command("serve --folder typo --tank a"), "no such file")
+    expect_no_serving("tank c isn't in the farm's schedule", "c")
+    visit("07:00")
+    main_host().send_sigterm()
+    visit("08:10")
+    expect_no_serving("a 2027-01-08 08:00: this meal is still due, and comes first")
+    _ = start_both()
+    visit("12:00 17:00 20:00")
+    expect_no_serving("tank a has no meal left today")
+  })
+}
+
+test "serve is refused within the gap, in a fast, and if the ration has no room" {
+  with_farm(uneven_meals, _ => {
+    visit("07:59:59")
+    wait(1s)
+    visit("09:59")
+    refusal = attempt("serve")
+    expect_refusal(refusal, "tank a's minimum gap lasts until 2027-01-08 10:00")
+    expect warnings("--grams 1 --at @05:00", "b") == ""
+    _ = order("fast --until @11:30")
+    visit("11:00")
+    expect_no_serving("tank a is fasting")
+    expect_no_serving(
+      "b 2027-01-08 12:00: this meal can't be served, as serving it would break the daily ration",
+      "b",
+    )
+    visit("11:59")
+    expect dispensed() == "a b"
+  })
+}
+
+test "a second serve doesn't repeat the meal, or go on to the next" {
+  with_farm(uneven_meals.replace("2h", "0s"), leader => {
+    visit("08:00 09:00")
+    Exec.register("dispense", Script { steps: [:sleep(5s)] })
+    leader.signal(:stop)
+    _ = order("serve")
+    expect_no_serving("a 2027-01-08 12:00: this meal is still due, and comes first")
+    wake(leader)
+    expect_no_serving("a 2027-01-08 12:00: this feeding hasn't ended")
+    wait(5s)
+    expect_no_serving(
+      "a 2027-01-08 12:00: this meal has been served, fed by hand or dropped already"
+    )
+    visit("11:59")
+    expect served() == "a 60, b 60, a 100"
+  })
+}
+
+test "serve isn't held back by a meal that a fast has dropped, or by a fast that's to come" {
+  with_farm(uneven_meals, _ => {
+    main_host().send_sigterm()
+    _ = (order("fast --until @09:00"), order("fast --from @11:30 --until @18:00"))
+    visit("11:00")
+    _ = order("serve")
+    expect row().ends_with("08:00 dropped (fasting), 12:00 due, 17:00 dropped (fasting)")
+    _ = start_both()
+    expect served() == "a 100"
+  })
+}
+
+test "a fast cancels an early meal that hasn't been served, and it can be asked for again" {
+  with_farm(uneven_meals, _ => {
+    visit("08:00 11:00")
+    main_host().send_sigterm()
+    _ = (order("serve"), order("fast --until @11:30"))
+    _ = start_both()
+    visit("11:40")
+    expect dispensed() == "a b" and row().ends_with("12:00 to come, 17:00 to come")
+    if each(true, false) { _ = order("serve") } else { visit("12:00") }
+    wait(2s)
+    expect row().ends_with("12:00 given, 17:00 to come")
+  })
+}

@@ -18,13 +18,14 @@ claim never uses Exec.spawn except [dispenser.start, alarm.Alarm.sound, drill.ru
 
 // Feeds a fish farm's tanks from two controllers, a leader and a standby.
 type Feeder =
-  | run(Run)        // run a controller, which leads if no other does
-  | status(Farm)    // show the controllers, today's meals and the flagged feedings
-  | ack(Farm)       // clear the flagged feedings and their alarm, once you've checked them
-  | fast(Fast)      // keep a tank from being fed for a time
-  | resume(Resume)  // end a tank's fasts, and cancel those to come
-  | fed(Fed)        // record feed that you gave by hand
-  | drill(Drill)    // kill leaders at awkward moments, on a pretend farm
+  | run(Run)         // run a controller, which leads if no other does
+  | status(Farm)     // show the controllers, today's meals and the flagged feedings
+  | ack(Farm)        // clear the flagged feedings and their alarm, once you've checked them
+  | fast(Fast)       // keep a tank from being fed for a time
+  | resume(OneTank)  // end a tank's fasts, and cancel those to come
+  | fed(Fed)         // record feed that you gave by hand
+  | serve(OneTank)   // serve a tank's next meal now, ahead of its time
+  | drill(Drill)     // kill leaders at awkward moments, on a pretend farm
 
 data Run {
   folder: cli.File,                   // where both controllers keep the journal
@@ -47,7 +48,7 @@ data Fast {
   from: Text?,       // when it starts, if that's later than now
 }
 
-data Resume {
+data OneTank {
   folder: cli.File,  // the controllers' folder
   tank: Text,        // its name in the schedule
 }
@@ -71,7 +72,7 @@ type FreezeTime = Duration where it >= 1s
 Feeder is cli.Cli
 Drill is cli.Cli { folder as "--folder FOLDER" }
 Farm is cli.Cli { folder as "--folder FOLDER" }
-Resume is cli.Cli { folder as "--folder FOLDER", tank as "--tank TANK" }
+OneTank is cli.Cli { folder as "--folder FOLDER", tank as "--tank TANK" }
 
 Fast is cli.Cli {
   folder as "--folder FOLDER"
@@ -152,6 +153,7 @@ pub fn main() -> u8 {
         print_report(find_tank(fast.folder.path(), fast.tank).fast(fast.from, fast.until))
       :resume(resume) => print_report(find_tank(resume.folder.path(), resume.tank).resume())
       :fed(fed) => print_report(find_tank(fed.folder.path(), fed.tank).fed(fed.grams, fed.at))
+      :serve(serve) => print_report(find_tank(serve.folder.path(), serve.tank).serve())
       :drill(options) => if drill.run(options.folder.path()) { 0 } else { 1 }
     }
   } catch e {

@@ -289,6 +289,56 @@ pub fn still_stands(
     .all(fast => fast.under_way == chosen or not fast.overlaps(due, now))
 }
 
+// Why a tank's next meal can't be brought forward.
+pub type Obstacle =
+  | no_meal_left
+  | under_way(LocalTime)
+  | still_due(LocalTime)
+  | settled(LocalTime)
+  | ruled_out(LocalTime, DropReason)
+  | too_soon(gap_ends: Moment)
+
+// The meal for `serve` to ask for, or why a leader couldn't serve it now.
+pub fn meal_to_serve(plan: Plan, ledger: Ledger, zone: Zone, now: Stamp) -> Meal fails Obstacle {
+  claim if succeeds {
+    calendar.is_next(result, plan, zone.to_local(now.wall))
+      and result.due.date == zone.to_local(now.wall).date
+      and not ledger.is_settled(plan.tank, result.due)
+      and can_fit(result, plan, ledger, zone, now)
+      and wait_for_gap(plan, ledger, now) == 0s
+  }
+
+  local = zone.to_local(now.wall)
+  (latest, meal) = (calendar.latest_meal(plan, local).due, calendar.next_meal(plan, local))
+  if meal.due.date != local.date { fail Obstacle.no_meal_left }
+
+  // Its gap hasn't begun, however long ago its leader was lost.
+  if ledger.open is some(open) and open.feeding.tank == plan.tank {
+    fail Obstacle.under_way(open.feeding.meal)
+  }
+
+  if not ledger.is_settled(plan.tank, latest)
+      and not has_lapsed(latest, plan, ledger, zone, now.wall) {
+    fail Obstacle.still_due(latest)
+  }
+
+  if ledger.is_settled(plan.tank, meal.due) { fail Obstacle.settled(meal.due) }
+  if early_meal(plan, ledger, zone, now.wall) is not none { fail Obstacle.still_due(meal.due) }
+
+  situation = situation_of(meal, plan, ledger, zone, now, meal.due)
+  match verdict(situation) {
+    :serve => meal
+    :wait => fail Obstacle.too_soon(now.wall + situation.gap_left)
+    :drop(reason) => fail Obstacle.ruled_out(meal.due, reason)
+  }
+}
+
+// Whether a move or a fast had dropped the meal by then, though no leader may have recorded that.
+fn has_lapsed(meal: LocalTime, plan: Plan, ledger: Ledger, zone: Zone, at: Moment) -> Bool {
+  ledger.moved_times(plan, meal.date).has(meal.time)
+    or ledger.orders.has_fast_during(plan.tank, calendar.moment_of(meal, zone), at)
+}
+
 // What to record for feed that was given by hand.
 pub fn hand_feeding(grams: Grams, at: Moment, plan: Plan, ledger: Ledger, zone: Zone) -> Fed {
   local = zone.to_local(at)
@@ -296,8 +346,7 @@ pub fn hand_feeding(grams: Grams, at: Moment, plan: Plan, ledger: Ledger, zone: 
 
   // A feeding that's under way may yet be withdrawn, and another by hand deleted as a mistake.
   is_open = ledger.fate(plan.tank, meal) is none | some(:feeding | :by_hand)
-    and not ledger.moved_times(plan, meal.date).has(meal.time)
-    and not ledger.orders.has_fast_during(plan.tank, calendar.moment_of(meal, zone), at)
+    and not has_lapsed(meal, plan, ledger, zone, at)
   replaces = if is_open { Replaced { meal, times: plan.timetable() } } else { none }
   Fed { grams, time: at, day: local.date, replaces }
 }

@@ -149,8 +149,10 @@ fn Status.tank_row(self, plan: Plan, local_zone: Zone) -> List<Text> {
   moved = @ledger.moved_times(plan, local.date)
   var foreseen = Map.of(moved, time => (time, DropReason.moved))
   for time in rules.fasted_times(plan, @ledger, local_zone, @now) { foreseen[time] = :fasting }
+  early = rules.early_meal(plan, @ledger, local_zone, @now.wall)?.due
   meals = times.map(time => {
-    state = @meal_state(plan, LocalTime { date: local.date, time }, current, foreseen.get(time))
+    meal = LocalTime { date: local.date, time }
+    state = @meal_state(plan, meal, current, early, foreseen.get(time))
     "{entries.clock_text(time)} {state}"
   })
 
@@ -168,6 +170,7 @@ fn Status.meal_state(
   plan: Plan,
   meal: LocalTime,
   current: LocalTime,
+  early: LocalTime?,
   foreseen: DropReason?,
 ) -> Text {
   match @ledger.fate(plan.tank, meal) {
@@ -177,6 +180,7 @@ fn Status.meal_state(
     some(:ended(_) | :ending_lost) => "in doubt"
     some(:dropped(:not_scheduled)) => "not owed"
     some(:dropped(reason)) => "dropped ({reason.name})"
+    none if meal == early => "due"  // It goes before any fast that covers its own time.
     none if foreseen is some(reason) => "dropped ({reason.name})"
     none if meal == current => "due"
     none => if calendar.is_before(meal, current) { "not served" } else { "to come" }
