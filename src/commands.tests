@@ -748,3 +748,25 @@ test "a fast cancels an early meal that hasn't been served, and it can be asked 
     expect row().ends_with("12:00 given, 17:00 to come")
   })
 }
+
+test "a hand feeding takes the place of an early meal that was due by then" {
+  with_farm(uneven_meals.replace("300", "900"), _ => {
+    visit("08:00 10:30")
+    main_host().send_sigterm()
+    _ = order("serve")
+    visit("11:00")
+    is_replaced = each(true, false)
+    report = order(if is_replaced { "fed --grams 90" } else { "fed --grams 90 --at @10:20" })
+    expect report.contains("in place of the 12:00 meal") == is_replaced
+    _ = start_both()
+    visit("12:00 12:19")
+    expect dispensed() == "a b b"
+    visit("12:20 14:00")
+    expect row()
+      == if is_replaced {
+        "150 of 900 g 2027-01-08 11:00 08:00 given, 12:00 by hand, 17:00 to come"
+      } else {
+        "250 of 900 g 2027-01-08 12:20 08:00 given, 12:00 given, 17:00 to come"
+      }
+  })
+}

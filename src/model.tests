@@ -98,7 +98,7 @@ fn Model.is_fasting(self, tank: Tank, minute: Int) -> Bool {
 }
 
 fn Model.was_fasted(self, tank: Tank, meal: Meal, now: Int) -> Bool {
-  @is_fasting(tank, meal.due)
+  @is_fasting(tank, min(meal.due, now))
     or @fasts.any(fast => fast.tank == tank and meal.due <= fast.from <= now)
 }
 
@@ -174,7 +174,7 @@ fn Model.can_serve(self, tank: Tank, meal: Meal) -> Bool {
 
   needed = line.grams(meal.course) + rest_of_today.sum(other => line.grams(other.course))
   not (@was_moved(tank, meal)
-    or @was_fasted(tank, Meal { ..meal, due: min(meal.due, now) }, now)
+    or @was_fasted(tank, meal, now)
     or now + @gap_left(tank) + line.gap.minutes > to_come[0].due
     or @grams_today(tank) + needed > line.ration())
 }
@@ -261,7 +261,7 @@ fn Farm.resume(edit self, tank: Tank) {
 fn Farm.feed_by_hand(edit self, tank: Tank, grams: schedule.Grams, minutes_ago: Int) {
   (line, now) = (@model.lines[Int(tank)], @model.now)
   then = Clocks { ..now, wall: now.wall - minutes_ago, uptime: now.uptime - minutes_ago }
-  meal = line.latest(then.wall)
+  meal = @model.asked_for(tank, then.wall) else line.latest(then.wall)
   @model.by_hand.push(HandFeeding { tank, grams, at: then })
   if not (@model.is_decided(tank, meal)
       or @model.was_moved(tank, meal)
@@ -341,7 +341,7 @@ type Step =
   | fast(Tank, delay: HalfHours, length: HalfHours)
   | resume(Tank)
   | feed_by_hand(Tank, grams: u8, outage: HalfHours, ago: HalfHours)
-  | ask(Tank)  // for its next meal, whether or not that can be served
+  | ask(Tank, is_leading: Bool)  // for its next meal, whether or not that can be served
 
 fn Farm.take_step(edit self, step: Step) {
   if step is not :lose_leader(_) | :restart_machine(_) { @end_feeding(:given) }
@@ -366,7 +366,10 @@ fn Farm.take_step(edit self, step: Step) {
       @pass(30 * outage)
       @feed_by_hand(tank, 1 + Int(grams), 30 * ago)
     }
-    :ask(tank) => @ask(tank)
+    :ask(tank, is_leading) => {
+      @ask(tank)
+      if not is_leading { return }
+    }
   }
 
   @end_feeding(:leader_lost)

@@ -336,13 +336,13 @@ pub fn meal_to_serve(plan: Plan, ledger: Ledger, zone: Zone, now: Stamp) -> Meal
 // Whether a move or a fast had dropped the meal by then, though no leader may have recorded that.
 fn has_lapsed(meal: LocalTime, plan: Plan, ledger: Ledger, zone: Zone, at: Moment) -> Bool {
   ledger.moved_times(plan, meal.date).has(meal.time)
-    or ledger.orders.has_fast_during(plan.tank, calendar.moment_of(meal, zone), at)
+    or ledger.orders.has_fast_during(plan.tank, min(calendar.moment_of(meal, zone), at), at)
 }
 
 // What to record for feed that was given by hand.
 pub fn hand_feeding(grams: Grams, at: Moment, plan: Plan, ledger: Ledger, zone: Zone) -> Fed {
   local = zone.to_local(at)
-  meal = calendar.latest_meal(plan, local).due
+  meal = (early_meal(plan, ledger, zone, at) else calendar.latest_meal(plan, local)).due
 
   // A feeding that's under way may yet be withdrawn, and another by hand deleted as a mistake.
   is_open = ledger.fate(plan.tank, meal) is none | some(:feeding | :by_hand)
