@@ -489,6 +489,7 @@ const every_command: List<Text> = [
   "fast --folder farm --tank a --from 2027-01-08T11:00 --until 2027-01-08T13:00",
   "fed --folder farm --tank a --grams 7 --at 2027-01-08T05:00",
   "resume --folder farm --tank a",
+  "serve --folder farm --tank a",
 ]
 
 test "whatever fails, a command counts in full or not at all, and for good if it exits with 0" {
@@ -768,5 +769,76 @@ test "a hand feeding takes the place of an early meal that was due by then" {
       } else {
         "250 of 900 g 2027-01-08 12:20 08:00 given, 12:00 given, 17:00 to come"
       }
+  })
+}
+
+test "serve works at once, whatever is wrong with the controllers or the journal" {
+  with_farm(leader => {
+    journal_text = read_file("farm/journal") else panic("no journal")
+    match each(Outage.all.filter(outage => outage is not :leader_frozen_in_flush)) {
+      :leader_frozen => leader.signal(:stop)
+      :no_controller => main_host().kill()
+      :line_damaged => write_file("farm/journal", "{journal_text}rubbish\nmore rubbish\n")
+      else => write_file("farm/journal", "{journal_text}0123")
+    }
+
+    earlier = time_until("23:00")
+    _ = order("serve")
+    expect order_paths().size == 1 and earlier - time_until("23:00") < 500ms
+  })
+}
+
+test "serves that run together bring one meal forward, once" {
+  with_farm(uneven_meals.replace("2h", "0s"), _ => {
+    set_disk_fault(:slow(100ms))
+    pause = each(0ms, 150ms, 400ms)
+    commands = List.filled_by(4, _ => {
+      wait(pause)
+      start_command(every_command[3])
+    })
+
+    codes = commands.map(command => command.wait_for_exit(10s))
+    set_disk_fault(:ok)
+    expect codes.count(code => code == 0) == order_paths().size and codes.all(code => code is 0 | 2)
+    wait(2s)
+    visit("07:00 08:00 11:00")
+    expect served() == "a 60, b 60" and row().starts_with("60 of 300 g 2027-01-08 06:00")
+  })
+}
+
+test "a serve that's held up past its meal's time doesn't bring the next one forward" {
+  with_farm(uneven_meals.replace("2h", "0s"), _ => {
+    visit("07:59:40")
+    set_disk_fault(:slow(1s))
+    suspended = start_command(every_command[3])
+    wait(500ms)
+    suspended.signal(:stop)
+    set_disk_fault(:ok)
+    wait(30s)
+    wake(suspended)
+    expect suspended.stdout().starts_with("a: serving the 08:00 meal") and served() == "a 60, b 60"
+  })
+}
+
+test "a fast or a hand feeding stops an early meal that a suspended leader has chosen" {
+  with_farm(uneven_meals, _ => {
+    main_host().send_sigterm()
+    leader = start_command(run_line)
+    wait(1s)
+    main_host().run_function(() => {
+      _lock = io.lock("farm/journal") catch _ { panic("the journal is locked") }
+      _ = order("serve")
+      wait(1s)
+      leader.signal(:stop)
+    })
+
+    (command, shown) = each(("fast --until @06:30", "to come"), ("fed --grams 60", "by hand"))
+    expect not order(command).contains("under way")
+    visit(each("06:01", "06:31"))
+    wake(leader)
+    expect has_started()
+      and dispensed() == ""
+      and alarms() == ""
+      and row().contains("08:00 {shown}")
   })
 }
