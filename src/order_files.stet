@@ -67,7 +67,10 @@ fn OrderFiles.update_once(edit self, look: Look) -> Bool {
   listed.retain(entry => entry.name.ends_with(suffix) and not entry.name.starts_with("."))
   has_changed = listed.size != @files.size or not listed.all(entry => @is_known(entry))
   if has_changed { @read(listed) }
-  (@folder_as_listed, @listed_at) = (folder, now)
+
+  // Another change within a tick of the disk's clock doesn't show, so it takes two looks to rest.
+  @listed_at = if folder == @folder_as_listed { now } else { none }
+  @folder_as_listed = folder
   has_changed
 }
 

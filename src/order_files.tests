@@ -64,3 +64,17 @@ test "a copy, an editor's backup and an unfinished save add no order and no dama
   expect reader.count_fasts() == 1
   reader.check_undamaged()
 }
+
+test "a routine look finds an order that came in the same tick as the folder's last change" {
+  (first, last) = (save_fast("08:00"), save_fast("09:00"))
+  line = Fs.files.swap_remove(last) else panic("it was saved")
+  for number in 0..500 { Fs.files["farm/orders/{number}.order"] = Fs.files[first] }
+  var reader = OrderFiles("farm")
+  expect reader.count_fasts() == 1
+  _ = (tasks.sleep(1m), save_fast("10:00"))
+  folder = io.stat("farm/orders")
+  expect reader.count_fasts(:routine) == 2
+
+  Fs.files[last] = line
+  expect io.stat("farm/orders") == folder and reader.count_fasts(:routine) == 3
+}

@@ -1,6 +1,6 @@
 #!/usr/bin/env python3
 # Gives orders to a farm of real processes, whose leader is suspended just before it records a
-# feeding. Then it does so again beside 20,000 earlier orders.
+# feeding, and times an early meal. Then it does so again beside 20,000 earlier orders.
 import datetime, json, os, signal, subprocess, time, zlib
 
 program = os.environ["PROGRAM"]
@@ -79,6 +79,22 @@ for count in [0, 20_000]:
 
         finish(start("resume --tank a"))
         assert "Fasts" not in status()
+    finally:
+        leader.kill()
+        leader.wait()
+
+    with open("tanks", "w") as schedule:
+        schedule.write(f"d gap=1h ration=300 {local(hours=3)[11:]}=70\n")
+
+    leader = start("run --schedule tanks --dispense echo --alarm echo")
+    try:
+        wait_until(lambda: "d 0 of 300 g" in status())
+        assert "70 g" in finish(start("serve --tank d"))
+        began = time.monotonic()
+        wait_until(lambda: open(f"{farm}/dispenser.log").read() == "c 100\nd 70\n")
+        delay = time.monotonic() - began
+        print(f"beside {count} orders, an early meal started in {delay:.2f} s")
+        assert delay < 2
     finally:
         leader.kill()
         leader.wait()
