@@ -25,6 +25,7 @@ Start it twice in the same way, with your own programs in place of `echo`:
 | Fast a tank, from now or from `--from TIME` | `out/feeder fast --folder farm --tank smolt --until 2027-01-08T06:00` |
 | End a tank's fasts, and cancel those to come | `out/feeder resume --folder farm --tank smolt` |
 | Record feed that you gave, now or `--at TIME` | `out/feeder fed --folder farm --tank smolt --grams 450` |
+| Serve a tank's next meal now, ahead of its time | `out/feeder serve --folder farm --tank smolt` |
 | Hand over, after any feeding that's under way | `kill -USR1 PID`, with the leader's pid from `status` |
 | Stop a controller, after any feeding that's under way | `kill PID` |
 | Kill leaders at 13 awkward moments, on a pretend farm in a new folder | `out/feeder drill --folder drill-1` |
@@ -87,8 +88,9 @@ A time is local, and may have seconds. A fast includes its start and excludes it
 falls in one, or is still unserved when one starts, is dropped and isn't made up.
 
 A hand feeding counts toward its date's ration and the gap. It takes the place of the tank's latest
-meal at that time, unless that was given or dropped. It's recorded even if it broke the gap, the
-ration or a fast, with a warning for each on standard error.
+meal at that time, or of one that `serve` had brought forward by then, unless that was given or
+dropped. It's recorded even if it broke the gap, the ration or a fast, with a warning for each on
+standard error.
 
 `fast`, `resume` and `fed` each save an *order*, as a file in farm/orders, and print its name. They
 exit with 0 once that's on the disk, and wait for no controller. If they say that a feeding is under
@@ -107,6 +109,24 @@ running, but a meal that they've dropped meanwhile stays dropped. To find the fi
 if it still matters, with `--at` for a `fed`. Then delete the damaged file, and feeding goes on within
 seconds. A `resume` that's run again ends its fasts only then, so the meal that's due may be dropped.
 An order whose file is deleted is forgotten, with no alarm, so back up farm/orders with the journal.
+
+## Serving a meal early
+**Restart both controllers with this release before you use `serve`.** An earlier one takes its order
+for a damaged one, and feeds no tank until that file is deleted.
+
+`serve` takes the first of the tank's meals today whose time hasn't come, and prints its time and grams.
+It saves an order as `fast` does, and an idle leader starts the dispenser within two seconds. If there's
+no leader, the meal is served when there is one, and `status` shows it as `due` meanwhile. Once its own
+time has come, it's like any other meal. No other meal moves, and nor does that one tomorrow.
+
+It says why, exits with 2 and changes nothing if:
+- The tank has no meal left today, a meal is still due, or its feeding hasn't ended.
+- That meal has been asked for or had already. So running it twice doesn't bring two meals forward.
+- The minimum gap hasn't passed, the tank is fasting, or the ration lacks room for this meal and those
+  still to be served today.
+
+A fast that starts before the meal is served cancels your request, and the meal goes back to its own
+time. A fast that hasn't started doesn't stop it, even one that covers the meal's own time.
 
 ## The journal
 farm/journal has a line for each entry: a CRC-32 and some JSON. A feeding has three, each flushed to
@@ -135,14 +155,20 @@ The journal isn't trimmed. A year of 50 tanks with 12 meals a day is 145 MB, whi
 in under a second and keeps in 45 MB. Nor are the orders, and 20,000 add less than a second to a command.
 
 ## What's proved
-These go by the entries, fasts and hand feedings that a controller knows of, and the clocks' readings.
+These go by the entries and orders that a controller or a command knows of, and the clocks' readings.
 
 - A dispenser is only started once its feeding's entry has been written and flushed, and at most once
   for that entry.
-- That entry is only written for the tank's latest meal whose time has come, with the grams that the
-  schedule gives it. The tank hasn't had that meal, no other feeding is unfinished, and the four
-  conditions above hold. Hand feedings count toward the gap and the ration, and a meal that one
-  replaced is never chosen.
+- That entry is only written for the tank's latest meal whose time has come, or one that's brought
+  forward, with the grams that the schedule gives it. The tank hasn't had that meal, no other feeding
+  is unfinished, and the four conditions above hold. Hand feedings count toward the gap and the ration,
+  and a meal that one replaced is never chosen.
+- A meal is only chosen before its time if it's the tank's next one today, the one before it has been
+  given, fed by hand or dropped, and a `serve` order names it, with no fast in force since. Until its
+  time has come, the rules never record that it can't be served.
+- `serve` only succeeds after saving one order, which names the meal that the rules picked. They only
+  pick the tank's next meal today, and only if it's unserved and meets the four conditions now. That
+  they pick it whenever they should, what's printed, and the two seconds are only tested.
 - Between that entry and its dispenser, the leader reads the orders again and passes a last check. That
   check fails if a fast is in force or there's a new hand feeding, unless its command found this
   feeding under way. That the check is given those orders and the current time is only tested.
@@ -156,8 +182,8 @@ These go by the entries, fasts and hand feedings that a controller knows of, and
 - Setting the clock doesn't shorten a gap, unless the machine restarted during it.
 - The rules only drop a tank's latest meal if it can't meet the four conditions or may be one that
   was moved. They only find nothing to do if a feeding is under way, or each tank's latest meal has
-  been given, fed by hand or dropped, or is waiting for its gap. That the leader keeps asking them is
-  only tested.
+  been given, fed by hand or dropped, or is waiting for its gap, and no meal that's brought forward can
+  be served now. That the leader keeps asking them is only tested.
 - A leader feeds nothing until it has recovered the journal and its search for a leftover dispenser
   has found none. It only ends a feeding when that search finds none, or if no dispenser was started.
   The search itself, and its wait for an unseen dispenser, are only tested.
@@ -179,9 +205,10 @@ nobody reads and the status view. So are reading the orders back and adding them
 meal a hand feeding replaces, and the commands' refusals and warnings.
 
 src/model.tests compares the rules with a slow model, over outages, restarts, a clock that's set,
-schedules that change, fasts and hand feedings. src/main.tests runs both controllers on a simulated
-machine, with kills, power cuts, a failing disk and deleted lines. src/commands.tests does so for the
-three commands, and races them against a leader. The scripts in test/ run the drill and real processes.
+schedules that change, fasts, hand feedings and early meals. src/main.tests runs both controllers on a
+simulated machine, with kills, power cuts, a failing disk and deleted lines. src/commands.tests does so
+for the four commands, and races them against a leader. The scripts in test/ run the drill and real
+processes.
 
 A controller checks as it runs that each line's checksum is right, that the journal still ends with
 the entry that it last read before it adds one, and that the date hasn't changed before it dispenses.
