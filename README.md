@@ -155,54 +155,60 @@ The journal isn't trimmed. A year of 50 tanks with 12 meals a day is 145 MB, whi
 in under a second and keeps in 45 MB. Nor are the orders, and 20,000 add less than a second to a command.
 
 ## What's proved
-These go by the entries and orders that a controller or a command knows of, and the clocks' readings.
+The proofs go by the journal, the orders and the clocks as a controller or a command has read them.
+They assume that the calendar doesn't panic, as it would at the ends of the years 0 to 9999. "The four
+conditions" are those under "Which meals are served".
 
-- A dispenser is only started once its feeding's entry has been written and flushed, and at most once
-  for that entry.
-- That entry is only written for the tank's latest meal whose time has come, or one that's brought
-  forward, with the grams that the schedule gives it. The tank hasn't had that meal, no other feeding
-  is unfinished, and the four conditions above hold. Hand feedings count toward the gap and the ration,
-  and a meal that one replaced is never chosen.
-- A meal is only chosen before its time if it's the tank's next one today, the one before it has been
-  given, fed by hand or dropped, and a `serve` order names it, with no fast in force since. Until its
-  time has come, the rules never record that it can't be served.
-- `serve` only succeeds after saving one order, which names the meal that the rules picked. They only
-  pick the tank's next meal today, and only if it's unserved and meets the four conditions now. That
-  they pick it whenever they should, what's printed, and the two seconds are only tested.
-- Between that entry and its dispenser, the leader reads the orders again and passes a last check. That
-  check fails if a fast is in force or there's a new hand feeding, unless its command found this
-  feeding under way. That the check is given those orders and the current time is only tested.
-- `fast` and `fed` only succeed after saving their order, and then trying to read the journal again.
-  Printing the feeding that they find under way is only tested.
-- If the tank has had a meal, and that's the only time to have gone from its line, no new time is
-  served on that date. Pairing the times when several have gone is only tested.
-- A feeding counts toward those rules from its first entry, and only its withdrawal undoes that. The
-  code that feeds a meal never withdraws it once it has tried to start the dispenser. A feeding stays
-  unfinished until an entry ends or withdraws it, and the leader records nothing else meanwhile.
+**Choosing a meal.** These hold at the moment when the leader chooses it. If the leader is then held up,
+it doesn't check them all again, so it can serve a meal after the next one is due. Nor do they allow
+for the time that dispensing takes. Either can delay the next meal, or have it dropped.
+
+- The leader only chooses a tank's latest meal whose time has come, or one that's brought forward,
+  with its scheduled grams. The tank hasn't had it, no other feeding is unfinished, and the four
+  conditions hold.
+- Hand feedings count toward the gap and the ration, and a meal that one replaced is never chosen.
+- A meal is only brought forward if `serve` named it, with no fast in force since. It has to be the
+  tank's next meal today, and the one before it has to have been given, fed by hand or dropped.
+- If you move a meal that the tank has had, and no other time has left its line, no new time is served
+  on that date.
 - Setting the clock doesn't shorten a gap, unless the machine restarted during it.
-- The rules only drop a tank's latest meal if it can't meet the four conditions or may be one that
-  was moved. They only find nothing to do if a feeding is under way, or each tank's latest meal has
-  been given, fed by hand or dropped, or is waiting for its gap, and no meal that's brought forward can
-  be served now. That the leader keeps asking them is only tested.
-- A leader feeds nothing until it has recovered the journal and its search for a leftover dispenser
-  has found none. It only ends a feeding when that search finds none, or if no dispenser was started.
-  The search itself, and its wait for an unseen dispenser, are only tested.
-- A new leader tries to read the journal's last entries before it begins that search, and only goes
-  on to recover the journal if it could.
-- A feeding is only recorded as given if the leader that started its dispenser saw that exit with 0,
-  without having had to stop it. Any other that has ended is flagged, and needs attention until it's
-  acknowledged. Printing the flags, and the exit code of `status`, are only tested.
+- A meal is only dropped once its time has come, and it can't meet the four conditions or may be one
+  that was moved. This leaves out the meals that a later one overtakes, or that a new schedule drops.
+- When the leader looks for a meal and no feeding is unfinished, it never rests while one can be served.
 
-The claims about which meal is due assume that the calendar doesn't panic, as it would at the ends of
-the years 0 to 9999.
+**Feeding it**
+- A dispenser only starts once its feeding's `started` entry is on the disk, and at most once for it.
+- In between, the leader reads the orders again and makes a last check. A fast that's in force or a new
+  hand feeding stops the meal, unless its command found this feeding under way.
+- A feeding counts as given from its first entry, unless it's withdrawn. It's never withdrawn once the
+  leader has tried to start its dispenser.
+- A feeding only ends once a search finds nothing of its dispenser running, or if none was started.
+  Until it ends or is withdrawn, the leader records nothing about any other meal.
+- A feeding is flagged when it ends, unless the leader that started its dispenser saw that exit with 0,
+  without having had to stop it. A flag needs attention until it's acknowledged.
+
+**Taking over**
+- A new leader tries to read the journal's last entries before it searches for a leftover dispenser.
+  It feeds nothing until it has read them, that search finds none, and it has recovered the journal.
+
+**The commands**
+- `fast`, `fed` and `serve` only succeed once their order is on the disk. `fast` and `fed` then try to
+  read the journal again, to look for a feeding that's under way.
+- `serve` saves one order, for the tank's next meal today, and only if that's unserved and meets the
+  four conditions now.
 
 ## What's only tested
-Reading the schedule and the journal back, telling a damaged last line from a half-written one,
-which meals are owed after a schedule changes, the record
-of meals that an outage overtook, when a meal in a skipped hour is due, which tank goes first, the
-dispenser's arguments, the lock, takeovers, finding dispensers in /proc, signals, alarms, output that
-nobody reads and the status view. So are reading the orders back and adding them up, `resume`, which
-meal a hand feeding replaces, and the commands' refusals and warnings.
+- **Reading:** the schedule, the journal and the orders, adding the orders up, and telling a damaged
+  last line from a half-written one.
+- **Meals:** that the leader keeps looking for one, which tank goes first, and when one in a skipped
+  hour is due. Which meals an outage overtook, and which are owed after a schedule changes or several
+  times are moved.
+- **Feeding:** that the last check is given the orders just read and the current time, the dispenser's
+  arguments, the search in /proc, and the wait for an unseen dispenser.
+- **The controllers:** the lock, takeovers, signals, alarms and output that nobody reads.
+- **The commands:** that a `fast` or `fed` order has the tank, times and grams that you gave, which meal
+  a hand feeding replaces, and all of `resume`. That `serve` succeeds whenever it should, and its two
+  seconds. All that's printed, the other refusals, and the status view and its exit code.
 
 src/model.tests compares the rules with a slow model, over outages, restarts, a clock that's set,
 schedules that change, fasts, hand feedings and early meals. src/main.tests runs both controllers on a
