@@ -1,16 +1,7 @@
 # Notes
 
 ## Open questions about the spec
-- **Should `serve` override the gap, the ration or a fast?** The ticket doesn't name them, so rules 2
-  and 10 outrank it. `serve` refuses, and doesn't queue the meal, since you wouldn't be there to watch.
-  It also refuses a meal that would take a later one's room in the ration.
-- **Should a second `serve` go on to the meal after?** We assume not. Until the first one's own time
-  has come, it's still the first meal whose time hasn't, and rule 1 has `serve` refuse it.
-- **May `serve` take a meal whose own time is in a fast that hasn't begun?** We assume so, as it's then
-  served before the fast.
-- **What if a fast starts, or you feed by hand, before a leader has served the early meal?** We assume
-  that the fast cancels the request, and the meal goes back to its own time. A hand feeding takes its
-  place, as it does for any meal that's due.
+None.
 
 ## Rules that must always hold
 1. No tank gets a meal twice, even if its time is changed within the date. A feeding that may have
@@ -90,6 +81,12 @@
 - If a leader is lost before it can withdraw a feeding, that's flagged and counted as given.
 - For `fed --at`, a meal is still due if it was at the time that she gives, unless a leader has already
   recorded it as dropped. The meal is found in the latest schedule, even if that has changed since.
+- `serve` doesn't override the gap, the ration or a fast. It refuses, and doesn't queue the meal. It
+  also refuses a meal that would take the room that's kept for a later one.
+- A second `serve` doesn't go on to the meal after. It's refused until the first one's own time has come.
+- `serve` may take a meal whose own time is in a fast that hasn't begun.
+- A fast that starts before an early meal is served cancels the request, and the meal goes back to its
+  own time. A hand feeding takes its place, as it does for any meal that's due.
 - A request to serve early goes by the wall clock, and holds from when it was made.
 - If the gap or the ration stops an early meal after `serve` has succeeded, it stays due, and is served
   as soon as they allow. It's never dropped before its own time.
