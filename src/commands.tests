@@ -37,10 +37,10 @@ fn time_until(clock: Str) -> Duration {
 }
 
 // Returns the leader. Both are put in /proc, for the status view to find.
-fn start_both() -> HostProcess {
-  leader = start_command(run_line)
+fn start_both(line: Str = run_line) -> HostProcess {
+  leader = start_command(line)
   wait(500ms)
-  _ = start_command(run_line)
+  _ = start_command(line)
   wait(500ms)
   first = read_file("farm/heartbeat")?.cut(':').1?.cut(',').0.to_int() else panic("no pid")
   standbys = paths_in("farm/standbys/").filter_map(path => path.cut_last('/').1?.to_int())
@@ -840,5 +840,65 @@ test "a fast or a hand feeding stops an early meal that a suspended leader has c
       and dispensed() == ""
       and alarms() == ""
       and row().contains("08:00 {shown}")
+  })
+}
+
+// Copies the farm's folder to copy/.
+fn copy_folder() {
+  for path in paths_in("farm/") {
+    write_file("copy/{path.trim_prefix("farm/")}", read_file(path) else panic("it was listed"))
+  }
+}
+
+fn replace_folder() {
+  main_host().run_function(() => {
+    {
+      io.rename("farm", "old")
+      io.rename("copy", "farm")
+    } catch e {
+      panic("{e}")
+    }
+  })
+}
+
+// Lets the leader flush a's 08:00 `started` entry, and suspends it as it then reads the orders.
+fn suspend_before_dispensing(leader: HostProcess) {
+  write_file("farm/orders/not-an-order", "")
+  set_disk_fault(:slow(2s))
+  visit("08:00")
+  expect scenarios.becomes_true(5s, has_started)
+  set_disk_fault(:stalled("farm/orders"))
+  wait(3s)
+  leader.signal(:stop)
+  set_disk_fault(:ok)
+  expect dispensed() == ""
+}
+
+// Returns the new leader.
+fn restart_with_limit(limit: Duration) -> HostProcess {
+  main_host().send_sigterm()
+  start_both("{run_line} --time-limit {limit}")
+}
+
+test "a leader whose folder was replaced while it was suspended starts no dispenser" {
+  with_farm(uneven_meals, _ => {
+    Exec.register("dispense", Script { steps: [:sleep(3s)] })
+    leader = restart_with_limit(4s)
+    visit("07:59")
+    is_copied_first = each(true, false)
+    if is_copied_first { copy_folder() }
+    suspend_before_dispensing(leader)
+    if not is_copied_first { copy_folder() }
+    replace_folder()
+    expect scenarios.becomes_true(8s, () => dispensed().ends_with("b"))
+    wake(leader)
+    wait(10s)
+    expect leader.stderr().ends_with("standing by\n") and row().starts_with("60 of 300 g")
+    if is_copied_first {
+      expect dispensed() == "a b" and alarms() == "trouble" and status().exit_code == 0
+    } else {
+      expect dispensed() == "b" and alarms() == "flagged trouble"
+      expect row().contains("08:00 in doubt") and status().exit_code == 1
+    }
   })
 }
