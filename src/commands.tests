@@ -902,3 +902,45 @@ test "a leader whose folder was replaced while it was suspended starts no dispen
     }
   })
 }
+
+test "wherever a leader is held up, it doesn't dispense until it has the new folder's lock" {
+  with_farm(two_tanks.lines()[0], _ => {
+    leader = restart_with_limit(4s)
+    for name in ["orders/not-an-order", "acknowledged", "dispenser.log"] {
+      write_file("farm/{name}", "")
+    }
+
+    visit("07:59")
+    is_copied_first = each(true, false)
+    if is_copied_first { copy_folder() }
+
+    // It's suspended at its next use of one of the farm's files, or before that if it dispenses.
+    set_disk_fault(:slow(2s))
+    if each(true, false) {
+      visit("08:00")
+      expect scenarios.becomes_true(5s, has_started)
+    } else {
+      visit("07:59:58")
+    }
+
+    name = each("heartbeat", "journal", "orders", "acknowledged", "dispenser.log")
+    set_disk_fault(:stalled("farm/{name}"), optional: true)
+    wait(3s)
+    leader.signal(:stop)
+    set_disk_fault(:ok)
+    if dispensed() != "" { return }
+
+    if not is_copied_first { copy_folder() }
+    main_host().run_function(() => {
+      _lock = io.lock("copy/") catch _ { panic("the copy is locked") }
+      replace_folder()
+      wake(leader)
+      expect dispensed() == "" and alarms() == "trouble"
+      expect leader.stderr().ends_with("standing by\n")
+    })
+
+    wait(10s)
+    expect row().contains(if dispensed() == "a" { "08:00 given" } else { "08:00 in doubt" })
+    expect row().starts_with("100 of 300 g") and dispensed() is "" | "a"
+  })
+}
