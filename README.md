@@ -45,6 +45,11 @@ finds no dispenser, it feeds nothing until the time limit has passed since it to
 flags that feeding and goes on. Nothing stops **an unseen dispenser, which can outlast this wait**,
 and the next tank is then fed beside it.
 
+**If the folder is replaced,** as by a copy, the leader sounds `trouble` and stands by on the new one,
+even if it was frozen meanwhile. Its last look at the folder is just before it starts a dispenser. **If
+it's held up in that instant, it still starts that one,** which may repeat a meal or run beside another,
+with no flag. So stop both controllers before you replace the folder, with `kill -9` for a frozen one.
+
 **A controller's log** goes to its standard error. What a paused terminal or a full pipe has no room
 for is lost, and holds nothing up.
 

@@ -915,8 +915,8 @@ test "wherever a leader is held up, it doesn't dispense until it has the new fol
     if is_copied_first { copy_folder() }
 
     // It's suspended at its next use of one of the farm's files, or before that if it dispenses.
-    set_disk_fault(:slow(2s))
     if each(true, false) {
+      set_disk_fault(:slow(2s))
       visit("08:00")
       expect scenarios.becomes_true(5s, has_started)
     } else {

@@ -86,9 +86,10 @@ pub fn run(options: Options) {
 
 // This is the same for both controllers, however each spells the folder's path.
 fn folder_id(folder: Path) -> Text {
-  details = file_details.metadata(folder, true) else fail io.error(folder, :missing)
-  "{details.device}:{details.inode}"
+  id_of(file_details.metadata(folder, true) else fail io.error(folder, :missing))
 }
+
+fn id_of(details: unix.Metadata) -> Text { "{details.device}:{details.inode}" }
 
 // A controller that can't do its work calls for help and keeps trying, so that feeding goes on as
 // soon as the cause is gone. Meanwhile the other controller may do better.
@@ -150,6 +151,13 @@ fn Controller.try_lock(self) -> io.Lock? {
   io.lock("{@options.folder}/", 0s) catch io.Error { reason: :busy, .. } { none }
 }
 
+// The lock doesn't cover a folder that's put in this one's place.
+fn Controller.check_lock(self, lock: io.Lock) {
+  if folder_id(@options.folder) != id_of(file_details.metadata_of(lock.file)) {
+    fail io.error(@options.folder, :changed)
+  }
+}
+
 // A frozen leader keeps the lock, since it may wake in the middle of a feeding.
 fn Controller.listen_to_leader(edit self, edit silence: Silence) {
   silence.observe(presence.last_beat(@options.folder), Clock.monotonic())
@@ -178,7 +186,6 @@ fn Controller.lead(edit self, lock: io.Lock) {
     }
   }
 
-  locked_folder = folder_id(@options.folder)
   @alarm.clear(:frozen)
   @beat()
   presence.leave_standbys(@options.folder, @boot) catch e {
@@ -192,9 +199,7 @@ fn Controller.lead(edit self, lock: io.Lock) {
       Journal.recover returned _ and last Controller.see_out returned true
     }
 
-    // The lock doesn't cover a folder that's put in this one's place.
-    if folder_id(@options.folder) != locked_folder { fail io.error(@options.folder, :changed) }
-
+    @check_lock(lock)
     @beat()
     @report_flags(:routine)
 
@@ -267,7 +272,7 @@ fn Controller.look_for_leftover(self, open: OpenFeeding?) -> Watch {
 }
 
 // Taking the Lock keeps a standby's code from calling this.
-fn Controller.feed(edit self, feeding: Feeding, now: stamp.Stamp, _lock: io.Lock) {
+fn Controller.feed(edit self, feeding: Feeding, now: stamp.Stamp, lock: io.Lock) {
   proved require rules.is_safe(feeding, @journal.ledger, now)
   proved require rules.is_due(feeding, @journal.ledger, @options.zone, now)
 
@@ -290,6 +295,11 @@ fn Controller.feed(edit self, feeding: Feeding, now: stamp.Stamp, _lock: io.Lock
     last rules.still_stands(feeding, now, _, _, _, _) returned true
   }
 
+  // Nor unless the folder was then still the one that's locked.
+  claim before dispenser.start(_, _, _, _, _) {
+    after Journal.follow_orders(_, _) returned _ { Controller.check_lock returned _ }
+  }
+
   // A feeding that may have happened is never withdrawn.
   claim before Journal.record(_, entry) {
     if entry.event is :withdrawn(_) { dispenser.start never called }
@@ -309,6 +319,7 @@ fn Controller.feed(edit self, feeding: Feeding, now: stamp.Stamp, _lock: io.Lock
 
   counted = copy @journal.ledger.orders.hand_feedings(feeding.tank)
   @reach(:before_start)
+  @check_lock(lock)
   @record(Entry { event: :started(feeding), at: now })
   @reach(:after_start)
 
@@ -319,6 +330,9 @@ fn Controller.feed(edit self, feeding: Feeding, now: stamp.Stamp, _lock: io.Lock
     fail e
   }
 
+  // Nothing that can wait for the disk belongs between here and the dispenser's start. If the
+  // folder has been replaced, its journal is another leader's, so the feeding isn't withdrawn.
+  @check_lock(lock)
   wall = Clock.now()
   if not rules.still_stands(feeding, now, counted, @journal.ledger, @options.zone, wall) {
     return @withdraw(feeding)
