@@ -1,6 +1,6 @@
 #!/usr/bin/env python3
 # Whatever is at farm/dispenser.log, the tanks are fed as usual. A simulated dispenser wouldn't print.
-import multiprocessing, os, subprocess, tempfile, time
+import fcntl, multiprocessing, os, signal, socket, subprocess, tempfile, time
 
 program = os.environ["PROGRAM"]
 os.environ["TZ"] = "UTC"
@@ -25,7 +25,7 @@ def write(path, text):
 
 
 def wait_for(path, words):
-    deadline = time.monotonic() + 25
+    deadline = time.monotonic() + 30
     while words not in read(path):
         assert time.monotonic() < deadline, f"{os.getcwd()}/{path} never said {words!r}"
         time.sleep(0.05)
@@ -36,35 +36,68 @@ def start(output):
     return subprocess.Popen([program, *arguments], stderr=open(output, "w"))
 
 
-def ordinary_file():
-    write(log, "earlier\n")
+# Each of these makes something at a path.
+def nothing(path):
+    pass
 
 
-def link_to_dev_null():
-    os.symlink("/dev/null", log)
+def ordinary_file(path):
+    write(path, "earlier\n")
 
 
-def link_out_of_the_folder():
-    write("outside", "")
-    os.symlink("../outside", log)
+def backed_up_file(path):
+    ordinary_file(path)
+    os.link(path, "backup")
 
 
-def directory():
-    os.mkdir(log)
+def locked_file(path):
+    ordinary_file(path)
+    fcntl.flock(os.open(path, os.O_RDONLY), fcntl.LOCK_EX)
 
 
-def pipe_with_no_reader():
-    os.mkfifo(log)
+# A file server takes a lease, and opening the file then waits for it to let go.
+def leased_file(path):
+    ordinary_file(path)
+    signal.signal(signal.SIGIO, signal.SIG_IGN)
+    fcntl.fcntl(os.open(path, os.O_RDONLY), fcntl.F_SETLEASE, fcntl.F_RDLCK)
 
 
-def pipe_that_is_never_read():
-    os.mkfifo(log)
-    os.open(log, os.O_RDONLY | os.O_NONBLOCK)
+def directory(path):
+    os.mkdir(path)
 
 
-def play(make_log, is_kept):
-    os.chdir(tempfile.mkdtemp(prefix=make_log.__name__, dir=top))
-    due = time.strftime("%T", time.gmtime(time.time() + 8))
+def pipe_with_no_reader(path):
+    os.mkfifo(path)
+
+
+def pipe_that_is_never_read(path):
+    os.mkfifo(path)
+    os.open(path, os.O_RDONLY | os.O_NONBLOCK)
+
+
+def listening_socket(path):
+    listener = socket.socket(socket.AF_UNIX)
+    listener.bind(path)
+    listener.listen()
+    listener.detach()
+
+
+# Every arrangement, as what to make, where, and the kind of link that leads there from the log.
+files = [nothing, ordinary_file, backed_up_file, locked_file]
+others = [leased_file, directory, pipe_with_no_reader, pipe_that_is_never_read, listening_socket]
+rounds = [(make, log, None) for make in files + others]
+rounds += [(make, at, os.symlink) for make in files + others for at in ["farm/other", "outside"]]
+rounds += [(nothing, at, os.symlink) for at in ["/dev/null", "/dev/full", log, "farm/orders"]]
+rounds += [
+    (nothing, at, link)
+    for at in ["farm/journal", "farm/heartbeat"]
+    for link in [os.symlink, os.link]
+]
+
+
+def play(make, at, link):
+    os.chdir(tempfile.mkdtemp(prefix=make.__name__, dir=top))
+    due = time.strftime("%T", time.gmtime(time.time() + 12))
     write("tanks", "".join(f"{tank} gap=2h ration=300 {due}=60\n" for tank in "ab"))
     write("dispense", dispenser)
     write("alarm", '#!/bin/sh\necho "$1" >> alarms\n')
@@ -73,11 +106,14 @@ def play(make_log, is_kept):
     try:
         wait_for("leader.log", "using a new schedule")
         controllers.append(start("standby.log"))
-        make_log()
+        make(at)
+        if link:
+            link(os.path.relpath(at, "farm") if link is os.symlink else at, log)
+        is_kept = make in files and not link
         earlier = read(log) if is_kept else ""
         wait_for("farm/journal", '"type":"ended","tank":"b"')
         status = subprocess.run([program, "status", "--folder", "farm"], capture_output=True)
-        said = f"{make_log.__name__}: {read('leader.log')}"
+        said = f"{make.__name__} at {at}, by {link}: {read('leader.log')}"
         assert read("fed") == "a\nb\n" and read("alarms") == "", said
         assert status.returncode == 0 and status.stdout.count(b" given") == 2, status
         assert read("leader.log").count("output is discarded") == (0 if is_kept else 2), said
@@ -89,9 +125,5 @@ def play(make_log, is_kept):
 
 
 top = os.getcwd()
-kept = [ordinary_file]
-discarded = [link_to_dev_null, link_out_of_the_folder, directory]
-discarded += [pipe_with_no_reader, pipe_that_is_never_read]
-rounds = [(make_log, make_log in kept) for make_log in kept + discarded]
 with multiprocessing.get_context("fork").Pool(len(rounds)) as pool:
     pool.starmap(play, rounds, chunksize=1)
