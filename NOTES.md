@@ -22,6 +22,7 @@ None.
 12. `fast`, `resume`, `fed` and `serve` exit with 0 only once their order would survive a power cut. An
     order counts in full or not at all, and the command waits for nobody and holds nobody up.
 13. `serve` brings forward only the one meal that it names, and never changes its grams.
+14. Nothing at the name of the dispenser's log keeps a tank from being fed.
 
 ## Other rules
 - One tank is fed at a time. So a dispenser that survives SIGKILL stops all feeding, with an alarm,

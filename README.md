@@ -35,9 +35,14 @@ differ, a dispenser can't be killed or a feeding is flagged. `drill` does if a r
 is 2. The drill takes under a minute, and needs `sh` and `flock`.
 
 **The dispenser** is run as `PROGRAM TANK GRAMS`, for one tank at a time, and exits with 0 once the
-meal is given. Its output goes to farm/dispenser.log. If it, or anything that it started, is still
-running after `--time-limit` (2m), that gets SIGTERM, and SIGKILL 3 seconds later. Have it stop the
-motor on SIGTERM. It outlives a dead leader, and the next one waits for it under the same limit.
+meal is given. If it, or anything that it started, is still running after `--time-limit` (2m), that
+gets SIGTERM, and SIGKILL 3 seconds later. Have it stop the motor on SIGTERM. It outlives a dead
+leader, and the next one waits for it under the same limit.
+
+Its output goes to farm/dispenser.log, if that's missing or is an ordinary file that can be opened
+within half a second. Otherwise, as for a symbolic link, a pipe or a hard link to another of the farm's
+files, the output is discarded, the controller's log says so, and the tank is fed as usual. Once the
+file is open, it's the dispenser that meets any error in writing it, such as a full disk.
 
 A dispenser that hides its environment, as under `env -i` or sudo, can't be found if its leader died
 before recording the pid. So if an unfinished feeding from this boot has no pid, and the new leader

@@ -8,6 +8,7 @@ import unix
 import zone { Zone }
 import ./alarm { Alarm }
 import ./dispenser { Watch }
+import ./dispenser_log
 import ./entries { Entry, Event, Feeding }
 import ./flags { Occasion, Reminder }
 import ./journal { Journal }
@@ -316,6 +317,7 @@ fn Controller.feed(edit self, feeding: Feeding, now: stamp.Stamp, lock: io.Lock)
   // A command that's missing mustn't use up the meal.
   program = @options.dispense.setting()
   dispenser.check_exists(program)
+  log = dispenser_log.open(@options.folder)
 
   counted = copy @journal.ledger.orders.hand_feedings(feeding.tank)
   @reach(:before_start)
@@ -341,7 +343,7 @@ fn Controller.feed(edit self, feeding: Feeding, now: stamp.Stamp, lock: io.Lock)
   // A flush can hang for hours, and the meal was only checked against one day's ration.
   if @options.zone.to_local(wall).date != feeding.day { return @record_ending(feeding, :held_up) }
 
-  var watch = dispenser.start(program, feeding, @options.folder, @mark, @options.time_limit) else {
+  var watch = dispenser.start(program, feeding, log?.id(), @mark, @options.time_limit) else {
     @record_ending(feeding, :not_started)
     fail dispenser.NotStarted {}
   }

@@ -5,6 +5,7 @@
 // has been seen with the farm's mark in its environment, or is in a session that one of those leads
 // or that the journal names.
 import exec
+import net
 import system
 import unix
 import ./entries { Dispenser, Feeding, Outcome }
@@ -64,7 +65,7 @@ pub fn check_exists(program: Setting) {
 pub fn start(
   program: Setting,
   feeding: Feeding,
-  folder: Path,
+  log: net.ConnId?,
   mark: Str,
   time_limit: Duration,
 ) -> Watch? {
@@ -73,7 +74,7 @@ pub fn start(
 
   options = exec.Start {
     // The leader's terminal or pipe may close before the dispenser is done.
-    output: :file("{folder}/dispenser.log", :append),
+    output: if log is some(stream) { :conn(stream) } else { :discard },
     error: :same_as_output,
     group: :new_session,
     env: [exec.Variable { name: mark_name, value: mark }],

@@ -68,7 +68,7 @@ test "past its time limit a dispenser is asked to stop, then killed, then report
 }
 
 test "a child's outcome is how it ended" {
-  for folder in ["/proc", "farm"] { io.make_folders(system.any_path(folder)) }
+  io.make_folders("/proc")
   (script, expected) = each(
     (Script {}, Outcome.given),
     (Script { code: 3 }, Outcome.exited(3)),
@@ -76,7 +76,7 @@ test "a child's outcome is how it ended" {
   )
 
   Exec.register("dispense", script)
-  var watch = start("dispense", breakfast(), "farm", "1:2", 1m) else panic("it didn't start")
+  var watch = start("dispense", breakfast(), none, "1:2", 1m) else panic("it didn't start")
   while watch.check_after(1s) is not :gone {}
   expect watch.outcome() == expected and Exec.calls == [["dispense", "a", "100"]]
   expect Exec.wait.calls.size == 1

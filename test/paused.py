@@ -123,6 +123,11 @@ def trouble(farm, leader, standby):
     farm.check_each_tank_is_fed_once()
 
 
+def unusable_log(farm, leader, standby):
+    os.symlink("/dev/null", f"{farm.folder}/farm/dispenser.log")
+    feeding(farm, leader, standby)
+
+
 def play(open_output, scene):
     farm = Farm(f"{open_output.__name__}-{scene.__name__}-", open_output())
     try:
@@ -138,7 +143,7 @@ def play(open_output, scene):
 
 
 outputs = [paused_terminal, full_pipe, full_socket]
-scenes = [feeding, freeze, overrun, handover, stop, trouble]
+scenes = [feeding, freeze, overrun, handover, stop, trouble, unusable_log]
 rounds = [(output, scene) for output in outputs for scene in scenes]
 with multiprocessing.get_context("fork").Pool(len(rounds)) as pool:
     pool.starmap(play, rounds, chunksize=1)
