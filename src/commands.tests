@@ -944,3 +944,45 @@ test "wherever a leader is held up, it doesn't dispense until it has the new fol
     expect row().starts_with("100 of 300 g") and dispensed() is "" | "a"
   })
 }
+
+test "no room is kept in the ration for a later meal that won't fit" {
+  with_farm(uneven_meals, _ => {
+    (grams, total, lunch, dinner) = each(
+      (120, 280, "given", "dropped (ration)"),
+      (100, 300, "dropped (ration)", "given"),
+      (141, 201, "dropped (ration)", "dropped (ration)"),
+    )
+
+    visit("08:00 10:05")
+    expect warnings("--grams {grams} --at @10:05") == ""
+    visit("12:00 12:04:58")
+    expect served() == "a 60, b 60, b 100"
+    visit("12:05")
+    expect served().ends_with("a 100") == (lunch == "given")
+    visit("17:00")
+    expect row().starts_with("{total} of 300 g")
+    expect row().ends_with("12:00 {lunch}, 17:00 {dinner}") and alarms() == ""
+  })
+}
+
+test "serve keeps no room for a later meal that won't fit" {
+  with_farm(uneven_meals, _ => {
+    visit("08:00 09:00")
+    expect warnings("--grams 120") == "gap"
+    visit("11:30")
+    expect order("serve").starts_with("a: serving the 12:00 meal early, 100 g\n")
+    wait(2s)
+    expect served() == "a 60, b 60, a 100"
+  })
+}
+
+test "room is kept for the day's last meal first" {
+  with_farm("c gap=2h ration=300 08:00=60 12:00=40 15:00=100 18:00=100", _ => {
+    (grams, total, lunch) = each((90, 290, "given"), (101, 261, "dropped (ration)"))
+    visit("08:00 10:05")
+    expect warnings("--grams {grams} --at @10:05", "c") == ""
+    visit("12:00 12:05 15:00 18:00")
+    expect row("c")
+      == "{total} of 300 g 2027-01-08 18:00 08:00 given, 12:00 {lunch}, 15:00 dropped (ration), 18:00 given"
+  })
+}
