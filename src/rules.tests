@@ -173,6 +173,36 @@ test "a meal needs room in the ration until its time comes" {
   expect grams_still_owed(ledger.plans[0], ledger, Zone.new_utc(), meal("08:00")) == 200
 }
 
+type Portion = Int where 1 <= it <= 20
+
+test "a meal that's dropped for the ration wouldn't fit in what's left when the day ends" (
+  portions: [Portion; 6],
+  snack: Portion,
+  snacks: [Bool; 6],
+) {
+  ration = portions.sum() + each(0, 7)
+  meals = List.filled_by(6, index => "1{index}:00={portions[index]}")
+  var farm = Farm("a gap=0s ration={ration} {meals.join(" ")}"), ordered = List<Order>()
+  day = meal("00:00").date
+  var dropped = List<Int>()
+  for index, portion in portions {
+    now = at("1{index}:00")
+    if snacks[index] {
+      fed = Fed { grams: snack, time: now.wall - 30m, day, replaces: none }
+      ordered.push(Order { id: "{index}", tank: "a", action: :fed(fed), at: now })
+      farm.ledger.set_orders(Orders.of(ordered))
+    }
+
+    if farm.run(now) == "fed a 1{index}" {
+      expect farm.ledger.grams_on("a", day) <= ration
+    } else {
+      dropped.push(portion)
+    }
+  }
+
+  expect dropped.all(portion => farm.ledger.grams_on("a", day) + portion > ration)
+}
+
 fn after(start: Stamp, passed: Duration) -> Stamp {
   Stamp { ..start, wall: start.wall + passed, uptime: start.uptime + passed }
 }
