@@ -23,6 +23,7 @@ None.
     order counts in full or not at all, and the command waits for nobody and holds nobody up.
 13. `serve` brings forward only the one meal that it names, and never changes its grams.
 14. Nothing at the name of the dispenser's log keeps a tank from being fed.
+15. No meal is dropped to keep room in the ration for one that won't fit.
 
 ## Other rules
 - One tank is fed at a time. So a dispenser that survives SIGKILL stops all feeding, with an alarm,
@@ -39,8 +40,8 @@ None.
 - A schedule is read at startup. To change it, restart the standby, hand over, and restart the other.
   The leader's is the one in force, and `status` shows a standby that has another.
 - A meal whose time had passed when it was first scheduled isn't owed.
-- A later meal that won't be served, as it was moved, has been had or falls in a fast, takes no room
-  in the ration. It still counts as the next meal, so a late one isn't served within a gap of it.
+- A later meal that won't be served, as it was moved, has been had, falls in a fast or won't fit, takes
+  no room in the ration. It still counts as the next meal, so a late one isn't served within a gap of it.
 - Grams are whole numbers. A time may have seconds. A tank's name has ASCII letters, digits, `-`, `_`
   and `.`, and begins with a letter or a digit.
 - When several meals are due, the one that's nearest to being dropped goes first.

@@ -77,8 +77,12 @@ does a controller that takes over and finds flags that it hasn't rung for.
 A meal is served as soon after its time as all of these hold, and is dropped once they can't:
 - The minimum gap has passed since the tank's last feeding ended.
 - There's at least that gap before its next meal.
-- Today's ration has room for this meal and for those still to be served today.
+- Today's ration has room for this meal, beside the room that's kept for later ones.
 - No fast has been in force since its time.
+
+Room is kept from what's left of the ration, going backward from the day's last meal. Each meal that's
+still to be served keeps its grams if they fit in what's still left, and otherwise keeps none. No meal
+is ever cut down.
 
 A feeding that may have happened is counted as given and flagged, and is never tried again. If you
 change the time of a meal that the tank has already had today, its new time begins tomorrow.
@@ -132,8 +136,8 @@ time has come, it's like any other meal. No other meal moves, and nor does that 
 It says why, exits with 2 and changes nothing if:
 - The tank has no meal left today, a meal is still due, or its feeding hasn't ended.
 - That meal has been asked for or had already. So running it twice doesn't bring two meals forward.
-- The minimum gap hasn't passed, the tank is fasting, or the ration lacks room for this meal and those
-  still to be served today.
+- The minimum gap hasn't passed, the tank is fasting, or the ration lacks room for this meal beside the
+  room that's kept for later ones.
 
 A fast that starts before the meal is served cancels your request, and the meal goes back to its own
 time. A fast that hasn't started doesn't stop it, even one that covers the meal's own time.

@@ -172,7 +172,14 @@ fn Model.can_serve(self, tank: Tank, meal: Meal) -> Bool {
       and not @is_fasting(tank, other.due)
   })
 
-  needed = line.grams(meal.course) + rest_of_today.sum(other => line.grams(other.course))
+  var kept = 0
+  for other in rest_of_today.reversed() {
+    if @grams_today(tank) + kept + line.grams(other.course) <= line.ration() {
+      kept += line.grams(other.course)
+    }
+  }
+
+  needed = line.grams(meal.course) + kept
   not (@was_moved(tank, meal)
     or @was_fasted(tank, meal, now)
     or now + @gap_left(tank) + line.gap.minutes > to_come[0].due

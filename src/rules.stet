@@ -80,16 +80,31 @@ pub spec fn can_fit(meal: Meal, plan: Plan, ledger: Ledger, zone: Zone, now: Sta
   local = zone.to_local(now.wall)
   after = if calendar.precedes(local, meal.due) { meal.due } else { local }
   next = calendar.moment_of(calendar.next_meal(plan, after).due, zone)
-  later = plan.meals
-    .filter(daily => is_still_owed(daily, plan, ledger, zone, after))
-    .sum(daily => daily.grams)
+  later = plan.meals.filter(daily => is_still_owed(daily, plan, ledger, zone, after))
   not ledger.had_before_move(plan, meal.due)
     and not was_fasted(plan.tank, meal.due, ledger, zone, now)
     and wait_for_gap(plan, ledger, now) + plan.gap <= next - now.wall
-    and ledger.grams_on(plan.tank, local.date) + meal.grams + later <= plan.ration
+    and meal.grams <= room_beside(later, plan.ration - ledger.grams_on(plan.tank, local.date))
 }
 
-// Only a meal that will be served later today needs room in the ration.
+// What remains of `left` once each of these meals, from the last, has kept its grams if they fit.
+pub spec fn room_beside(meals: [DailyMeal], left: Int) -> Int {
+  claim min(left, 0) <= result <= left
+
+  first = meals.first() else return left
+  room = room_beside(meals[1..], left)
+  if first.grams <= room { room - first.grams } else { room }
+}
+
+// Serving a meal from the remainder leaves as much kept for the later ones, so they still fit.
+pub proof fn kept_room_lasts(meals: [DailyMeal], left: Int, grams: Grams) {
+  require grams <= room_beside(meals, left)
+  claim room_beside(meals, left - grams) == room_beside(meals, left) - grams
+
+  if not meals.is_empty() { kept_room_lasts(meals[1..], left, grams) }
+}
+
+// Only a meal that's still to be served today can keep room in the ration.
 pub spec fn is_still_owed(
   daily: DailyMeal,
   plan: Plan,
@@ -132,7 +147,7 @@ data Situation {
   gap_left: Duration,    // until the gap after the last feeding is over, which is 0s if it is
   until_next: Duration,  // until the tank's next meal is due
   grams: Int,
-  spare_grams: Int,  // today's ration, less what was given and what's still owed today
+  spare_grams: Int,  // today's ration, less what was given and what's kept for later meals
 }
 
 type Verdict = serve | wait | drop(DropReason)
@@ -248,7 +263,7 @@ fn situation_of(
   now: Stamp,
   local: LocalTime,
 ) -> Situation {
-  committed = ledger.grams_on(plan.tank, local.date) + grams_still_owed(plan, ledger, zone, local)
+  left = plan.ration - ledger.grams_on(plan.tank, local.date)
   due = min(calendar.moment_of(meal.due, zone), now.wall)
   Situation {
     was_fasted: ledger.orders.has_fast_during(plan.tank, due, now.wall),
@@ -257,7 +272,7 @@ fn situation_of(
     gap_left: gap_left(plan, ledger, now),
     until_next: calendar.moment_of(calendar.next_meal(plan, local).due, zone) - now.wall,
     grams: meal.grams,
-    spare_grams: plan.ration - committed,
+    spare_grams: spare_grams(meals_still_owed(plan, ledger, zone, local), left),
   }
 }
 
@@ -411,22 +426,31 @@ fn gap_left(plan: Plan, ledger: Ledger, now: Stamp) -> Duration {
 }
 
 // A later meal may have been had already, if it was moved or the clock was set back.
-fn grams_still_owed(plan: Plan, ledger: Ledger, zone: Zone, now: LocalTime) -> Int {
-  claim result >= 0
-  claim result == plan.meals
-    .filter(daily => is_still_owed(daily, plan, ledger, zone, now))
-    .sum(daily => daily.grams)
+fn meals_still_owed(plan: Plan, ledger: Ledger, zone: Zone, now: LocalTime) -> List<DailyMeal> {
+  claim result == plan.meals.filter(daily => is_still_owed(daily, plan, ledger, zone, now))
 
   moved = Set.of(ledger.moved_times(plan, now.date))
-  plan.meals.sum(daily => {
+  plan.meals.filter(daily => {
     due = LocalTime { date: now.date, time: daily.time }
     moment = calendar.moment_of(due, zone)
-    is_owed = daily.time > now.time
+    daily.time > now.time
       and not ledger.is_settled(plan.tank, due)
       and not moved.has(daily.time)
       and not ledger.orders.has_fast_during(plan.tank, moment, moment)
-    if is_owed { Int(daily.grams) } else { 0 }
   })
+}
+
+fn spare_grams(later: [DailyMeal], left: Int) -> Int {
+  claim result == room_beside(later, left)
+
+  var spare = left
+  for at, meal in reverse later {
+    invariant spare == room_beside(later[at..], left)
+
+    if meal.grams <= spare { spare -= meal.grams }
+  }
+
+  spare
 }
 
 // The meals since the tank's last entry that `current` has overtaken. Serving one now would leave

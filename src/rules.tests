@@ -169,8 +169,9 @@ test "a meal that was given while the clock was ahead doesn't take its room in t
 
 test "a meal needs room in the ration until its time comes" {
   ledger = Farm(three_meals).ledger
-  expect grams_still_owed(ledger.plans[0], ledger, Zone.new_utc(), meal("07:59")) == 300
-  expect grams_still_owed(ledger.plans[0], ledger, Zone.new_utc(), meal("08:00")) == 200
+  plan = ledger.plans[0]
+  expect meals_still_owed(plan, ledger, Zone.new_utc(), meal("07:59")) == plan.meals
+  expect meals_still_owed(plan, ledger, Zone.new_utc(), meal("08:00")) == plan.meals[1..]
 }
 
 type Portion = Int where 1 <= it <= 20
@@ -191,6 +192,7 @@ test "a meal that's dropped for the ration wouldn't fit in what's left when the 
       fed = Fed { grams: snack, time: now.wall - 30m, day, replaces: none }
       ordered.push(Order { id: "{index}", tank: "a", action: :fed(fed), at: now })
       farm.ledger.set_orders(Orders.of(ordered))
+      dropped.clear()  // Those were decided before anyone knew of this.
     }
 
     if farm.run(now) == "fed a 1{index}" {
