@@ -986,3 +986,30 @@ test "room is kept for the day's last meal first" {
       == "{total} of 300 g 2027-01-08 18:00 08:00 given, 12:00 {lunch}, 15:00 dropped (ration), 18:00 given"
   })
 }
+
+test "a dispenser that ends while its leader is suspended past the time limit is flagged" {
+  with_farm(uneven_meals, _ => {
+    Exec.register("dispense", Script { steps: [:sleep(each(8s, 1s))] }, ["a"])
+    leader = restart_with_limit(2s)
+    visit("07:59:58")
+    expect scenarios.becomes_true(2s, () => dispensed() == "a")
+    leader.signal(:stop)
+    wait(9s)
+    wake(leader)
+    expect row().starts_with("60 of 300 g") and row().contains("08:00 in doubt")
+    expect alarms() == "flagged" and dispensed() == "a b"
+    expect status().exit_code == 1 and status().stdout.contains("may have overrun")
+  })
+}
+
+test "the time limit doesn't count a suspension before the dispenser's start" {
+  with_farm(uneven_meals, _ => {
+    Exec.register("dispense", Script { steps: [:sleep(1s)] })
+    leader = restart_with_limit(2s)
+    suspend_before_dispensing(leader)
+    wait(9s)
+    wake(leader)
+    expect dispensed() == "a b" and row().contains("08:00 given") and status().exit_code == 0
+    expect not alarms().contains("flagged")
+  })
+}
