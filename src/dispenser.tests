@@ -117,3 +117,54 @@ test "a dispenser that was found by its mark isn't lost if it, or a child in its
   io.remove_tree("/proc/70")
   expect watch.check_after(3s) == :running and watch.check_after(3s) == :unkillable
 }
+
+type Stage = not_started | watched | seen_to_end
+
+// Holds a leader up for 9 seconds, just before or just after one of its readings of the clock.
+type Holdup { steps_left: Int, stage: Stage? = none }
+
+fn Holdup.step(edit self) {
+  @steps_left -= 1
+  if @steps_left != 0 { return }
+  Process.time_asleep += 9s
+  @stage = if Exec.calls.is_empty() {
+    :not_started
+  } else if Exec.has_ended.calls.any(call => call.result == true) {
+    :seen_to_end
+  } else {
+    :watched
+  }
+}
+
+Holdup is Process {
+  fn read_clock(edit self, which: unix.SystemClock) -> Int {
+    @step()
+    reading = Process.read_clock(which)
+    @step()
+    reading
+  }
+
+  forward pid, user, group, identity, groups, is_alive, resource_limit, priority, host_name
+  forward program_name, program_path, system, uname, cpu_count, cpus, resource_usage
+}
+
+test "wherever a leader is held up, it flags a dispenser that it didn't see end within the limit" {
+  io.make_folders("/proc")
+  code = each(0, 3)
+  Exec.register("dispense", Script { steps: [:sleep(70ms)], code })
+  var holdup = Holdup { steps_left: each(1..=16) }, outcome = Outcome.given
+  with Process = edit holdup {
+    var watch = start("dispense", breakfast(), none, "1:2", 2s) else panic("it didn't start")
+    while watch.check_after(50ms) is not :gone {}
+    outcome = watch.outcome()
+  }
+
+  if holdup.stage is :watched { expect outcome.description().contains("time limit") }
+  if holdup.stage is none {
+    expect outcome == if code == 0 { :given } else { :exited(code) }
+  }
+
+  if outcome is not :overran {
+    expect outcome.description().contains("code 3") == (code == 3)
+  }
+}
