@@ -24,6 +24,7 @@ None.
 13. `serve` brings forward only the one meal that it names, and never changes its grams.
 14. Nothing at the name of the dispenser's log keeps a tank from being fed.
 15. No meal is dropped to keep room in the ration for one that won't fit.
+16. A feeding is flagged unless its leader saw it succeed within the time limit.
 
 ## Other rules
 - One tank is fed at a time. So a dispenser that survives SIGKILL stops all feeding, with an alarm,
@@ -55,6 +56,7 @@ None.
   the session before it's seen is overlooked.
 - Each new leader waits afresh for an unseen dispenser, and for at least a second. One that can't use
   the journal doesn't wait until that's mended.
+- If /proc hides a dispenser, its time limit runs from the leader's last look at the clock before it.
 - A dispenser that's suspended at its time limit is resumed, so that it can act on SIGTERM.
 - The lock is an flock on the folder. Both controllers have to run as the same user, and see the same
   /proc. If the folder is replaced, that's trouble for the leader, and the new folder's lock decides.

@@ -39,6 +39,11 @@ meal is given. If it, or anything that it started, is still running after `--tim
 gets SIGTERM, and SIGKILL 3 seconds later. Have it stop the motor on SIGTERM. It outlives a dead
 leader, and the next one waits for it under the same limit.
 
+A feeding is flagged unless its leader saw the dispenser succeed within that limit, counted from the
+dispenser's start. A leader that's held up can't tell when it ended, so **this can flag one that ended
+in time**, with the doubt that it may have overrun. Restart both controllers with this release, since an
+earlier one takes such an entry in the journal for damage.
+
 Its output goes to farm/dispenser.log, if that's missing or is an ordinary file that can be opened
 within half a second. Otherwise, as for a symbolic link, a pipe or a hard link to another of the farm's
 files, the output is discarded, the controller's log says so, and the tank is fed as usual. Once the

@@ -44,6 +44,8 @@ pub type Watch {
   terminated_at: Duration? = none,
   quiet_since: Duration? = none,
 }
+  // A child's time limit runs from its own start.
+  claim if @child is not none { @recorded is some(own) and @began == own.started }
 
 pub data CannotRun { reason: system.FsError }
 
@@ -81,8 +83,13 @@ pub fn start(
   }
 
   command = exec.any_program(program, [feeding.tank, "{feeding.grams}"])
+  earliest = stamp.uptime()
   :started(child) = exec.start_detached(command, options) else return none
-  recorded = Dispenser { pid: Exec.pid(child), started: stamp.uptime(), feeding }
+
+  // The leader may be held up on either side of the start, so it asks the system when that was.
+  pid = Exec.pid(child)
+  reported = proc.start_of(pid) catch _ { none }
+  recorded = Dispenser { pid, started: max(earliest, reported else earliest), feeding }
   Watch { mark, time_limit, child, recorded, began: recorded.started }
 }
 
@@ -107,7 +114,8 @@ pub fn Watch.check(edit self) -> Progress {
 
   @scan()
   if @found.is_empty() and not (@child is some(child) and not Exec.has_ended(child)) {
-    since = @quiet_since else now
+    // The clock is read again, since the leader may have been held up before it looked.
+    since = @quiet_since else stamp.uptime()
     @quiet_since = since
     if @may_be_unseen and now - since < @time_limit { return :running }
     return if now - since >= @quiet_needed { :gone } else { :running }
@@ -134,11 +142,22 @@ pub fn Watch.outcome(self) -> Outcome {
     @is_own_child() and @terminated_at is none and last exec.wait_for_end returned :exited(0)
   }
 
+  claim if result is :given {
+    @quiet_since is some(seen_gone)
+      and @recorded is some(own)
+      and seen_gone - own.started < @time_limit
+  }
+
   // This reaps the child, so it comes first.
   end = if @child is some(child) { some(exec.wait_for_end(child)) } else { none }
   if @terminated_at is not none { return :overran }
+
+  // A leader that was held up can't tell when the dispenser ended, but only when it saw that.
+  is_late = @is_overdue(@quiet_since else panic("it has gone"))
   match end {
     none => :leader_lost
+    some(:exited(code)) if is_late => :exited_late(code)
+    some(:killed(signal)) if is_late => :killed_late(signal)
     some(:exited(0)) => :given
     some(:exited(code)) => :exited(code)
     some(:killed(signal)) => :killed(signal)

@@ -168,3 +168,18 @@ test "wherever a leader is held up, it flags a dispenser that it didn't see end 
     expect outcome.description().contains("code 3") == (code == 3)
   }
 }
+
+test "a dispenser's time runs from when the system started it, if its leader was held up till then" {
+  io.make_folders("/proc/70")
+  io.save("/proc/70/stat", stat_line(70, 70, stamp.uptime() + 9s, state: "Z"))
+  Exec.pid.answer_next(70)
+  Exec.register("dispense", Script {})
+  var holdup = Holdup { steps_left: 2 }
+  with Process = edit holdup {
+    var watch = start("dispense", breakfast(), none, "1:2", 2s) else panic("it didn't start")
+    while watch.check_after(50ms) is not :gone {}
+    expect watch.outcome() == :given
+  }
+
+  expect holdup.stage == :not_started
+}

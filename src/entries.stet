@@ -42,7 +42,16 @@ pub fn Feeding.ending(self, outcome: Outcome) -> Event {
   :ended(Ending { tank: @tank, meal: @meal, outcome, grams: @grams, day: @day })
 }
 
-pub type Outcome = given | leader_lost | held_up | not_started | overran | exited(Int) | killed(Int)
+pub type Outcome =
+  | given
+  | leader_lost
+  | held_up
+  | not_started
+  | overran
+  | exited(Int)
+  | killed(Int)
+  | exited_late(Int)  // The leader didn't see these two within the time limit.
+  | killed_late(Int)
 
 // Every outcome counts as given. This says why one is flagged, if it is.
 pub fn Outcome.doubt(self) -> Text? {
@@ -56,6 +65,10 @@ pub fn Outcome.doubt(self) -> Text? {
     :overran => "the dispenser ran past its time limit, and was stopped"
     :exited(code) => "the dispenser exited with code {code}"
     :killed(signal) => "the dispenser was killed by signal {signal}"
+    :exited_late(code) =>
+      "the dispenser may have overrun its time limit, and exited with code {code}"
+    :killed_late(signal) =>
+      "the dispenser may have overrun its time limit, and was killed by signal {signal}"
   }
 }
 

@@ -119,7 +119,7 @@ fn feeding_lines(tank: Str, grams: schedule.Grams, uptime: Duration) -> List<Lis
   events: List<Event> = [
     :started(feeding),
     :running(Dispenser { pid: 4_194_304, started: uptime, feeding }),
-    feeding.ending(:exited(255)),
+    feeding.ending(:exited_late(255)),
   ]
 
   events.map(event => encode(Entry { event, at: now }))

@@ -7,7 +7,15 @@ pub data Running { pid: Int, session: Int, start_ticks: Int, is_suspended: Bool 
   where pid > 0
 
 // Linux reports these times in hundredths of a second since boot.
-pub fn Running.started(self) -> Duration { 10ms * @start_ticks }
+const tick = 10ms
+
+pub fn Running.started(self) -> Duration { tick * @start_ticks }
+
+// Unlike `find`, this also knows a process that has exited and waits to be reaped.
+pub fn start_of(pid: Int) -> Duration? {
+  stat = try read_file(pid, "stat")
+  tick * try (try split_stat(stat)).start.to_int()
+}
 
 pub fn all() -> List<Running> {
   var found = List<Running>()
@@ -38,12 +46,19 @@ fn read_file(pid: Int, name: Str) -> List<u8>? {
   io.read("/proc/{pid}/{name}") catch io.Error { reason: :missing | :denied | :other, .. } { none }
 }
 
-fn parse_stat(pid: Int, stat: [u8]) -> Running? {
+data StatFields { state: [u8], session: [u8], threads: [u8], start: [u8] }
+
+fn split_stat(stat: [u8]) -> StatFields? {
   // The program's name is in parentheses, and may have spaces and parentheses of its own.
   (_, after_name) = stat.cut_last(')')
   fields = (try after_name).words().list()
-  if pid <= 0 or fields.size < 20 { return none }
-  (state, session, threads, start) = (fields[0], fields[3], fields[17], fields[19])
+  if fields.size < 20 { return none }
+  StatFields { state: fields[0], session: fields[3], threads: fields[17], start: fields[19] }
+}
+
+fn parse_stat(pid: Int, stat: [u8]) -> Running? {
+  if pid <= 0 { return none }
+  StatFields { state, session, threads, start } = try split_stat(stat)
 
   // A process shows as a zombie once its first thread has exited, though others may run on.
   if state[0] is 'Z' | 'X' and try threads.to_int() <= 1 { return none }
