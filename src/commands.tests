@@ -1013,3 +1013,29 @@ test "the time limit doesn't count a suspension before the dispenser's start" {
     expect not alarms().contains("flagged")
   })
 }
+
+test "every command refuses each of its options if it's given twice, and changes nothing" {
+  with_farm(_ => {
+    visit("07:00")
+    expect_refusal(attempt("fast --until @09:00 --tank a", "b"), "--tank was given twice")
+    expect_refusal(attempt("fed --grams 50 --grams 70"), "--grams was given twice")
+    expect_refusal(attempt("resume --tank b", "b"), "--tank was given twice")
+    expect_refusal(attempt("serve --tank=a", "b"), "--tank was given twice")
+
+    others: List<Text> = [
+      "{run_line} --time-limit 2m --freeze-after 10s --freeze-at after-end",
+      "status --folder farm",
+      "ack --folder farm",
+      "drill --folder drill",
+    ]
+
+    (files, view) = (paths_in(""), status())
+    for line in every_command + others {
+      for option in line.words().list()[1..].chunks(2) {
+        expect_refusal(run_command("{line} {option.join(" ")}"), "{option[0]} was given twice")
+      }
+    }
+
+    expect paths_in("") == files and status() == view and dispensed() == ""
+  })
+}
