@@ -32,7 +32,8 @@ Start it twice in the same way, with your own programs in place of `echo`:
 
 `status` exits with 1 if a controller is missing or suspended, the leader is frozen, the schedules
 differ, a dispenser can't be killed or a feeding is flagged. `drill` does if a round fails. An error
-is 2. The drill takes under a minute, and needs `sh` and `flock`.
+is 2, and so is an option that's given twice, which changes nothing. The drill takes under a minute,
+and needs `sh` and `flock`.
 
 **The dispenser** is run as `PROGRAM TANK GRAMS`, for one tank at a time, and exits with 0 once the
 meal is given. If it, or anything that it started, is still running after `--time-limit` (2m), that

@@ -143,7 +143,7 @@ fn print_report(report: Report) -> u8 {
 }
 
 pub fn main() -> u8 {
-  command = cli.read<Feeder>("feeder") catch e { return cli.report(e) }
+  command = cli.read<Feeder>("feeder", reject_repeats: true) catch e { return cli.report(e) }
   {
     match command {
       :run(run) => run_controller(run)
