@@ -1039,3 +1039,22 @@ test "every command refuses each of its options if it's given twice, and changes
     expect paths_in("") == files and status() == view and dispensed() == ""
   })
 }
+
+test "hand feedings that are exactly one gap apart break nothing" {
+  with_farm(uneven_meals, _ => {
+    visit("07:00")
+    main_host().send_sigterm()
+    visit("11:00")
+    (first, second, expected) = each(
+      ("08:00", "10:00", ""),
+      ("10:00", "08:00", ""),
+      ("08:00", "09:59:59", "gap"),
+      ("09:59:59", "08:00", "gap"),
+    )
+
+    // A stamp's two clocks are rounded apart, so two stamps may disagree by a millisecond.
+    expect warnings("--grams 50 --at @{first}") == ""
+    move_clock(each(-1ms, 0ms, 1ms))
+    expect warnings("--grams 50 --at @{second}") == expected
+  })
+}
