@@ -82,7 +82,9 @@ None.
   reason as `fasting`. So it does for a meal that was both moved and fasted.
 - A meal that was fed by hand has been had, so it isn't served if its time is changed within the date.
   A hand feeding doesn't take the place of a meal that a fast had dropped by then.
-- `fed` warns of the gap if another feeding is within a gap of it, whether before or after.
+- `fed` warns of the gap if another feeding is less than a gap from it, whether before or after. Two
+  times that were given by `--at` are compared as given. For others, it allows for a clock that was set
+  in between by a second or more.
 - If a leader is lost before it can withdraw a feeding, that's flagged and counted as given.
 - For `fed --at`, a meal is still due if it was at the time that she gives, unless a leader has already
   recorded it as dropped. The meal is found in the latest schedule, even if that has changed since.

@@ -32,11 +32,32 @@ pub data Serve { meal: LocalTime }
 // A meal that was asked for ahead of its time, and when that was.
 pub data Request { meal: LocalTime, at: Moment }
 
-pub data HandFeeding { id: Text, grams: Grams, at: Stamp, day: Date, under_way: Stamp? }
+pub data HandFeeding {
+  id: Text,
+  grams: Grams,
+  at: Stamp,
+  is_backdated: Bool,
+  day: Date,
+  under_way: Stamp?,
+}
 
 pub fn HandFeeding.new(fed: Fed, order: Order) -> HandFeeding {
   at = order.at.moved_to(fed.time)
-  HandFeeding { id: order.id, grams: fed.grams, at, day: fed.day, under_way: order.under_way }
+  is_backdated = fed.time != order.at.wall
+  HandFeeding {
+    id: order.id,
+    grams: fed.grams,
+    at,
+    is_backdated,
+    day: fed.day,
+    under_way: order.under_way,
+  }
+}
+
+// Two times that the technician gave are as far apart as she said, even if the clock has been set.
+pub fn HandFeeding.distance(self, other: HandFeeding, now: Stamp) -> Duration {
+  if @is_backdated and other.is_backdated { return (@at.wall - other.at.wall).abs() }
+  @at.distance(other.at, now)
 }
 
 // A fast as it stands after any `resume`.

@@ -368,14 +368,14 @@ pub fn hand_feeding(grams: Grams, at: Moment, plan: Plan, ledger: Ledger, zone: 
 
 // The rules that a hand feeding broke. The ledger has it already.
 pub fn broken_by(fed: HandFeeding, plan: Plan, ledger: Ledger, now: Stamp) -> List<Text> {
-  var others = ledger.orders.hand_feedings(plan.tank)
+  var distances = ledger.orders.hand_feedings(plan.tank)
     .filter(other => other.id != fed.id)
-    .map(other => other.at)
-  if ledger.last_dispensed(plan.tank) is some(last) { others.push(last) }
+    .map(other => fed.distance(other, now))
+  if ledger.last_dispensed(plan.tank) is some(last) { distances.push(fed.at.distance(last, now)) }
 
   var broken = List<Text>()
   if ledger.dispensed_near(plan.tank, fed.at.wall, plan.gap)
-      or others.any(other => (now.since(other) - now.since(fed.at)).abs() < plan.gap) {
+      or distances.any(distance => distance < plan.gap) {
     broken.push("this broke the minimum gap between feedings")
   }
 

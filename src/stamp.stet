@@ -35,6 +35,16 @@ pub fn Stamp.since(self, earlier: Stamp) -> Duration {
   max(@wall - earlier.wall, @uptime)
 }
 
+// A stamp's clocks are read one after the other, so two stamps can disagree a little on the time
+// between them. If it's by this much, the wall clock has been set.
+const least_setting = 1s
+
+// How far apart they are. The wall clock says so exactly, unless it was set in between.
+pub fn Stamp.distance(self, other: Stamp, now: Stamp) -> Duration {
+  (by_wall, elapsed) = (@wall - other.wall, now.since(other) - now.since(self))
+  if (by_wall - elapsed).abs() < least_setting { by_wall.abs() } else { elapsed.abs() }
+}
+
 // Whether this is the more recent, as seen from `now`. Two from earlier boots can seem as old.
 pub fn Stamp.is_after(self, other: Stamp, now: Stamp) -> Bool {
   (age, other_age) = (now.since(self), now.since(other))
