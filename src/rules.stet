@@ -210,6 +210,8 @@ pub fn next_event(ledger: Ledger, zone: Zone, now: Stamp) -> Event? {
       every done in ledger.plans[..at] { can_rest(done, ledger, zone, now) }
     }
 
+    invariant if chosen is some(:started(feeding)) { is_due(feeding, ledger, zone, now) }
+
     latest = calendar.latest_meal(plan, local)
     is_early = ledger.is_settled(plan.tank, latest.due)
     meal = if is_early { early_meal(plan, ledger, zone, now.wall) else continue } else { latest }
@@ -226,6 +228,7 @@ pub fn next_event(ledger: Ledger, zone: Zone, now: Stamp) -> Event? {
       :wait => {}
       :serve => if chosen is none or slack < least_slack {
         feeding = Feeding { tank: plan.tank, meal: meal.due, grams: meal.grams, day: local.date }
+        prove is_due(feeding, ledger, zone, now)
         (chosen, least_slack) = (:started(feeding), slack)
       }
     }
