@@ -72,7 +72,7 @@ tried again in 30 seconds with its output discarded.
 |-|-|-|
 | `frozen` | The leader has been silent for `--freeze-after` (10s). Kill it, and the standby takes over | The leader's, if it's known |
 | `stuck` | A dispenser can't be killed, and no tank is fed until it's gone | The dispenser's |
-| `trouble` | A controller can't use the journal or an order, or run the dispenser. It keeps trying | |
+| `trouble` | A controller can't use the journal or an order, or run the dispenser, or its folder was replaced. It keeps trying | |
 | `flagged` | Feedings are flagged and unacknowledged. The message counts them, and gives the tank, meal and doubt of the latest | |
 
 Only the leader sounds `flagged`, and it feeds on. All unacknowledged flags are one alarm, which is
@@ -186,6 +186,7 @@ for the time that dispensing takes. Either can delay the next meal, or have it d
 - The leader only chooses a tank's latest meal whose time has come, or one that's brought forward,
   with its scheduled grams. The tank hasn't had it, no other feeding is unfinished, and the four
   conditions hold.
+- No more room is kept for later meals than the ration has left, and serving a meal takes none of it.
 - Hand feedings count toward the gap and the ration, and a meal that one replaced is never chosen.
 - A meal is only brought forward if `serve` named it, with no fast in force since. It has to be the
   tank's next meal today, and the one before it has to have been given, fed by hand or dropped.
@@ -199,13 +200,15 @@ for the time that dispensing takes. Either can delay the next meal, or have it d
 **Feeding it**
 - A dispenser only starts once its feeding's `started` entry is on the disk, and at most once for it.
 - In between, the leader reads the orders again and makes a last check. A fast that's in force or a new
-  hand feeding stops the meal, unless its command found this feeding under way.
+  hand feeding stops the meal, unless its command found this feeding under way. No dispenser starts
+  unless a check of the folder has passed since that reading. What it checks is only tested.
 - A feeding counts as given from its first entry, unless it's withdrawn. It's never withdrawn once the
   leader has tried to start its dispenser.
 - A feeding only ends once a search finds nothing of its dispenser running, or if none was started.
   Until it ends or is withdrawn, the leader records nothing about any other meal.
 - A feeding is flagged when it ends, unless the leader that started its dispenser saw that exit with 0,
-  without having had to stop it. A flag needs attention until it's acknowledged.
+  without having had to stop it, and the times that it noted for the start and the end are within the
+  time limit. Noting those is only tested. A flag needs attention until it's acknowledged.
 
 **Taking over**
 - A new leader tries to read the journal's last entries before it searches for a leftover dispenser.
@@ -224,11 +227,12 @@ for the time that dispensing takes. Either can delay the next meal, or have it d
   hour is due. Which meals an outage overtook, and which are owed after a schedule changes or several
   times are moved.
 - **Feeding:** that the last check is given the orders just read and the current time, the dispenser's
-  arguments, the search in /proc, and the wait for an unseen dispenser.
-- **The controllers:** the lock, takeovers, signals, alarms and output that nobody reads.
+  arguments and its log, the search in /proc, and the wait for an unseen dispenser.
+- **The controllers:** the lock, a replaced folder, takeovers, signals, alarms and output that nobody reads.
 - **The commands:** that a `fast` or `fed` order has the tank, times and grams that you gave, which meal
   a hand feeding replaces, and all of `resume`. That `serve` succeeds whenever it should, and its two
-  seconds. All that's printed, the other refusals, and the status view and its exit code.
+  seconds. All that's printed, such as `fed`'s warnings, the other refusals, and the status view and its
+  exit code.
 
 src/model.tests compares the rules with a slow model, over outages, restarts, a clock that's set,
 schedules that change, fasts, hand feedings and early meals. src/main.tests runs both controllers on a
@@ -237,4 +241,5 @@ for the four commands, and races them against a leader. The scripts in test/ run
 processes.
 
 A controller checks as it runs that each line's checksum is right, that the journal still ends with
-the entry that it last read before it adds one, and that the date hasn't changed before it dispenses.
+the entry that it last read before it adds one, and that neither the date nor the folder has changed
+before it dispenses.
