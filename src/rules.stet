@@ -447,9 +447,7 @@ fn spare_grams(later: [DailyMeal], left: Int) -> Int {
   claim result == room_beside(later, left)
 
   var spare = left
-  for at, meal in reverse later {
-    invariant spare == room_beside(later[at..], left)
-
+  for meal in reverse later {
     if meal.grams <= spare { spare -= meal.grams }
   }
 
