@@ -60,7 +60,7 @@ None.
 - A dispenser that's suspended at its time limit is resumed, so that it can act on SIGTERM.
 - The lock is an flock on the folder. Both controllers have to run as the same user, and see the same
   /proc. If the folder is replaced, that's trouble for the leader, and the new folder's lock decides.
-  A feeding that it had recorded isn't dispensed or withdrawn, so it's flagged if the new journal has it.
+  A feeding that it had only recorded isn't dispensed, and is flagged if the new journal has it unfinished.
 - A standby ignores SIGUSR1. A leader that hands over becomes a standby, and leads again if nobody
   has taken the lock in 2 seconds. SIGINT and SIGHUP act as SIGTERM does.
 - A leader that's in trouble gives up the lock, and tries again in 5 seconds.
