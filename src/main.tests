@@ -1,51 +1,22 @@
-// These tests run the real main on a simulated machine, whose clock starts just after 09:00. Its
-// /proc only has the processes that a test writes there.
+// These run the real main on a simulated machine.
 import exec { Script }
+import unix
 import server/scenarios {
-  HostProcess, becomes_true, main_host, move_clock, power_loss, read_file, remove_file, run_command,
+  HostProcess, becomes_true, main_host, move_clock, power_loss, read_file, run_command,
   set_disk_fault, start_command, wait, write_file,
 }
-import unix
-import ./examples { stat_line }
+import ./scenes/farm {
+  add_hidden_dispenser, add_marked_dispenser, alarms, change_boot_id, dispensed, flagged_alarms,
+  has_said, journal_has, kill_before_pid_is_recorded, leader_pid, quick_run_line, quick_tanks,
+  read_journal, remove_dispensing_command, remove_process, run_line, show_process, standby_pids,
+  start_controller, start_visible_pair, status, with_quick_farm, write_journal,
+}
 
 with scenarios
 
-const two_tanks = """
-  a gap=5s ration=200 09:00:05=100 09:00:30=100
-  b gap=5s ration=50 09:00:05=50
-  """
-
-const run_line =
-  "run --folder farm --schedule tanks --dispense dispense --alarm alarm --time-limit 5s"
-
-fn with_farm(scene: fn()) {
-  files: [(Str, [u8])] = [("tanks", two_tanks), ("/proc/sys/kernel/random/boot_id", "first\n")]
-  scenarios.run(main, autostart: false, files: files, () => {
-    Exec.register("dispense", Script { steps: [:sleep(2s)] })
-    Exec.register("alarm", Script {})
-    scene()
-  })
-}
-
-fn start_controller() -> HostProcess {
-  process = start_command(run_line)
-  wait(500ms)
-  process
-}
-
-fn dispensed() -> Text {
-  Exec.calls.filter(call => call[0] == "dispense").map(call => call[1..].join(" ")).join(", ")
-}
-
-fn alarms() -> Text {
-  Exec.calls.filter(call => call[0] == "alarm").map(call => call[1]).join(", ")
-}
-
-fn has_said(process: HostProcess, words: Str) -> Bool { process.stderr().contains(words) }
-
 test "of two controllers that start together, one gives every meal" {
-  with_farm(() => {
-    both = [start_command(run_line), start_command(run_line)]
+  with_quick_farm(() => {
+    both = [start_command(quick_run_line), start_command(quick_run_line)]
     wait(40s)
     expect dispensed() == "a 100, b 50, a 100"
     expect alarms() == ""
@@ -54,7 +25,7 @@ test "of two controllers that start together, one gives every meal" {
 }
 
 test "the standby takes over at once, and flags the feeding that was under way" {
-  with_farm(() => {
+  with_quick_farm(() => {
     (leader, standby) = (start_controller(), start_controller())
     expect becomes_true(10s, () => dispensed() == "a 100")
     leader.signal(:kill)
@@ -67,7 +38,7 @@ test "the standby takes over at once, and flags the feeding that was under way" 
 }
 
 test "after an outage, one missed meal is served late and one is dropped" {
-  with_farm(() => {
+  with_quick_farm(() => {
     start_controller().signal(:kill)
     wait(26s)
     next = start_controller()
@@ -81,7 +52,7 @@ test "after an outage, one missed meal is served late and one is dropped" {
 }
 
 test "a power cut at any time repeats no meal" {
-  with_farm(() => {
+  with_quick_farm(() => {
     _ = start_controller()
     wait(4s + 250ms * each(0..22))
     power_loss()
@@ -92,7 +63,7 @@ test "a power cut at any time repeats no meal" {
 }
 
 test "a dispenser that fails or sticks is flagged, and isn't tried again" {
-  with_farm(() => {
+  with_quick_farm(() => {
     Exec.register("dispense", Script { steps: [:sleep(1h)], ignores_signals: true }, ["a"])
     Exec.register("dispense", Script { code: 3 }, ["b"])
     leader = start_controller()
@@ -103,7 +74,7 @@ test "a dispenser that fails or sticks is flagged, and isn't tried again" {
 }
 
 test "a handover waits for the feeding to end, even if both controllers get the signal" {
-  with_farm(() => {
+  with_quick_farm(() => {
     (first, second) = (start_controller(), start_controller())
     expect becomes_true(10s, () => dispensed() == "a 100")
     first.signal(:usr1)
@@ -120,7 +91,7 @@ test "a handover waits for the feeding to end, even if both controllers get the 
 }
 
 test "a leader with nobody to hand over to leads again" {
-  with_farm(() => {
+  with_quick_farm(() => {
     start_controller().signal(:usr1)
     wait(10s)
     expect dispensed() == "a 100, b 50"
@@ -128,7 +99,7 @@ test "a leader with nobody to hand over to leads again" {
 }
 
 test "SIGTERM stops a standby at once, and a leader after its feeding" {
-  with_farm(() => {
+  with_quick_farm(() => {
     (leader, standby) = (start_controller(), start_controller())
     expect becomes_true(10s, () => dispensed() == "a 100")
     for process in [leader, standby] { process.signal(:term) }
@@ -138,7 +109,7 @@ test "SIGTERM stops a standby at once, and a leader after its feeding" {
 }
 
 test "a standby sounds the alarm once for each freeze, and doesn't feed" {
-  with_farm(() => {
+  with_quick_farm(() => {
     (leader, _) = (start_controller(), start_controller())
     leader.signal(:stop)
     wait(9s)
@@ -156,7 +127,7 @@ test "a standby sounds the alarm once for each freeze, and doesn't feed" {
 }
 
 test "an alarm that fails is tried again, and one that hangs delays no takeover" {
-  with_farm(() => {
+  with_quick_farm(() => {
     Exec.register("alarm", Script { steps: [:sleep(24h)] })
     Exec.register_once("alarm", Script { code: 1 })
     (leader, standby) = (start_controller(), start_controller())
@@ -170,7 +141,7 @@ test "an alarm that fails is tried again, and one that hangs delays no takeover"
 }
 
 test "the alarm command prints to the farm's folder, unless the disk is what's wrong" {
-  with_farm(() => {
+  with_quick_farm(() => {
     (leader, _) = (start_controller(), start_controller())
     leader.signal(:stop)
     write_file("farm/alarm.log", "")
@@ -188,7 +159,7 @@ test "the alarm command prints to the farm's folder, unless the disk is what's w
 }
 
 test "the alarm is repeated every 10 minutes while the leader stays frozen" {
-  with_farm(() => {
+  with_quick_farm(() => {
     (leader, _) = (start_controller(), start_controller())
     leader.signal(:stop)
     wait(10m)
@@ -199,12 +170,12 @@ test "the alarm is repeated every 10 minutes while the leader stays frozen" {
 }
 
 test "once a damaged line is deleted, the alarm names the next one" {
-  with_farm(() => {
+  with_quick_farm(() => {
     start_controller().signal(:kill)
-    journal = read_file("farm/journal") else panic("no journal")
-    write_file("farm/journal", "rubbish\n{journal}more rubbish\n{journal}")
+    journal = read_journal()
+    write_journal("rubbish\n{journal}more rubbish\n{journal}")
     _ = start_controller()
-    write_file("farm/journal", "{journal}more rubbish\n{journal}")
+    write_journal("{journal}more rubbish\n{journal}")
     wait(10s)
     expect alarms() == "trouble, trouble"
     expect Exec.calls[1][2].ends_with("line 4 of the journal is damaged")
@@ -212,16 +183,14 @@ test "once a damaged line is deleted, the alarm names the next one" {
 }
 
 test "a second dispenser that can't be killed sounds the alarm again" {
-  with_farm(() => {
+  with_quick_farm(() => {
     _ = start_controller()
     expect becomes_true(10s, () => dispensed() == "a 100")
-    mark = copy Exec.start_settings.flat_map(start => copy start.env)[0].value
     for expected in ["stuck", "stuck, flagged, stuck"] {
-      write_file("/proc/70/stat", stat_line(70, 70, 0s, state: "D"))
-      write_file("/proc/70/environ", "FEEDER_FARM={mark}")
+      pid = add_marked_dispenser("D")
       wait(13s)
       expect alarms() == expected
-      remove_file("/proc/70/stat")
+      remove_process(pid)
       wait(1s)
     }
   })
@@ -230,26 +199,22 @@ test "a second dispenser that can't be killed sounds the alarm again" {
 type Cause = frozen_leader | stuck_dispenser | missing_command | emptied_journal
 
 test "whatever its cause, an alarm is sounded once while that lasts, and again if it comes back" {
-  with_farm(() => {
+  with_quick_farm(() => {
     write_file("tanks", "a gap=0s ration=900 09:00:02=1 09:00:20=2 09:02:00=3")
     leader = start_controller()
     cause = each(Cause.all)
     if cause is :frozen_leader { _ = start_controller() }
     wait(8s)
-    mark = copy Exec.start_settings.flat_map(start => copy start.env)[0].value
-    Exec.only_scripts = true
 
     // Each time, it begins just before a meal.
+    var stuck_pid = 0
     for count in [1, 2] {
-      journal = read_file("farm/journal") else panic("no journal")
+      journal = read_journal()
       match cause {
         :frozen_leader => leader.signal(:stop)
-        :stuck_dispenser => {
-          write_file("/proc/70/stat", stat_line(70, 70, 0s, state: "D"))
-          write_file("/proc/70/environ", "FEEDER_FARM={mark}")
-        }
-        :missing_command => Exec.scripts.retain(script => script.program != "dispense")
-        :emptied_journal => write_file("farm/journal", "")
+        :stuck_dispenser => stuck_pid = add_marked_dispenser("D")
+        :missing_command => remove_dispensing_command()
+        :emptied_journal => write_journal("")
       }
 
       wait(30s)
@@ -263,9 +228,9 @@ test "whatever its cause, an alarm is sounded once while that lasts, and again i
       expect messages.all(message => messages.count(other => other == message) == count)
       match cause {
         :frozen_leader => leader.signal(:cont)
-        :stuck_dispenser => remove_file("/proc/70/stat")
+        :stuck_dispenser => remove_process(stuck_pid)
         :missing_command => Exec.register("dispense", Script {})
-        :emptied_journal => write_file("farm/journal", journal)
+        :emptied_journal => write_journal(journal)
       }
 
       if count == 1 { wait(75s) }
@@ -274,7 +239,7 @@ test "whatever its cause, an alarm is sounded once while that lasts, and again i
 }
 
 test "a pause of the whole machine isn't a frozen leader" {
-  with_farm(() => {
+  with_quick_farm(() => {
     _ = (start_controller(), start_controller())
     main_host().pause(20s)
     wait(25s)
@@ -283,7 +248,7 @@ test "a pause of the whole machine isn't a frozen leader" {
 }
 
 test "nothing is dispensed while the disk fails, and the meals are served late when it recovers" {
-  with_farm(() => {
+  with_quick_farm(() => {
     _ = start_controller()
     set_disk_fault(each(:full, :error))
     wait(10s)
@@ -295,15 +260,15 @@ test "nothing is dispensed while the disk fails, and the meals are served late w
 }
 
 test "a damaged journal stops the feeding until its bad line is removed" {
-  with_farm(() => {
+  with_quick_farm(() => {
     start_controller().signal(:kill)
-    journal = read_file("farm/journal") else panic("no journal")
-    write_file("farm/journal", "rubbish\n{journal}")
+    journal = read_journal()
+    write_journal("rubbish\n{journal}")
     next = start_controller()
     wait(10s)
     expect dispensed() == "" and alarms() == "trouble"
     expect has_said(next, "line 1 of the journal is damaged")
-    write_file("farm/journal", journal)
+    write_journal(journal)
     wait(12s)
     expect dispensed() == "a 100, b 50"
   })
@@ -312,25 +277,23 @@ test "a damaged journal stops the feeding until its bad line is removed" {
 // Spoils the journal's first line that has these words, so that a new controller asks for help, and
 // then deletes that line as README.md advises.
 fn damage_and_delete(words: Str) {
-  journal = read_file("farm/journal") else panic("no journal")
+  journal = read_journal()
   line = journal.lines().first_where(text => text.contains(words)) else panic("no such line")
-  write_file("farm/journal", journal.replace(line, line.replace("event", "evenu")))
+  write_journal(journal.replace(line, line.replace("event", "evenu")))
   expect has_said(start_controller(), "of the journal is damaged")
-  write_file("farm/journal", journal.replace("{line}\n", ""))
+  write_journal(journal.replace("{line}\n", ""))
 }
 
-fn status_view() -> Text { run_command("status --folder farm").stdout }
-
 test "a feeding whose ending is deleted from the journal is flagged" {
-  with_farm(() => {
+  with_quick_farm(() => {
     Exec.register("dispense", Script { code: 3 }, ["a"])
     leader = start_controller()
     wait(10s)
     leader.signal(:kill)
     damage_and_delete(`"type":"ended","tank":"a"`)
     wait(7s)
-    expect status_view().contains("09:00:05 in doubt, 09:00:30 to come")
-    expect status_view().ends_with("a 2027-03-01 09:00:05: the journal has lost how it ended\n")
+    expect status().stdout.contains("09:00:05 in doubt, 09:00:30 to come")
+    expect status().stdout.ends_with("a 2027-03-01 09:00:05: the journal has lost how it ended\n")
 
     wait(20s)
     expect dispensed() == "a 100, b 50, a 100"
@@ -338,46 +301,46 @@ test "a feeding whose ending is deleted from the journal is flagged" {
 }
 
 test "each feeding counts once, whichever kind of line is deleted" {
-  with_farm(() => {
+  with_quick_farm(() => {
     leader = start_controller()
     wait(10s)
     leader.signal(:kill)
     kind = each("started", "running", "ended", "dropped", "scheduled")
     damage_and_delete("\"type\":\"{kind}\"")
     wait(7s)
-    expect status_view().contains("100 of 200 g") and status_view().contains("50 of 50 g")
+    expect status().stdout.contains("100 of 200 g") and status().stdout.contains("50 of 50 g")
     wait(20s)
     expect dispensed() == "a 100, b 50, a 100"
   })
 }
 
 test "a meal isn't repeated if its leader died feeding it, and its first line is deleted" {
-  with_farm(() => {
+  with_quick_farm(() => {
     leader = start_controller()
     wait(5.5s)
     leader.signal(:kill)
     damage_and_delete(`"type":"started"`)
     wait(15s)
-    expect dispensed() == "a 100, b 50" and status_view().contains("100 of 200 g")
-    expect status_view()
+    expect dispensed() == "a 100, b 50" and status().stdout.contains("100 of 200 g")
+    expect status().stdout
       .ends_with("a 2027-03-01 09:00:05: the leader was lost during the feeding\n")
   })
 }
 
 test "a feeding that has lost all its lines isn't repeated if it's out of the schedule for a time" {
-  with_farm(() => {
+  with_quick_farm(() => {
     leader = start_controller()
     wait(10s)
     leader.signal(:kill)
-    journal = read_file("farm/journal") else panic("no journal")
+    journal = read_journal()
     kept = journal.lines().filter(line => not line.contains(`"a","meal":"2027-03-01T09:00:05"`))
     expect kept.size == journal.lines().size - 3
-    write_file("farm/journal", kept.map(line => "{line}\n").join(""))
-    write_file("tanks", two_tanks.replace("09:00:05=100", ""))
+    write_journal(kept.map(line => "{line}\n").join(""))
+    write_file("tanks", quick_tanks.replace("09:00:05=100", ""))
     next = start_controller()
     wait(25s)
     next.signal(:kill)
-    write_file("tanks", two_tanks)
+    write_file("tanks", quick_tanks)
     _ = start_controller()
     wait(10s)
     expect dispensed() == "a 100, b 50, a 100"
@@ -385,17 +348,17 @@ test "a feeding that has lost all its lines isn't repeated if it's out of the sc
 }
 
 test "a meal isn't repeated if it's given while the damaged journal is open in an editor" {
-  with_farm(() => {
+  with_quick_farm(() => {
     leader = start_controller()
-    journal = read_file("farm/journal") else panic("no journal")
+    journal = read_journal()
     line = journal.lines()[0]
-    write_file("farm/journal", journal.replace(line, line.replace("event", "evenu")))
+    write_journal(journal.replace(line, line.replace("event", "evenu")))
     standby = start_controller()
     expect has_said(standby, "line 1 of the journal is damaged")
 
     // The leader read that line while it was whole, so it feeds on until the editor saves.
     wait(10s)
-    write_file("farm/journal", journal.replace("{line}\n", ""))
+    write_journal(journal.replace("{line}\n", ""))
     leader.signal(:usr1)
     wait(10s)
     expect dispensed() == "a 100, b 50"
@@ -404,13 +367,13 @@ test "a meal isn't repeated if it's given while the damaged journal is open in a
 }
 
 test "a meal isn't repeated if the journal's last lines turn to zeros" {
-  with_farm(() => {
+  with_quick_farm(() => {
     leader = start_controller()
     wait(10s)
     leader.signal(:kill)
-    journal = read_file("farm/journal") else panic("no journal")
+    journal = read_journal()
     (kept, _) = journal.cut_text(`"a","meal":"2027-03-01T09:00:05"`)
-    write_file("farm/journal", kept + "\0".repeat(journal.size - kept.size))
+    write_journal(kept + "\0".repeat(journal.size - kept.size))
     next = start_controller()
     wait(10s)
     expect dispensed() == "a 100, b 50"
@@ -418,34 +381,24 @@ test "a meal isn't repeated if the journal's last lines turn to zeros" {
   })
 }
 
-// Kills the leader as if just after it started the first dispenser, and returns its journal.
-fn kill_before_pid_is_recorded(leader: HostProcess) -> Text {
-  expect becomes_true(10s, () => dispensed() == "a 100")
-  leader.signal(:kill)
-  journal = read_file("farm/journal") else panic("no journal")
-  kept = journal.lines().filter(line => not line.contains(`"type":"running"`)).join("\n") + "\n"
-  write_file("farm/journal", kept)
-  kept
-}
-
 test "a meal isn't repeated if a digit changes in the journal's last line" {
-  with_farm(() => {
+  with_quick_farm(() => {
     journal = kill_before_pid_is_recorded(start_controller())
     spoiled = journal.replace(`"grams":100,"day"`, `"grams":900,"day"`)
-    write_file("farm/journal", spoiled)
+    write_journal(spoiled)
     next = start_controller()
     wait(3s)
-    expect dispensed() == "a 100" and read_file("farm/journal") == spoiled
+    expect dispensed() == "a 100" and read_journal() == spoiled
     expect alarms() == "trouble" and Exec.calls[1][2].ends_with("line 4 of the journal is damaged")
 
-    write_file("farm/journal", journal)
+    write_journal(journal)
     wait(10s)
     expect dispensed() == "a 100, b 50" and has_said(next, "a 2027-03-01 09:00:05: FLAGGED")
   })
 }
 
 test "a half-written `started` line is cut off, and its meal is given at once with no flag" {
-  with_farm(() => {
+  with_quick_farm(() => {
     leader = start_controller()
     set_disk_fault(:slow(3s))
     wait(5s)
@@ -453,10 +406,10 @@ test "a half-written `started` line is cut off, and its meal is given at once wi
     set_disk_fault(:ok)
     wait(3s)
 
-    journal = read_file("farm/journal") else panic("no journal")
+    journal = read_journal()
     line = journal.lines()[3]
     torn = each(copy line[..60], line.replace("grams", "gr\0ms") + "\n")
-    write_file("farm/journal", journal.replace("{line}\n", torn))
+    write_journal(journal.replace("{line}\n", torn))
     next = start_controller()
     expect dispensed() == "a 100"
     wait(5s)
@@ -465,10 +418,9 @@ test "a half-written `started` line is cut off, and its meal is given at once wi
 }
 
 test "a dispensing command that goes missing uses up no meal" {
-  with_farm(() => {
+  with_quick_farm(() => {
     _ = start_controller()
-    Exec.only_scripts = true
-    Exec.scripts.retain(script => script.program != "dispense")
+    remove_dispensing_command()
     wait(10s)
     expect dispensed() == "" and alarms() == "trouble"
     Exec.register("dispense", Script {})
@@ -478,7 +430,7 @@ test "a dispensing command that goes missing uses up no meal" {
 }
 
 test "a dispenser that won't start is flagged, and sounds the alarm" {
-  with_farm(() => {
+  with_quick_farm(() => {
     leader = start_controller()
     Exec.spawn.answer_next(:failed(:other))
     wait(15s)
@@ -488,7 +440,7 @@ test "a dispenser that won't start is flagged, and sounds the alarm" {
 }
 
 test "a meal isn't dispensed if the flush of its entry lasts until the next day" {
-  with_farm(() => {
+  with_quick_farm(() => {
     leader = start_controller()
     set_disk_fault(:slow(3s))
     wait(6s)
@@ -500,77 +452,65 @@ test "a meal isn't dispensed if the flush of its entry lasts until the next day"
 }
 
 test "a dispenser that can't be killed stops the feeding, but doesn't keep the lock" {
-  with_farm(() => {
+  with_quick_farm(() => {
     (leader, standby) = (start_controller(), start_controller())
     expect becomes_true(10s, () => dispensed() == "a 100")
-    mark = copy Exec.start_settings.flat_map(start => copy start.env)[0].value
-    write_file("/proc/70/stat", stat_line(70, 70, 0s, state: "D"))
-    write_file("/proc/70/environ", "FEEDER_FARM={mark}")
+    pid = add_marked_dispenser("D")
     leader.signal(:kill)
     wait(15s)
     expect has_said(standby, "leading") and alarms() == "stuck" and dispensed() == "a 100"
 
-    write_file("/proc/70/stat", stat_line(70, 70, 0s, state: "Z"))
+    show_process(pid, "Z")
     wait(1s)
     expect dispensed() == "a 100, b 50"
   })
 }
 
-// Puts the running dispenser in /proc, with no mark, so that only the journal's pid leads to it.
-// Returns the path of its stat file.
-fn add_hidden_dispenser(state: Str = "S") -> Text {
-  wait(200ms)
-  journal = read_file("farm/journal") else panic("no journal")
-  pid = journal.cut_text(`"pid":`).1?.cut(',').0.to_int() else panic("no pid")
-  write_file("/proc/{pid}/stat", stat_line(pid, pid, 0s, state))
-  "/proc/{pid}/stat"
-}
-
 test "a new leader waits for the dispenser that the journal names, unless the machine restarted" {
-  with_farm(() => {
+  with_quick_farm(() => {
     leader = start_controller()
     expect becomes_true(10s, () => dispensed() == "a 100")
-    stat = add_hidden_dispenser()
+    pid = add_hidden_dispenser()
     leader.signal(:kill)
     has_restarted = each(false, true)
-    if has_restarted { write_file("/proc/sys/kernel/random/boot_id", "second\n") }
+    if has_restarted { change_boot_id() }
     _ = start_controller()
     wait(3s)
     expect dispensed() == if has_restarted { "a 100, b 50" } else { "a 100" }
-    remove_file(stat)
+    remove_process(pid)
     wait(1s)
     expect dispensed() == "a 100, b 50"
   })
 }
 
 test "a new leader finds a dispenser by entries that were added after its last read as a standby" {
-  with_farm(() => {
+  with_quick_farm(() => {
     leader = start_controller()
-    earlier = read_file("farm/journal") else panic("no journal")
+    earlier = read_journal()
     expect becomes_true(10s, () => dispensed() == "a 100")
-    stat = add_hidden_dispenser()
+    pid = add_hidden_dispenser()
     leader.signal(:kill)
-    journal = read_file("farm/journal") else panic("no journal")
+    journal = read_journal()
 
     // The standby reads a journal without the feeding, and is held up before its first heartbeat.
-    write_file("farm/journal", earlier)
+    write_journal(earlier)
     set_disk_fault(:stalled("farm/heartbeat"))
     next = start_controller()
     expect has_said(next, "standing by") and not has_said(next, "leading")
-    write_file("farm/journal", journal)
+    write_journal(journal)
     set_disk_fault(:ok)
 
     wait(7s)
     expect dispensed() == "a 100" and not has_said(next, "FLAGGED")
-    remove_file(stat)
+    remove_process(pid)
     wait(500ms)
     expect dispensed() == "a 100, b 50"
-    expect status_view().contains("a 2027-03-01 09:00:05: the dispenser ran past its time limit")
+    expect status().stdout.contains("a 2027-03-01 09:00:05: the dispenser ran past its time limit")
   })
 }
 
 test "a leader can be stopped while it waits for a dispenser that isn't its own, or can't be killed" {
-  with_farm(() => {
+  with_quick_farm(() => {
     var leader = start_controller()
     expect becomes_true(10s, () => dispensed() == "a 100")
     _ = add_hidden_dispenser("D")
@@ -583,14 +523,14 @@ test "a leader can be stopped while it waits for a dispenser that isn't its own,
 
     leader.signal(:term)
     expect leader.wait_for_exit(200ms) == 0 and dispensed() == "a 100"
-    expect status_view().contains("09:00:05 under way")
+    expect status().stdout.contains("09:00:05 under way")
   })
 }
 
 test "the next tank isn't fed beside a hidden dispenser whose pid wasn't recorded" {
-  with_farm(() => {
+  with_quick_farm(() => {
     _ = kill_before_pid_is_recorded(start_controller())
-    next = start_command(run_line)
+    next = start_command(quick_run_line)
     wait(4.9s)
     expect dispensed() == "a 100" and not has_said(next, "FLAGGED")
     wait(300ms)
@@ -606,10 +546,10 @@ fn wait_for_lead(process: HostProcess, turn: Int) {
 type PidLoss = never_written | torn | spoiled_until_mended | mended_during_takeover
 
 test "however the pid was lost, a leader that finds no dispenser waits out the time limit" {
-  with_farm(() => {
+  with_quick_farm(() => {
     journal = kill_before_pid_is_recorded(start_controller())
     loss = each(PidLoss.all)
-    write_file("farm/journal", match loss {
+    write_journal(match loss {
       :never_written => journal
       :torn => journal + `0123abcd {"event":{"type":"running","pid":7`
       :spoiled_until_mended | :mended_during_takeover => journal.replace("started", "starved")
@@ -617,11 +557,11 @@ test "however the pid was lost, a leader that finds no dispenser waits out the t
 
     // The wait runs from the takeover, however long ago the feeding began.
     wait(each(0s, 8s))
-    next = start_command(run_line)
+    next = start_command(quick_run_line)
     if loss is :spoiled_until_mended | :mended_during_takeover {
       wait_for_lead(next, 1)
       wait(if loss is :spoiled_until_mended { 1s } else { 20ms })
-      write_file("farm/journal", journal)
+      write_journal(journal)
       wait_for_lead(next, 2)
     }
 
@@ -633,9 +573,9 @@ test "however the pid was lost, a leader that finds no dispenser waits out the t
 }
 
 test "a leader that waits for an unseen dispenser isn't frozen, and its successor waits afresh" {
-  with_farm(() => {
+  with_quick_farm(() => {
     _ = kill_before_pid_is_recorded(start_controller())
-    (leader, standby) = (start_controller(), start_command("{run_line} --freeze-after 1s"))
+    (leader, standby) = (start_controller(), start_command("{quick_run_line} --freeze-after 1s"))
     wait(3s)
     signal = each(unix.SignalKind.term, :usr1, :kill)
     leader.signal(signal)
@@ -649,18 +589,16 @@ test "a leader that waits for an unseen dispenser isn't frozen, and its successo
 }
 
 test "there's no such wait if the dispenser is found, or the machine has restarted" {
-  with_farm(() => {
+  with_quick_farm(() => {
     _ = kill_before_pid_is_recorded(start_controller())
     if each(true, false) {
-      write_file("/proc/sys/kernel/random/boot_id", "second\n")
+      change_boot_id()
       _ = start_controller()
     } else {
-      mark = copy Exec.start_settings.flat_map(start => copy start.env)[0].value
-      write_file("/proc/70/stat", stat_line(70, 70, 1000h))
-      write_file("/proc/70/environ", "FEEDER_FARM={mark}")
+      pid = add_marked_dispenser(started: 1000h)
       _ = start_controller()
       expect dispensed() == "a 100"
-      remove_file("/proc/70/stat")
+      remove_process(pid)
       wait(1.2s)
     }
 
@@ -669,14 +607,14 @@ test "there's no such wait if the dispenser is found, or the machine has restart
 }
 
 test "the gap runs from when a feeding is seen to be over" {
-  with_farm(() => {
+  with_quick_farm(() => {
     write_file("tanks", "a gap=4s ration=200 09:00:05=100 09:00:10=100")
     leader = start_controller()
     expect becomes_true(10s, () => dispensed() == "a 100")
     if each(true, false) {
       leader.signal(:kill)
       wait(2s)
-      _ = start_command(run_line)
+      _ = start_command(quick_run_line)
     } else {
       wait(2s)
     }
@@ -688,39 +626,25 @@ test "the gap runs from when a feeding is seen to be over" {
   })
 }
 
-// Starts a leader and a standby, and puts them in /proc for the status view to find.
-fn start_visible_pair() -> (HostProcess, HostProcess) {
-  pair = (start_controller(), start_controller())
-  for role in ["Leader", "Standby"] { set_state(role, "S") }
-  pair
-}
-
-// The simulated machine numbers its processes in order, and the leader was started first.
-fn set_state(role: Str, state: Str) {
-  leader = read_file("farm/heartbeat")?.cut(':').1?.cut(',').0.to_int() else panic("no pid")
-  pid = if role == "Leader" { leader } else { leader + 1 }
-  write_file("/proc/{pid}/stat", stat_line(pid, pid, 0s, state))
-}
-
 test "the status view says when a dispenser that can't be killed has stopped the feeding" {
-  with_farm(() => {
-    _ = start_visible_pair()
+  with_quick_farm(() => {
+    _ = start_visible_pair(quick_run_line)
     expect becomes_true(10s, () => dispensed() == "a 100")
-    expect run_command("status --folder farm").exit_code == 0
+    expect status().exit_code == 0
     _ = add_hidden_dispenser("D")
     expect becomes_true(15s, () => alarms() == "stuck")
     wait(100ms)
-    result = run_command("status --folder farm")
+    result = status()
     expect result.exit_code == 1 and result.stdout.contains("STUCK")
   })
 }
 
 test "the status view says when the standby is suspended" {
-  with_farm(() => {
-    (_, standby) = start_visible_pair()
+  with_quick_farm(() => {
+    (_, standby) = start_visible_pair(quick_run_line)
     standby.signal(:stop)
-    set_state("Standby", "T")
-    result = run_command("status --folder farm")
+    show_process(standby_pids()[0], "T")
+    result = status()
     expect result.exit_code == 1 and result.stdout.contains("SUSPENDED")
   })
 }
@@ -738,47 +662,42 @@ type Mishap =
   | journal_emptied
 
 test "status exits with 0 just when the tanks are being fed, and would be if the leader died" {
-  with_farm(() => {
+  with_quick_farm(() => {
     write_file("tanks", "a gap=1s ration=900 09:00:05=1 09:00:10=2 09:00:30=3")
-    (leader, standby) = start_visible_pair()
+    (leader, standby) = start_visible_pair(quick_run_line)
     expect becomes_true(10s, () => dispensed() == "a 1")
     mishap = each(Mishap.all)
     match mishap {
       :nothing => {}
       :leader_killed => {
         leader.signal(:kill)
-        set_state("Leader", "Z")
+        show_process(leader_pid(), "Z")
       }
       :leader_suspended => {
-        set_state("Leader", "T")
+        show_process(leader_pid(), "T")
         leader.signal(:stop)
       }
       :standby_killed => {
         standby.signal(:kill)
-        set_state("Standby", "Z")
+        show_process(standby_pids()[0], "Z")
       }
       :standby_suspended => {
         standby.signal(:stop)
-        set_state("Standby", "T")
+        show_process(standby_pids()[0], "T")
       }
       :dispenser_stuck => _ = add_hidden_dispenser("D")
       :leftover_stuck => {
         wait(3s)
-        mark = copy Exec.start_settings.flat_map(start => copy start.env)[0].value
-        write_file("/proc/70/stat", stat_line(70, 70, 0s, state: "D"))
-        write_file("/proc/70/environ", "FEEDER_FARM={mark}")
+        _ = add_marked_dispenser("D")
         leader.signal(:usr1)
       }
-      :command_missing => {
-        Exec.only_scripts = true
-        Exec.scripts.retain(script => script.program != "dispense")
-      }
+      :command_missing => remove_dispensing_command()
       :disk_failing => set_disk_fault(:error, checks_next_run: false)
-      :journal_emptied => write_file("farm/journal", "")
+      :journal_emptied => write_journal("")
     }
 
     wait(18s)
-    is_well = run_command("status --folder farm").exit_code == 0
+    is_well = status().exit_code == 0
     expect is_well == (mishap is :nothing)
     if is_well {
       leader.signal(:kill)
@@ -789,21 +708,21 @@ test "status exits with 0 just when the tanks are being fed, and would be if the
 }
 
 test "a long feeding isn't a frozen leader" {
-  with_farm(() => {
+  with_quick_farm(() => {
     Exec.register("dispense", Script { steps: [:sleep(15s)] }, ["a"])
-    _ = (start_command(run_line.replace("5s", "1m")), start_command(run_line.replace("5s", "1m")))
+    _ = (start_command("{run_line} --time-limit 1m"), start_command("{run_line} --time-limit 1m"))
     wait(22s)
     expect dispensed() == "a 100, b 50" and alarms() == ""
   })
 }
 
 test "the alarm is given a frozen leader's pid, but not once a stranger has that pid" {
-  with_farm(() => {
+  with_quick_farm(() => {
     (leader, _) = (start_controller(), start_controller())
     leader.signal(:stop)
-    pid = read_file("farm/heartbeat")?.cut(':').1?.cut(',').0.to_int() else panic("no pid")
+    pid = leader_pid()
     is_stranger = each(false, true)
-    write_file("/proc/{pid}/stat", stat_line(pid, pid, if is_stranger { 1000h } else { 0s }))
+    show_process(pid, started: if is_stranger { 1000h } else { 0s })
     wait(11s)
     [call] = Exec.calls else panic("expected one alarm")
     expect call[3..].join(" ") == if is_stranger { "" } else { "{pid}" }
@@ -811,7 +730,7 @@ test "the alarm is given a frozen leader's pid, but not once a stranger has that
 }
 
 test "a meal that's moved after it was given isn't given again that day" {
-  with_farm(() => {
+  with_quick_farm(() => {
     write_file("tanks", "a gap=2s ration=300 09:00:05=100 09:00:30=70")
     both = [start_controller(), start_controller()]
     wait(7s)
@@ -821,7 +740,7 @@ test "a meal that's moved after it was given isn't given again that day" {
     wait(30s)
     expect dispensed() == "a 100, a 70"
     expect has_said(leader, "09:00:11: dropped, as the tank may have had it before it was moved")
-    expect status_view().contains("09:00:05 given, 09:00:11 dropped (moved), 09:00:30 given")
+    expect status().stdout.contains("09:00:05 given, 09:00:11 dropped (moved), 09:00:30 given")
 
     move_clock(24h - 30s)
     wait(30s)
@@ -831,7 +750,7 @@ test "a meal that's moved after it was given isn't given again that day" {
 
 test "whatever fails, no meal is given twice, and none is lost without a flag" {
   set_time_limit(120s)
-  with_farm(() => {
+  with_quick_farm(() => {
     write_file("tanks", "a gap=0s ration=900 09:00:02=100")
     Exec.register("dispense", Script { steps: [:sleep(100ms)] })
     _ = start_controller()
@@ -842,9 +761,9 @@ test "whatever fails, no meal is given twice, and none is lost without a flag" {
 
     main_host().kill()
     _ = start_controller()
-    wait(if read_file("farm/journal")?.contains(`"running"`) == true { 2s } else { 7s })
+    wait(if journal_has(`"running"`) { 2s } else { 7s })
 
-    journal = read_file("farm/journal") else panic("no journal")
+    journal = read_journal()
     expect dispensed() is "" | "a 100"
     expect journal.count(`"type":"started"`) == 1 and journal.count(`"type":"ended"`) == 1
     if dispensed() == "" { expect not journal.contains(`"given"`) }
@@ -852,31 +771,27 @@ test "whatever fails, no meal is given twice, and none is lost without a flag" {
 }
 
 test "acknowledging clears the flags so far, and not later ones" {
-  with_farm(() => {
+  with_quick_farm(() => {
     Exec.register("dispense", Script { code: 3 }, ["a"])
     _ = start_controller()
     wait(10s)
     flag = "a 2027-03-01 09:00:05: the dispenser exited with code 3\n"
-    expect run_command("status --folder farm").stdout.ends_with(flag)
+    expect status().stdout.ends_with(flag)
     write_file("farm/acknowledged", [0xff, 0])  // A power cut may leave anything at its end.
     expect run_command("ack --folder farm").stdout == "acknowledged {flag}"
     expect run_command("ack --folder farm").stdout == ""
 
     wait(25s)
-    view = run_command("status --folder farm").stdout
+    view = status().stdout
     expect view.ends_with("counted as given:\n  {flag.replace(":05", ":30")}")
   })
-}
-
-fn flagged_alarms() -> List<Text> {
-  Exec.calls.filter(call => call[1] == "flagged").map(call => call[2..].join(" and pid "))
 }
 
 fn acknowledge_flags() { expect run_command("ack --folder farm").exit_code == 0 }
 
 test "flags are one alarm, which is repeated until they're acknowledged" {
   set_time_limit(120s)
-  with_farm(() => {
+  with_quick_farm(() => {
     write_file(
       "tanks",
       """
@@ -909,7 +824,7 @@ test "flags are one alarm, which is repeated until they're acknowledged" {
 }
 
 test "the first flag after an `ack` rings at once, however soon it comes, and no other does" {
-  with_farm(() => {
+  with_quick_farm(() => {
     write_file("tanks", "a gap=0s ration=9 09:00:01=1 09:00:02=1")
     Exec.register("dispense", Script { code: 1 })
     _ = start_controller()
@@ -922,7 +837,7 @@ test "the first flag after an `ack` rings at once, however soon it comes, and no
 }
 
 test "a standby only rings for flags when it takes over, unless they've been acknowledged" {
-  with_farm(() => {
+  with_quick_farm(() => {
     Exec.register("dispense", Script { code: 1 })
     (leader, standby) = (start_controller(), start_controller())
     wait(10s)
@@ -937,7 +852,7 @@ test "a standby only rings for flags when it takes over, unless they've been ack
 }
 
 test "a controller that leads again only rings at once for flags that it hasn't rung for" {
-  with_farm(() => {
+  with_quick_farm(() => {
     Exec.register("dispense", Script { code: 1 })
     (first, second) = (start_controller(), start_controller())
     wait(10s)
@@ -955,7 +870,7 @@ test "a controller that leads again only rings at once for flags that it hasn't 
 type Busy = idle | feeding | waiting_for_unseen | unable_to_read_acks
 
 test "a flagged alarm that fails is tried again, whatever the leader is doing" {
-  with_farm(() => {
+  with_quick_farm(() => {
     Exec.register("dispense", Script { code: 1 }, ["a"])
     Exec.register("alarm", Script { code: 1 })
     busy = each(Busy.all)
@@ -964,13 +879,13 @@ test "a flagged alarm that fails is tried again, whatever the leader is doing" {
       Exec.register("dispense", Script { steps: [:sleep(50s)] }, ["b"])
     }
 
-    leader = start_command(run_line.replace("5s", "1m"))
+    leader = start_command("{run_line} --time-limit 1m")
     wait(6s)
     if busy is :waiting_for_unseen {
       leader.signal(:kill)
-      journal = read_file("farm/journal") else panic("no journal")
-      write_file("farm/journal", journal[..journal.size - 9])
-      _ = start_command(run_line.replace("5s", "1m"))
+      journal = read_journal()
+      write_journal(journal[..journal.size - 9])
+      _ = start_command("{run_line} --time-limit 1m")
       wait(200ms)
     }
 
@@ -984,7 +899,7 @@ test "a flagged alarm that fails is tried again, whatever the leader is doing" {
 }
 
 test "a leader that's stopping rings for the flag of its last feeding" {
-  with_farm(() => {
+  with_quick_farm(() => {
     Exec.register("dispense", Script { steps: [:sleep(2s)], code: 1 })
     leader = start_controller()
     wait(5.5s)
@@ -994,7 +909,7 @@ test "a leader that's stopping rings for the flag of its last feeding" {
 }
 
 test "the alarm names the flag whose meal is latest, whichever tank that is" {
-  with_farm(() => {
+  with_quick_farm(() => {
     Exec.register("dispense", Script { code: 1 })
     (leader, _) = (start_controller(), start_controller())
     wait(31s)
@@ -1006,31 +921,31 @@ test "the alarm names the flag whose meal is latest, whichever tank that is" {
 }
 
 test "a feeding isn't rung for because its ending is damaged" {
-  with_farm(() => {
+  with_quick_farm(() => {
     leader = start_controller()
     wait(10s)
     acknowledge_flags()
     leader.signal(:kill)
-    journal = read_file("farm/journal") else panic("no journal")
-    write_file("farm/journal", journal.replace("given", "gixen"))
+    journal = read_journal()
+    write_journal(journal.replace("given", "gixen"))
     _ = start_controller()
-    write_file("farm/journal", journal)
+    write_journal(journal)
     wait(10s)
     expect alarms() == "trouble"
   })
 }
 
 test "the status of a folder that has no journal is an error" {
-  with_farm(() => {
+  with_quick_farm(() => {
     result = run_command("status --folder typo")
     expect result.exit_code == 2 and result.stderr.contains("no such file")
   })
 }
 
 test "a mistake in the schedule stops a controller from starting" {
-  with_farm(() => {
+  with_quick_farm(() => {
     write_file("tanks", "a gap=1h ration=5 08:00=6")
-    result = run_command(run_line)
+    result = run_command(quick_run_line)
     expect result.exit_code == 2
     expect result.stderr
       == "feeder: line 1 of the schedule: the meals add up to more than the ration\n"

@@ -1,0 +1,134 @@
+// The farm for the tests that run the real main on a simulated machine. Its /proc only has the
+// processes that a test puts there.
+import exec { Script }
+import server/scenarios {
+  CommandResult, HostProcess, becomes_true, main_host, read_file, remove_file, run_command,
+  start_command, wait, write_file,
+}
+import /src/examples { stat_line }
+import /src/main as feeder
+
+with scenarios
+
+const boot_id = "/proc/sys/kernel/random/boot_id"
+
+pub const run_line = "run --folder farm --schedule tanks --dispense dispense --alarm alarm"
+
+fn with_machine(tanks: Str, dispenser: Script, settings: [Str], scene: fn()) {
+  files: [(Str, [u8])] = [("tanks", tanks), (boot_id, "first\n")]
+  scenarios.run(feeder.main, autostart: false, settings: settings, files: files, () => {
+    Exec.register("dispense", dispenser)
+    Exec.register("alarm", Script {})
+    scene()
+  })
+}
+
+pub const quick_tanks = """
+  a gap=5s ration=200 09:00:05=100 09:00:30=100
+  b gap=5s ration=50 09:00:05=50
+  """
+
+pub const quick_run_line = "{run_line} --time-limit 5s"
+
+// It's just after 09:00 on 2027-03-01, and the meals are seconds away. The dispenser takes 2
+// seconds, and no controller has started.
+pub fn with_quick_farm(scene: fn()) {
+  with_machine(quick_tanks, Script { steps: [:sleep(2s)] }, [], scene)
+}
+
+pub fn start_controller(line: Str = quick_run_line) -> HostProcess {
+  process = start_command(line)
+  wait(500ms)
+  process
+}
+
+// Starts a leader and a standby, and puts them in /proc for the status view to find.
+pub fn start_visible_pair(line: Str) -> (HostProcess, HostProcess) {
+  pair = (start_controller(line), start_controller(line))
+  for pid in standby_pids() + [leader_pid()] { show_process(pid) }
+  pair
+}
+
+pub fn has_said(process: HostProcess, words: Str) -> Bool { process.stderr().contains(words) }
+
+fn arguments_of(program: Str) -> List<List<Text>> {
+  Exec.calls.filter(call => call[0] == program).map(call => copy call[1..])
+}
+
+// Each run of the dispenser so far, as in "a 100, b 50".
+pub fn dispensed() -> Text {
+  arguments_of("dispense").map(call => call.join(" ")).join(", ")
+}
+
+// Each alarm's reason, as in "flagged, trouble".
+pub fn alarms() -> Text { arguments_of("alarm").map(call => copy call[0]).join(", ") }
+
+// Each `flagged` alarm's message.
+pub fn flagged_alarms() -> List<Text> {
+  arguments_of("alarm")
+    .filter(call => call[0] == "flagged")
+    .map(call => call[1..].join(" and pid "))
+}
+
+pub fn status() -> CommandResult { run_command("status --folder farm") }
+
+pub fn paths_in(folder: Str) -> List<Text> {
+  main_host().edit_disk(disk => disk.files.keys().filter(path => path.starts_with(folder)))
+}
+
+pub fn read_journal() -> Text { read_file("farm/journal") else panic("there's no journal") }
+pub fn write_journal(text: Str) { write_file("farm/journal", text) }
+pub fn journal_has(words: Str) -> Bool { read_file("farm/journal")?.contains(words) == true }
+
+// Kills the leader as if just after it started the first dispenser, and returns its journal.
+pub fn kill_before_pid_is_recorded(leader: HostProcess) -> Text {
+  expect becomes_true(10s, () => dispensed() == "a 100")
+  leader.signal(:kill)
+  kept = read_journal().lines().filter(line => not line.contains(`"type":"running"`)).join("\n")
+  write_journal("{kept}\n")
+  "{kept}\n"
+}
+
+// From now on, it looks as if the machine has restarted.
+pub fn change_boot_id() { write_file(boot_id, "second\n") }
+
+pub fn remove_dispensing_command() {
+  Exec.only_scripts = true
+  Exec.scripts.retain(script => script.program != "dispense")
+}
+
+fn first_pid_in(json: Str) -> Int {
+  json.cut_text(`"pid":`).1?.cut(',').0.to_int() else panic("there's no pid")
+}
+
+pub fn leader_pid() -> Int {
+  first_pid_in(read_file("farm/heartbeat") else panic("nobody has led"))
+}
+
+pub fn standby_pids() -> List<Int> {
+  paths_in("farm/standbys/").filter_map(path => path.cut_last('/').1?.to_int())
+}
+
+// Puts a process in /proc. Its state is S if it's well, T if it's suspended, D if it can't be
+// killed and Z if it has exited. `started` is an uptime.
+pub fn show_process(pid: Int, state: Str = "S", started: Duration = 0s) {
+  write_file("/proc/{pid}/stat", stat_line(pid, pid, started, state))
+}
+
+pub fn remove_process(pid: Int) { remove_file("/proc/{pid}/stat") }
+
+// Adds a process with the mark that the first dispenser was given, and returns its pid.
+pub fn add_marked_dispenser(state: Str = "S", started: Duration = 0s) -> Int {
+  (pid, mark) = (70, copy Exec.start_settings.flat_map(start => copy start.env)[0].value)
+  show_process(pid, state, started)
+  write_file("/proc/{pid}/environ", "FEEDER_FARM={mark}")
+  pid
+}
+
+// Shows the running dispenser with no mark, so that only the journal leads to it. Returns its pid.
+pub fn add_hidden_dispenser(state: Str = "S") -> Int {
+  wait(200ms)
+  pid = first_pid_in(read_journal())
+  show_process(pid, state)
+  pid
+}
