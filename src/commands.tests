@@ -1,98 +1,20 @@
-// These run the real main on a simulated machine. Two controllers start on a new farm at 06:00 on
-// 2027-01-08, and times are on that date.
+// These run the real main on a simulated machine.
 import exec { Script }
 import io
 import server/scenarios {
-  CommandResult, HostProcess, main_host, move_clock, power_loss, read_file, remove_file,
-  run_command, set_disk_fault, start_command, wait, write_file,
+  CommandResult, HostProcess, becomes_true, main_host, move_clock, power_loss, read_file,
+  remove_file, run_command, set_disk_fault, start_command, wait, write_file,
 }
-import ./examples { stat_line }
-import ./main as feeder
+import ./scenes/farm {
+  alarms, attempt, change_boot_id, dispensed, even_meals, has_started, order, order_paths, paths_in,
+  read_journal, row, run_line, start_both, start_visible_pair, status, tanks_fed, time_until,
+  uneven_meals, visit, with_daily_farm, write_journal,
+}
 
 with scenarios
 
-const two_tanks = """
-  a gap=2h ration=300 08:00=100 12:00=100 17:00=100
-  b gap=2h ration=300 08:00=100 12:00=100 17:00=100
-  """
-
-const london = "TZ=GMT0BST,M3.5.0/1,M10.5.0"
-const boot_id = "/proc/sys/kernel/random/boot_id"
-const run_line = "run --folder farm --schedule tanks --dispense dispense --alarm alarm"
-
-// The scene is given the leader.
-fn with_farm(tanks: Str = two_tanks, scene: fn(HostProcess)) {
-  files: [(Str, [u8])] = [("tanks", tanks), (boot_id, "first\n")]
-  scenarios.run(feeder.main, autostart: false, settings: [london], files: files, () => {
-    Exec.register("dispense", Script {})
-    Exec.register("alarm", Script {})
-    move_clock(time_until("06:00"))
-    scene(start_both())
-  })
-}
-
-fn time_until(clock: Str) -> Duration {
-  local = parse_local("2027-01-08T{clock}") else parse_local(clock) else panic("bad time")
-  local.date.at(local.time) - main_host().run_function(() => Clock.now())
-}
-
-// Returns the leader. Both are put in /proc, for the status view to find.
-fn start_both(line: Str = run_line) -> HostProcess {
-  leader = start_command(line)
-  wait(500ms)
-  _ = start_command(line)
-  wait(500ms)
-  first = read_file("farm/heartbeat")?.cut(':').1?.cut(',').0.to_int() else panic("no pid")
-  standbys = paths_in("farm/standbys/").filter_map(path => path.cut_last('/').1?.to_int())
-  for pid in standbys + [first] { write_file("/proc/{pid}/stat", stat_line(pid, pid, 0s)) }
-  leader
-}
-
-// The controllers sleep until each of these times, and then run for a second. That wakes one that
-// was suspended.
-fn visit(clocks: Str) {
-  for clock in clocks.words() {
-    time = time_until(clock)
-    main_host().pause(time)
-    wait(time)
-    wait(1s)
-  }
-}
-
-fn attempt(command: Str, tank: Str = "a") -> CommandResult {
-  run_command("{command.replace("@", "2027-01-08T")} --folder farm --tank {tank}")
-}
-
-// Runs a command that should succeed with no warning. In its text, @ stands for the date.
-fn order(command: Str, tank: Str = "a") -> Text {
-  result = attempt(command, tank)
-  expect result.exit_code == 0 and result.stderr == ""
-  result.stdout
-}
-
-fn first_arguments(program: Str) -> Text {
-  Exec.calls.filter(call => call[0] == program).map(call => call[1]).join(" ")
-}
-
-fn dispensed() -> Text { first_arguments("dispense") }
-fn alarms() -> Text { first_arguments("alarm") }
-fn status() -> CommandResult { run_command("status --folder farm") }
-
-// The tank's line in the status view, with single spaces.
-fn row(tank: Str = "a") -> Text {
-  view = status().stdout
-  line = view.lines().first_where(text => text.starts_with("{tank} ")) else panic("no such row")
-  line.words().list()[1..].join(" ")
-}
-
-fn order_paths() -> List<Text> { paths_in("farm/orders/") }
-
-fn paths_in(folder: Str) -> List<Text> {
-  main_host().edit_disk(disk => disk.files.keys().filter(path => path.starts_with(folder)))
-}
-
 test "a fast outlasts a takeover, and its meals aren't made up" {
-  with_farm(leader => {
+  with_daily_farm(leader => {
     visit("07:00")
     until = each("12:30", "12:00")
     expect order("fast --until @{until}").starts_with(
@@ -102,10 +24,10 @@ test "a fast outlasts a takeover, and its meals aren't made up" {
     leader.signal(:kill)
     visit("08:00 12:00 12:30 17:00")
     if until == "12:30" {
-      expect dispensed() == "b b a b"
+      expect tanks_fed() == "b b a b"
       expect row().ends_with("08:00 dropped (fasting), 12:00 dropped (fasting), 17:00 given")
     } else {
-      expect dispensed() == "b a b a b"
+      expect tanks_fed() == "b a b a b"
     }
 
     expect row("b").starts_with("300 of 300 g") and alarms() == ""
@@ -113,7 +35,7 @@ test "a fast outlasts a takeover, and its meals aren't made up" {
 }
 
 test "resume ends a fast and cancels those to come, and a dropped meal stays dropped" {
-  with_farm(_ => {
+  with_daily_farm(_ => {
     visit("07:00")
     _ = order("fast --from @11:00 --until @13:00")
     _ = order("fast --from @16:00 --until 2027-01-09T09:00")
@@ -134,12 +56,12 @@ test "resume ends a fast and cancels those to come, and a dropped meal stays dro
     visit("12:11 17:00")
     expect row().ends_with("08:00 given, 12:00 dropped (fasting), 17:00 given")
     expect order("resume") == "a: there's no fast to end\n" and order_paths().size == 3
-    expect dispensed() == "a b b a b" and alarms() == ""
+    expect tanks_fed() == "a b b a b" and alarms() == ""
   })
 }
 
 test "a meal that was due when a fast started is dropped, though no controller ran during it" {
-  with_farm(_ => {
+  with_daily_farm(_ => {
     visit("07:00")
     main_host().send_sigterm()
     visit("08:10")
@@ -149,24 +71,24 @@ test "a meal that was due when a fast started is dropped, though no controller r
     if is_resumed { _ = order("resume") }
     visit("08:30")
     _ = start_both()
-    expect dispensed() == "b"
+    expect tanks_fed() == "b"
     expect row() == "0 of 300 g never 08:00 dropped (fasting), 12:00 to come, 17:00 to come"
   })
 }
 
 test "a fast whose --from is past starts now, and may last to the end of the calendar" {
-  with_farm(_ => {
+  with_daily_farm(_ => {
     expect order("fast --from 0000-01-01T00:00 --until 9999-12-31T23:59:59")
       .starts_with("a: fasting from 2027-01-08 06:00:01 until 9999-12-31 23:59:59\n")
     visit("08:00")
-    expect dispensed() == "b" and alarms() == ""
+    expect tanks_fed() == "b" and alarms() == ""
   })
 }
 
 test "a fast outlasts a power cut, and a schedule that leaves its tank out for a time" {
-  with_farm(_ => {
+  with_daily_farm(_ => {
     _ = order("fast --until @12:30")
-    for tanks in [copy two_tanks.lines()[1], two_tanks.replace("08:00", "09:00")] {
+    for tanks in [copy even_meals.lines()[1], even_meals.replace("08:00", "09:00")] {
       power_loss()
       write_file("tanks", tanks)
       _ = start_both()
@@ -174,7 +96,7 @@ test "a fast outlasts a power cut, and a schedule that leaves its tank out for a
     }
 
     visit("09:00")
-    expect dispensed() == "b" and row().contains("09:00 dropped (fasting)")
+    expect tanks_fed() == "b" and row().contains("09:00 dropped (fasting)")
   })
 }
 
@@ -184,7 +106,7 @@ fn expect_refusal(result: CommandResult, why: Str) {
 }
 
 test "a command that's refused says why, and changes nothing" {
-  with_farm(_ => {
+  with_daily_farm(_ => {
     visit("07:00")
     expect_refusal(run_command("resume --folder typo --tank a"), "no such file")
     expect_refusal(attempt("fast --until @09:00", "c"), "tank c isn't in the farm's schedule")
@@ -216,12 +138,12 @@ test "a command that's refused says why, and changes nothing" {
 }
 
 test "a damaged order is trouble, and stops the feeding until it's given again and deleted" {
-  with_farm(_ => {
+  with_daily_farm(_ => {
     _ = order("fast --until @09:00")
     path = copy order_paths()[0]
     write_file(path, "rubbish\n")
     visit("08:00")
-    expect dispensed() == "" and alarms() == "trouble trouble"
+    expect tanks_fed() == "" and alarms() == "trouble, trouble"
     damage = "the file {path.trim_prefix("farm/")} is damaged"
     expect Exec.calls[0][2].ends_with(damage)
     expect status() == CommandResult { exit_code: 2, stderr: "feeder: {damage}\n" }
@@ -233,12 +155,8 @@ test "a damaged order is trouble, and stops the feeding until it's given again a
 
     remove_file(path)
     wait(6s)
-    expect dispensed() == "b" and row().contains("08:00 dropped (fasting)")
+    expect tanks_fed() == "b" and row().contains("08:00 dropped (fasting)")
   })
-}
-
-fn has_started() -> Bool {
-  read_file("farm/journal")?.contains(`"type":"started"`) == true
 }
 
 type Point = before_start | after_start
@@ -258,13 +176,13 @@ fn suspend_at(point: Point) -> HostProcess {
     :after_start => {
       set_disk_fault(:slow(2s))
       visit("08:00")
-      expect scenarios.becomes_true(5s, has_started)
+      expect becomes_true(5s, has_started)
       leader.signal(:stop)
       set_disk_fault(:ok)
     }
   }
 
-  expect dispensed() == "" and has_started() == (point is :after_start)
+  expect tanks_fed() == "" and has_started() == (point is :after_start)
   leader
 }
 
@@ -274,29 +192,29 @@ fn wake(leader: HostProcess) {
 }
 
 test "a fast stops a meal that a suspended leader has chosen, even if it's over when that wakes" {
-  with_farm(_ => {
+  with_daily_farm(_ => {
     leader = suspend_at(:before_start)
     expect not order("fast --until @09:00").contains("under way")
     visit(each("08:01", "09:01"))
     wake(leader)
-    expect dispensed() == "b" and alarms() == ""
+    expect tanks_fed() == "b" and alarms() == ""
     expect row() == "0 of 300 g never 08:00 dropped (fasting), 12:00 to come, 17:00 to come"
   })
 }
 
 test "no dispenser starts in a fast that began while its leader was held up" {
-  with_farm(_ => {
+  with_daily_farm(_ => {
     _ = order("fast --from @08:05 --until @09:00")
     leader = suspend_at(each(Point.all))
     is_late = each(false, true)
     visit(if is_late { "08:05" } else { "08:04" })
     wake(leader)
-    expect alarms() == "" and dispensed() == if is_late { "b" } else { "a b" }
+    expect alarms() == "" and tanks_fed() == if is_late { "b" } else { "a b" }
   })
 }
 
 test "a feeding that's under way is reported, and left to finish" {
-  with_farm(first => {
+  with_daily_farm(first => {
     Exec.register("dispense", Script { steps: [:sleep(2s)] }, ["a"])
     is_running = each(true, false)
     leader = if is_running { first } else { suspend_at(:after_start) }
@@ -307,12 +225,12 @@ test "a feeding that's under way is reported, and left to finish" {
     expect not order(command, "b").contains("under way")
     wake(leader)
     wait(1s)
-    expect dispensed() == "a" and alarms() == "" and row().contains("08:00 given")
+    expect tanks_fed() == "a" and alarms() == "" and row().contains("08:00 given")
   })
 }
 
 test "a feeding is reported if it starts while the order is being saved" {
-  with_farm(_ => {
+  with_daily_farm(_ => {
     Exec.register("dispense", Script { steps: [:sleep(30s)] })
     visit("07:59:50")
     set_disk_fault(:slow(15s))
@@ -320,19 +238,19 @@ test "a feeding is reported if it starts while the order is being saved" {
     wait(1s)
     set_disk_fault(:ok)
     expect command.wait_for_exit(20s) == 0
-    expect dispensed() == "a" and command.stdout().contains("under way")
+    expect tanks_fed() == "a" and command.stdout().contains("under way")
   })
 }
 
 test "an order that's found damaged at the last moment uses up no meal" {
-  with_farm(_ => {
+  with_daily_farm(_ => {
     leader = suspend_at(:after_start)
     write_file("farm/orders/lost.order", "")
     wake(leader)
-    expect dispensed() == "" and alarms() == "trouble"
+    expect tanks_fed() == "" and alarms() == "trouble"
     remove_file("farm/orders/lost.order")
     wait(5s)
-    expect dispensed() == "a b" and alarms() == "trouble" and row().starts_with("100 of 300 g")
+    expect tanks_fed() == "a b" and alarms() == "trouble" and row().starts_with("100 of 300 g")
   })
 }
 
@@ -345,39 +263,39 @@ fn warnings(options: Str, tank: Str = "a") -> Text {
 }
 
 test "a hand feeding takes the place of the meal that's due, and outlasts a power cut" {
-  with_farm(_ => {
+  with_daily_farm(_ => {
     visit("07:00")
     main_host().send_sigterm()
     visit("08:20")
     expect order("fed --grams 100 --at @08:05")
       .starts_with("a: fed 100 g at 2027-01-08 08:05, in place of the 08:00 meal\n")
     power_loss()
-    write_file(boot_id, "second\n")
+    change_boot_id()
     visit("08:30")
     _ = start_both()
-    expect dispensed() == "b"
+    expect tanks_fed() == "b"
     expect row() == "100 of 300 g 2027-01-08 08:05 08:00 by hand, 12:00 to come, 17:00 to come"
     expect status().exit_code == 0
     expect status().stdout.ends_with("Today's hand feedings:\n  a 2027-01-08 08:05: 100 g\n")
     visit("12:00 17:00")
-    expect dispensed() == "b a b a b" and alarms() == ""
+    expect tanks_fed() == "b a b a b" and alarms() == ""
   })
 }
 
 test "a meal that was fed by hand isn't given when its time is changed" {
-  with_farm(_ => {
+  with_daily_farm(_ => {
     main_host().send_sigterm()
     visit("08:05")
     _ = order("fed --grams 1")
     write_file("tanks", "a gap=0s ration=900 09:00=100 12:00=100 17:00=100")
     _ = start_both()
     visit("09:00")
-    expect dispensed() == "" and row().contains("08:00 by hand, 09:00 dropped (moved)")
+    expect tanks_fed() == "" and row().contains("08:00 by hand, 09:00 dropped (moved)")
   })
 }
 
 test "a snack by hand costs the next meal its room in the ration" {
-  with_farm(_ => {
+  with_daily_farm(_ => {
     visit("08:00 11:00")
     expect warnings("--grams 50") == ""
     visit("12:00 13:00:02 17:00")
@@ -387,22 +305,22 @@ test "a snack by hand costs the next meal its room in the ration" {
 
 test "if the ration or a fast leaves room, the next meal waits for the gap after a snack" {
   has_fast = each(false, true)
-  with_farm(two_tanks.replace("300", if has_fast { "300" } else { "350" }), _ => {
+  with_daily_farm(even_meals.replace("300", if has_fast { "300" } else { "350" }), _ => {
     visit("07:00")
     if has_fast { _ = order("fast --from @16:00 --until @18:00") }
     visit("08:00 10:59:59")
     expect warnings("--grams 50") == ""
     visit("12:00 12:59:58")
-    expect dispensed() == "a b b"
+    expect tanks_fed() == "a b b"
     visit("13:00")
-    expect dispensed() == "a b b a"
+    expect tanks_fed() == "a b b a"
     visit("17:00")
     expect row().starts_with(if has_fast { "250 of 300 g" } else { "350 of 350 g" })
   })
 }
 
 test "a hand feeding is recorded whatever it broke, and only counts toward its own date" {
-  with_farm(_ => {
+  with_daily_farm(_ => {
     visit("08:00 09:00")
     expect warnings("--grams 250") == "gap ration" and row().starts_with("350 of 300 g")
     visit("11:00")
@@ -411,15 +329,15 @@ test "a hand feeding is recorded whatever it broke, and only counts toward its o
     expect status().exit_code == 0
       and status().stdout.ends_with("feedings:\n  a 2027-01-08 09:00:01: 250 g\n")
     visit("12:00 17:00")
-    expect dispensed() == "a b b b"
+    expect tanks_fed() == "a b b b"
       and row().ends_with("12:00 dropped (ration), 17:00 dropped (ration)")
     visit("2027-01-09T08:00")
-    expect dispensed() == "a b b b a b" and alarms() == ""
+    expect tanks_fed() == "a b b b a b" and alarms() == ""
   })
 }
 
 test "a hand feeding's warnings go by its own time, whatever the tank has had since" {
-  with_farm("a gap=1h ration=207 08:00=100 12:00=100", _ => {
+  with_daily_farm("a gap=1h ration=207 08:00=100 12:00=100", _ => {
     _ = order("fast --from @10:00 --until @10:30")
     visit("08:00 12:00 16:00")
     for (clock, expected) in [
@@ -438,7 +356,7 @@ test "a hand feeding's warnings go by its own time, whatever the tank has had si
 }
 
 test "a meal that a suspended leader has chosen is decided again after a hand feeding" {
-  with_farm(_ => {
+  with_daily_farm(_ => {
     leader = suspend_at(:before_start)
     (options, given, shown) = each(
       ("--grams 100", "b", "100 of 300 g 2027-01-08 08:00 08:00 by hand,"),
@@ -448,12 +366,12 @@ test "a meal that a suspended leader has chosen is decided again after a hand fe
 
     expect not order("fed {options}").contains("under way")
     wake(leader)
-    expect dispensed() == given and alarms() == "" and row().starts_with(shown)
+    expect tanks_fed() == given and alarms() == "" and row().starts_with(shown)
   })
 }
 
 test "a mistyped hand feeding is corrected by recording it again, and deleting its file" {
-  with_farm(_ => {
+  with_daily_farm(_ => {
     main_host().send_sigterm()
     visit("08:10")
     expect warnings("--grams 1000 --at @08:05") == "ration"
@@ -469,14 +387,14 @@ test "a mistyped hand feeding is corrected by recording it again, and deleting i
 type Outage = leader_frozen | leader_frozen_in_flush | no_controller | line_damaged | line_torn
 
 test "the commands work at once, whatever is wrong with the controllers or the journal" {
-  with_farm(leader => {
-    journal_text = read_file("farm/journal") else panic("no journal")
+  with_daily_farm(leader => {
+    journal_text = read_journal()
     match each(Outage.all) {
       :leader_frozen => leader.signal(:stop)
       :leader_frozen_in_flush => _ = suspend_at(:after_start)
       :no_controller => main_host().kill()
-      :line_damaged => write_file("farm/journal", "rubbish\n{journal_text}more rubbish\n")
-      :line_torn => write_file("farm/journal", "{journal_text}0123")
+      :line_damaged => write_journal("rubbish\n{journal_text}more rubbish\n")
+      :line_torn => write_journal("{journal_text}0123")
     }
 
     earlier = time_until("23:00")
@@ -494,7 +412,7 @@ const every_command: List<Text> = [
 
 test "whatever fails, a command counts in full or not at all, and for good if it exits with 0" {
   set_time_limit(120s)
-  with_farm(_ => {
+  with_daily_farm(_ => {
     main_host().send_sigterm()
     command = each(every_command)
     if command.starts_with("resume") {
@@ -526,7 +444,7 @@ test "whatever fails, a command counts in full or not at all, and for good if it
 }
 
 test "commands that run together all count" {
-  with_farm(_ => {
+  with_daily_farm(_ => {
     commands = [0, 1, 1, 0, 1].map(index => start_command(every_command[index]))
     for command in commands { expect command.wait_for_exit(1s) == 0 }
     expect row().starts_with("21 of 300 g") and status().stdout.count("  a from ") == 2
@@ -534,7 +452,7 @@ test "commands that run together all count" {
 }
 
 test "a command that's suspended midway holds up no feeding and no other command" {
-  with_farm(_ => {
+  with_daily_farm(_ => {
     visit("07:59:20")
     set_disk_fault(:slow(1s))
     suspended = start_command(every_command[0])
@@ -544,7 +462,7 @@ test "a command that's suspended midway holds up no feeding and no other command
 
     _ = order("fast --until @09:00", "b")
     wait(40s)
-    expect dispensed() == "a" and alarms() == "" and suspended.exit_code() is none
+    expect tanks_fed() == "a" and alarms() == "" and suspended.exit_code() is none
     suspended.signal(:cont)
     expect suspended.wait_for_exit(1s) == 0 and row().contains("12:00 dropped (fasting)")
   })
@@ -552,7 +470,7 @@ test "a command that's suspended midway holds up no feeding and no other command
 
 test "however a command races the leader, no dispenser starts after it, unless it said so" {
   set_time_limit(120s)
-  with_farm(two_tanks.lines()[0], _ => {
+  with_daily_farm(even_meals.lines()[0], _ => {
     main_host().send_sigterm()
     visit("08:00")
     (command, delay) = (each("fast --until @09:00", "fed --grams 100"), 20ms * each(1..5))
@@ -561,49 +479,40 @@ test "however a command races the leader, no dispenser starts after it, unless i
       _ = start_command(run_line)
       wait(delay)
       result = attempt(command)
-      by_then = dispensed()
+      by_then = tanks_fed()
     })
 
     _ = start_command(run_line)
     wait(3s)
-    expect dispensed() is "" | "a"
+    expect tanks_fed() is "" | "a"
     if result.exit_code == 0 and not (result.stdout + result.stderr).contains("under way") {
-      expect dispensed() == by_then
+      expect tanks_fed() == by_then
     }
   })
 }
 
-const uneven_meals = """
-  a gap=2h ration=300 08:00=60 12:00=100 17:00=140
-  b gap=2h ration=300 08:00=60 12:00=100 17:00=140
-  """
-
-fn served() -> Text {
-  Exec.calls.filter(call => call[0] == "dispense").map(call => call[1..].join(" ")).join(", ")
-}
-
 test "serve brings the next meal forward, and every other keeps its time" {
-  with_farm(uneven_meals, _ => {
+  with_daily_farm(uneven_meals, _ => {
     visit("08:00 11:00")
     expect order("serve").starts_with(
       "a: serving the 12:00 meal early, 100 g\nrecorded in farm/orders/serve-2027-01-08-"
     )
     wait(2s)
-    expect served() == "a 60, b 60, a 100" and status().exit_code == 0
+    expect dispensed() == "a 60, b 60, a 100" and status().exit_code == 0
     expect row() == "160 of 300 g 2027-01-08 11:00 08:00 given, 12:00 given, 17:00 to come"
     visit("12:00 16:59")
-    expect served() == "a 60, b 60, a 100, b 100"
+    expect dispensed() == "a 60, b 60, a 100, b 100"
     visit("17:00 2027-01-09T07:59")
-    expect served() == "a 60, b 60, a 100, b 100, a 140, b 140"
+    expect dispensed() == "a 60, b 60, a 100, b 100, a 140, b 140"
     visit("2027-01-09T08:00 2027-01-09T11:59")
-    expect dispensed() == "a b a b a b a b"
+    expect tanks_fed() == "a b a b a b a b"
     visit("2027-01-09T12:00 2027-01-09T17:00")
-    expect served().ends_with("b 140, a 60, b 60, a 100, b 100, a 140, b 140") and alarms() == ""
+    expect dispensed().ends_with("b 140, a 60, b 60, a 100, b 100, a 140, b 140") and alarms() == ""
   })
 }
 
 test "each of a day's meals can be served early" {
-  with_farm(uneven_meals, _ => {
+  with_daily_farm(uneven_meals, _ => {
     for (early, usual, grams) in [
       ("06:30", "08:00", 60),
       ("10:30", "12:00", 100),
@@ -612,25 +521,25 @@ test "each of a day's meals can be served early" {
       visit(early)
       expect order("serve").starts_with("a: serving the {usual} meal early, {grams} g\n")
       wait(2s)
-      expect served().ends_with("a {grams}")
+      expect dispensed().ends_with("a {grams}")
       visit(usual)
     }
 
-    expect served() == "a 60, b 60, a 100, b 100, a 140, b 140" and alarms() == ""
+    expect dispensed() == "a 60, b 60, a 100, b 100, a 140, b 140" and alarms() == ""
     expect row().starts_with("300 of 300 g 2027-01-08 15:00")
     expect row("b").starts_with("300 of 300 g 2027-01-08 17:00")
   })
 }
 
 test "a meal that's asked for with no leader outlasts a power cut, until a later one overtakes it" {
-  with_farm(uneven_meals, _ => {
+  with_daily_farm(uneven_meals, _ => {
     visit("08:00 10:30")
     main_host().send_sigterm()
     visit("11:00")
     _ = order("serve")
     expect time_until("11:00:02") > 0s and row().ends_with("08:00 given, 12:00 due, 17:00 to come")
     power_loss()
-    write_file(boot_id, "second\n")
+    change_boot_id()
     (restart, given, shown) = each(
       ("11:20", "a 100", "160 of 300 g 2027-01-08 11:20 08:00 given, 12:00 given, 17:00 to come"),
       (
@@ -642,12 +551,12 @@ test "a meal that's asked for with no leader outlasts a power cut, until a later
 
     visit(restart)
     _ = start_both()
-    expect served() == "a 60, b 60, {given}" and row() == shown and alarms() == ""
+    expect dispensed() == "a 60, b 60, {given}" and row() == shown and alarms() == ""
   })
 }
 
 test "an early meal whose dispenser fails or whose leader dies is flagged, and isn't tried again" {
-  with_farm(uneven_meals, leader => {
+  with_daily_farm(uneven_meals, leader => {
     visit("08:00 11:00")
     is_killed = each(false, true)
     Exec.register_once("dispense", Script {
@@ -662,7 +571,7 @@ test "an early meal whose dispenser fails or whose leader dies is flagged, and i
     expect row() == "160 of 300 g 2027-01-08 11:00 08:00 given, 12:00 in doubt, 17:00 to come"
     expect alarms() == "flagged"
     visit("12:00 14:00")
-    expect served() == "a 60, b 60, a 100, b 100"
+    expect dispensed() == "a 60, b 60, a 100, b 100"
   })
 }
 
@@ -673,7 +582,7 @@ fn expect_no_serving(why: Str, tank: Str = "a") {
 }
 
 test "serve is refused for a wrong folder or tank, a meal that's still due, or none left" {
-  with_farm(uneven_meals, _ => {
+  with_daily_farm(uneven_meals, _ => {
     expect_refusal(run_command("serve --folder typo --tank a"), "no such file")
     expect_no_serving("tank c isn't in the farm's schedule", "c")
     visit("07:00")
@@ -687,7 +596,7 @@ test "serve is refused for a wrong folder or tank, a meal that's still due, or n
 }
 
 test "serve is refused within the gap, in a fast, and if the ration has no room" {
-  with_farm(uneven_meals, _ => {
+  with_daily_farm(uneven_meals, _ => {
     visit("07:59:59")
     wait(1s)
     visit("09:59")
@@ -702,12 +611,12 @@ test "serve is refused within the gap, in a fast, and if the ration has no room"
       "b",
     )
     visit("11:59")
-    expect dispensed() == "a b"
+    expect tanks_fed() == "a b"
   })
 }
 
 test "a second serve doesn't repeat the meal, or go on to the next" {
-  with_farm(uneven_meals.replace("2h", "0s"), leader => {
+  with_daily_farm(uneven_meals.replace("2h", "0s"), leader => {
     visit("08:00 09:00")
     Exec.register("dispense", Script { steps: [:sleep(5s)] })
     leader.signal(:stop)
@@ -720,30 +629,30 @@ test "a second serve doesn't repeat the meal, or go on to the next" {
       "a 2027-01-08 12:00: this meal has been served, fed by hand or dropped already"
     )
     visit("11:59")
-    expect served() == "a 60, b 60, a 100"
+    expect dispensed() == "a 60, b 60, a 100"
   })
 }
 
 test "serve isn't held back by a meal that a fast has dropped, or by a fast that's to come" {
-  with_farm(uneven_meals, _ => {
+  with_daily_farm(uneven_meals, _ => {
     main_host().send_sigterm()
     _ = (order("fast --until @09:00"), order("fast --from @11:30 --until @18:00"))
     visit("11:00")
     _ = order("serve")
     expect row().ends_with("08:00 dropped (fasting), 12:00 due, 17:00 dropped (fasting)")
     _ = start_both()
-    expect served() == "a 100"
+    expect dispensed() == "a 100"
   })
 }
 
 test "a fast cancels an early meal that hasn't been served, and it can be asked for again" {
-  with_farm(uneven_meals, _ => {
+  with_daily_farm(uneven_meals, _ => {
     visit("08:00 11:00")
     main_host().send_sigterm()
     _ = (order("serve"), order("fast --until @11:30"))
     _ = start_both()
     visit("11:40")
-    expect dispensed() == "a b" and row().ends_with("12:00 to come, 17:00 to come")
+    expect tanks_fed() == "a b" and row().ends_with("12:00 to come, 17:00 to come")
     if each(true, false) { _ = order("serve") } else { visit("12:00") }
     wait(2s)
     expect row().ends_with("12:00 given, 17:00 to come")
@@ -751,7 +660,7 @@ test "a fast cancels an early meal that hasn't been served, and it can be asked 
 }
 
 test "a hand feeding takes the place of an early meal that was due by then" {
-  with_farm(uneven_meals.replace("300", "900"), _ => {
+  with_daily_farm(uneven_meals.replace("300", "900"), _ => {
     visit("08:00 10:30")
     main_host().send_sigterm()
     _ = order("serve")
@@ -761,7 +670,7 @@ test "a hand feeding takes the place of an early meal that was due by then" {
     expect report.contains("in place of the 12:00 meal") == is_replaced
     _ = start_both()
     visit("12:00 12:19")
-    expect dispensed() == "a b b"
+    expect tanks_fed() == "a b b"
     visit("12:20 14:00")
     expect row()
       == if is_replaced {
@@ -773,13 +682,13 @@ test "a hand feeding takes the place of an early meal that was due by then" {
 }
 
 test "serve works at once, whatever is wrong with the controllers or the journal" {
-  with_farm(leader => {
-    journal_text = read_file("farm/journal") else panic("no journal")
+  with_daily_farm(leader => {
+    journal_text = read_journal()
     match each(Outage.all.filter(outage => outage is not :leader_frozen_in_flush)) {
       :leader_frozen => leader.signal(:stop)
       :no_controller => main_host().kill()
-      :line_damaged => write_file("farm/journal", "{journal_text}rubbish\nmore rubbish\n")
-      else => write_file("farm/journal", "{journal_text}0123")
+      :line_damaged => write_journal("{journal_text}rubbish\nmore rubbish\n")
+      else => write_journal("{journal_text}0123")
     }
 
     earlier = time_until("23:00")
@@ -789,7 +698,7 @@ test "serve works at once, whatever is wrong with the controllers or the journal
 }
 
 test "serves that run together bring one meal forward, once" {
-  with_farm(uneven_meals.replace("2h", "0s"), _ => {
+  with_daily_farm(uneven_meals.replace("2h", "0s"), _ => {
     set_disk_fault(:slow(100ms))
     pause = each(0ms, 150ms, 400ms)
     commands = List.filled_by(4, _ => {
@@ -802,12 +711,12 @@ test "serves that run together bring one meal forward, once" {
     expect codes.count(code => code == 0) == order_paths().size and codes.all(code => code is 0 | 2)
     wait(2s)
     visit("07:00 08:00 11:00")
-    expect served() == "a 60, b 60" and row().starts_with("60 of 300 g 2027-01-08 06:00")
+    expect dispensed() == "a 60, b 60" and row().starts_with("60 of 300 g 2027-01-08 06:00")
   })
 }
 
 test "a serve that's held up past its meal's time doesn't bring the next one forward" {
-  with_farm(uneven_meals.replace("2h", "0s"), _ => {
+  with_daily_farm(uneven_meals.replace("2h", "0s"), _ => {
     visit("07:59:40")
     set_disk_fault(:slow(1s))
     suspended = start_command(every_command[3])
@@ -816,12 +725,13 @@ test "a serve that's held up past its meal's time doesn't bring the next one for
     set_disk_fault(:ok)
     wait(30s)
     wake(suspended)
-    expect suspended.stdout().starts_with("a: serving the 08:00 meal") and served() == "a 60, b 60"
+    expect suspended.stdout().starts_with("a: serving the 08:00 meal")
+      and dispensed() == "a 60, b 60"
   })
 }
 
 test "a fast or a hand feeding stops an early meal that a suspended leader has chosen" {
-  with_farm(uneven_meals, _ => {
+  with_daily_farm(uneven_meals, _ => {
     main_host().send_sigterm()
     leader = start_command(run_line)
     wait(1s)
@@ -837,7 +747,7 @@ test "a fast or a hand feeding stops an early meal that a suspended leader has c
     visit(each("06:01", "06:31"))
     wake(leader)
     expect has_started()
-      and dispensed() == ""
+      and tanks_fed() == ""
       and alarms() == ""
       and row().contains("08:00 {shown}")
   })
@@ -866,22 +776,22 @@ fn suspend_before_dispensing(leader: HostProcess) {
   write_file("farm/orders/not-an-order", "")
   set_disk_fault(:slow(2s))
   visit("08:00")
-  expect scenarios.becomes_true(5s, has_started)
+  expect becomes_true(5s, has_started)
   set_disk_fault(:stalled("farm/orders"))
   wait(3s)
   leader.signal(:stop)
   set_disk_fault(:ok)
-  expect dispensed() == ""
+  expect tanks_fed() == ""
 }
 
 // Returns the new leader.
 fn restart_with_limit(limit: Duration) -> HostProcess {
   main_host().send_sigterm()
-  start_both("{run_line} --time-limit {limit}")
+  start_visible_pair("{run_line} --time-limit {limit}").0
 }
 
 test "a leader whose folder was replaced while it was suspended starts no dispenser" {
-  with_farm(uneven_meals, _ => {
+  with_daily_farm(uneven_meals, _ => {
     Exec.register("dispense", Script { steps: [:sleep(3s)] })
     leader = restart_with_limit(4s)
     visit("07:59")
@@ -890,21 +800,21 @@ test "a leader whose folder was replaced while it was suspended starts no dispen
     suspend_before_dispensing(leader)
     if not is_copied_first { copy_folder() }
     replace_folder()
-    expect scenarios.becomes_true(8s, () => dispensed().ends_with("b"))
+    expect becomes_true(8s, () => tanks_fed().ends_with("b"))
     wake(leader)
     wait(10s)
     expect leader.stderr().ends_with("standing by\n") and row().starts_with("60 of 300 g")
     if is_copied_first {
-      expect dispensed() == "a b" and alarms() == "trouble" and status().exit_code == 0
+      expect tanks_fed() == "a b" and alarms() == "trouble" and status().exit_code == 0
     } else {
-      expect dispensed() == "b" and alarms() == "flagged trouble"
+      expect tanks_fed() == "b" and alarms() == "flagged, trouble"
       expect row().contains("08:00 in doubt") and status().exit_code == 1
     }
   })
 }
 
 test "wherever a leader is held up, it doesn't dispense until it has the new folder's lock" {
-  with_farm(two_tanks.lines()[0], _ => {
+  with_daily_farm(even_meals.lines()[0], _ => {
     leader = restart_with_limit(4s)
     for name in ["orders/not-an-order", "acknowledged", "dispenser.log"] {
       write_file("farm/{name}", "")
@@ -918,7 +828,7 @@ test "wherever a leader is held up, it doesn't dispense until it has the new fol
     if each(true, false) {
       set_disk_fault(:slow(2s))
       visit("08:00")
-      expect scenarios.becomes_true(5s, has_started)
+      expect becomes_true(5s, has_started)
     } else {
       visit("07:59:58")
     }
@@ -928,25 +838,25 @@ test "wherever a leader is held up, it doesn't dispense until it has the new fol
     wait(3s)
     leader.signal(:stop)
     set_disk_fault(:ok)
-    if dispensed() != "" { return }
+    if tanks_fed() != "" { return }
 
     if not is_copied_first { copy_folder() }
     main_host().run_function(() => {
       _lock = io.lock("copy/") catch _ { panic("the copy is locked") }
       replace_folder()
       wake(leader)
-      expect dispensed() == "" and alarms() == "trouble"
+      expect tanks_fed() == "" and alarms() == "trouble"
       expect leader.stderr().ends_with("standing by\n")
     })
 
     wait(10s)
-    expect row().contains(if dispensed() == "a" { "08:00 given" } else { "08:00 in doubt" })
-    expect row().starts_with("100 of 300 g") and dispensed() is "" | "a"
+    expect row().contains(if tanks_fed() == "a" { "08:00 given" } else { "08:00 in doubt" })
+    expect row().starts_with("100 of 300 g") and tanks_fed() is "" | "a"
   })
 }
 
 test "no room is kept in the ration for a later meal that won't fit" {
-  with_farm(uneven_meals, _ => {
+  with_daily_farm(uneven_meals, _ => {
     (grams, total, lunch, dinner) = each(
       (120, 280, "given", "dropped (ration)"),
       (100, 300, "dropped (ration)", "given"),
@@ -956,9 +866,9 @@ test "no room is kept in the ration for a later meal that won't fit" {
     visit("08:00 10:05")
     expect warnings("--grams {grams} --at @10:05") == ""
     visit("12:00 12:04:58")
-    expect served() == "a 60, b 60, b 100"
+    expect dispensed() == "a 60, b 60, b 100"
     visit("12:05")
-    expect served().ends_with("a 100") == (lunch == "given")
+    expect dispensed().ends_with("a 100") == (lunch == "given")
     visit("17:00")
     expect row().starts_with("{total} of 300 g")
     expect row().ends_with("12:00 {lunch}, 17:00 {dinner}") and alarms() == ""
@@ -966,18 +876,18 @@ test "no room is kept in the ration for a later meal that won't fit" {
 }
 
 test "serve keeps no room for a later meal that won't fit" {
-  with_farm(uneven_meals, _ => {
+  with_daily_farm(uneven_meals, _ => {
     visit("08:00 09:00")
     expect warnings("--grams 120") == "gap"
     visit("11:30")
     expect order("serve").starts_with("a: serving the 12:00 meal early, 100 g\n")
     wait(2s)
-    expect served() == "a 60, b 60, a 100"
+    expect dispensed() == "a 60, b 60, a 100"
   })
 }
 
 test "room is kept for the day's last meal first" {
-  with_farm("c gap=2h ration=300 08:00=60 12:00=40 15:00=100 18:00=100", _ => {
+  with_daily_farm("c gap=2h ration=300 08:00=60 12:00=40 15:00=100 18:00=100", _ => {
     (grams, total, lunch) = each((90, 290, "given"), (101, 261, "dropped (ration)"))
     visit("08:00 10:05")
     expect warnings("--grams {grams} --at @10:05", "c") == ""
@@ -988,34 +898,34 @@ test "room is kept for the day's last meal first" {
 }
 
 test "a dispenser that ends while its leader is suspended past the time limit is flagged" {
-  with_farm(uneven_meals, _ => {
+  with_daily_farm(uneven_meals, _ => {
     Exec.register("dispense", Script { steps: [:sleep(each(8s, 1s))] }, ["a"])
     leader = restart_with_limit(2s)
     visit("07:59:58")
-    expect scenarios.becomes_true(2s, () => dispensed() == "a")
+    expect becomes_true(2s, () => tanks_fed() == "a")
     leader.signal(:stop)
     wait(9s)
     wake(leader)
     expect row().starts_with("60 of 300 g") and row().contains("08:00 in doubt")
-    expect alarms() == "flagged" and dispensed() == "a b"
+    expect alarms() == "flagged" and tanks_fed() == "a b"
     expect status().exit_code == 1 and status().stdout.contains("may have overrun")
   })
 }
 
 test "the time limit doesn't count a suspension before the dispenser's start" {
-  with_farm(uneven_meals, _ => {
+  with_daily_farm(uneven_meals, _ => {
     Exec.register("dispense", Script { steps: [:sleep(1s)] })
     leader = restart_with_limit(2s)
     suspend_before_dispensing(leader)
     wait(9s)
     wake(leader)
-    expect dispensed() == "a b" and row().contains("08:00 given") and status().exit_code == 0
+    expect tanks_fed() == "a b" and row().contains("08:00 given") and status().exit_code == 0
     expect not alarms().contains("flagged")
   })
 }
 
 test "every command refuses each of its options if it's given twice, and changes nothing" {
-  with_farm(_ => {
+  with_daily_farm(_ => {
     visit("07:00")
     expect_refusal(attempt("fast --until @09:00 --tank a", "b"), "--tank was given twice")
     expect_refusal(attempt("fed --grams 50 --grams 70"), "--grams was given twice")
@@ -1036,12 +946,12 @@ test "every command refuses each of its options if it's given twice, and changes
       }
     }
 
-    expect paths_in("") == files and status() == view and dispensed() == ""
+    expect paths_in("") == files and status() == view and tanks_fed() == ""
   })
 }
 
 test "hand feedings that are exactly one gap apart break nothing" {
-  with_farm(uneven_meals, _ => {
+  with_daily_farm(uneven_meals, _ => {
     visit("07:00")
     main_host().send_sigterm()
     visit("11:00")

@@ -2,9 +2,10 @@
 // processes that a test puts there.
 import exec { Script }
 import server/scenarios {
-  CommandResult, HostProcess, becomes_true, main_host, read_file, remove_file, run_command,
-  start_command, wait, write_file,
+  CommandResult, HostProcess, becomes_true, main_host, move_clock, read_file, remove_file,
+  run_command, start_command, wait, write_file,
 }
+import time { Date, TimeOfDay }
 import /src/examples { stat_line }
 import /src/main as feeder
 
@@ -49,6 +50,62 @@ pub fn start_visible_pair(line: Str) -> (HostProcess, HostProcess) {
   pair
 }
 
+pub const even_meals = """
+  a gap=2h ration=300 08:00=100 12:00=100 17:00=100
+  b gap=2h ration=300 08:00=100 12:00=100 17:00=100
+  """
+
+pub const uneven_meals = """
+  a gap=2h ration=300 08:00=60 12:00=100 17:00=140
+  b gap=2h ration=300 08:00=60 12:00=100 17:00=140
+  """
+
+// Two controllers start at 06:00 on 2027-01-08 in London, and the meals are hours apart. The
+// dispenser takes no time. The scene is given the leader, and its times are on that date.
+pub fn with_daily_farm(tanks: Str = even_meals, scene: fn(HostProcess)) {
+  with_machine(tanks, Script {}, ["TZ=GMT0BST,M3.5.0/1,M10.5.0"], () => {
+    move_clock(time_until("06:00"))
+    scene(start_both())
+  })
+}
+
+// Returns the leader.
+pub fn start_both() -> HostProcess { start_visible_pair(run_line).0 }
+
+// A time on another date is written as 2027-01-09T08:00.
+pub fn time_until(when: Str) -> Duration {
+  (date, clock) = if when.cut('T') is (day, some(rest)) {
+    (day, rest)
+  } else {
+    ("2027-01-08", when)
+  }
+
+  (some(day), some(time)) = (Date.parse(date), TimeOfDay.parse(clock)) else panic("bad time")
+  day.at(time) - main_host().run_function(() => Clock.now())
+}
+
+// The controllers sleep until each of these times, and then run for a second. That wakes one that
+// was suspended.
+pub fn visit(clocks: Str) {
+  for clock in clocks.words() {
+    time = time_until(clock)
+    main_host().pause(time)
+    wait(time)
+    wait(1s)
+  }
+}
+
+pub fn attempt(command: Str, tank: Str = "a") -> CommandResult {
+  run_command("{command.replace("@", "2027-01-08T")} --folder farm --tank {tank}")
+}
+
+// Runs a command that should succeed with no warning. In its text, @ stands for the date.
+pub fn order(command: Str, tank: Str = "a") -> Text {
+  result = attempt(command, tank)
+  expect result.exit_code == 0 and result.stderr == ""
+  result.stdout
+}
+
 pub fn has_said(process: HostProcess, words: Str) -> Bool { process.stderr().contains(words) }
 
 fn arguments_of(program: Str) -> List<List<Text>> {
@@ -59,6 +116,9 @@ fn arguments_of(program: Str) -> List<List<Text>> {
 pub fn dispensed() -> Text {
   arguments_of("dispense").map(call => call.join(" ")).join(", ")
 }
+
+// The same without the grams, as in "a b".
+pub fn tanks_fed() -> Text { arguments_of("dispense").map(call => copy call[0]).join(" ") }
 
 // Each alarm's reason, as in "flagged, trouble".
 pub fn alarms() -> Text { arguments_of("alarm").map(call => copy call[0]).join(", ") }
@@ -72,6 +132,15 @@ pub fn flagged_alarms() -> List<Text> {
 
 pub fn status() -> CommandResult { run_command("status --folder farm") }
 
+// The tank's line in the status view, with single spaces.
+pub fn row(tank: Str = "a") -> Text {
+  view = status().stdout
+  line = view.lines().first_where(text => text.starts_with("{tank} ")) else panic("no such row")
+  line.words().list()[1..].join(" ")
+}
+
+pub fn order_paths() -> List<Text> { paths_in("farm/orders/") }
+
 pub fn paths_in(folder: Str) -> List<Text> {
   main_host().edit_disk(disk => disk.files.keys().filter(path => path.starts_with(folder)))
 }
@@ -79,6 +148,7 @@ pub fn paths_in(folder: Str) -> List<Text> {
 pub fn read_journal() -> Text { read_file("farm/journal") else panic("there's no journal") }
 pub fn write_journal(text: Str) { write_file("farm/journal", text) }
 pub fn journal_has(words: Str) -> Bool { read_file("farm/journal")?.contains(words) == true }
+pub fn has_started() -> Bool { journal_has(`"type":"started"`) }
 
 // Kills the leader as if just after it started the first dispenser, and returns its journal.
 pub fn kill_before_pid_is_recorded(leader: HostProcess) -> Text {
