@@ -384,22 +384,32 @@ test "a mistyped hand feeding is corrected by recording it again, and deleting i
   })
 }
 
-type Outage = leader_frozen | leader_frozen_in_flush | no_controller | line_damaged | line_torn
+type Outage =
+  | leader_frozen
+  | leader_frozen_in_flush
+  | no_controller
+  | outer_lines_damaged
+  | last_lines_damaged
+  | line_torn
 
 test "the commands work at once, whatever is wrong with the controllers or the journal" {
   with_daily_farm(leader => {
-    journal_text = read_journal()
-    match each(Outage.all) {
+    (outage, journal_text) = (each(Outage.all), read_journal())
+    match outage {
       :leader_frozen => leader.signal(:stop)
       :leader_frozen_in_flush => _ = suspend_at(:after_start)
       :no_controller => main_host().kill()
-      :line_damaged => write_journal("rubbish\n{journal_text}more rubbish\n")
+      :outer_lines_damaged => write_journal("rubbish\n{journal_text}more rubbish\n")
+      :last_lines_damaged => write_journal("{journal_text}rubbish\nmore rubbish\n")
       :line_torn => write_journal("{journal_text}0123")
     }
 
+    // That flush is of a's own feeding, so `serve` would be refused.
+    can_serve = outage is not :leader_frozen_in_flush
     earlier = time_until("23:00")
+    if can_serve { _ = order("serve") }
     _ = (order("fed --grams 1", "b"), order("fast --until @09:00", "b"), order("resume", "b"))
-    expect order_paths().size == 3 and earlier - time_until("23:00") < 500ms
+    expect order_paths().size == 3 + Int(can_serve) and earlier - time_until("23:00") < 500ms
   })
 }
 
@@ -678,22 +688,6 @@ test "a hand feeding takes the place of an early meal that was due by then" {
       } else {
         "250 of 900 g 2027-01-08 12:20 08:00 given, 12:00 given, 17:00 to come"
       }
-  })
-}
-
-test "serve works at once, whatever is wrong with the controllers or the journal" {
-  with_daily_farm(leader => {
-    journal_text = read_journal()
-    match each(Outage.all.filter(outage => outage is not :leader_frozen_in_flush)) {
-      :leader_frozen => leader.signal(:stop)
-      :no_controller => main_host().kill()
-      :line_damaged => write_journal("{journal_text}rubbish\nmore rubbish\n")
-      else => write_journal("{journal_text}0123")
-    }
-
-    earlier = time_until("23:00")
-    _ = order("serve")
-    expect order_paths().size == 1 and earlier - time_until("23:00") < 500ms
   })
 }
 
