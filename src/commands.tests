@@ -2,14 +2,15 @@
 import exec { Script }
 import io
 import server/scenarios {
-  CommandResult, HostProcess, becomes_true, main_host, move_clock, power_loss, read_file,
-  remove_file, run_command, set_disk_fault, start_command, wait, write_file,
+  CommandResult, main_host, move_clock, power_loss, remove_file, run_command, set_disk_fault,
+  start_command, wait, write_file,
 }
 import ./scenes/farm {
-  alarms, attempt, change_boot_id, dispensed, even_meals, has_started, order, order_paths, paths_in,
-  read_journal, row, run_line, start_both, start_visible_pair, status, tanks_fed, time_until,
-  uneven_meals, visit, with_daily_farm, write_journal,
+  alarms, attempt, change_boot_id, dispensed, even_meals, expect_refusal, has_started, order,
+  order_paths, paths_in, read_journal, row, run_line, start_both, status, tanks_fed, time_until,
+  uneven_meals, visit, warnings, with_daily_farm, write_journal,
 }
+import ./scenes/holdups { Point, suspend_at, wake }
 
 with scenarios
 
@@ -100,11 +101,6 @@ test "a fast outlasts a power cut, and a schedule that leaves its tank out for a
   })
 }
 
-fn expect_refusal(result: CommandResult, why: Str) {
-  expect result.exit_code == 2 and result.stdout == "" and result.stderr.contains(why)
-  expect order_paths().is_empty()
-}
-
 test "a command that's refused says why, and changes nothing" {
   with_daily_farm(_ => {
     visit("07:00")
@@ -157,38 +153,6 @@ test "a damaged order is trouble, and stops the feeding until it's given again a
     wait(6s)
     expect tanks_fed() == "b" and row().contains("08:00 dropped (fasting)")
   })
-}
-
-type Point = before_start | after_start
-
-// Replaces the controllers with one that has chosen a's 08:00 meal, and is suspended just before or
-// just after it writes `started`.
-fn suspend_at(point: Point) -> HostProcess {
-  main_host().send_sigterm()
-  leader = start_command(run_line)
-  wait(1s)
-  match point {
-    :before_start => main_host().run_function(() => {
-      _lock = io.lock("farm/journal") catch _ { panic("the journal is locked") }
-      visit("08:00")
-      leader.signal(:stop)
-    })
-    :after_start => {
-      set_disk_fault(:slow(2s))
-      visit("08:00")
-      expect becomes_true(5s, has_started)
-      leader.signal(:stop)
-      set_disk_fault(:ok)
-    }
-  }
-
-  expect tanks_fed() == "" and has_started() == (point is :after_start)
-  leader
-}
-
-fn wake(leader: HostProcess) {
-  leader.signal(:cont)
-  wait(3s)
 }
 
 test "a fast stops a meal that a suspended leader has chosen, even if it's over when that wakes" {
@@ -252,14 +216,6 @@ test "an order that's found damaged at the last moment uses up no meal" {
     wait(5s)
     expect tanks_fed() == "a b" and alarms() == "trouble" and row().starts_with("100 of 300 g")
   })
-}
-
-// Runs a `fed` that should succeed, and returns what it warns of.
-fn warnings(options: Str, tank: Str = "a") -> Text {
-  result = attempt("fed {options}", tank)
-  subjects = ["gap", "ration", "fast"].filter(subject => result.stderr.contains(subject))
-  expect result.exit_code == 0 and result.stderr.lines().size == subjects.size
-  subjects.join(" ")
 }
 
 test "a hand feeding takes the place of the meal that's due, and outlasts a power cut" {
@@ -747,108 +703,6 @@ test "a fast or a hand feeding stops an early meal that a suspended leader has c
   })
 }
 
-// Copies the farm's folder to copy/.
-fn copy_folder() {
-  for path in paths_in("farm/") {
-    write_file("copy/{path.trim_prefix("farm/")}", read_file(path) else panic("it was listed"))
-  }
-}
-
-fn replace_folder() {
-  main_host().run_function(() => {
-    {
-      io.rename("farm", "old")
-      io.rename("copy", "farm")
-    } catch e {
-      panic("{e}")
-    }
-  })
-}
-
-// Lets the leader flush a's 08:00 `started` entry, and suspends it as it then reads the orders.
-fn suspend_before_dispensing(leader: HostProcess) {
-  write_file("farm/orders/not-an-order", "")
-  set_disk_fault(:slow(2s))
-  visit("08:00")
-  expect becomes_true(5s, has_started)
-  set_disk_fault(:stalled("farm/orders"))
-  wait(3s)
-  leader.signal(:stop)
-  set_disk_fault(:ok)
-  expect tanks_fed() == ""
-}
-
-// Returns the new leader.
-fn restart_with_limit(limit: Duration) -> HostProcess {
-  main_host().send_sigterm()
-  start_visible_pair("{run_line} --time-limit {limit}").0
-}
-
-test "a leader whose folder was replaced while it was suspended starts no dispenser" {
-  with_daily_farm(uneven_meals, _ => {
-    Exec.register("dispense", Script { steps: [:sleep(3s)] })
-    leader = restart_with_limit(4s)
-    visit("07:59")
-    is_copied_first = each(true, false)
-    if is_copied_first { copy_folder() }
-    suspend_before_dispensing(leader)
-    if not is_copied_first { copy_folder() }
-    replace_folder()
-    expect becomes_true(8s, () => tanks_fed().ends_with("b"))
-    wake(leader)
-    wait(10s)
-    expect leader.stderr().ends_with("standing by\n") and row().starts_with("60 of 300 g")
-    if is_copied_first {
-      expect tanks_fed() == "a b" and alarms() == "trouble" and status().exit_code == 0
-    } else {
-      expect tanks_fed() == "b" and alarms() == "flagged, trouble"
-      expect row().contains("08:00 in doubt") and status().exit_code == 1
-    }
-  })
-}
-
-test "wherever a leader is held up, it doesn't dispense until it has the new folder's lock" {
-  with_daily_farm(even_meals.lines()[0], _ => {
-    leader = restart_with_limit(4s)
-    for name in ["orders/not-an-order", "acknowledged", "dispenser.log"] {
-      write_file("farm/{name}", "")
-    }
-
-    visit("07:59")
-    is_copied_first = each(true, false)
-    if is_copied_first { copy_folder() }
-
-    // It's suspended at its next use of one of the farm's files, or before that if it dispenses.
-    if each(true, false) {
-      set_disk_fault(:slow(2s))
-      visit("08:00")
-      expect becomes_true(5s, has_started)
-    } else {
-      visit("07:59:58")
-    }
-
-    name = each("heartbeat", "journal", "orders", "acknowledged", "dispenser.log")
-    set_disk_fault(:stalled("farm/{name}"), optional: true)
-    wait(3s)
-    leader.signal(:stop)
-    set_disk_fault(:ok)
-    if tanks_fed() != "" { return }
-
-    if not is_copied_first { copy_folder() }
-    main_host().run_function(() => {
-      _lock = io.lock("copy/") catch _ { panic("the copy is locked") }
-      replace_folder()
-      wake(leader)
-      expect tanks_fed() == "" and alarms() == "trouble"
-      expect leader.stderr().ends_with("standing by\n")
-    })
-
-    wait(10s)
-    expect row().contains(if tanks_fed() == "a" { "08:00 given" } else { "08:00 in doubt" })
-    expect row().starts_with("100 of 300 g") and tanks_fed() is "" | "a"
-  })
-}
-
 test "no room is kept in the ration for a later meal that won't fit" {
   with_daily_farm(uneven_meals, _ => {
     (grams, total, lunch, dinner) = each(
@@ -888,33 +742,6 @@ test "room is kept for the day's last meal first" {
     visit("12:00 12:05 15:00 18:00")
     expect row("c")
       == "{total} of 300 g 2027-01-08 18:00 08:00 given, 12:00 {lunch}, 15:00 dropped (ration), 18:00 given"
-  })
-}
-
-test "a dispenser that ends while its leader is suspended past the time limit is flagged" {
-  with_daily_farm(uneven_meals, _ => {
-    Exec.register("dispense", Script { steps: [:sleep(each(8s, 1s))] }, ["a"])
-    leader = restart_with_limit(2s)
-    visit("07:59:58")
-    expect becomes_true(2s, () => tanks_fed() == "a")
-    leader.signal(:stop)
-    wait(9s)
-    wake(leader)
-    expect row().starts_with("60 of 300 g") and row().contains("08:00 in doubt")
-    expect alarms() == "flagged" and tanks_fed() == "a b"
-    expect status().exit_code == 1 and status().stdout.contains("may have overrun")
-  })
-}
-
-test "the time limit doesn't count a suspension before the dispenser's start" {
-  with_daily_farm(uneven_meals, _ => {
-    Exec.register("dispense", Script { steps: [:sleep(1s)] })
-    leader = restart_with_limit(2s)
-    suspend_before_dispensing(leader)
-    wait(9s)
-    wake(leader)
-    expect tanks_fed() == "a b" and row().contains("08:00 given") and status().exit_code == 0
-    expect not alarms().contains("flagged")
   })
 }
 

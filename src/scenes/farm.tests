@@ -72,6 +72,12 @@ pub fn with_daily_farm(tanks: Str = even_meals, scene: fn(HostProcess)) {
 // Returns the leader.
 pub fn start_both() -> HostProcess { start_visible_pair(run_line).0 }
 
+// Returns the new leader.
+pub fn restart_with_limit(limit: Duration) -> HostProcess {
+  main_host().send_sigterm()
+  start_visible_pair("{run_line} --time-limit {limit}").0
+}
+
 // A time on another date is written as 2027-01-09T08:00.
 pub fn time_until(when: Str) -> Duration {
   (date, clock) = if when.cut('T') is (day, some(rest)) {
@@ -104,6 +110,19 @@ pub fn order(command: Str, tank: Str = "a") -> Text {
   result = attempt(command, tank)
   expect result.exit_code == 0 and result.stderr == ""
   result.stdout
+}
+
+// Runs a `fed` that should succeed, and returns what it warns of.
+pub fn warnings(options: Str, tank: Str = "a") -> Text {
+  result = attempt("fed {options}", tank)
+  subjects = ["gap", "ration", "fast"].filter(subject => result.stderr.contains(subject))
+  expect result.exit_code == 0 and result.stderr.lines().size == subjects.size
+  subjects.join(" ")
+}
+
+pub fn expect_refusal(result: CommandResult, why: Str) {
+  expect result.exit_code == 2 and result.stdout == "" and result.stderr.contains(why)
+  expect order_paths().is_empty()
 }
 
 pub fn has_said(process: HostProcess, words: Str) -> Bool { process.stderr().contains(words) }
