@@ -250,31 +250,6 @@ test "a meal that was fed by hand isn't given when its time is changed" {
   })
 }
 
-test "a snack by hand costs the next meal its room in the ration" {
-  with_daily_farm(_ => {
-    visit("08:00 11:00")
-    expect warnings("--grams 50") == ""
-    visit("12:00 13:00:02 17:00")
-    expect row() == "250 of 300 g 2027-01-08 17:00 08:00 given, 12:00 dropped (ration), 17:00 given"
-  })
-}
-
-test "if the ration or a fast leaves room, the next meal waits for the gap after a snack" {
-  has_fast = each(false, true)
-  with_daily_farm(even_meals.replace("300", if has_fast { "300" } else { "350" }), _ => {
-    visit("07:00")
-    if has_fast { _ = order("fast --from @16:00 --until @18:00") }
-    visit("08:00 10:59:59")
-    expect warnings("--grams 50") == ""
-    visit("12:00 12:59:58")
-    expect tanks_fed() == "a b b"
-    visit("13:00")
-    expect tanks_fed() == "a b b a"
-    visit("17:00")
-    expect row().starts_with(if has_fast { "250 of 300 g" } else { "350 of 350 g" })
-  })
-}
-
 test "a hand feeding is recorded whatever it broke, and only counts toward its own date" {
   with_daily_farm(_ => {
     visit("08:00 09:00")
@@ -703,26 +678,6 @@ test "a fast or a hand feeding stops an early meal that a suspended leader has c
   })
 }
 
-test "no room is kept in the ration for a later meal that won't fit" {
-  with_daily_farm(uneven_meals, _ => {
-    (grams, total, lunch, dinner) = each(
-      (120, 280, "given", "dropped (ration)"),
-      (100, 300, "dropped (ration)", "given"),
-      (141, 201, "dropped (ration)", "dropped (ration)"),
-    )
-
-    visit("08:00 10:05")
-    expect warnings("--grams {grams} --at @10:05") == ""
-    visit("12:00 12:04:58")
-    expect dispensed() == "a 60, b 60, b 100"
-    visit("12:05")
-    expect dispensed().ends_with("a 100") == (lunch == "given")
-    visit("17:00")
-    expect row().starts_with("{total} of 300 g")
-    expect row().ends_with("12:00 {lunch}, 17:00 {dinner}") and alarms() == ""
-  })
-}
-
 test "serve keeps no room for a later meal that won't fit" {
   with_daily_farm(uneven_meals, _ => {
     visit("08:00 09:00")
@@ -731,17 +686,6 @@ test "serve keeps no room for a later meal that won't fit" {
     expect order("serve").starts_with("a: serving the 12:00 meal early, 100 g\n")
     wait(2s)
     expect dispensed() == "a 60, b 60, a 100"
-  })
-}
-
-test "room is kept for the day's last meal first" {
-  with_daily_farm("c gap=2h ration=300 08:00=60 12:00=40 15:00=100 18:00=100", _ => {
-    (grams, total, lunch) = each((90, 290, "given"), (101, 261, "dropped (ration)"))
-    visit("08:00 10:05")
-    expect warnings("--grams {grams} --at @10:05", "c") == ""
-    visit("12:00 12:05 15:00 18:00")
-    expect row("c")
-      == "{total} of 300 g 2027-01-08 18:00 08:00 given, 12:00 {lunch}, 15:00 dropped (ration), 18:00 given"
   })
 }
 

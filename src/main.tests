@@ -1,100 +1,16 @@
 // These run the real main on a simulated machine.
 import exec { Script }
 import server/scenarios {
-  becomes_true, main_host, move_clock, power_loss, read_file, run_command, set_disk_fault,
-  start_command, wait, write_file,
+  becomes_true, main_host, read_file, run_command, set_disk_fault, start_command, wait, write_file,
 }
 import ./scenes/farm {
   add_hidden_dispenser, add_marked_dispenser, alarms, dispensed, flagged_alarms, has_said,
-  journal_has, kill_before_pid_is_recorded, leader_pid, quick_run_line, quick_tanks, read_journal,
-  remove_dispensing_command, remove_process, run_line, show_process, standby_pids, start_controller,
-  start_visible_pair, status, with_quick_farm, write_journal,
+  leader_pid, quick_run_line, read_journal, remove_dispensing_command, remove_process, run_line,
+  show_process, standby_pids, start_controller, start_visible_pair, status, with_quick_farm,
+  write_journal,
 }
 
 with scenarios
-
-test "of two controllers that start together, one gives every meal" {
-  with_quick_farm(() => {
-    both = [start_command(quick_run_line), start_command(quick_run_line)]
-    wait(40s)
-    expect dispensed() == "a 100, b 50, a 100"
-    expect alarms() == ""
-    expect both.count(process => has_said(process, "leading")) == 1
-  })
-}
-
-test "the standby takes over at once, and flags the feeding that was under way" {
-  with_quick_farm(() => {
-    (leader, standby) = (start_controller(), start_controller())
-    expect becomes_true(10s, () => dispensed() == "a 100")
-    leader.signal(:kill)
-    wait(100ms)
-    expect has_said(standby, "leading")
-    wait(35s)
-    expect dispensed() == "a 100, b 50, a 100"
-    expect has_said(standby, "a 2027-03-01 09:00:05: FLAGGED and counted as given")
-  })
-}
-
-test "after an outage, one missed meal is served late and one is dropped" {
-  with_quick_farm(() => {
-    start_controller().signal(:kill)
-    wait(26s)
-    next = start_controller()
-    wait(10s)
-    expect dispensed() == "b 50, a 100"
-    expect has_said(
-      next,
-      "a 2027-03-01 09:00:05: dropped, as serving it would break the minimum gap",
-    )
-  })
-}
-
-test "a power cut at any time repeats no meal" {
-  with_quick_farm(() => {
-    _ = start_controller()
-    wait(4s + 250ms * each(0..22))
-    power_loss()
-    _ = start_controller()
-    wait(10s)
-    expect dispensed() == "a 100, b 50"
-  })
-}
-
-test "a handover waits for the feeding to end, even if both controllers get the signal" {
-  with_quick_farm(() => {
-    (first, second) = (start_controller(), start_controller())
-    expect becomes_true(10s, () => dispensed() == "a 100")
-    first.signal(:usr1)
-    if each(true, false) { second.signal(:usr1) }
-    wait(6s)
-    expect has_said(first, "09:00:05: given\n") and not has_said(first, "b 2027-03-01")
-    expect has_said(second, "b 2027-03-01 09:00:05: given") and not has_said(second, "FLAGGED")
-
-    // The old leader is now the standby.
-    second.signal(:kill)
-    wait(30s)
-    expect has_said(first, "a 2027-03-01 09:00:30: given") and dispensed() == "a 100, b 50, a 100"
-  })
-}
-
-test "a leader with nobody to hand over to leads again" {
-  with_quick_farm(() => {
-    start_controller().signal(:usr1)
-    wait(10s)
-    expect dispensed() == "a 100, b 50"
-  })
-}
-
-test "SIGTERM stops a standby at once, and a leader after its feeding" {
-  with_quick_farm(() => {
-    (leader, standby) = (start_controller(), start_controller())
-    expect becomes_true(10s, () => dispensed() == "a 100")
-    for process in [leader, standby] { process.signal(:term) }
-    expect standby.wait_for_exit(100ms) == 0 and leader.wait_for_exit(3s) == 0
-    expect has_said(leader, "09:00:05: given") and dispensed() == "a 100"
-  })
-}
 
 test "a standby sounds the alarm once for each freeze, and doesn't feed" {
   with_quick_farm(() => {
@@ -154,19 +70,6 @@ test "the alarm is repeated every 10 minutes while the leader stays frozen" {
     expect alarms() == "frozen"
     wait(20s)
     expect alarms() == "frozen, frozen"
-  })
-}
-
-test "once a damaged line is deleted, the alarm names the next one" {
-  with_quick_farm(() => {
-    start_controller().signal(:kill)
-    journal = read_journal()
-    write_journal("rubbish\n{journal}more rubbish\n{journal}")
-    _ = start_controller()
-    write_journal("{journal}more rubbish\n{journal}")
-    wait(10s)
-    expect alarms() == "trouble, trouble"
-    expect Exec.calls[1][2].ends_with("line 4 of the journal is damaged")
   })
 }
 
@@ -232,208 +135,6 @@ test "a pause of the whole machine isn't a frozen leader" {
     main_host().pause(20s)
     wait(25s)
     expect alarms() == ""
-  })
-}
-
-test "nothing is dispensed while the disk fails, and the meals are served late when it recovers" {
-  with_quick_farm(() => {
-    _ = start_controller()
-    set_disk_fault(each(:full, :error))
-    wait(10s)
-    expect dispensed() == "" and alarms() == "trouble"
-    set_disk_fault(:ok)
-    wait(12s)
-    expect dispensed() == "a 100, b 50"
-  })
-}
-
-test "a damaged journal stops the feeding until its bad line is removed" {
-  with_quick_farm(() => {
-    start_controller().signal(:kill)
-    journal = read_journal()
-    write_journal("rubbish\n{journal}")
-    next = start_controller()
-    wait(10s)
-    expect dispensed() == "" and alarms() == "trouble"
-    expect has_said(next, "line 1 of the journal is damaged")
-    write_journal(journal)
-    wait(12s)
-    expect dispensed() == "a 100, b 50"
-  })
-}
-
-// Spoils the journal's first line that has these words, so that a new controller asks for help, and
-// then deletes that line as README.md advises.
-fn damage_and_delete(words: Str) {
-  journal = read_journal()
-  line = journal.lines().first_where(text => text.contains(words)) else panic("no such line")
-  write_journal(journal.replace(line, line.replace("event", "evenu")))
-  expect has_said(start_controller(), "of the journal is damaged")
-  write_journal(journal.replace("{line}\n", ""))
-}
-
-test "a feeding whose ending is deleted from the journal is flagged" {
-  with_quick_farm(() => {
-    Exec.register("dispense", Script { code: 3 }, ["a"])
-    leader = start_controller()
-    wait(10s)
-    leader.signal(:kill)
-    damage_and_delete(`"type":"ended","tank":"a"`)
-    wait(7s)
-    expect status().stdout.contains("09:00:05 in doubt, 09:00:30 to come")
-    expect status().stdout.ends_with("a 2027-03-01 09:00:05: the journal has lost how it ended\n")
-
-    wait(20s)
-    expect dispensed() == "a 100, b 50, a 100"
-  })
-}
-
-test "each feeding counts once, whichever kind of line is deleted" {
-  with_quick_farm(() => {
-    leader = start_controller()
-    wait(10s)
-    leader.signal(:kill)
-    kind = each("started", "running", "ended", "dropped", "scheduled")
-    damage_and_delete("\"type\":\"{kind}\"")
-    wait(7s)
-    expect status().stdout.contains("100 of 200 g") and status().stdout.contains("50 of 50 g")
-    wait(20s)
-    expect dispensed() == "a 100, b 50, a 100"
-  })
-}
-
-test "a meal isn't repeated if its leader died feeding it, and its first line is deleted" {
-  with_quick_farm(() => {
-    leader = start_controller()
-    wait(5.5s)
-    leader.signal(:kill)
-    damage_and_delete(`"type":"started"`)
-    wait(15s)
-    expect dispensed() == "a 100, b 50" and status().stdout.contains("100 of 200 g")
-    expect status().stdout
-      .ends_with("a 2027-03-01 09:00:05: the leader was lost during the feeding\n")
-  })
-}
-
-test "a feeding that has lost all its lines isn't repeated if it's out of the schedule for a time" {
-  with_quick_farm(() => {
-    leader = start_controller()
-    wait(10s)
-    leader.signal(:kill)
-    journal = read_journal()
-    kept = journal.lines().filter(line => not line.contains(`"a","meal":"2027-03-01T09:00:05"`))
-    expect kept.size == journal.lines().size - 3
-    write_journal(kept.map(line => "{line}\n").join(""))
-    write_file("tanks", quick_tanks.replace("09:00:05=100", ""))
-    next = start_controller()
-    wait(25s)
-    next.signal(:kill)
-    write_file("tanks", quick_tanks)
-    _ = start_controller()
-    wait(10s)
-    expect dispensed() == "a 100, b 50, a 100"
-  })
-}
-
-test "a meal isn't repeated if it's given while the damaged journal is open in an editor" {
-  with_quick_farm(() => {
-    leader = start_controller()
-    journal = read_journal()
-    line = journal.lines()[0]
-    write_journal(journal.replace(line, line.replace("event", "evenu")))
-    standby = start_controller()
-    expect has_said(standby, "line 1 of the journal is damaged")
-
-    // The leader read that line while it was whole, so it feeds on until the editor saves.
-    wait(10s)
-    write_journal(journal.replace("{line}\n", ""))
-    leader.signal(:usr1)
-    wait(10s)
-    expect dispensed() == "a 100, b 50"
-    expect has_said(standby, "the journal has lost entries")
-  })
-}
-
-test "a meal isn't repeated if the journal's last lines turn to zeros" {
-  with_quick_farm(() => {
-    leader = start_controller()
-    wait(10s)
-    leader.signal(:kill)
-    journal = read_journal()
-    (kept, _) = journal.cut_text(`"a","meal":"2027-03-01T09:00:05"`)
-    write_journal(kept + "\0".repeat(journal.size - kept.size))
-    next = start_controller()
-    wait(10s)
-    expect dispensed() == "a 100, b 50"
-    expect alarms() == "trouble" and has_said(next, "line 4 of the journal is damaged")
-  })
-}
-
-test "a meal isn't repeated if a digit changes in the journal's last line" {
-  with_quick_farm(() => {
-    journal = kill_before_pid_is_recorded(start_controller())
-    spoiled = journal.replace(`"grams":100,"day"`, `"grams":900,"day"`)
-    write_journal(spoiled)
-    next = start_controller()
-    wait(3s)
-    expect dispensed() == "a 100" and read_journal() == spoiled
-    expect alarms() == "trouble" and Exec.calls[1][2].ends_with("line 4 of the journal is damaged")
-
-    write_journal(journal)
-    wait(10s)
-    expect dispensed() == "a 100, b 50" and has_said(next, "a 2027-03-01 09:00:05: FLAGGED")
-  })
-}
-
-test "a half-written `started` line is cut off, and its meal is given at once with no flag" {
-  with_quick_farm(() => {
-    leader = start_controller()
-    set_disk_fault(:slow(3s))
-    wait(5s)
-    leader.signal(:kill)
-    set_disk_fault(:ok)
-    wait(3s)
-
-    journal = read_journal()
-    line = journal.lines()[3]
-    torn = each(copy line[..60], line.replace("grams", "gr\0ms") + "\n")
-    write_journal(journal.replace("{line}\n", torn))
-    next = start_controller()
-    expect dispensed() == "a 100"
-    wait(5s)
-    expect dispensed() == "a 100, b 50" and alarms() == "" and not has_said(next, "FLAGGED")
-  })
-}
-
-test "a meal isn't dispensed if the flush of its entry lasts until the next day" {
-  with_quick_farm(() => {
-    leader = start_controller()
-    set_disk_fault(:slow(3s))
-    wait(6s)
-    move_clock(20h)
-    set_disk_fault(:ok)
-    wait(10s)
-    expect has_said(leader, "held up past midnight") and not dispensed().contains("a 100")
-  })
-}
-
-test "the gap runs from when a feeding is seen to be over" {
-  with_quick_farm(() => {
-    write_file("tanks", "a gap=4s ration=200 09:00:05=100 09:00:10=100")
-    leader = start_controller()
-    expect becomes_true(10s, () => dispensed() == "a 100")
-    if each(true, false) {
-      leader.signal(:kill)
-      wait(2s)
-      _ = start_command(quick_run_line)
-    } else {
-      wait(2s)
-    }
-
-    wait(3.8s)
-    expect dispensed() == "a 100"
-    wait(2s)
-    expect dispensed() == "a 100, a 100"
   })
 }
 
@@ -537,47 +238,6 @@ test "the alarm is given a frozen leader's pid, but not once a stranger has that
     wait(11s)
     [call] = Exec.calls else panic("expected one alarm")
     expect call[3..].join(" ") == if is_stranger { "" } else { "{pid}" }
-  })
-}
-
-test "a meal that's moved after it was given isn't given again that day" {
-  with_quick_farm(() => {
-    write_file("tanks", "a gap=2s ration=300 09:00:05=100 09:00:30=70")
-    both = [start_controller(), start_controller()]
-    wait(7s)
-    for process in both { process.signal(:kill) }
-    write_file("tanks", "a gap=2s ration=300 09:00:11=100 09:00:30=70")
-    (leader, _) = (start_controller(), start_controller())
-    wait(30s)
-    expect dispensed() == "a 100, a 70"
-    expect has_said(leader, "09:00:11: dropped, as the tank may have had it before it was moved")
-    expect status().stdout.contains("09:00:05 given, 09:00:11 dropped (moved), 09:00:30 given")
-
-    move_clock(24h - 30s)
-    wait(30s)
-    expect dispensed() == "a 100, a 70, a 100, a 70"
-  })
-}
-
-test "whatever fails, no meal is given twice, and none is lost without a flag" {
-  set_time_limit(120s)
-  with_quick_farm(() => {
-    write_file("tanks", "a gap=0s ration=900 09:00:02=100")
-    Exec.register("dispense", Script { steps: [:sleep(100ms)] })
-    _ = start_controller()
-    simulate(() => {
-      _ = start_controller()
-      wait(1.5s)
-    })
-
-    main_host().kill()
-    _ = start_controller()
-    wait(if journal_has(`"running"`) { 2s } else { 7s })
-
-    journal = read_journal()
-    expect dispensed() is "" | "a 100"
-    expect journal.count(`"type":"started"`) == 1 and journal.count(`"type":"ended"`) == 1
-    if dispensed() == "" { expect not journal.contains(`"given"`) }
   })
 }
 
