@@ -112,6 +112,14 @@ pub fn order(command: Str, tank: Str = "a") -> Text {
   result.stdout
 }
 
+// A line for each command that gives an order.
+pub const every_command: List<Text> = [
+  "fast --folder farm --tank a --from 2027-01-08T11:00 --until 2027-01-08T13:00",
+  "fed --folder farm --tank a --grams 7 --at 2027-01-08T05:00",
+  "resume --folder farm --tank a",
+  "serve --folder farm --tank a",
+]
+
 // Runs a `fed` that should succeed, and returns what it warns of.
 pub fn warnings(options: Str, tank: Str = "a") -> Text {
   result = attempt("fed {options}", tank)
