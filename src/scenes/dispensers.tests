@@ -60,6 +60,29 @@ test "a dispenser that ends while its leader is suspended past the time limit is
   })
 }
 
+test "a dispenser that's killed is flagged, and may have overrun if its leader didn't see when" {
+  with_daily_farm(uneven_meals, _ => {
+    Exec.register("dispense", Script { steps: [:sleep(1s)] }, ["a"])
+    leader = restart_with_limit(2s)
+    visit("07:59:58")
+    expect becomes_true(2s, () => tanks_fed() == "a")
+    Exec.wait.answer_next(:killed(9))
+    is_suspended = each(false, true)
+    if is_suspended { leader.signal(:stop) }
+    wait(5s)
+    wake(leader)
+    doubt = if is_suspended {
+      "may have overrun its time limit, and was killed by signal 9"
+    } else {
+      "was killed by signal 9"
+    }
+
+    expect status().stdout.ends_with("a 2027-01-08 08:00: the dispenser {doubt}\n")
+    expect row().starts_with("60 of 300 g") and row().contains("08:00 in doubt")
+    expect alarms() == "flagged" and dispensed() == "a 60, b 60"
+  })
+}
+
 test "the time limit doesn't count a suspension before the dispenser's start" {
   with_daily_farm(uneven_meals, _ => {
     Exec.register("dispense", Script { steps: [:sleep(1s)] })

@@ -60,13 +60,18 @@ pub const uneven_meals = """
   b gap=2h ration=300 08:00=60 12:00=100 17:00=140
   """
 
-// Two controllers start at 06:00 on 2027-01-08 in London, and the meals are hours apart. The
-// dispenser takes no time. The scene is given the leader, and its times are on that date.
-pub fn with_daily_farm(tanks: Str = even_meals, scene: fn(HostProcess)) {
+// It's 06:00 on 2027-01-08 in London, and the meals are hours apart. The dispenser takes no time,
+// and no controller has started. The scene's times are on that date.
+pub fn with_new_daily_farm(tanks: Str, scene: fn()) {
   with_machine(tanks, Script {}, ["TZ=GMT0BST,M3.5.0/1,M10.5.0"], () => {
     move_clock(time_until("06:00"))
-    scene(start_both())
+    scene()
   })
+}
+
+// The same, once two controllers have started. The scene is given the leader.
+pub fn with_daily_farm(tanks: Str = even_meals, scene: fn(HostProcess)) {
+  with_new_daily_farm(tanks, () => scene(start_both()))
 }
 
 // Returns the leader.

@@ -1,8 +1,8 @@
 // `fed`, which records a hand feeding.
 import server/scenarios { main_host, move_clock, power_loss, remove_file, write_file }
 import ./farm {
-  alarms, change_boot_id, order, order_paths, row, start_both, status, tanks_fed, uneven_meals,
-  visit, warnings, with_daily_farm,
+  alarms, attempt, change_boot_id, dispensed, order, order_paths, row, start_both, status,
+  tanks_fed, uneven_meals, visit, warnings, with_daily_farm,
 }
 import ./holdups { suspend_at, wake }
 
@@ -25,6 +25,25 @@ test "a hand feeding takes the place of the meal that's due, and outlasts a powe
     expect status().stdout.ends_with("Today's hand feedings:\n  a 2027-01-08 08:05: 100 g\n")
     visit("12:00 17:00")
     expect tanks_fed() == "b a b a b" and alarms() == ""
+  })
+}
+
+test "a hand feeding doesn't take the place of a meal that a fast dropped, though no leader saw that" {
+  with_daily_farm(uneven_meals, _ => {
+    visit("07:00")
+    _ = order("fast --until @09:00")
+    main_host().send_sigterm()
+    visit("08:20")
+    fasting = attempt("fed --grams 60")
+    expect fasting.exit_code == 0 and fasting.stderr == "warning: this broke a fast\n"
+    expect not fasting.stdout.contains("in place of")
+    expect order("fed --grams 60", "b").contains("in place of the 08:00 meal")
+
+    visit("08:30")
+    _ = start_both()
+    expect dispensed() == ""
+    expect row().starts_with("60 of 300 g") and row().contains("08:00 dropped (fasting)")
+    expect row("b").starts_with("60 of 300 g") and row("b").contains("08:00 by hand")
   })
 }
 

@@ -3,11 +3,23 @@ import server/scenarios {
   becomes_true, move_clock, set_disk_fault, start_command, wait, write_file,
 }
 import ./farm {
-  alarms, dispensed, even_meals, has_said, order, quick_run_line, row, start_controller, status,
-  tanks_fed, uneven_meals, visit, warnings, with_daily_farm, with_quick_farm,
+  alarms, dispensed, even_meals, has_said, order, quick_run_line, row, start_both, start_controller,
+  status, tanks_fed, time_until, uneven_meals, visit, warnings, with_daily_farm,
+  with_new_daily_farm, with_quick_farm,
 }
 
 with scenarios
+
+test "a new farm owes no meal whose time has passed" {
+  with_new_daily_farm(uneven_meals, () => {
+    move_clock(time_until("12:30"))
+    _ = start_both()
+    expect dispensed() == "" and status().exit_code == 0
+    for tank in ["a", "b"] {
+      expect row(tank) == "0 of 300 g never 08:00 not served, 12:00 not owed, 17:00 to come"
+    }
+  })
+}
 
 test "after an outage, one missed meal is served late and one is dropped" {
   with_quick_farm(() => {
@@ -127,5 +139,19 @@ test "room is kept for the day's last meal first" {
     visit("12:00 12:05 15:00 18:00")
     expect row("c")
       == "{total} of 300 g 2027-01-08 18:00 08:00 given, 12:00 {lunch}, 15:00 dropped (ration), 18:00 given"
+  })
+}
+
+test "a meal that won't fit beside the last keeps no room, so a smaller one before it is served" {
+  with_daily_farm("c gap=2h ration=270 08:00=60 12:00=40 15:00=100 18:00=70", _ => {
+    visit("08:00 10:05")
+    expect warnings("--grams 80 --at @10:05", "c") == ""
+    visit("12:00 12:04:58")
+    expect dispensed() == "c 60"
+    visit("12:05")
+    expect dispensed() == "c 60, c 40"
+    visit("15:00 18:00")
+    expect row("c")
+      == "250 of 270 g 2027-01-08 18:00 08:00 given, 12:00 given, 15:00 dropped (ration), 18:00 given"
   })
 }

@@ -1,9 +1,11 @@
 // Who leads, through kills, power cuts and signals.
 import exec { Script }
+import unix
 import server/scenarios { becomes_true, main_host, power_loss, start_command, wait, write_file }
 import ./farm {
-  alarms, dispensed, has_said, journal_has, quick_run_line, read_journal, start_controller,
-  with_quick_farm,
+  alarms, dispensed, has_said, journal_has, leader_pid, quick_run_line, read_journal,
+  remove_process, row, run_line, show_process, standby_pids, start_controller, start_visible_pair,
+  status, uneven_meals, visit, with_daily_farm, with_new_daily_farm, with_quick_farm,
 }
 
 with scenarios
@@ -28,6 +30,23 @@ test "the standby takes over at once, and flags the feeding that was under way" 
     wait(35s)
     expect dispensed() == "a 100, b 50, a 100"
     expect has_said(standby, "a 2027-03-01 09:00:05: FLAGGED and counted as given")
+  })
+}
+
+test "of two standbys, one takes over and the other stands by" {
+  with_daily_farm(uneven_meals, leader => {
+    _ = start_controller(run_line)
+    [one, another] = standby_pids() else panic("expected two standbys")
+    for pid in [one, another] { show_process(pid) }
+    expect status().exit_code == 0
+      and status().stdout.contains("Standby: pid {one}, pid {another}\n")
+
+    visit("07:59")
+    leader.signal(:kill)
+    visit("08:00")
+    (next, left) = if leader_pid() == one { (one, another) } else { (another, one) }
+    expect status().stdout.starts_with("Leader:  pid {next}\nStandby: pid {left}\n")
+    expect dispensed() == "a 60, b 60" and alarms() == "" and status().exit_code == 0
   })
 }
 
@@ -96,5 +115,21 @@ test "SIGTERM stops a standby at once, and a leader after its feeding" {
     for process in [leader, standby] { process.signal(:term) }
     expect standby.wait_for_exit(100ms) == 0 and leader.wait_for_exit(3s) == 0
     expect has_said(leader, "09:00:05: given") and dispensed() == "a 100"
+  })
+}
+
+test "SIGINT and SIGHUP stop a leader after its feeding, and leave the next tank's meal due" {
+  with_new_daily_farm(uneven_meals, () => {
+    Exec.register("dispense", Script { steps: [:sleep(3s)] })
+    (leader, standby) = start_visible_pair(run_line)
+    pids = standby_pids() + [leader_pid()]
+    visit("08:00")
+    signal = each(unix.SignalKind.int, :hup)
+    for process in [leader, standby] { process.signal(signal) }
+    expect standby.wait_for_exit(100ms) == 0 and leader.wait_for_exit(1s) is none
+    expect leader.wait_for_exit(2s) == 0
+    for pid in pids { remove_process(pid) }
+    expect row().contains("08:00 given") and row("b").contains("08:00 due")
+    expect dispensed() == "a 60" and alarms() == "" and status().exit_code == 1
   })
 }
