@@ -1,9 +1,16 @@
 #!/usr/bin/env python3
 # Output that nobody reads mustn't hold anything up. Both controllers share it, as on one terminal.
-import multiprocessing, os, signal, socket, subprocess, tempfile, termios, time
+import functools, os, signal, socket, termios
+import harness
+from harness import (
+    clock_in, play_together, read, set_time_zone, start_controller, write, write_schedule,
+    write_script,
+)
 
-program = os.environ["PROGRAM"]
-os.environ["TZ"] = "UTC"
+set_time_zone("UTC")
+
+# This is too soon for an alarm's second try.
+wait_for = functools.partial(harness.wait_for, seconds=25)
 
 dispenser = """#!/bin/sh
 echo feeding
@@ -46,104 +53,67 @@ def full_socket():
     return filled(writer)
 
 
-class Farm:
-    def __init__(self, name, output):
-        self.folder = tempfile.mkdtemp(prefix=name, dir=".")
-        self.output = output
-        self.controllers = []
-        due = time.strftime("%T", time.gmtime(time.time() + 8))
-        self.write("tanks", "".join(f"{tank} gap=1h ration=100 {due}=100\n" for tank in "ab"))
-        self.write("dispense", dispenser)
-        self.write("alarm", alarm)
-
-    def write(self, name, text):
-        with open(f"{self.folder}/{name}", "w") as file:
-            file.write(text)
-        os.chmod(file.name, 0o755)
-
-    def read(self, name):
-        path = f"{self.folder}/{name}"
-        return open(path).read() if os.path.exists(path) else ""
-
-    # This is too soon for an alarm's second try.
-    def wait_for(self, name, words):
-        deadline = time.monotonic() + 25
-        while words not in self.read(name):
-            assert time.monotonic() < deadline, f"{self.folder}/{name} never said {words!r}"
-            time.sleep(0.05)
-
-    def start(self):
-        arguments = "run --folder farm --schedule tanks --dispense ./dispense --alarm ./alarm"
-        command = [program, *arguments.split(), "--freeze-after", "2s", "--time-limit", "4s"]
-        streams = {"stdout": self.output, "stderr": self.output}
-        self.controllers.append(subprocess.Popen(command, cwd=self.folder, **streams))
-        return self.controllers[-1]
-
-    def check_each_tank_is_fed_once(self):
-        self.wait_for("farm/journal", '"type":"ended","tank":"b"')
-        assert self.read("fed") == "a\nb\n", self.folder
+def check_each_tank_is_fed_once():
+    wait_for("farm/journal", '"type":"ended","tank":"b"')
+    assert read("fed") == "a\nb\n", os.getcwd()
 
 
-def feeding(farm, leader, standby):
-    farm.check_each_tank_is_fed_once()
-    assert farm.read("calls") == "", farm.folder
+def feeding(leader, standby):
+    check_each_tank_is_fed_once()
+    assert read("calls") == "", os.getcwd()
 
 
-def freeze(farm, leader, standby):
+def freeze(leader, standby):
     leader.send_signal(signal.SIGSTOP)
-    farm.check_each_tank_is_fed_once()
-    assert farm.read("calls") == "frozen\n", farm.folder
+    check_each_tank_is_fed_once()
+    assert read("calls") == "frozen\n", os.getcwd()
 
 
-def overrun(farm, leader, standby):
-    farm.write("a-sticks", "")
-    farm.check_each_tank_is_fed_once()
-    assert '"overran"' in farm.read("farm/journal"), farm.folder
-    farm.wait_for("calls", "flagged")
-    farm.wait_for("farm/alarm.log", "was stopped\ncalling\nstill calling\n")
+def overrun(leader, standby):
+    write("a-sticks", "")
+    check_each_tank_is_fed_once()
+    assert '"overran"' in read("farm/journal"), os.getcwd()
+    wait_for("calls", "flagged")
+    wait_for("farm/alarm.log", "was stopped\ncalling\nstill calling\n")
 
 
-def handover(farm, leader, standby):
+def handover(leader, standby):
     leader.send_signal(signal.SIGUSR1)
-    farm.wait_for("farm/heartbeat", f'"pid":{standby.pid},')
-    farm.check_each_tank_is_fed_once()
+    wait_for("farm/heartbeat", f'"pid":{standby.pid},')
+    check_each_tank_is_fed_once()
 
 
-def stop(farm, leader, standby):
+def stop(leader, standby):
     leader.terminate()
-    assert leader.wait(25) == 0, farm.folder
-    farm.check_each_tank_is_fed_once()
+    assert leader.wait(25) == 0, os.getcwd()
+    check_each_tank_is_fed_once()
 
 
-def trouble(farm, leader, standby):
-    os.remove(f"{farm.folder}/dispense")
-    farm.wait_for("calls", "trouble")
-    farm.write("mended", dispenser)
-    os.rename(f"{farm.folder}/mended", f"{farm.folder}/dispense")
-    farm.check_each_tank_is_fed_once()
+def trouble(leader, standby):
+    os.remove("dispense")
+    wait_for("calls", "trouble")
+    write_script("mended", dispenser)
+    os.rename("mended", "dispense")
+    check_each_tank_is_fed_once()
 
 
-def unusable_log(farm, leader, standby):
-    os.symlink("/dev/null", f"{farm.folder}/farm/dispenser.log")
-    feeding(farm, leader, standby)
+def unusable_log(leader, standby):
+    os.symlink("/dev/null", "farm/dispenser.log")
+    feeding(leader, standby)
 
 
-def play(open_output, scene):
-    farm = Farm(f"{open_output.__name__}-{scene.__name__}-", open_output())
-    try:
-        leader = farm.start()
-        farm.wait_for("farm/journal", "scheduled")
-        standby = farm.start()
-        farm.wait_for(f"farm/standbys/{standby.pid}", "pid")
-        scene(farm, leader, standby)
-    finally:
-        for controller in farm.controllers:
-            controller.kill()
-            controller.wait()
+def share_output(open_output, scene):
+    write_schedule("ab", f"gap=1h ration=100 {clock_in(8)}=100")
+    write_script("dispense", dispenser)
+    write_script("alarm", alarm)
+    output, options = open_output(), "--freeze-after 2s --time-limit 4s"
+    leader = start_controller(output, options)
+    wait_for("farm/journal", "scheduled")
+    standby = start_controller(output, options)
+    wait_for(f"farm/standbys/{standby.pid}", "pid")
+    scene(leader, standby)
 
 
 outputs = [paused_terminal, full_pipe, full_socket]
 scenes = [feeding, freeze, overrun, handover, stop, trouble, unusable_log]
-rounds = [(output, scene) for output in outputs for scene in scenes]
-with multiprocessing.get_context("fork").Pool(len(rounds)) as pool:
-    pool.starmap(play, rounds, chunksize=1)
+play_together([(share_output, output, scene) for output in outputs for scene in scenes])
