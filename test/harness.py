@@ -1,6 +1,6 @@
 # What the Python scripts share. Each round of a script has a directory of its own, with the
 # schedule in tanks, the controllers' folder in farm, and any ./dispense and ./alarm that it needs.
-import multiprocessing, os, subprocess, tempfile, time
+import json, multiprocessing, os, subprocess, tempfile, time, zlib
 
 program = os.environ["PROGRAM"]
 top = os.getcwd()
@@ -37,6 +37,25 @@ def write_script(path, text):
 
 def write_schedule(tanks, plan):
     write("tanks", "".join(f"{tank} {plan}\n" for tank in tanks))
+
+
+# A line of the journal, or all of an order's file.
+def seal(record):
+    body = json.dumps(record, separators=(",", ":"))
+    return f"{zlib.crc32(body.encode()):08x} {body}\n"
+
+
+# A line of the journal from an earlier boot. `wall` is in UTC.
+def entry(event, wall):
+    at = {"wall": f"{wall}.000Z", "boot": "94bca9e7-0000-0000-0000-2c4b77f2317b", "uptime": 1000}
+    return seal({"event": event, "at": at})
+
+
+# The event for a schedule in which all the tanks and all the meals are alike. `gap` is in seconds.
+def scheduled(tanks, clocks, grams, gap, ration):
+    meals = [{"time": clock, "grams": grams} for clock in clocks]
+    plans = [{"tank": tank, "gap": gap, "ration": ration, "meals": meals} for tank in tanks]
+    return {"type": "scheduled", "plans": plans}
 
 
 # Returns how long that took. `complain` says what's wrong if it takes too long.
