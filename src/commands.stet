@@ -4,6 +4,7 @@ import io
 import system
 import time { Date, TimeOfDay }
 import zone { LocalTime, Zone }
+import ./breaches
 import ./calendar
 import ./entries
 import ./journal { Journal }
@@ -105,7 +106,7 @@ pub fn Tank.fed(take self, grams_text: Str, at_text: Text?) -> Report {
     report.lines[0].add(", in place of the {entries.clock_text(replaced.meal.time)} meal")
   }
 
-  report.warnings += rules.broken_by(HandFeeding(fed, order), @plan, @journal.ledger, @now)
+  report.warnings += breaches.warnings(HandFeeding(fed, order), @plan, @journal.ledger, @now)
   report
 }
 

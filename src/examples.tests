@@ -15,6 +15,10 @@ pub fn at(clock: Str, days_later: Int = 0) -> Stamp {
   Stamp { wall, boot: "first", uptime: wall - meal("00:00").date.start_of_day() }
 }
 
+pub fn after(start: Stamp, passed: Duration) -> Stamp {
+  Stamp { ..start, wall: start.wall + passed, uptime: start.uptime + passed }
+}
+
 pub fn fast(tank: Str, from: Str, until: Str) -> Order {
   period = Period { from: at(from).wall, until: at(until).wall }
   Order { id: "fast {tank} {from}", tank, action: :fast(period), at: at("00:00") }

@@ -369,31 +369,6 @@ pub fn hand_feeding(grams: Grams, at: Moment, plan: Plan, ledger: Ledger, zone: 
   Fed { grams, time: at, day: local.date, replaces }
 }
 
-// The rules that a hand feeding broke. The ledger has it already.
-pub fn broken_by(fed: HandFeeding, plan: Plan, ledger: Ledger, now: Stamp) -> List<Text> {
-  var distances = ledger.orders.hand_feedings(plan.tank)
-    .filter(other => other.id != fed.id)
-    .map(other => fed.distance(other, now))
-  if ledger.last_dispensed(plan.tank) is some(last) { distances.push(fed.at.distance(last, now)) }
-
-  var broken = List<Text>()
-  if ledger.dispensed_near(plan.tank, fed.at.wall, plan.gap)
-      or distances.any(distance => distance < plan.gap) {
-    broken.push("this broke the minimum gap between feedings")
-  }
-
-  grams = ledger.grams_on(plan.tank, fed.day)
-  if grams > plan.ration {
-    broken.push("this broke the daily ration, with {grams} of {plan.ration} g on {fed.day}")
-  }
-
-  if ledger.orders.has_fast_during(plan.tank, fed.at.wall, fed.at.wall) {
-    broken.push("this broke a fast")
-  }
-
-  broken
-}
-
 // The times of today's meals that a fast has dropped, or will if nothing changes, unless they're
 // settled.
 pub fn fasted_times(plan: Plan, ledger: Ledger, zone: Zone, now: Stamp) -> List<TimeOfDay> {

@@ -1,6 +1,6 @@
 import time
 import ./entries { Ending, Entry, Schedule }
-import ./examples { at, fast, meal, serve }
+import ./examples { after, at, fast, meal, serve }
 import ./orders { Order, Orders }
 import ./schedule
 
@@ -205,10 +205,6 @@ test "a meal that's dropped for the ration wouldn't fit in what's left when the 
   expect dropped.all(portion => farm.ledger.grams_on("a", day) + portion > ration)
 }
 
-fn after(start: Stamp, passed: Duration) -> Stamp {
-  Stamp { ..start, wall: start.wall + passed, uptime: start.uptime + passed }
-}
-
 type Step = wait_minutes(u8) | outage_hours(u8) | set_clock_hours(i8)
 
 test "whatever the outages and the clock do, the tank isn't overfed" (steps: List<Step>) {
@@ -323,49 +319,4 @@ test "a meal that was served early isn't served again if its time is changed" {
   farm.adopt("a gap=0s ration=900 08:00=100 13:00=100 18:00=100", at("11:10"))
   farm.ledger.set_orders(Orders.of([serve("a", "13:00", "11:20")]))
   expect farm.run(at("11:20")) == "" and farm.run(at("13:00")) == "dropped 13 for moved"
-}
-
-type Source = dispensed | fed_just_now | fed_at
-
-// How far one reading of the wall clock is from that of the uptime beside it.
-type Skew = Int where -400 <= it <= 400
-
-// Records a feeding that happened at that time, when the wall clock was ahead by this much.
-fn Farm.note(edit self, edit ordered: List<Order>, source: Source, when: Stamp, ahead: Duration) {
-  (time, day) = (when.wall + ahead, meal("00:00").date)
-  if source is :dispensed {
-    feeding = Feeding { tank: "a", meal: meal("08:00"), grams: 1, day }
-    return @ledger.apply(Entry { event: feeding.ending(:given), at: Stamp { ..when, wall: time } })
-  }
-
-  fed = Fed { grams: 1, time, day, replaces: none }
-  noted = after(Stamp { ..when, wall: time }, if source is :fed_at { 5h } else { 0s })
-  ordered.push(Order { id: "{ordered.size}", tank: "a", action: :fed(fed), at: noted })
-  @ledger.set_orders(Orders.of(ordered))
-}
-
-fn Farm.warns_of_gap(self, latest: Order) -> Bool {
-  fed = @ledger.orders.hand_feedings("a").last() else panic("there's none")
-  broken_by(fed, @ledger.plans[0], @ledger, latest.at).any(warning => warning.contains("gap"))
-}
-
-test "however the clocks were read, a gap is broken just if the times are less than a gap apart" (
-  skews: [Skew; 2],
-) {
-  distance = (2h + each(-1s, -1ms, 0s, 1ms, 1s)) * each(-1, 1)
-  var farm = Farm(three_meals), ordered = List<Order>()
-  for index, source in [each(Source.all), each(Source.fed_just_now, :fed_at)] {
-    when = after(at("08:00"), distance * index)
-    farm.note(edit ordered, source, Stamp { ..when, uptime: when.uptime + 1ms * skews[index] }, 0s)
-  }
-
-  expect farm.warns_of_gap(ordered[ordered.size - 1]) == (distance.abs() < 2h)
-}
-
-test "a clock that's set doesn't hide a broken gap, or change two times that she gave" {
-  (first, second) = (each(Source.all), each(Source.fed_just_now, :fed_at))
-  var farm = Farm(three_meals), ordered = List<Order>()
-  farm.note(edit ordered, first, at("08:00"), 0s)
-  farm.note(edit ordered, second, at("09:00"), each(1h, -3h))
-  expect farm.warns_of_gap(ordered[ordered.size - 1]) == ((first, second) != (:fed_at, :fed_at))
 }
