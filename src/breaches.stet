@@ -16,9 +16,7 @@ pub fn warnings(fed: HandFeeding, plan: Plan, ledger: Ledger, now: Stamp) -> Lis
     broken.push("this broke the daily ration, with {grams} of {plan.ration} g on {fed.day}")
   }
 
-  if ledger.orders.has_fast_during(plan.tank, fed.at.wall, fed.at.wall) {
-    broken.push("this broke a fast")
-  }
+  if ledger.orders.is_fasting(plan.tank, fed.at.wall) { broken.push("this broke a fast") }
 
   broken
 }

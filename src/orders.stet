@@ -145,6 +145,11 @@ pub fn Orders.fasts_left(self, tank: Str, now: Moment) -> List<Fast> {
   @fasts_of(tank).filter(fast => now < fast.until).sorted_by(fast => (fast.from, fast.until))
 }
 
+pub fn Orders.is_fasting(self, tank: Str, moment: Moment) -> Bool {
+  @has_fast_during(tank, moment, moment)
+}
+
+// Both ends are included.
 pub fn Orders.has_fast_during(self, tank: Str, first: Moment, last: Moment) -> Bool {
   @fasts_of(tank).any(fast => fast.overlaps(first, last))
 }

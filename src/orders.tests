@@ -5,14 +5,10 @@ fn resume(ended: [Order], clock: Str) -> Order {
   Order { id: "resume {clock}", tank: "a", action, at: at(clock) }
 }
 
-fn Orders.is_fasting(self, clock: Str) -> Bool {
-  @has_fast_during("a", at(clock).wall, at(clock).wall)
-}
-
 test "a fast includes its start and excludes its end, and is for one tank" {
   orders = Orders.of([fast("a", "08:00", "12:00"), fast("b", "00:00", "23:00")])
-  expect orders.is_fasting("08:00") and orders.is_fasting("11:59:59.999")
-  expect not orders.is_fasting("07:59:59.999") and not orders.is_fasting("12:00")
+  for clock in ["08:00", "11:59:59.999"] { expect orders.is_fasting("a", at(clock).wall) }
+  for clock in ["07:59:59.999", "12:00"] { expect not orders.is_fasting("a", at(clock).wall) }
 }
 
 test "a fast ends at the first resume that names it, whichever is read first" {

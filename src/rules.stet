@@ -267,9 +267,8 @@ fn situation_of(
   local: LocalTime,
 ) -> Situation {
   left = plan.ration - ledger.grams_on(plan.tank, local.date)
-  due = min(calendar.moment_of(meal.due, zone), now.wall)
   Situation {
-    was_fasted: ledger.orders.has_fast_during(plan.tank, due, now.wall),
+    was_fasted: is_stopped_by_fast(plan.tank, meal.due, ledger, zone, now.wall),
     was_moved: ledger.moved_times(plan, meal.due.date).has(meal.due.time),
     gap: plan.gap,
     gap_left: gap_left(plan, ledger, now),
@@ -277,6 +276,18 @@ fn situation_of(
     grams: meal.grams,
     spare_grams: spare_grams(meals_still_owed(plan, ledger, zone, local), left),
   }
+}
+
+// Whether a fast stops a meal that's still unserved at that moment. Any fast since the meal's time
+// does, and if its time hasn't come, one that's in force.
+pub fn is_stopped_by_fast(
+  tank: Str,
+  meal: LocalTime,
+  ledger: Ledger,
+  zone: Zone,
+  at: Moment,
+) -> Bool {
+  ledger.orders.has_fast_during(tank, min(calendar.moment_of(meal, zone), at), at)
 }
 
 // Whether a feeding that was chosen at one time may have its dispenser started at another.
@@ -354,7 +365,7 @@ pub fn meal_to_serve(plan: Plan, ledger: Ledger, zone: Zone, now: Stamp) -> Meal
 // Whether a move or a fast had dropped the meal by then, though no leader may have recorded that.
 fn has_lapsed(meal: LocalTime, plan: Plan, ledger: Ledger, zone: Zone, at: Moment) -> Bool {
   ledger.moved_times(plan, meal.date).has(meal.time)
-    or ledger.orders.has_fast_during(plan.tank, min(calendar.moment_of(meal, zone), at), at)
+    or is_stopped_by_fast(plan.tank, meal, ledger, zone, at)
 }
 
 // What to record for feed that was given by hand.
@@ -384,7 +395,9 @@ pub fn fasted_times(plan: Plan, ledger: Ledger, zone: Zone, now: Stamp) -> List<
       decision_time(meal, plan, ledger, zone, now.moved_to(max(due, now.wall)))
     }
 
-    if ledger.orders.has_fast_during(plan.tank, due, owed_until) { times.push(meal.due.time) }
+    if is_stopped_by_fast(plan.tank, meal.due, ledger, zone, owed_until) {
+      times.push(meal.due.time)
+    }
   }
 
   times
@@ -410,11 +423,10 @@ fn meals_still_owed(plan: Plan, ledger: Ledger, zone: Zone, now: LocalTime) -> L
   moved = Set.of(ledger.moved_times(plan, now.date))
   plan.meals.filter(daily => {
     due = LocalTime { date: now.date, time: daily.time }
-    moment = calendar.moment_of(due, zone)
     daily.time > now.time
       and not ledger.is_settled(plan.tank, due)
       and not moved.has(daily.time)
-      and not ledger.orders.has_fast_during(plan.tank, moment, moment)
+      and not ledger.orders.is_fasting(plan.tank, calendar.moment_of(due, zone))
   })
 }
 
