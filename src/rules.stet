@@ -1,5 +1,4 @@
 // Decides which meals are served, and which are dropped.
-import time { TimeOfDay }
 import zone { LocalTime, Zone }
 import ./calendar { Meal }
 import ./entries { DropReason, Dropped, Event, Feeding, Missed, Schedule }
@@ -380,35 +379,12 @@ pub fn hand_feeding(grams: Grams, at: Moment, plan: Plan, ledger: Ledger, zone: 
   Fed { grams, time: at, day: local.date, replaces }
 }
 
-// The times of today's meals that a fast has dropped, or will if nothing changes, unless they're
-// settled.
-pub fn fasted_times(plan: Plan, ledger: Ledger, zone: Zone, now: Stamp) -> List<TimeOfDay> {
-  date = zone.to_local(now.wall).date
-  meals = plan.meals.map(daily => calendar.meal_on(date, daily))
-  var times = List<TimeOfDay>()
-  for at, meal in meals {
-    due = calendar.moment_of(meal.due, zone)
-    overtaken = meals.get(at + 1).map(next => calendar.moment_of(next.due, zone))
-    owed_until = if overtaken is some(moment) and moment <= now.wall {
-      max(due, moment - 1ms)
-    } else {
-      decision_time(meal, plan, ledger, zone, now.moved_to(max(due, now.wall)))
-    }
-
-    if is_stopped_by_fast(plan.tank, meal.due, ledger, zone, owed_until) {
-      times.push(meal.due.time)
-    }
-  }
-
-  times
-}
-
-// When a meal that's due will be served or dropped.
-fn decision_time(meal: Meal, plan: Plan, ledger: Ledger, zone: Zone, now: Stamp) -> Moment {
+// How long a meal that's due is left to wait for its gap. That's 0s if it's served or dropped now.
+pub fn time_to_wait(meal: Meal, plan: Plan, ledger: Ledger, zone: Zone, now: Stamp) -> Duration {
   wait = gap_left(plan, ledger, now)
-  if wait == 0s { return now.wall }
+  if wait == 0s { return 0s }
   situation = situation_of(meal, plan, ledger, zone, now, zone.to_local(now.wall))
-  if verdict(situation) is :wait { now.wall + wait } else { now.wall }
+  if verdict(situation) is :wait { wait } else { 0s }
 }
 
 fn gap_left(plan: Plan, ledger: Ledger, now: Stamp) -> Duration {

@@ -5,6 +5,7 @@ import zone { LocalTime, Zone }
 import ./calendar { Meal }
 import ./entries { DropReason }
 import ./flags
+import ./forecast
 import ./journal { Journal }
 import ./ledger { Flag, Ledger }
 import ./presence { Presence }
@@ -146,9 +147,7 @@ fn Status.tank_row(self, plan: Plan, local_zone: Zone) -> List<Text> {
   local = local_zone.to_local(@now.wall)
   current = calendar.latest_meal(plan, local).due
   times = Set.of(plan.timetable() + @ledger.times_had(plan.tank, local.date)).keys().sorted()
-  moved = @ledger.moved_times(plan, local.date)
-  var foreseen = Map.of(moved, time => (time, DropReason.moved))
-  for time in rules.fasted_times(plan, @ledger, local_zone, @now) { foreseen[time] = :fasting }
+  foreseen = forecast.drops(plan, @ledger, local_zone, @now)
   early = rules.early_meal(plan, @ledger, local_zone, @now.wall)?.due
   meals = times.map(time => {
     meal = LocalTime { date: local.date, time }
