@@ -217,7 +217,7 @@ pub fn next_event(ledger: Ledger, zone: Zone, now: Stamp) -> Event? {
     if ledger.is_settled(plan.tank, meal.due) { continue }
     if missed_before(meal.due, plan, ledger) is some(missed) { return :missed(missed) }
 
-    situation = situation_of(meal, plan, ledger, zone, now, if is_early { meal.due } else { local })
+    situation = situation_of(meal, plan, ledger, zone, now, is_early)
     prove situation.gap_left == wait_for_gap(plan, ledger, now)
     prove (verdict(situation) is :drop(_)) == not can_fit(meal, plan, ledger, zone, now)
     slack = situation.until_next - situation.gap
@@ -256,24 +256,27 @@ pub fn early_meal(plan: Plan, ledger: Ledger, zone: Zone, now: Moment) -> Meal? 
   }
 }
 
-// The meals that come later are those after `local`. That's the time now, or an early meal's own.
 fn situation_of(
   meal: Meal,
   plan: Plan,
   ledger: Ledger,
   zone: Zone,
   now: Stamp,
-  local: LocalTime,
+  is_early: Bool,
 ) -> Situation {
+  local = zone.to_local(now.wall)
+
+  // An early meal leaves a gap and room for the meals after its own time, and not for itself.
+  later_than = if is_early { meal.due } else { local }
   left = plan.ration - ledger.grams_on(plan.tank, local.date)
   Situation {
     was_fasted: is_stopped_by_fast(plan.tank, meal.due, ledger, zone, now.wall),
     was_moved: ledger.moved_times(plan, meal.due.date).has(meal.due.time),
     gap: plan.gap,
     gap_left: gap_left(plan, ledger, now),
-    until_next: calendar.moment_of(calendar.next_meal(plan, local).due, zone) - now.wall,
+    until_next: calendar.moment_of(calendar.next_meal(plan, later_than).due, zone) - now.wall,
     grams: meal.grams,
-    spare_grams: spare_grams(meals_still_owed(plan, ledger, zone, local), left),
+    spare_grams: spare_grams(meals_still_owed(plan, ledger, zone, later_than), left),
   }
 }
 
@@ -353,7 +356,7 @@ pub fn meal_to_serve(plan: Plan, ledger: Ledger, zone: Zone, now: Stamp) -> Meal
   if ledger.is_settled(plan.tank, meal.due) { fail Obstacle.settled(meal.due) }
   if early_meal(plan, ledger, zone, now.wall) is not none { fail Obstacle.still_due(meal.due) }
 
-  situation = situation_of(meal, plan, ledger, zone, now, meal.due)
+  situation = situation_of(meal, plan, ledger, zone, now, is_early: true)
   match verdict(situation) {
     :serve => meal
     :wait => fail Obstacle.too_soon(now.wall + situation.gap_left)
@@ -383,7 +386,7 @@ pub fn hand_feeding(grams: Grams, at: Moment, plan: Plan, ledger: Ledger, zone: 
 pub fn time_to_wait(meal: Meal, plan: Plan, ledger: Ledger, zone: Zone, now: Stamp) -> Duration {
   wait = gap_left(plan, ledger, now)
   if wait == 0s { return 0s }
-  situation = situation_of(meal, plan, ledger, zone, now, zone.to_local(now.wall))
+  situation = situation_of(meal, plan, ledger, zone, now, is_early: false)
   if verdict(situation) is :wait { wait } else { 0s }
 }
 
@@ -392,14 +395,15 @@ fn gap_left(plan: Plan, ledger: Ledger, now: Stamp) -> Duration {
   if since_fed < plan.gap { plan.gap - since_fed } else { 0s }
 }
 
-// A later meal may have been had already, if it was moved or the clock was set back.
-fn meals_still_owed(plan: Plan, ledger: Ledger, zone: Zone, now: LocalTime) -> List<DailyMeal> {
-  claim result == plan.meals.filter(daily => is_still_owed(daily, plan, ledger, zone, now))
+// That date's meals after this time. One may have been had already, if it was moved or the clock
+// was set back.
+fn meals_still_owed(plan: Plan, ledger: Ledger, zone: Zone, after: LocalTime) -> List<DailyMeal> {
+  claim result == plan.meals.filter(daily => is_still_owed(daily, plan, ledger, zone, after))
 
-  moved = Set.of(ledger.moved_times(plan, now.date))
+  moved = Set.of(ledger.moved_times(plan, after.date))
   plan.meals.filter(daily => {
-    due = LocalTime { date: now.date, time: daily.time }
-    daily.time > now.time
+    due = LocalTime { date: after.date, time: daily.time }
+    daily.time > after.time
       and not ledger.is_settled(plan.tank, due)
       and not moved.has(daily.time)
       and not ledger.orders.is_fasting(plan.tank, calendar.moment_of(due, zone))
