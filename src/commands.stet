@@ -1,6 +1,5 @@
 // The commands that record an order. They take no lock, and never write the journal.
 import codec
-import io
 import system
 import time { Date, TimeOfDay }
 import zone { LocalTime, Zone }
@@ -44,18 +43,11 @@ pub Refusal is Shown {
 pub type Tank { name: Text, plan: Plan, folder: Path, zone: Zone, journal: Journal, now: Stamp }
 
 pub fn Tank.find(folder: Path, name: Str, local_zone: Zone) -> Tank {
-  if not io.exists("{folder}/journal") { fail io.error("{folder}/journal", :missing) }
-  var farm = Journal(folder)
-  read_past_damage(edit farm)
+  // The controllers report damage, and it mustn't keep an order from being recorded.
+  farm = Journal.open(folder, :read_past)
   plan = copy farm.ledger.plans.first_where(line => line.tank == name)
     else fail Refusal.unknown_tank(name)
   Tank { name, plan, folder, zone: local_zone, journal: farm, now: stamp.now(stamp.read_boot_id()) }
-}
-
-// The controllers report damage, and it mustn't keep an order from being recorded.
-fn read_past_damage(edit farm: Journal) {
-  farm.follow() catch journal.Fault(_) {}
-  farm.follow_orders(:thorough) catch order_files.Damaged(_) {}
 }
 
 pub data Report { lines: List<Text>, warnings: List<Text> = [] }
@@ -159,7 +151,7 @@ fn Tank.report(edit self, order: Order, take lines: List<Text>) -> Report {
 
   var warnings = @damage_warnings()
   earlier = @under_way()
-  read_past_damage(edit @journal) catch e {
+  @journal.catch_up(:read_past) catch e {
     warnings.push("a feeding may be under way, as the farm couldn't be read again: {e}")
   }
 

@@ -50,6 +50,30 @@ pub fn Journal.new(folder: Path) -> Journal {
   Journal { path: "{folder}/journal", orders: OrderFiles(folder) }
 }
 
+// What a command does about a damaged line or order.
+pub type OnDamage = stop | read_past
+
+// Reads a farm for a command. A mistyped folder mustn't look like a farm with nothing in it.
+pub fn Journal.open(folder: Path, on_damage: OnDamage) -> Journal {
+  var farm = Journal(folder)
+  if not io.exists(farm.path) { fail io.error(farm.path, :missing) }
+  farm.catch_up(on_damage)
+  farm
+}
+
+// Reads the new entries, and then every order that has been saved.
+pub fn Journal.catch_up(edit self, on_damage: OnDamage) {
+  claim Journal.follow called
+
+  @follow() catch Fault(fault) {
+    if on_damage is :stop { fail fault }
+  }
+
+  @follow_orders(:thorough) catch order_files.Damaged(damaged) {
+    if on_damage is :stop { fail damaged }
+  }
+}
+
 // Reads the entries that have been added since the last call. A torn last line is left alone, since
 // the leader may still be writing it.
 pub fn Journal.follow(edit self) {

@@ -1,5 +1,4 @@
 // The technician's view of the farm. It takes no lock, so it can't hold a controller up.
-import io
 import unicode
 import zone { LocalTime, Zone }
 import ./calendar { Meal }
@@ -23,12 +22,7 @@ pub data Status {
 }
 
 pub fn read(folder: Path) -> Status {
-  // A mistyped folder mustn't look like a farm with nothing to report.
-  if not io.exists("{folder}/journal") { fail io.error("{folder}/journal", :missing) }
-  var journal = Journal(folder)
-  journal.follow()
-  journal.follow_orders(:thorough)
-
+  journal = Journal.open(folder, :stop)
   boot = stamp.read_boot_id()
   standbys = presence.standbys(folder, boot)
   var leader = presence.last_beat(folder)
