@@ -4,8 +4,8 @@ import system
 import time { Date, TimeOfDay }
 import zone { LocalTime, Zone }
 import ./breaches
-import ./calendar
-import ./entries
+import ./calendar { moment_text }
+import ./entries { clock_text, meal_name }
 import ./journal { Journal }
 import ./ledger { OpenFeeding }
 import ./order_files
@@ -22,7 +22,7 @@ pub type Refusal =
   | empty_fast
   | future_feeding
   | bad_grams
-  | cannot_serve(why: Text)
+  | cannot_serve(tank: Text, Obstacle, Zone)
 
 pub Refusal is Shown {
   fn text(self) -> LogLine {
@@ -34,7 +34,17 @@ pub Refusal is Shown {
       :empty_fast => "--until has to be after the fast's start"
       :future_feeding => "--at is in the future"
       :bad_grams => Problem.bad_grams.message
-      :cannot_serve(why) => "{system.unquoted_line(why)}"
+      :cannot_serve(tank, obstacle, zone) => system.unquoted_line(match obstacle {
+        :no_meal_left => "tank {tank} has no meal left today"
+        :under_way(meal) => "{meal_name(tank, meal)}: this feeding hasn't ended"
+        :still_due(meal) => "{meal_name(tank, meal)}: this meal is still due, and comes first"
+        :settled(meal) =>
+          "{meal_name(tank, meal)}: this meal has been served, fed by hand or dropped already"
+        :ruled_out(_, :fasting) => "tank {tank} is fasting"
+        :ruled_out(meal, reason) =>
+          "{meal_name(tank, meal)}: this meal can't be served, as {reason.message}"
+        :too_soon(gap_ends) => "tank {tank}'s minimum gap lasts until {moment_text(gap_ends, zone)}"
+      })
     }
   }
 }
@@ -93,9 +103,9 @@ pub fn Tank.fed(take self, grams_text: Str, at_text: Text?) -> Report {
 
   fed = rules.hand_feeding(grams, at, @plan, @journal.ledger, @zone)
   order = @record("fed", :fed(fed))
-  var report = @report(order, ["{@name}: fed {grams} g at {calendar.moment_text(at, @zone)}"])
+  var report = @report(order, ["{@name}: fed {grams} g at {moment_text(at, @zone)}"])
   if fed.replaces is some(replaced) and @journal.ledger.fate(@name, replaced.meal) == :by_hand {
-    report.lines[0].add(", in place of the {entries.clock_text(replaced.meal.time)} meal")
+    report.lines[0].add(", in place of the {clock_text(replaced.meal.time)} meal")
   }
 
   report.warnings += breaches.warnings(HandFeeding(fed, order), @plan, @journal.ledger, @now)
@@ -115,27 +125,12 @@ pub fn Tank.serve(take self) -> Report {
   }
 
   meal = rules.meal_to_serve(@plan, @journal.ledger, @zone, @now) catch obstacle {
-    fail Refusal.cannot_serve(@explain(obstacle))
+    fail Refusal.cannot_serve(@name, obstacle, @zone)
   }
 
   order = @record("serve", :serve(Serve { meal: meal.due }))
-  line = "{@name}: serving the {entries.clock_text(meal.due.time)} meal early, {meal.grams} g"
+  line = "{@name}: serving the {clock_text(meal.due.time)} meal early, {meal.grams} g"
   Report { lines: [line, @receipt(order)], warnings: @damage_warnings() }
-}
-
-fn Tank.explain(self, obstacle: Obstacle) -> Text {
-  match obstacle {
-    :no_meal_left => "tank {@name} has no meal left today"
-    :under_way(meal) => "{entries.meal_name(@name, meal)}: this feeding hasn't ended"
-    :still_due(meal) => "{entries.meal_name(@name, meal)}: this meal is still due, and comes first"
-    :settled(meal) =>
-      "{entries.meal_name(@name, meal)}: this meal has been served, fed by hand or dropped already"
-    :ruled_out(_, :fasting) => "tank {@name} is fasting"
-    :ruled_out(meal, reason) =>
-      "{entries.meal_name(@name, meal)}: this meal can't be served, as {reason.message}"
-    :too_soon(gap_ends) =>
-      "tank {@name}'s minimum gap lasts until {calendar.moment_text(gap_ends, @zone)}"
-  }
 }
 
 fn Tank.record(self, command: Str, action: Action) -> Order {
@@ -157,7 +152,7 @@ fn Tank.report(edit self, order: Order, take lines: List<Text>) -> Report {
 
   lines.push(@receipt(order))
   if (@under_way() else earlier) is some(open) {
-    name = entries.meal_name(@name, open.feeding.meal)
+    name = meal_name(@name, open.feeding.meal)
     lines.push("{name}: this feeding was already under way, and is left to finish")
   }
 
