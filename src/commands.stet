@@ -9,7 +9,7 @@ import ./entries { clock_text, meal_name }
 import ./journal { Journal }
 import ./ledger { OpenFeeding }
 import ./order_files
-import ./orders { Action, Fast, HandFeeding, Order, Period, Resume, Serve }
+import ./orders { Action, Fast, Fed, HandFeeding, Order, Period, Resume, Serve }
 import ./rules { Obstacle }
 import ./schedule { Plan, Problem }
 import ./stamp { Stamp }
@@ -71,9 +71,10 @@ pub fn Tank.fast(take self, from_text: Text?, until_text: Str) -> Report {
   until = parse_time(until_text, @zone)
   if until <= from { fail Refusal.empty_fast }
 
-  order = @record("fast", :fast(Period { from, until }))
-  fast = Fast { id: order.id, from, until }
-  @report(order, ["{@name}: fasting {fast.text(@zone)}"])
+  var receipt = @record("fast", :fast(Period { from, until }))
+  @look_for_feeding(edit receipt)
+  fast = Fast { id: receipt.order.id, from, until }
+  @report(["{@name}: fasting {fast.text(@zone)}"], receipt)
 }
 
 pub fn Tank.resume(take self) -> Report {
@@ -83,10 +84,13 @@ pub fn Tank.resume(take self) -> Report {
     return Report { lines: ["{@name}: there's no fast to end"], warnings: @damage_warnings() }
   }
 
-  order = @record("resume", :resume(Resume { fasts: fasts.map(fast => copy fast.id) }))
-  @report(order, fasts.map(fast => {
+  var receipt = @record("resume", :resume(Resume { fasts: fasts.map(fast => copy fast.id) }))
+  @look_for_feeding(edit receipt)
+  lines = fasts.map(fast => {
     "{@name}: {if fast.from <= @now.wall { "ended" } else { "canceled" }} the fast {fast.text(@zone)}"
-  }))
+  })
+
+  @report(lines, receipt)
 }
 
 pub fn Tank.fed(take self, grams_text: Str, at_text: Text?) -> Report {
@@ -95,21 +99,30 @@ pub fn Tank.fed(take self, grams_text: Str, at_text: Text?) -> Report {
   claim if fails Refusal(_) { order_files.save never called }
 
   grams = schedule.parse_grams(grams_text) catch _ { fail Refusal.bad_grams }
-  at = if at_text is some(text) { parse_time(text, @zone) } else { @now.wall }
+  at = if at_text is some(text) { @parse_feeding_time(text) } else { @now.wall }
+  fed = rules.hand_feeding(grams, at, @plan, @journal.ledger, @zone)
+  var receipt = @record("fed", :fed(fed))
+  @look_for_feeding(edit receipt)
+
+  feeding = HandFeeding(fed, receipt.order)
+  receipt.warnings += breaches.warnings(feeding, @plan, @journal.ledger, @now)
+  @report(["{@name}: fed {grams} g at {moment_text(at, @zone)}{@replacement_text(fed)}"], receipt)
+}
+
+fn Tank.parse_feeding_time(self, text: Str) -> Moment {
+  at = parse_time(text, @zone)
   if at > @now.wall { fail Refusal.future_feeding }
 
   // The meal before it might be off the start of the calendar.
-  if at_text is some(text) and text.starts_with("0000") { fail Refusal.malformed_time(text) }
+  if @zone.to_local(at).date.year == 0 { fail Refusal.malformed_time(text) }
+  at
+}
 
-  fed = rules.hand_feeding(grams, at, @plan, @journal.ledger, @zone)
-  order = @record("fed", :fed(fed))
-  var report = @report(order, ["{@name}: fed {grams} g at {moment_text(at, @zone)}"])
-  if fed.replaces is some(replaced) and @journal.ledger.fate(@name, replaced.meal) == :by_hand {
-    report.lines[0].add(", in place of the {clock_text(replaced.meal.time)} meal")
-  }
-
-  report.warnings += breaches.warnings(HandFeeding(fed, order), @plan, @journal.ledger, @now)
-  report
+// The order may name a meal that a leader has begun to serve, and then it takes no meal's place.
+fn Tank.replacement_text(self, fed: Fed) -> Text {
+  meal = fed.replaces?.meal else return ""
+  if @journal.ledger.fate(@name, meal) != :by_hand { return "" }
+  ", in place of the {clock_text(meal.time)} meal"
 }
 
 pub fn Tank.serve(take self) -> Report {
@@ -128,39 +141,43 @@ pub fn Tank.serve(take self) -> Report {
     fail Refusal.cannot_serve(@name, obstacle, @zone)
   }
 
-  order = @record("serve", :serve(Serve { meal: meal.due }))
-  line = "{@name}: serving the {clock_text(meal.due.time)} meal early, {meal.grams} g"
-  Report { lines: [line, @receipt(order)], warnings: @damage_warnings() }
+  // This order stops no feeding, so there's no need to look for one that it came too late for.
+  receipt = @record("serve", :serve(Serve { meal: meal.due }))
+  @report(["{@name}: serving the {clock_text(meal.due.time)} meal early, {meal.grams} g"], receipt)
 }
 
-fn Tank.record(self, command: Str, action: Action) -> Order {
+// A saved order, and what the technician has to be told with it.
+data Receipt { order: Order, warnings: List<Text>, under_way: OpenFeeding? = none }
+
+fn Tank.record(self, command: Str, action: Action) -> Receipt {
   id = "{command}-{@zone.to_local(@now.wall).date}-{codec.hex(Random.bytes(8))}"
   order = Order { id, tank: @name, action, at: @now, under_way: @under_way()?.at }
   order_files.save(@folder, order)
-  order
+  Receipt { order, warnings: @damage_warnings() }
 }
 
-// A feeding that started before the order was saved may go ahead, so this has to look again.
-fn Tank.report(edit self, order: Order, take lines: List<Text>) -> Report {
+// Reads the farm again, once the order is saved. A leader records a feeding and then reads the
+// orders, so either it sees this order in time, or this finds its feeding. That's why `fast` and
+// `fed` can promise that no feeding goes ahead regardless, except one that they report.
+fn Tank.look_for_feeding(edit self, edit receipt: Receipt) {
   claim Journal.follow called
 
-  var warnings = @damage_warnings()
   earlier = @under_way()
   @journal.catch_up(:read_past) catch e {
-    warnings.push("a feeding may be under way, as the farm couldn't be read again: {e}")
+    receipt.warnings.push("a feeding may be under way, as the farm couldn't be read again: {e}")
   }
 
-  lines.push(@receipt(order))
-  if (@under_way() else earlier) is some(open) {
+  receipt.under_way = @under_way() else earlier
+}
+
+fn Tank.report(self, take lines: List<Text>, receipt: Receipt) -> Report {
+  lines.push("recorded in {@folder}/orders/{order_files.name_of(receipt.order)}")
+  if receipt.under_way is some(open) {
     name = meal_name(@name, open.feeding.meal)
     lines.push("{name}: this feeding was already under way, and is left to finish")
   }
 
-  Report { lines, warnings }
-}
-
-fn Tank.receipt(self, order: Order) -> Text {
-  "recorded in {@folder}/orders/{order_files.name_of(order)}"
+  Report { lines, warnings: receipt.warnings }
 }
 
 fn Tank.under_way(self) -> OpenFeeding? {
