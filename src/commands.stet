@@ -187,7 +187,7 @@ fn Tank.under_way(self) -> OpenFeeding? {
 
 // It may be a fast that `resume` should have ended, and that comes back if it's restored.
 fn Tank.damage_warnings(self) -> List<Text> {
-  @journal.orders.check_undamaged() catch e { return ["{e}, and was left out"] }
+  @journal.check_orders() catch e { return ["{e}, and was left out"] }
   []
 }
 

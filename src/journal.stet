@@ -1,3 +1,7 @@
+// Keeps a Ledger up to date with the two things on the disk that it's made from: the journal's
+// entries and the technician's orders. They're followed together since an entry is decided from the
+// orders, and mustn't reach the disk before they do.
+//
 // The journal is a text file with a line for each entry: a checksum, a space and some JSON. Each
 // line is flushed before the next is written, so a crash can only tear the last one.
 import io
@@ -30,7 +34,7 @@ data Damage { line: Line, line_number: Int }
 
 pub type Journal {
   pub readonly ledger: Ledger = Ledger.new(),
-  pub readonly orders: OrderFiles,
+  order_files: OrderFiles,  // which `ledger.orders` adds up
   path: Path,
   last: Line = Line {},
   first_damage: Damage? = none,
@@ -47,7 +51,7 @@ const entry_start = `{"event":`
 const feeding_line_bytes = 320
 
 pub fn Journal.new(folder: Path) -> Journal {
-  Journal { path: "{folder}/journal", orders: OrderFiles(folder) }
+  Journal { path: "{folder}/journal", order_files: OrderFiles(folder) }
 }
 
 // What a command does about a damaged line or order.
@@ -88,12 +92,15 @@ pub fn Journal.follow(edit self) {
 // Brings the ledger up to date with the technician's orders. If one is damaged, this fails, though
 // the ledger has the others.
 pub fn Journal.follow_orders(edit self, look: Look) {
-  if @orders.update(look) { @ledger.set_orders(@orders.total()) }
-  @orders.check_undamaged()
+  if @order_files.update(look) { @ledger.set_orders(@order_files.total()) }
+  @check_orders()
 }
 
+// Fails if an order was damaged when they were last read.
+pub fn Journal.check_orders(self) { @order_files.check_undamaged() }
+
 // Makes sure that the orders which have been read would outlast a power cut.
-pub fn Journal.sync_orders(edit self) { @orders.sync() }
+pub fn Journal.sync_orders(edit self) { @order_files.sync() }
 
 pub fn Journal.has_skipped_a_line(self) -> Bool { @first_damage is not none }
 
@@ -203,7 +210,7 @@ fn Journal.advance(edit self, line: [u8]) {
 
 fn Journal.forget(edit self) {
   ordered = @ledger.orders
-  self = Journal { path: @path, orders: @orders, highest_count: @highest_count }
+  self = Journal { path: @path, order_files: @order_files, highest_count: @highest_count }
   @ledger.set_orders(ordered)
 }
 

@@ -24,13 +24,13 @@ fn Fate.doubt(self) -> Text? {
   }
 }
 
-// A feeding that has started and hasn't ended. If it's withdrawn, the gap runs from `fed_before`
-// again.
+// A feeding that has started and hasn't ended. If it's withdrawn, the gap runs from
+// `dispensed_before` again.
 pub data OpenFeeding {
   feeding: Feeding,
   at: Stamp,
   dispenser: Dispenser? = none,
-  fed_before: Stamp? = none,
+  dispensed_before: Stamp? = none,
 }
 
 type History {
@@ -38,7 +38,7 @@ type History {
   fates: Map<LocalTime, Fate> = Map(),
   grams_by_day: Map<Date, Int> = Map(),
   timetables: Map<Timetable, Set<Date>> = Map(),  // the dates that had a meal given by each
-  last_fed: Stamp? = none,
+  last_dispensed: Stamp? = none,
   last_meal: LocalTime? = none,
   runs: List<(Moment, Moment)> = [],  // when each feeding began and ended
 }
@@ -151,7 +151,8 @@ pub fn Ledger.grams_dispensed(self, tank: Str, day: Date) -> Int {
   history.grams_by_day.get(day) else 0
 }
 
-// The latest time at which feed may have entered the tank, by the clocks that measure a gap.
+// The latest time at which feed may have entered the tank, from the dispenser or by hand. It goes
+// by the clocks that measure a gap.
 pub fn Ledger.last_fed(self, tank: Str, now: Stamp) -> Stamp? {
   claim if @last_dispensed(tank) is some(fed) {
     result is some(last) and now.since(last) <= now.since(fed)
@@ -169,7 +170,10 @@ pub fn Ledger.last_fed(self, tank: Str, now: Stamp) -> Stamp? {
   latest
 }
 
-pub fn Ledger.last_dispensed(self, tank: Str) -> Stamp? { copy (try @tanks.get(tank)).last_fed }
+// The same for the dispenser alone.
+pub fn Ledger.last_dispensed(self, tank: Str) -> Stamp? {
+  copy (try @tanks.get(tank)).last_dispensed
+}
 
 // Whether any finished feeding ran less than this far from that time, by the wall clock.
 pub fn Ledger.dispensed_near(self, tank: Str, moment: Moment, distance: Duration) -> Bool {
@@ -247,7 +251,7 @@ pub fn Ledger.apply(edit self, entry: Entry) {
 
   // A feeding counts from its first entry.
   claim if entry.event is :started(feeding) {
-    @open == OpenFeeding { feeding, at: entry.at, fed_before: @open?.fed_before }
+    @open == OpenFeeding { feeding, at: entry.at, dispensed_before: @open?.dispensed_before }
       and @grams_on(feeding.tank, feeding.day)
         == (old self).grams_on(feeding.tank, feeding.day) + feeding.grams
       and @last_dispensed(feeding.tank) == entry.at
@@ -260,7 +264,7 @@ pub fn Ledger.apply(edit self, entry: Entry) {
 
   // A withdrawal puts the tank back as it was before the feeding's first entry.
   claim if entry.event is :started(feeding) and (old @open) is none {
-    @open?.fed_before == (old self).last_dispensed(feeding.tank)
+    @open?.dispensed_before == (old self).last_dispensed(feeding.tank)
   }
 
   // No meal is forgotten unless its feeding is withdrawn, and only an entry for its own feeding can
@@ -312,7 +316,7 @@ pub fn Ledger.apply(edit self, entry: Entry) {
           or (entry.event is :ended(ending) and ending.tank == tank) {
             some(entry.at)
           } else if undone?.tank == tank {
-            (old @open)?.fed_before
+            (old @open)?.dispensed_before
           } else {
             (old self).last_dispensed(tank)
           }
@@ -404,8 +408,8 @@ fn Ledger.begin(edit self, feeding: Feeding, at: Stamp) {
   history.settle(feeding.meal, :feeding)
   history.timetables.get_or_insert(times, Set()).add(feeding.meal.date)
   history.grams_by_day.get_or_insert(feeding.day, 0) += feeding.grams
-  fed_before = replace(edit history.last_fed, at)
-  @open = OpenFeeding { feeding, at, fed_before }
+  dispensed_before = replace(edit history.last_dispensed, at)
+  @open = OpenFeeding { feeding, at, dispensed_before }
 }
 
 fn Ledger.withdraw(edit self) {
@@ -427,7 +431,7 @@ fn Ledger.withdraw(edit self) {
   claim every tank: Text {
     @last_dispensed(tank)
       == if undone?.tank == tank {
-        (old @open)?.fed_before
+        (old @open)?.dispensed_before
       } else {
         (old self).last_dispensed(tank)
       }
@@ -437,7 +441,7 @@ fn Ledger.withdraw(edit self) {
   edit history = @tanks.get_or_insert(open.feeding.tank, History {})
   _ = history.fates.swap_remove(open.feeding.meal)
   history.grams_by_day.get_or_insert(open.feeding.day, 0) -= open.feeding.grams
-  history.last_fed = open.fed_before
+  history.last_dispensed = open.dispensed_before
   @open = none
 }
 
@@ -471,7 +475,7 @@ fn Ledger.end(edit self, tank: Str, meal: LocalTime, fate: Fate, at: Stamp) {
   edit history = @tanks.get_or_insert(tank, History {})
   history.settle(meal, fate)
   history.runs.push((@open?.at.wall else at.wall, at.wall))
-  history.last_fed = at
+  history.last_dispensed = at
   @open = none
 }
 
