@@ -245,85 +245,18 @@ pub spec fn Ledger.reflects(self, event: Event) -> Bool {
 
 pub fn Ledger.apply(edit self, entry: Entry) {
   claim @plans == if entry.event is :scheduled(schedule) { schedule.plans } else { old @plans }
-  claim @reflects(entry.event)
   claim identical(@orders, old @orders)
-  spec undone = (old self).withdrawn_by(entry.event)
-
-  // A feeding counts from its first entry.
-  claim if entry.event is :started(feeding) {
-    @open == OpenFeeding { feeding, at: entry.at, dispensed_before: @open?.dispensed_before }
-      and @grams_on(feeding.tank, feeding.day)
-        == (old self).grams_on(feeding.tank, feeding.day) + feeding.grams
-      and @last_dispensed(feeding.tank) == entry.at
-  }
-
-  // Its other entries count it too, in case that one was deleted.
-  claim if entry.event.feeding() is some(feeding) { @has_had(feeding.tank, feeding.meal) }
-
-  claim if entry.event is :dropped(dropped) { @is_settled(dropped.tank, dropped.meal) }
-
-  // A withdrawal puts the tank back as it was before the feeding's first entry.
-  claim if entry.event is :started(feeding) and (old @open) is none {
-    @open?.dispensed_before == (old self).last_dispensed(feeding.tank)
-  }
-
-  // No meal is forgotten unless its feeding is withdrawn, and only an entry for its own feeding can
-  // take a doubt away.
-  claim every tank: Text, meal: LocalTime {
-    if (old self).is_settled(tank, meal) and not is_for(undone, tank, meal) {
-      @is_settled(tank, meal)
-    }
-  }
-
-  claim every tank: Text, meal: LocalTime {
-    if not is_about(entry.event, tank, meal) and not is_for(undone, tank, meal) {
-      match (old self).fate(tank, meal) {
-        some(:feeding) => @fate(tank, meal) is some(:feeding | :ending_lost)
-        none | some(:dropped(_)) => not @has_had(tank, meal)
-        some(fate) => @fate(tank, meal) == fate
-      }
-    }
-  }
-
-  claim every tank: Text, meal: LocalTime {
-    if (old self).has_had(tank, meal) and not is_for(undone, tank, meal) { @has_had(tank, meal) }
-  }
-
-  // Nor are the times that the schedule had when a meal was given.
-  claim if entry.event is :started(feeding)
-      and (old @plans).first_where(plan => plan.tank == feeding.tank) is some(plan)
-      and plan.timetable().has(feeding.meal.time) {
-    @was_fed_by(feeding.tank, plan.timetable(), feeding.meal.date)
-  }
-
-  claim every tank: Text, times: Timetable, date: Date {
-    if (old self).was_dispensed_by(tank, times, date) { @was_dispensed_by(tank, times, date) }
-  }
-
-  // A feeding's grams are counted once, however it ends, unless it's withdrawn, and nothing else
-  // is.
-  claim every tank: Text, day: Date {
-    @grams_dispensed(tank, day)
-      == (old self).grams_dispensed(tank, day)
-        + grams_for((old self).begun_by(entry.event), tank, day)
-        - grams_for(undone, tank, day)
-  }
-
-  claim every tank: Text {
-    @last_dispensed(tank)
-      == if (old self).begun_by(entry.event)?.tank == tank
-          or (old self).cut_short_by(entry.event)?.tank == tank
-          or (entry.event is :ended(ending) and ending.tank == tank) {
-            some(entry.at)
-          } else if undone?.tank == tank {
-            (old @open)?.dispensed_before
-          } else {
-            (old self).last_dispensed(tank)
-          }
-  }
+  claim @reflects(entry.event)
+  claim @opens_feeding(entry, old self)
+  claim @settles_its_meal(entry.event)
+  claim @forgets_no_meal(entry.event, old self)
+  claim @keeps_other_fates(entry.event, old self)
+  claim @keeps_timetables(entry.event, old self)
+  claim @counts_grams(entry.event, old self)
+  claim @times_gaps(entry, old self)
 
   if entry.event is :withdrawn(feeding) and @open?.feeding == feeding { return @withdraw() }
-  prove undone is none
+  prove @withdrawn_by(entry.event) is none
   if @cut_short_by(entry.event) is some(feeding) {
     @end(feeding.tank, feeding.meal, :ending_lost, entry.at)
   }
@@ -343,6 +276,90 @@ pub fn Ledger.apply(edit self, entry: Entry) {
     }
     :missed(missed) => @tanks.get_or_insert(missed.tank, History {}).last_meal = missed.last
     :withdrawn(_) => {}  // Its `started` line has been deleted.
+  }
+}
+
+// Each of these compares the ledger just after an entry with the one `before` it.
+
+// A `started` entry opens its feeding, and notes what a withdrawal would have to put back.
+spec fn Ledger.opens_feeding(self, entry: Entry, before: Ledger) -> Bool {
+  if entry.event is :started(feeding) {
+    @open == OpenFeeding { feeding, at: entry.at, dispensed_before: @open?.dispensed_before }
+      and if before.open is none {
+        @open?.dispensed_before == before.last_dispensed(feeding.tank)
+      }
+  }
+}
+
+// Any of a feeding's entries counts its meal as had, in case the others were deleted.
+spec fn Ledger.settles_its_meal(self, event: Event) -> Bool {
+  (if event.feeding() is some(feeding) { @has_had(feeding.tank, feeding.meal) })
+    and if event is :dropped(dropped) { @is_settled(dropped.tank, dropped.meal) }
+}
+
+// Only a withdrawal can make a meal owed again.
+spec fn Ledger.forgets_no_meal(self, event: Event, before: Ledger) -> Bool {
+  every tank: Text, meal: LocalTime {
+    if not is_for(before.withdrawn_by(event), tank, meal) {
+      (if before.is_settled(tank, meal) { @is_settled(tank, meal) })
+        and if before.has_had(tank, meal) { @has_had(tank, meal) }
+    }
+  }
+}
+
+// Only an entry for its own feeding can count a meal as had, or take a doubt away.
+spec fn Ledger.keeps_other_fates(self, event: Event, before: Ledger) -> Bool {
+  every tank: Text, meal: LocalTime {
+    if not is_about(event, tank, meal) and not is_for(before.withdrawn_by(event), tank, meal) {
+      match before.fate(tank, meal) {
+        some(:feeding) => @fate(tank, meal) is some(:feeding | :ending_lost)
+        none | some(:dropped(_)) => not @has_had(tank, meal)
+        some(fate) => @fate(tank, meal) == fate
+      }
+    }
+  }
+}
+
+// The times that the schedule had when a meal was given are noted, and never forgotten.
+spec fn Ledger.keeps_timetables(self, event: Event, before: Ledger) -> Bool {
+  is_noted = if event is :started(feeding)
+      and before.plans.first_where(plan => plan.tank == feeding.tank) is some(plan)
+      and plan.timetable().has(feeding.meal.time) {
+    @was_fed_by(feeding.tank, plan.timetable(), feeding.meal.date)
+  } else {
+    true
+  }
+
+  is_noted and every tank: Text, times: Timetable, date: Date {
+    if before.was_dispensed_by(tank, times, date) { @was_dispensed_by(tank, times, date) }
+  }
+}
+
+// A feeding's grams are counted once, at its first entry, however it ends. Only a withdrawal takes
+// them back, and nothing else is counted.
+spec fn Ledger.counts_grams(self, event: Event, before: Ledger) -> Bool {
+  every tank: Text, day: Date {
+    @grams_dispensed(tank, day)
+      == before.grams_dispensed(tank, day)
+        + grams_for(before.begun_by(event), tank, day)
+        - grams_for(before.withdrawn_by(event), tank, day)
+  }
+}
+
+// A gap runs from a feeding's first entry, and then from the one that shows that it's over. A
+// withdrawal puts it back as it was.
+spec fn Ledger.times_gaps(self, entry: Entry, before: Ledger) -> Bool {
+  every tank: Text {
+    @last_dispensed(tank)
+      == if before.begun_by(entry.event)?.tank == tank
+          or before.cut_short_by(entry.event)?.tank == tank
+          or (entry.event is :ended(ending) and ending.tank == tank) {
+            some(entry.at)
+          } else if before.withdrawn_by(entry.event)?.tank == tank {
+            before.open?.dispensed_before
+          } else {
+            before.last_dispensed(tank)
+          }
   }
 }
 
@@ -367,6 +384,8 @@ spec fn is_about(event: Event, tank: Str, meal: LocalTime) -> Bool {
 
 // The feeding of which this is the first entry. That's `started`, unless its line has been deleted.
 fn Ledger.begun_by(self, event: Event) -> Feeding? {
+  claim if event is :started(feeding) { result == feeding }
+
   if @open is some(open) and event.continues(open.feeding) { none } else { event.feeding() }
 }
 
