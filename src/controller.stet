@@ -2,6 +2,7 @@
 import cli
 import file_details
 import io
+import net
 import sockets
 import system
 import unix
@@ -13,6 +14,7 @@ import ./entries { Entry, Event, Feeding }
 import ./flags { Occasion, Reminder }
 import ./journal { Journal }
 import ./ledger { OpenFeeding }
+import ./orders { HandFeeding }
 import ./presence { Presence, Silence }
 import ./rules
 import ./schedule { Plan }
@@ -315,15 +317,35 @@ fn Controller.feed(edit self, feeding: Feeding, now: stamp.Stamp, lock: io.Lock)
   }
 
   // A command that's missing mustn't use up the meal.
-  program = @options.dispense.setting()
-  dispenser.check_exists(program)
+  dispenser.check_exists(@options.dispense.setting())
   log = dispenser_log.open(@options.folder)
-
   counted = copy @journal.ledger.orders.hand_feedings(feeding.tank)
   @reach(:before_start)
+
+  // The journal is opened by its path. If the folder has been replaced, this entry would go into
+  // the new leader's, and use up a meal that the last checks then keep this one from dispensing.
   @check_lock(lock)
   @record(Entry { event: :started(feeding), at: now })
   @reach(:after_start)
+  match @make_last_checks(feeding, now, counted, lock) {
+    :passed => @dispense(feeding, log)
+    :overtaken => @withdraw(feeding)
+    :past_midnight => @record_ending(feeding, :held_up)
+  }
+}
+
+type LastChecks = passed | overtaken | past_midnight
+
+// Looks for what may have changed since the feeding was chosen: the orders, the folder and the
+// date.
+fn Controller.make_last_checks(
+  edit self,
+  feeding: Feeding,
+  chosen: stamp.Stamp,
+  counted: [HandFeeding],
+  lock: io.Lock,
+) -> LastChecks {
+  proved require @journal.ledger.open?.feeding == feeding
 
   // A command saves its order and then reads the journal, and this does the reverse. So either the
   // order is seen here, or the command reports this feeding as under way.
@@ -336,13 +358,19 @@ fn Controller.feed(edit self, feeding: Feeding, now: stamp.Stamp, lock: io.Lock)
   // folder has been replaced, its journal is another leader's, so the feeding isn't withdrawn.
   @check_lock(lock)
   wall = Clock.now()
-  if not rules.still_stands(feeding, now, counted, @journal.ledger, @options.zone, wall) {
-    return @withdraw(feeding)
+  if not rules.still_stands(feeding, chosen, counted, @journal.ledger, @options.zone, wall) {
+    return :overtaken
   }
 
   // A flush can hang for hours, and the meal was only checked against one day's ration.
-  if @options.zone.to_local(wall).date != feeding.day { return @record_ending(feeding, :held_up) }
+  if @options.zone.to_local(wall).date == feeding.day { :passed } else { :past_midnight }
+}
 
+// Starts the dispenser, and watches it to its end.
+fn Controller.dispense(edit self, feeding: Feeding, log: net.Conn?) {
+  proved require @journal.ledger.open?.feeding == feeding
+
+  program = @options.dispense.setting()
   var watch = dispenser.start(program, feeding, log?.id(), @mark, @options.time_limit) else {
     @record_ending(feeding, :not_started)
     fail dispenser.NotStarted {}
