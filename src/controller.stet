@@ -8,12 +8,11 @@ import system
 import unix
 import zone { Zone }
 import ./alarm { Alarm }
-import ./dispenser { Watch }
+import ./dispenser { IfUnseen, Watch }
 import ./dispenser_log
 import ./entries { Entry, Event, Feeding }
 import ./flags { Occasion, Reminder }
 import ./journal { Journal }
-import ./ledger { OpenFeeding }
 import ./orders { HandFeeding }
 import ./presence { Presence, Silence }
 import ./rules
@@ -219,7 +218,7 @@ fn Controller.lead(edit self, lock: io.Lock) {
 
 fn Controller.take_over(edit self) {
   // The last leader may have recorded a dispenser since this one last read the journal.
-  claim before dispenser.adopt(_, _, _) { Journal.follow called }
+  claim before dispenser.adopt(_, _, _, _) { Journal.follow called }
   claim before Journal.recover(_) { Journal.follow returned _ }
 
   // An earlier leader's feeding is always flagged, and only ends when its dispenser has gone.
@@ -234,15 +233,12 @@ fn Controller.take_over(edit self) {
   // A leftover dispenser is stopped even if the journal is unusable. Nothing is fed on this turn,
   // even if that's mended meanwhile, so there's no need to wait for one that can't be seen.
   @journal.follow() catch e {
-    open = @open_in_this_boot()
-    var leftover = @look_for_leftover(if open?.dispenser is none { none } else { open })
-    if @see_out(edit leftover) { fail e }
-    return
+    _ = @see_out_leftover(if_unseen: :move_on) else return
+    fail e
   }
 
   @report_flags(:takeover)
-  var leftover = @look_for_leftover(@open_in_this_boot())
-  if not @see_out(edit leftover) { return }
+  leftover = @see_out_leftover(if_unseen: :wait_out_limit) else return
   if @journal.recover() {
     Log.line("removed a half-written entry from the end of the journal")
   }
@@ -259,19 +255,18 @@ fn Controller.take_over(edit self) {
   }
 }
 
-fn Controller.open_in_this_boot(self) -> OpenFeeding? {
-  if @journal.ledger.open?.at.boot == @boot { @journal.ledger.open } else { none }
-}
-
-fn Controller.look_for_leftover(self, open: OpenFeeding?) -> Watch {
-  var leftover = dispenser.adopt(open, @mark, @options.time_limit)
+// Waits until nothing of an earlier leader's dispenser is running. Returns none if it gave that up
+// for a request.
+fn Controller.see_out_leftover(edit self, if_unseen: IfUnseen) -> Watch? {
+  open = if @journal.ledger.open?.at.boot == @boot { @journal.ledger.open } else { none }
+  var leftover = dispenser.adopt(open, @mark, @options.time_limit, if_unseen)
   if leftover.check() is :running and leftover.found.first() is some(process) {
     Log.line("an earlier leader's dispenser is still running, as pid {process.pid}")
   } else if leftover.may_be_unseen {
     Log.line("waiting {@options.time_limit}, as a dispenser may be running unseen")
   }
 
-  leftover
+  if @see_out(edit leftover) { leftover } else { none }
 }
 
 // Taking the Lock keeps a standby's code from calling this.

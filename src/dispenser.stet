@@ -93,11 +93,19 @@ pub fn start(
   Watch { mark, time_limit, child, recorded, began: recorded.started }
 }
 
+// What to do if an unfinished feeding has no recorded pid, and no dispenser is found.
+pub type IfUnseen = wait_out_limit | move_on
+
 // Watches for whatever an earlier leader left. `open` is the journal's unfinished feeding, if that
 // began since the machine booted.
-pub fn adopt(open: OpenFeeding?, mark: Str, time_limit: Duration) -> Watch {
+pub fn adopt(
+  open: OpenFeeding?,
+  mark: Str,
+  time_limit: Duration,
+  if_unseen: IfUnseen = :wait_out_limit,
+) -> Watch {
   recorded = open?.dispenser
-  may_be_unseen = open is not none and recorded is none
+  may_be_unseen = open is not none and recorded is none and if_unseen is :wait_out_limit
   quiet_needed = if may_be_unseen { long_quiet_time } else { quiet_time }
   Watch { mark, time_limit, quiet_needed, may_be_unseen, recorded, began: recorded?.started }
 }
