@@ -311,6 +311,11 @@ fn Controller.feed(edit self, feeding: Feeding, now: stamp.Stamp, lock: io.Lock)
       and if outcome is :given { last Watch.outcome returned :given }
   }
 
+  // It only leaves a dispenser running for a request, which ends this leader's turn.
+  claim if succeeds and @request is none and Controller.see_out called {
+    last Controller.see_out returned true
+  }
+
   // A command that's missing mustn't use up the meal.
   dispenser.check_exists(@options.dispense.setting())
   log = dispenser_log.open(@options.folder)
