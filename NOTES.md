@@ -29,9 +29,6 @@ None.
 ### The schedule
 - Grams are whole numbers. A meal's time may have seconds. A tank's name has ASCII letters, digits, `-`,
   `_` and `.`, and begins with a letter or a digit.
-- A schedule is read at startup. To change it, restart the standby, hand over, and restart the other.
-  The leader's is the one in force.
-- A meal whose time had passed when it was first scheduled isn't owed.
 - Times that have gone from a tank's line are paired in order with the new ones. A new time is dropped
   for that date if the tank has had that meal, even by hand, or a later one of those that have gone. If
   meals were added or removed too, every new time that could be that meal is dropped.
@@ -102,5 +99,5 @@ None.
 - `serve` refuses a tank whose feeding hasn't ended, even if its leader has been lost.
 - If the gap or the ration stops an early meal after `serve` has succeeded, it stays due, and is served
   as soon as they allow. It's never dropped before its own time.
-- If the schedule changes before an early meal is served, it has the new schedule's grams, and waits
-  for any meal that's been put before it. If its own time is changed or removed, the request lapses.
+- If the schedule changes before an early meal is served, it waits for any meal that's been put before
+  it. If its own time is changed or removed, the request lapses.
